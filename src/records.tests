@@ -1,0 +1,44 @@
+const abc = "ba7816bf8f01cfea414140de5dae2223b00361a396177a9cb410ff61f20015ad"
+
+test "a record has a line for each file" {
+  var record = Record()
+  record["book/chapter one.txt"] = fingerprint.of_bytes("abc")
+  record["odd\\\n\r"] = fingerprint.of_bytes("abc")
+  expect encode(record) == "{abc} 3 book/chapter one.txt\n{abc} 3 odd\\\\\\n\\r\n".bytes
+  expect decode(encode(record)) == record
+}
+
+test "any file's name reads back" (files: List<(List<u8>, Fingerprint)>) {
+  var record = Record()
+  for (name, contents) in files {
+    // No file's name has a slash or a zero in it.
+    legal_name = concat(["x", name.filter(byte => byte != 0 and byte != '/')])
+    record[system.decode_file_name(legal_name)] = contents
+  }
+
+  expect decode(encode(record)) == record
+}
+
+test "a path can't leave the snapshot, or be spelled in two ways" {
+  path = each("", "/etc/passwd", "../a", "a/../b", "./a", "a//b", "a/", "a\r", `a\`, `a\x`, "a\0")
+  expect decode("{abc} 3 {path}\n") fails BadLine { line_number: 1, flaw: :bad_path }
+}
+
+test "a size has to be one that a file could have" {
+  size = each("", "-1", "+1", "3k", "9223372036854775807", "99999999999999999999")
+  expect decode("{abc} {size} a\n") fails BadLine { line_number: 1, flaw: :bad_size }
+}
+
+expect decode("").is_empty()
+expect decode("{abc} 3 a") fails BadLine { line_number: 1, flaw: :unfinished }
+expect decode("{abc} 3 a\n\n") fails BadLine { line_number: 2, flaw: :bad_fields }
+expect decode("{abc}00 3 a\n") fails BadLine { line_number: 1, flaw: :bad_checksum }
+expect decode("{abc} 3 a\n{abc} 3 a\n") fails BadLine { line_number: 2, flaw: :repeated }
+
+test "a damaged record is refused or read, without a panic" (position: u8, new_byte: u8?) {
+  var input = copy "{abc} 3 a/b\\n\n{abc} 30 c\n".bytes
+  index = Int(position) % input.size
+  if new_byte is some(byte) { input[index] = byte } else { input.truncate(index) }
+  record = decode(input) catch _ { return }
+  expect decode(encode(record)) == record
+}
