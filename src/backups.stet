@@ -1,0 +1,33 @@
+// The layout of the folder of backups: a folder DATE for each snapshot, and its record DATE.sums.
+import io
+import ./fingerprint
+import ./records { Record }
+
+// The names of the snapshots, in order. A symbolic link such as `latest` isn't one.
+pub fn dates(backups: io.Folder) -> List<Text> {
+  backups.list().filter(is_snapshot).map(entry => entry.name)
+}
+
+fn is_snapshot(entry: io.Entry) -> Bool {
+  entry.stat.kind is :folder and not entry.name.starts_with(".") and entry.name != "lost+found"
+}
+
+pub fn record_name(date: Str) -> Text { "{date}.sums" }
+
+// Records what a snapshot holds now, and returns the number of files. It never replaces a record,
+// since that would make an edit look like the date's true contents.
+pub fn record(backups: io.Folder, date: Str) -> Int {
+  name = record_name(date)
+  if backups.exists(name) { fail backups.error(name, :exists) }
+
+  snapshot = backups.subfolder(date)
+  var files = Record()
+  for entry in snapshot.walk(enter: _ => true) {
+    if entry.stat.kind is :file {
+      files[entry.name] = fingerprint.of_file(snapshot.open(entry.name))
+    }
+  }
+
+  backups.save_new(name, records.encode(files))
+  files.size
+}

@@ -1,0 +1,45 @@
+// Sets up and inspects the files of a scenario's simulated machine.
+import file_details
+import io
+import system
+import server/scenarios { main_host, run_command }
+
+fn here() -> io.Folder { io.Folder.open_to_edit(".") }
+
+fn make_parent(path: Str) {
+  if path.cut_last('/') is (parent, some(_)) { here().make_folders(parent) }
+}
+
+pub fn make_folder(path: Str) { main_host().run_function(() => here().make_folders(path)) }
+
+// Writes in place, as her editor did, so every link to the file changes.
+pub fn write(path: Str, text: Str) {
+  main_host().run_function(() => {
+    make_parent(path)
+    file = here().open_to_write(path)
+    file.resize(0)
+    file.add(text)
+    file.sync()
+  })
+}
+
+pub fn link(from: Str, to: Str) {
+  main_host().run_function(() => {
+    make_parent(to)
+    file_details.make_hard_link_in(here(), from, to)
+    here().sync_tree()
+  })
+}
+
+pub fn symlink(target: Str, at: Str) {
+  main_host()
+    .run_function(() => file_details.make_symlink(system.any_path(target), system.any_path(at)))
+}
+
+pub fn text_of(path: Str) -> Text? {
+  main_host().run_function(() => if here().exists(path) { here().read_text(path) } else { none })
+}
+
+pub fn record(dates: [Str]) {
+  for date in dates { expect run_command("record backups {date}").exit_code == 0 }
+}
