@@ -1,0 +1,85 @@
+// What a comparison of snapshots with their records finds. Nothing here touches the disk.
+import io
+import ./fingerprint { Fingerprint }
+import ./records { Record }
+
+// All the hard links to a file have the same id.
+pub data FileId { device: Int, inode: Int }
+
+pub fn id_of(stat: io.Stat) -> FileId { FileId { device: stat.device, inode: stat.inode } }
+
+// A regular file as it was when it was read. `is_shared` says that the working folder links to it.
+pub data Found { stat: io.Stat, contents: Fingerprint, is_shared: Bool }
+
+// A name is blocked if it can't be read, or has something other than a regular file.
+pub type State = file(Found) | missing | blocked(reason: Text)
+
+// One name in a snapshot. `recorded` is none if the snapshot's record doesn't list it.
+pub data Finding { path: Text, recorded: Fingerprint?, state: State }
+
+pub fn Finding.found(self) -> Found? {
+  if @state is :file(found) { found } else { none }
+}
+
+// The contents that this name has in place of its recorded ones.
+pub fn Finding.stray_edit(self) -> Fingerprint? {
+  contents = (try @found()).contents
+  if contents != try @recorded { contents } else { none }
+}
+
+// The recorded contents, if this name has lost them and could take them back.
+pub fn Finding.wanted(self) -> Fingerprint? {
+  if @state is :missing or @stray_edit() is not none { @recorded } else { none }
+}
+
+pub fn Finding.is_shared(self) -> Bool { @state is :file(found) and found.is_shared }
+
+// A file that's merely absent from the record doesn't make its date wrong.
+pub fn Finding.is_wrong(self) -> Bool {
+  @state is not :file(_) or @stray_edit() is not none or @is_shared()
+}
+
+// Returns the names that are wrong or unrecorded. A name that `states` doesn't have is missing.
+pub fn compare(record: Record, states: Map<Text, State>) -> List<Finding> {
+  var findings = List<Finding>()
+  for path, contents in record {
+    finding = Finding { path, recorded: contents, state: states.get(path) else :missing }
+    if finding.is_wrong() { findings.push(finding) }
+  }
+
+  for path, state in states {
+    if not record.has(path) { findings.push(Finding { path, recorded: none, state }) }
+  }
+
+  findings
+}
+
+// Consecutive dates at which one path has the same file, and should have the same contents.
+pub data Span { finding: Finding, dates: List<Text> } where not dates.is_empty()
+
+// Joins each date's findings into spans. `latest` says which span has each of the last date's.
+pub type SpanBuilder { spans: List<Span>, latest: Map<Finding, Size> }
+
+pub fn SpanBuilder.new() -> SpanBuilder { SpanBuilder { spans: [], latest: Map() } }
+
+pub fn SpanBuilder.add(edit self, date: Str, findings: [Finding]) {
+  var continued = Map<Finding, Size>()
+  for finding in findings {
+    if @latest.get(finding) is some(index) {
+      @spans[index].add_date(date)
+      continued[finding] = index
+    } else {
+      continued[finding] = @spans.size
+      @spans.push(Span { finding, dates: [date] })
+    }
+  }
+
+  @latest = continued
+}
+
+fn Span.add_date(edit self, date: Str) { @dates.push(date) }
+
+// Returns the spans in order of path, and then of date.
+pub fn SpanBuilder.finish(take self) -> List<Span> {
+  @spans.sorted_by(span => span.finding.path[..])
+}
