@@ -2,7 +2,7 @@
 import file_details
 import io
 import system
-import server/scenarios { main_host, run_command }
+import server/scenarios { CommandResult, main_host, run_command }
 
 fn here() -> io.Folder { io.Folder.open_to_edit(".") }
 
@@ -36,10 +36,27 @@ pub fn symlink(target: Str, at: Str) {
     .run_function(() => file_details.make_symlink(system.any_path(target), system.any_path(at)))
 }
 
+pub fn remove(path: Str) { main_host().run_function(() => here().remove_tree(path)) }
+
+pub fn chmod(path: Str, mode: Int) {
+  main_host().run_function(() => file_details.set_metadata(here(), path, mode: mode))
+}
+
 pub fn text_of(path: Str) -> Text? {
   main_host().run_function(() => if here().exists(path) { here().read_text(path) } else { none })
 }
 
 pub fn record(dates: [Str]) {
   for date in dates { expect run_command("record backups {date}").exit_code == 0 }
+}
+
+// Makes snapshots that share one file with this text, and a working folder that doesn't.
+pub fn back_up(path: Str, text: Str, dates: [Str]) {
+  make_folder("work")
+  write("backups/{dates[0]}/{path}", text)
+  for date in dates[1..] { link("backups/{dates[0]}/{path}", "backups/{date}/{path}") }
+}
+
+pub fn printed(exit_code: Int, lines: [Str]) -> CommandResult {
+  CommandResult { exit_code, stdout: "{lines.join("\n")}\n" }
 }

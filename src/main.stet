@@ -4,12 +4,21 @@ import io
 import printf
 import system
 import ./backups
+import ./folders { Folders }
+import ./report
+import ./survey
 
 // Repairs hard-linked snapshots that were changed by writing through a shared file.
 type Command =
   | record(backups: cli.File, date: Text)  // record the sizes and checksums of a new snapshot
+  | check(backups: cli.File, Options)      // say what's wrong, and change nothing
+
+data Options {
+  work: cli.File,  // the working folder
+}
 
 Command is cli.Cli
+Options is cli.Cli { work as "--work FOLDER" }
 
 // A reason not to start at all.
 data Refusal { message: Text }
@@ -26,6 +35,27 @@ fn record(backups_path: Path, date: Str) -> u8 {
   0
 }
 
+fn check(backups_path: Path, options: Options) -> u8 {
+  folders = open_folders(io.Folder.open_to_read(backups_path), backups_path, options)
+  _lock = folders.backups.lock(shared: true)
+  found = survey.run(folders)
+  print(found.spans.map(report.heading))
+  print(found.snapshots.map(report.summary))
+  if found.snapshots.all(snapshot => snapshot.health == :checked([])) { 0 } else { 1 }
+}
+
+fn open_folders(take backups_folder: io.Folder, backups_path: Path, options: Options) -> Folders {
+  if io.is_within(options.work.path(), backups_path) {
+    fail Refusal { message: "the working folder can't be inside the backups" }
+  }
+
+  if backups.dates(backups_folder).is_empty() {
+    fail Refusal { message: "{backups_folder.name} has no snapshots" }
+  }
+
+  Folders { backups: backups_folder, work: io.Folder.open_to_read(options.work.path()) }
+}
+
 fn print(lines: [Text]) {
   for line in lines { Console.print(printf.replace_control_chars(line)) }
 }
@@ -33,6 +63,7 @@ fn print(lines: [Text]) {
 fn run(command: Command) -> u8 {
   match command {
     :record(folder, date) => record(folder.path(), date.trim_suffix("/"))
+    :check(folder, options) => check(folder.path(), options)
   }
 }
 

@@ -1,7 +1,7 @@
 // These tests run the real main on a simulated machine.
 import server/scenarios { CommandResult, run_command }
 import ./fingerprint
-import ./helpers { link, make_folder, symlink, text_of, write }
+import ./helpers { back_up, chmod, link, make_folder, printed, remove, symlink, text_of, write }
 
 fn with_tool(scene: fn()) { scenarios.run(main, autostart: false, scene) }
 
@@ -38,5 +38,81 @@ test "record takes only a snapshot" with scenarios {
     symlink("jan", "backups/latest")
     name = each("feb", "latest", "jan/book", "..")
     expect run_command("record backups {name}") == refusal("backups/{name} isn't a snapshot")
+  })
+}
+
+fn run_check() -> CommandResult { run_command("check backups --work work") }
+
+test "check finds the dates that an edit leaked into" with scenarios {
+  with_tool(() => {
+    back_up("one.txt", "first", ["d1"])
+    back_up("one.txt", "second", ["d2", "d3"])
+    helpers.record(["d1", "d2", "d3"])
+    expect run_check() == printed(0, ["d1: sound", "d2: sound", "d3: sound"])
+
+    write("backups/d2/one.txt", "SECOND")
+    expect run_check() == printed(1, [
+      "one.txt, d2 to d3 (2 dates): edited",
+      "d1: sound",
+      "d2: damaged: one.txt",
+      "d3: damaged: one.txt",
+    ])
+  })
+}
+
+test "check tells missing, blocked, unrecorded and shared files apart" with scenarios {
+  with_tool(() => {
+    for path in ["a", "b", "c/c", "d", "e", "f/f"] { back_up(path, path, ["d1"]) }
+    helpers.record(["d1"])
+    for path in ["a", "b", "c"] { remove("backups/d1/{path}") }
+    symlink("d", "backups/d1/b")
+    write("backups/d1/c", "a file in place of a folder")
+    link("backups/d1/d", "work/renamed")
+    chmod("backups/d1/e", 0)
+    chmod("backups/d1/f", 0)
+    expect run_check() == printed(1, [
+      "a, d1: missing",
+      "b, d1: can't be read: something other than a file has its name",
+      "c, d1: not in the record",
+      "c/c, d1: can't be read: c isn't a folder",
+      "d, d1: shared with the working folder",
+      "e, d1: can't be read: access is denied",
+      "f, d1: can't be read: access is denied",
+      "f/f, d1: can't be read: access is denied",
+      "d1: damaged: a, b, c/c, d, e, f/f, f",
+    ])
+  })
+}
+
+test "a date with no usable record is named" with scenarios {
+  with_tool(() => {
+    back_up("one.txt", "first", ["d1", "d2"])
+    write("backups/d2.sums", "nonsense\n")
+    expect run_check() == printed(1, [
+      "d1: can't be checked: backups/d1.sums: no such file or folder",
+      "d2: can't be checked: line 1 of its record: expected a checksum, a size and a path",
+    ])
+  })
+}
+
+test "the backups may be inside the working folder, but not the other way round" with scenarios {
+  with_tool(() => {
+    back_up("one.txt", "first", ["d1"])
+    helpers.record(["d1"])
+    expect run_command("check backups --work .") == printed(0, ["d1: sound"])
+    expect run_command("check backups --work {each("backups", "backups/d1")}")
+      == refusal("the working folder can't be inside the backups")
+  })
+}
+
+test "check refuses to guess about what it can't see" with scenarios {
+  with_tool(() => {
+    make_folder("backups")
+    write("work/locked/one.txt", "first")
+    expect run_check() == refusal("backups has no snapshots")
+
+    back_up("one.txt", "first", ["d1"])
+    chmod("work/locked", 0)
+    expect run_check() == refusal("work/locked: access is denied")
   })
 }

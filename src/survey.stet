@@ -1,0 +1,98 @@
+// Reads every snapshot, and compares it with its record.
+import io
+import ./backups
+import ./findings { FileId, Finding, Found, Span, SpanBuilder, State }
+import ./fingerprint
+import ./folders { Folders }
+import ./records { Record }
+
+// `wrong` has the paths that differ from the record, or that the working folder links to.
+pub type Health = checked(wrong: List<Text>) | unchecked(reason: Text)
+
+pub data Snapshot { date: Text, health: Health }
+
+pub data Survey { snapshots: List<Snapshot>, spans: List<Span> }
+
+// Remembers each file that it has read, so that one with many links is read only once.
+type Inspector { work_ids: Set<FileId>, seen: Map<io.Stat, Found> = Map() }
+
+// Fails if part of the working folder can't be listed, since any file might be linked from there.
+pub fn run(folders: Folders) -> Survey {
+  work_files = folders.list_files(:work, io.fail_walk)
+  var inspector = Inspector { work_ids: Set.of(work_files.map(file => findings.id_of(file.stat))) }
+  var snapshots = List<Snapshot>(), spans = SpanBuilder.new()
+
+  for date in backups.dates(folders.backups) {
+    date_findings = inspector.examine(folders.backups, date) catch e {
+      reason = match e {
+        io.Error(failure) => failure.unquoted()
+        records.BadLine(bad) => "line {bad.line_number} of its record: {bad.flaw.message}"
+      }
+
+      snapshots.push(Snapshot { date, health: :unchecked(reason) })
+      spans.add(date, [])
+      continue
+    }
+
+    wrong = date_findings.filter(finding => finding.is_wrong()).map(finding => finding.path)
+    snapshots.push(Snapshot { date, health: :checked(wrong) })
+    spans.add(date, date_findings)
+  }
+
+  Survey { snapshots, spans: spans.finish() }
+}
+
+fn Inspector.examine(edit self, backups_folder: io.Folder, date: Str) -> List<Finding> {
+  record = records.decode(backups_folder.read(backups.record_name(date)))
+  snapshot = backups_folder.subfolder(date)
+  var states = Map<Text, State>()
+  entries = snapshot.walk(
+    enter: _ => true,
+    on_failure: (path, failure) => states[path] = blocked_by(failure),
+  )
+
+  for entry in entries {
+    if entry.stat.kind is :file {
+      states[entry.name] = State.file(@read(snapshot, entry)) catch e { blocked_by(e) }
+    }
+  }
+
+  for path, _ in record {
+    if not states.has(path) {
+      states[path] = absence(snapshot, path) catch e { blocked_by(e) }
+    }
+  }
+
+  findings.compare(record, states)
+}
+
+fn Inspector.read(edit self, snapshot: io.Folder, entry: io.Entry) -> Found {
+  if @seen.get(entry.stat) is some(found) { return found }
+
+  file = snapshot.open(entry.name)
+  contents = fingerprint.of_file(file)
+  if file.stat() != entry.stat { fail file.error(:changed) }
+
+  is_shared = @work_ids.has(findings.id_of(entry.stat))
+  found = Found { stat: entry.stat, contents, is_shared }
+  @seen[entry.stat] = found
+  found
+}
+
+// Says why a walk found no regular file at this path.
+fn absence(snapshot: io.Folder, path: Str) -> State {
+  if snapshot.exists(path) { return :blocked("something other than a file has its name") }
+
+  var rest = path
+  while rest.cut_last('/') is (parent, some(_)) {
+    if snapshot.stat(parent) is some(stat) and stat.kind is not :folder {
+      return :blocked("{parent} isn't a folder")
+    }
+
+    rest = parent
+  }
+
+  :missing
+}
+
+fn blocked_by(failure: io.Error) -> State { :blocked("{failure.reason}") }
