@@ -1,9 +1,9 @@
 // The folders that a check or a repair works with, and the files in them.
 import io
 
-pub data Folders { backups: io.Folder, work: io.Folder }
+pub data Folders { backups: io.Folder, work: io.Folder, spares: List<io.Folder> }
 
-pub type Root = backups | work
+pub type Root = backups | work | spare(Size)
 
 pub data Place { root: Root, path: Text }
 
@@ -17,8 +17,13 @@ pub fn Folders.at(self, root: Root) -> read io.Folder {
   match root {
     :backups => @backups
     :work => @work
+    :spare(index) => @spares[index]
   }
 }
+
+pub fn Folders.open(self, place: Place) -> io.File { @at(place.root).open(place.path) }
+
+pub fn Folders.name_of(self, place: Place) -> Text { @at(place.root).name_of(place.path) }
 
 // Lists the regular files below `root`, apart from the backups if they're kept there.
 pub fn Folders.list_files<E>(

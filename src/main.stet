@@ -5,6 +5,7 @@ import printf
 import system
 import ./backups
 import ./folders { Folders }
+import ./hunt
 import ./report
 import ./survey
 
@@ -14,11 +15,12 @@ type Command =
   | check(backups: cli.File, Options)      // say what's wrong, and change nothing
 
 data Options {
-  work: cli.File,  // the working folder
+  work: cli.File,         // the working folder
+  spare: List<cli.File>,  // another folder or drive to search, which can be repeated
 }
 
 Command is cli.Cli
-Options is cli.Cli { work as "--work FOLDER" }
+Options is cli.Cli { work as "--work FOLDER", spare as "--spare FOLDER" }
 
 // A reason not to start at all.
 data Refusal { message: Text }
@@ -39,7 +41,7 @@ fn check(backups_path: Path, options: Options) -> u8 {
   folders = open_folders(io.Folder.open_to_read(backups_path), backups_path, options)
   _lock = folders.backups.lock(shared: true)
   found = survey.run(folders)
-  print(found.spans.map(report.heading))
+  print(report.of_check(folders, found.spans, hunt.run(folders, found)))
   print(found.snapshots.map(report.summary))
   if found.snapshots.all(snapshot => snapshot.health == :checked([])) { 0 } else { 1 }
 }
@@ -53,7 +55,11 @@ fn open_folders(take backups_folder: io.Folder, backups_path: Path, options: Opt
     fail Refusal { message: "{backups_folder.name} has no snapshots" }
   }
 
-  Folders { backups: backups_folder, work: io.Folder.open_to_read(options.work.path()) }
+  Folders {
+    backups: backups_folder,
+    work: io.Folder.open_to_read(options.work.path()),
+    spares: options.spare.map(spare => io.Folder.open_to_read(spare.path())),
+  }
 }
 
 fn print(lines: [Text]) {

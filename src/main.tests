@@ -53,6 +53,7 @@ test "check finds the dates that an edit leaked into" with scenarios {
     write("backups/d2/one.txt", "SECOND")
     expect run_check() == printed(1, [
       "one.txt, d2 to d3 (2 dates): edited",
+      "  its true contents weren't found",
       "d1: sound",
       "d2: damaged: one.txt",
       "d3: damaged: one.txt",
@@ -72,6 +73,7 @@ test "check tells missing, blocked, unrecorded and shared files apart" with scen
     chmod("backups/d1/f", 0)
     expect run_check() == printed(1, [
       "a, d1: missing",
+      "  can be restored from the beginning of backups/d1/c",
       "b, d1: can't be read: something other than a file has its name",
       "c, d1: not in the record",
       "c/c, d1: can't be read: c isn't a folder",
@@ -79,6 +81,7 @@ test "check tells missing, blocked, unrecorded and shared files apart" with scen
       "e, d1: can't be read: access is denied",
       "f, d1: can't be read: access is denied",
       "f/f, d1: can't be read: access is denied",
+      "couldn't search backups/d1/e: access is denied",
       "d1: damaged: a, b, c/c, d, e, f/f, f",
     ])
   })
@@ -114,5 +117,51 @@ test "check refuses to guess about what it can't see" with scenarios {
     back_up("one.txt", "first", ["d1"])
     chmod("work/locked", 0)
     expect run_check() == refusal("work/locked: access is denied")
+  })
+}
+
+table Hideout       | path: Str             | text: Str      | origin: Str {
+  another_name      | "backups/d2/renamed"  | "true"         | "from"
+  unrecorded_date   | "backups/d3/one.txt"  | "true"         | "from"
+  working_folder    | "work/old/one.txt"    | "true"         | "from"
+  second_spare      | "stick/deep/down.bak" | "true"         | "from"
+  the_file_itself   | "backups/d1/one.txt"  | "true, more"   | "from the beginning of"
+  longer_work_file  | "work/one.txt"        | "true story"   | "from the beginning of"
+  longer_spare_file | "drive/whole book"    | "true, and so" | "from the beginning of"
+}
+
+test "true contents are found wherever they are, and near misses aren't taken" with scenarios {
+  with_tool(() => {
+    back_up("one.txt", "true", ["d1"])
+    back_up("one.txt", "TRUE, later", ["d2"])
+    helpers.record(["d1", "d2"])
+    write("backups/d1/one.txt", "edit")
+    write("drive/one.txt", "trUe")
+    write("stick/one.txt", "tru")
+
+    hideout = each(Hideout.all)
+    write(hideout.path, hideout.text)
+    lines = run_command("check backups --work work --spare drive --spare stick").stdout.lines()
+    expect lines[1] == "  can be restored {hideout.origin} {hideout.path}"
+  })
+}
+
+test "the search goes on past what it can't read, and says so" with scenarios {
+  with_tool(() => {
+    back_up("one.txt", "true", ["d1"])
+    helpers.record(["d1"])
+    write("backups/d1/one.txt", "edit")
+    for name in ["a/a", "b", "c"] { write("drive/{name}", "true") }
+    chmod("drive/a", 0)
+    chmod("drive/b", 0)
+    expect run_command("check backups --work work --spare drive") == printed(1, [
+      "one.txt, d1: edited",
+      "  can be restored from drive/c",
+      "couldn't search drive/a: access is denied",
+      "couldn't search drive/b: access is denied",
+      "d1: damaged: one.txt",
+    ])
+    expect run_command("check backups --work work --spare unplugged")
+      == refusal("unplugged: no such file or folder")
   })
 }

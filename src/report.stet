@@ -1,8 +1,32 @@
 // The lines that a check or a repair prints.
 import ./findings { Finding, Span }
+import ./folders { Folders }
+import ./hunt { Hunt, Source }
 import ./survey { Snapshot }
 
-pub fn heading(span: Span) -> Text {
+pub fn of_check(folders: Folders, spans: [Span], search: Hunt) -> List<Text> {
+  var lines = List<Text>()
+  for span in spans {
+    lines.push(heading(span))
+    wanted = span.finding.wanted() else continue
+    lines.push(match search.sources.get(wanted) {
+      some(source) => "  can be restored {origin(folders, source)}"
+      none => "  its true contents weren't found"
+    })
+  }
+
+  lines + search.unsearched.map(failure => "couldn't search {failure}")
+}
+
+fn origin(folders: Folders, source: Source) -> Text {
+  match source {
+    :whole(place) => "from {folders.name_of(place)}"
+    :beginning(place) => "from the beginning of {folders.name_of(place)}"
+    :nothing => "as an empty file"
+  }
+}
+
+fn heading(span: Span) -> Text {
   "{span.finding.path}, {date_range(span.dates)}: {trouble(span.finding)}"
 }
 

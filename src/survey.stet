@@ -3,7 +3,7 @@ import io
 import ./backups
 import ./findings { FileId, Finding, Found, Span, SpanBuilder, State }
 import ./fingerprint
-import ./folders { Folders }
+import ./folders { Folders, ListedFile, in_snapshot }
 import ./records { Record }
 
 // `wrong` has the paths that differ from the record, or that the working folder links to.
@@ -11,10 +11,15 @@ pub type Health = checked(wrong: List<Text>) | unchecked(reason: Text)
 
 pub data Snapshot { date: Text, health: Health }
 
-pub data Survey { snapshots: List<Snapshot>, spans: List<Span> }
+// `files` has one name for each distinct file in the snapshots and the working folder.
+pub data Survey { snapshots: List<Snapshot>, spans: List<Span>, files: List<ListedFile> }
 
 // Remembers each file that it has read, so that one with many links is read only once.
-type Inspector { work_ids: Set<FileId>, seen: Map<io.Stat, Found> = Map() }
+type Inspector {
+  work_ids: Set<FileId>,
+  seen: Map<io.Stat, Found> = Map(),
+  listed: Map<io.Stat, ListedFile> = Map(),
+}
 
 // Fails if part of the working folder can't be listed, since any file might be linked from there.
 pub fn run(folders: Folders) -> Survey {
@@ -39,11 +44,11 @@ pub fn run(folders: Folders) -> Survey {
     spans.add(date, date_findings)
   }
 
-  Survey { snapshots, spans: spans.finish() }
+  for file in work_files { _ = inspector.listed.get_or_insert(file.stat, file) }
+  Survey { snapshots, spans: spans.finish(), files: inspector.listed.values() }
 }
 
 fn Inspector.examine(edit self, backups_folder: io.Folder, date: Str) -> List<Finding> {
-  record = records.decode(backups_folder.read(backups.record_name(date)))
   snapshot = backups_folder.subfolder(date)
   var states = Map<Text, State>()
   entries = snapshot.walk(
@@ -51,10 +56,17 @@ fn Inspector.examine(edit self, backups_folder: io.Folder, date: Str) -> List<Fi
     on_failure: (path, failure) => states[path] = blocked_by(failure),
   )
 
-  for entry in entries {
-    if entry.stat.kind is :file {
-      states[entry.name] = State.file(@read(snapshot, entry)) catch e { blocked_by(e) }
+  // Even a snapshot with no record may hold another date's true contents, so it's listed first.
+  files = entries.filter(entry => entry.stat.kind is :file)
+  for file in files {
+    if not @listed.has(file.stat) {
+      @listed[file.stat] = ListedFile { place: in_snapshot(date, file.name), stat: file.stat }
     }
+  }
+
+  record = records.decode(backups_folder.read(backups.record_name(date)))
+  for file in files {
+    states[file.name] = State.file(@read(snapshot, file)) catch e { blocked_by(e) }
   }
 
   for path, _ in record {

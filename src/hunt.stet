@@ -1,0 +1,95 @@
+// Looks for lost contents under any name, and at the beginning of any longer file.
+import io
+import sha256 { Sha256 }
+import ./fingerprint { Fingerprint }
+import ./folders { Folders, ListedFile, Place }
+import ./survey { Survey }
+
+// Where some contents can be copied from. An empty file takes `nothing`.
+pub type Source = whole(Place) | beginning(Place) | nothing
+
+// `unsearched` has the files and folders that couldn't be read.
+pub type Hunt {
+  wanted: Set<Fingerprint>,
+  pub readonly sources: Map<Fingerprint, Source> = Map(),
+  pub readonly unsearched: Set<Text> = Set(),
+}
+
+// Searches the snapshots and the working folder, and then each spare, until nothing is wanted.
+pub fn run(folders: Folders, damage: Survey) -> Hunt {
+  var hunt = Hunt { wanted: Set.of(damage.spans.filter_map(span => span.finding.wanted())) }
+  hunt.note(fingerprint.of_bytes(""), :nothing)
+
+  // A file that merely grew is the likeliest place, so the edited files go first.
+  edited = Set.of(
+    damage.spans
+      .filter(span => span.finding.stray_edit() is not none)
+      .filter_map(span => span.finding.found()?.stat)
+  )
+  hunt.search(folders, damage.files.sorted_by(file => not edited.has(file.stat)))
+
+  for index in 0..folders.spares.size {
+    if hunt.wanted.is_empty() { break }
+    files = folders.list_files(:spare(index), (_, failure) => hunt.skip(failure)) catch e {
+      hunt.skip(e)
+      continue
+    }
+
+    hunt.search(folders, files)
+  }
+
+  hunt
+}
+
+fn Hunt.search(edit self, folders: Folders, files: [ListedFile]) {
+  exact_sizes = Set.of(@wanted_sizes())
+  for file in files {
+    if @wanted.is_empty() { return }
+    if exact_sizes.has(file.stat.size) { @search_file(folders, file, [file.stat.size]) }
+  }
+
+  var sizes = @wanted_sizes()
+  for file in files {
+    wanted_before = @wanted.size
+    @search_file(folders, file, sizes[..sizes.partition_point(size => size < file.stat.size)])
+    if @wanted.size < wanted_before { sizes = @wanted_sizes() }
+  }
+}
+
+fn Hunt.wanted_sizes(self) -> List<Size> { Set.of(@wanted.map(each => each.size)).keys().sorted() }
+
+fn Hunt.search_file(edit self, folders: Folders, file: ListedFile, sizes: [Size]) {
+  if sizes.is_empty() { return }
+  found = beginnings(folders.open(file.place), sizes) catch e { return @skip(e) }
+  for contents in found {
+    if not @wanted.has(contents) { continue }
+    is_whole = contents.size == file.stat.size
+    @note(contents, if is_whole { :whole(file.place) } else { :beginning(file.place) })
+  }
+}
+
+fn Hunt.note(edit self, contents: Fingerprint, take source: Source) {
+  @sources[contents] = source
+  _ = @wanted.swap_remove(contents)
+}
+
+fn Hunt.skip(edit self, failure: io.Error) { @unsearched.add(failure.unquoted()) }
+
+// Returns the fingerprints of the file's beginnings that have these sizes, which are in rising
+// order. It reads the file once, however many there are.
+fn beginnings(file: io.File, sizes: [Size]) -> List<Fingerprint> {
+  var found = List<Fingerprint>(), hash = Sha256.new()
+  file.read_with(max_bytes: sizes.last() else 0, chunk => {
+    var rest = chunk
+    while sizes.get(found.size) is some(size) and size - hash.size() <= rest.size {
+      count = size - hash.size()
+      hash.add(rest[..count])
+      rest = rest[count..]
+      found.push(Fingerprint { size, checksum: hash.digest() })
+    }
+
+    hash.add(rest)
+  })
+
+  found
+}
