@@ -1,0 +1,39 @@
+// Makes new files and folders, for drafts and for snapshots.
+import file_details
+import io
+import unix { Metadata }
+import ./fingerprint { Fingerprint }
+
+// Copies the beginning of `from` that should be `contents`, and syncs it.
+pub fn fill(to: io.File, from: io.File, contents: Fingerprint) {
+  from.read_with(max_bytes: contents.size, chunk => to.add(chunk))
+  to.sync()
+}
+
+// Reads a file back, and fails with `changed` unless it has these contents. Returns its Stat from
+// before the read, so that any later write makes a difference to it.
+pub fn verify(folder: io.Folder, name: Str, contents: Fingerprint) -> io.Stat {
+  file = folder.open(name)
+  stat = file.stat()
+  if fingerprint.of_file(file) != contents { fail file.error(:changed) }
+  stat
+}
+
+// Makes the missing folders above `path`, and syncs the names of them all.
+pub fn make_parents(folder: io.Folder, path: Str) {
+  (parent, some(_)) = path.cut_last('/') else return
+  make_parents(folder, parent)
+  is_new = not folder.exists(parent)
+  folder.make_folders(parent)
+  if is_new {
+    above = folder.with_parent(parent, (above, _) => file_details.metadata_of(above))
+    give_to_owner(folder.subfolder(parent), above)
+  }
+}
+
+// A run under sudo would otherwise leave files and folders that only root can change.
+pub fn give_to_owner(created: any file_details.Opened, above: Metadata) {
+  if Process.user() == 0 {
+    file_details.set_metadata(created, user: above.user, group: above.group)
+  }
+}

@@ -1,0 +1,85 @@
+// Saves stray edits as new files in the working folder.
+import file_details
+import io
+import ./copies
+import ./fingerprint { Fingerprint }
+
+// With the label, these keep a draft's name within Linux's 255 bytes.
+const max_stem_bytes = 190
+const max_extension_bytes = 20
+
+// A draft has this name until it's whole.
+const unfinished = ".unfinished"
+
+pub fn folder_path(work: Path) -> Path { "{work}/recovered-drafts" }
+
+// Saves a copy of `edited`, which has to have these contents, as a draft of `path`, and returns the
+// draft's name. It replaces nothing, and reuses a draft that an earlier run made.
+pub fn save(work: Path, path: Str, edited: io.File, contents: Fingerprint) -> Text {
+  drafts = open(work)
+  _lock = drafts.lock()
+  copies.make_parents(drafts, path)
+
+  var attempt = 1
+  loop {
+    name = draft_name(path, contents, attempt)
+    if not drafts.exists(name) { write(drafts, name, edited, contents) }
+    if has_contents(drafts, name, contents) {
+      drafts.sync(name)
+      drafts.sync(if name.cut_last('/') is (parent, some(_)) { parent } else { "" })
+      return drafts.name_of(name)
+    }
+
+    attempt += 1
+  }
+}
+
+// The folder is private, since an edit may come from a folder that was.
+fn open(work: Path) -> io.Folder {
+  is_new = not io.exists(folder_path(work))
+  if is_new { io.make_private_folders(folder_path(work)) }
+  drafts = io.Folder.open_or_create(folder_path(work))
+  if is_new {
+    copies.give_to_owner(drafts, file_details.metadata_of(io.Folder.open_to_read(work)))
+  }
+
+  drafts
+}
+
+fn write(drafts: io.Folder, name: Str, edited: io.File, contents: Fingerprint) {
+  drafts.remove(unfinished, durable: false)
+  draft = drafts.create_new(unfinished, replacing: none)
+  {
+    copies.give_to_owner(draft, file_details.metadata_of(drafts))
+    copies.fill(draft, edited, contents)
+    _ = copies.verify(drafts, unfinished, contents)
+    drafts.rename_new(unfinished, name)
+  } catch e {
+    drafts.remove(unfinished, durable: false)
+    fail e
+  }
+}
+
+fn has_contents(drafts: io.Folder, name: Str, contents: Fingerprint) -> Bool {
+  stat = drafts.stat(name) else return false
+  stat.kind is :file and fingerprint.of_file(drafts.open(name)) == contents
+}
+
+// The checksum gives each edit its own name, and the extension stays last, so that her editor
+// still opens it.
+fn draft_name(path: Str, contents: Fingerprint, attempt: Int) -> Text {
+  (parent, name) = match path.cut_last('/') {
+    (above, some(last)) => ("{above}/", last)
+    (only, none) => ("", only)
+  }
+
+  (stem, extension) = match name.cut_last('.') {
+    (before, some(after)) if not before.is_empty() and after.size <= max_extension_bytes =>
+      (before, ".{after}")
+    else => (name, "")
+  }
+
+  number = if attempt == 1 { "" } else { " {attempt}" }
+  label = "stray edit {contents.hex().first_bytes(8)}{number}"
+  "{parent}{stem.first_bytes(max_stem_bytes)} ({label}){extension}"
+}
