@@ -8,8 +8,13 @@ pub data FileId { device: Int, inode: Int }
 
 pub fn id_of(stat: io.Stat) -> FileId { FileId { device: stat.device, inode: stat.inode } }
 
+pub data Access { mode: Int, user: Int, group: Int }
+
 // A regular file as it was when it was read. `is_shared` says that the working folder links to it.
-pub data Found { stat: io.Stat, contents: Fingerprint, is_shared: Bool }
+pub data Found { stat: io.Stat, contents: Fingerprint, access: Access, is_shared: Bool }
+
+// A file that's as this date recorded it, and that the working folder doesn't link to.
+pub data Intact { date: Text, path: Text, found: Found }
 
 // A name is blocked if it can't be read, or has something other than a regular file.
 pub type State = file(Found) | missing | blocked(reason: Text)

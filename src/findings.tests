@@ -1,6 +1,6 @@
 import system { FileTime }
 
-pub fn file(inode: Int, text: Str, is_shared: Bool = false) -> State {
+fn file(inode: Int, text: Str, is_shared: Bool = false) -> State {
   stat = io.Stat {
     kind: :file,
     size: text.size,
@@ -9,10 +9,11 @@ pub fn file(inode: Int, text: Str, is_shared: Bool = false) -> State {
     inode,
   }
 
-  :file(Found { stat, contents: fingerprint.of_bytes(text), is_shared })
+  access = Access { mode: 0o644, user: 0, group: 0 }
+  :file(Found { stat, contents: fingerprint.of_bytes(text), access, is_shared })
 }
 
-pub fn finding(path: Str, recorded: Str, state: State) -> Finding {
+fn finding(path: Str, recorded: Str, state: State) -> Finding {
   Finding { path, recorded: fingerprint.of_bytes(recorded), state }
 }
 

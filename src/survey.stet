@@ -1,7 +1,8 @@
 // Reads every snapshot, and compares it with its record.
+import file_details
 import io
 import ./backups
-import ./findings { FileId, Finding, Found, Span, SpanBuilder, State }
+import ./findings { Access, FileId, Finding, Found, Intact, Span, SpanBuilder, State }
 import ./fingerprint
 import ./folders { Folders, ListedFile, in_snapshot }
 import ./records { Record }
@@ -11,14 +12,21 @@ pub type Health = checked(wrong: List<Text>) | unchecked(reason: Text)
 
 pub data Snapshot { date: Text, health: Health }
 
-// `files` has one name for each distinct file in the snapshots and the working folder.
-pub data Survey { snapshots: List<Snapshot>, spans: List<Span>, files: List<ListedFile> }
+// `files` has one name for each distinct file in the snapshots and the working folder, and
+// `intact` has one date for each path of each sound file.
+pub data Survey {
+  snapshots: List<Snapshot>,
+  spans: List<Span>,
+  files: List<ListedFile>,
+  intact: List<Intact>,
+}
 
 // Remembers each file that it has read, so that one with many links is read only once.
 type Inspector {
   work_ids: Set<FileId>,
   seen: Map<io.Stat, Found> = Map(),
   listed: Map<io.Stat, ListedFile> = Map(),
+  intact: Map<(Text, io.Stat), Intact> = Map(),
 }
 
 // Fails if part of the working folder can't be listed, since any file might be linked from there.
@@ -45,7 +53,12 @@ pub fn run(folders: Folders) -> Survey {
   }
 
   for file in work_files { _ = inspector.listed.get_or_insert(file.stat, file) }
-  Survey { snapshots, spans: spans.finish(), files: inspector.listed.values() }
+  Survey {
+    snapshots,
+    spans: spans.finish(),
+    files: inspector.listed.values(),
+    intact: inspector.intact.values(),
+  }
 }
 
 fn Inspector.examine(edit self, backups_folder: io.Folder, date: Str) -> List<Finding> {
@@ -69,9 +82,15 @@ fn Inspector.examine(edit self, backups_folder: io.Folder, date: Str) -> List<Fi
     states[file.name] = State.file(@read(snapshot, file)) catch e { blocked_by(e) }
   }
 
-  for path, _ in record {
+  for path, contents in record {
     if not states.has(path) {
       states[path] = absence(snapshot, path) catch e { blocked_by(e) }
+    }
+
+    if states.get(path) is some(:file(found))
+        and found.contents == contents
+        and not found.is_shared {
+      _ = @intact.get_or_insert((path, found.stat), Intact { date, path, found })
     }
   }
 
@@ -85,8 +104,10 @@ fn Inspector.read(edit self, snapshot: io.Folder, entry: io.Entry) -> Found {
   contents = fingerprint.of_file(file)
   if file.stat() != entry.stat { fail file.error(:changed) }
 
+  metadata = file_details.metadata_of(file)
+  access = Access { mode: metadata.mode, user: metadata.user, group: metadata.group }
   is_shared = @work_ids.has(findings.id_of(entry.stat))
-  found = Found { stat: entry.stat, contents, is_shared }
+  found = Found { stat: entry.stat, contents, access, is_shared }
   @seen[entry.stat] = found
   found
 }

@@ -1,0 +1,96 @@
+// Decides what each span should hold, and which spans should share a file. It touches no disk.
+import io
+import ./findings { Access, FileId, Finding, Intact, Span }
+import ./fingerprint { Fingerprint }
+import ./folders { Place, in_snapshot }
+import ./hunt { Source }
+
+// A replacement is either one more link to a sound file of another date, or a fresh copy.
+pub type Origin = sound_file(Place, io.Stat) | copied(Source)
+
+// Steps whose replacements are equal get links to the same file. `number` tells copies apart.
+pub data Replacement { contents: Fingerprint, number: Size, origin: Origin }
+
+// A span that has no replacement is left as it is.
+pub data Step { span: Span, replacement: Replacement? }
+
+pub fn make(spans: [Span], intact: [Intact], sources: Map<Fingerprint, Source>) -> List<Step> {
+  var links = Links.new(spans, intact), steps = List<Step>()
+
+  // A missing file has no permissions of its own, so it goes last, and joins one that has.
+  for span in spans.sorted_by(span => span.finding.state is :missing) {
+    replacement: Replacement? = if new_contents(span, sources) is some((contents, source)) {
+      (number, origin) = links.choose(span.finding, contents, source)
+      Replacement { contents, number, origin }
+    } else {
+      none
+    }
+
+    steps.push(Step { span, replacement })
+  }
+
+  steps.sorted_by(step => (step.span.finding.path[..], step.span.dates[0][..]))
+}
+
+// Returns what the span's new file should hold and where that is, or none if it gets no new file.
+fn new_contents(span: Span, sources: Map<Fingerprint, Source>) -> (Fingerprint, Source)? {
+  if span.finding.wanted() is some(recorded) and sources.get(recorded) is some(source) {
+    return (recorded, source)
+  }
+
+  // Even if its true contents are lost, it must stop changing with the working folder.
+  found = try span.finding.found()
+  if not found.is_shared { return none }
+  (found.contents, :whole(in_snapshot(span.dates[0], span.finding.path)))
+}
+
+// A file that dates can share. `access` is none if it stands in for a missing one.
+data Candidate { number: Size, origin: Origin, access: Access? }
+
+type Links {
+  by_path: Map<(Text, Fingerprint), List<Candidate>> = Map(),
+  by_old_file: Map<(FileId, Fingerprint), Candidate> = Map(),
+  count: Size = 0,
+}
+
+fn Links.new(spans: [Span], intact: [Intact]) -> Links {
+  var links = Links {}
+  paths = Set.of(spans.map(span => span.finding.path))
+  for file in intact {
+    if not paths.has(file.path) { continue }
+    origin = Origin.sound_file(in_snapshot(file.date, file.path), file.found.stat)
+    candidate = links.new_candidate(origin, file.found.access)
+    links.by_path.get_or_insert((file.path, file.found.contents), []).push(candidate)
+  }
+
+  links
+}
+
+// Names that shared a file go on sharing one if they need the same contents, even across a rename.
+// Otherwise a name only joins the same path at another date, and only if their permissions agree.
+fn Links.choose(
+  edit self,
+  finding: Finding,
+  contents: Fingerprint,
+  source: Source,
+) -> (Size, Origin) {
+  old_file = finding.found().map(found => (findings.id_of(found.stat), contents))
+  access = finding.found()?.access
+  chosen = @existing(finding, contents) else @new_candidate(:copied(source), access)
+
+  if old_file is some(key) { @by_old_file[key] = chosen }
+  @by_path.get_or_insert((finding.path, contents), []).push_unique(chosen)
+  (chosen.number, chosen.origin)
+}
+
+fn Links.existing(self, finding: Finding, contents: Fingerprint) -> Candidate? {
+  same_path = @by_path.get((finding.path, contents))
+  found = finding.found() else return (try same_path).first()
+  if @by_old_file.get((findings.id_of(found.stat), contents)) is some(earlier) { return earlier }
+  (try same_path).first_where(candidate => candidate.access == found.access)
+}
+
+fn Links.new_candidate(edit self, take origin: Origin, access: Access?) -> Candidate {
+  @count += 1
+  Candidate { number: @count, origin, access }
+}
