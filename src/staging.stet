@@ -1,0 +1,127 @@
+// Changes names in snapshots. A new file is first made and verified in a hidden folder beside them,
+// and then takes each of its names in one step. Nothing here writes to a file that a snapshot has.
+import file_details
+import io
+import ./copies
+import ./drafts
+import ./findings { Finding, Span }
+import ./fingerprint { Fingerprint }
+import ./folders { Folders, Place, in_snapshot }
+import ./plan { Replacement }
+
+const folder = ".unleak"
+
+// A file that was read back, and had these contents and this Stat.
+pub type Staged { name: Text, stat: io.Stat, pub readonly contents: Fingerprint }
+
+// Makes the replacement for a span, with the permissions of the span's file.
+pub fn stage(folders: Folders, span: Span, replacement: Replacement) -> Staged {
+  backups = folders.backups
+  if not backups.exists(folder) { backups.make_folders(folder, mode: 0o700) }
+
+  name = "{folder}/new-{replacement.number}"
+  backups.remove(name, durable: false)
+  {
+    match replacement.origin {
+      :sound_file(place, stat) => {
+        file_details.make_hard_link_in(backups, place.path, name)
+        expect_unchanged(backups, name, stat)
+      }
+      :copied(:whole(place) | :beginning(place)) =>
+        copy_from(folders, place, name, span, replacement.contents)
+      :copied(:nothing) => create(backups, name, span).sync()
+    }
+
+    stat = copies.verify(backups, name, replacement.contents)
+    Staged { name, stat, contents: replacement.contents }
+  } catch e {
+    backups.remove(name, durable: false)  // On a full disk, smaller files may still fit.
+    fail e
+  }
+}
+
+fn copy_from(folders: Folders, place: Place, name: Str, span: Span, contents: Fingerprint) {
+  source = folders.open(place)
+  file = create(folders.backups, name, span)
+  if span.finding.state is :missing {
+    // If the source's group can't be kept, the narrower permissions are right.
+    _ = file_details.copy_permissions(source, file)
+  }
+
+  copies.fill(file, source, contents)
+
+  // With the time of the edit, rsync could take this file for the edited one at the next backup.
+  file_details.set_metadata(file, modified: source.stat().modified)
+}
+
+fn create(backups: io.Folder, name: Str, span: Span) -> io.File {
+  if span.finding.state is :missing { return backups.create_new(name, replacing: none) }
+  backups.create_new(name, replacing: in_snapshot(span.dates[0], span.finding.path).path)
+}
+
+// Gives a staged file the finding's name at this date, unless that name has changed since it was
+// read. Call `release` afterward, even after a failure. The change is durable after `clear`.
+pub fn put(backups: io.Folder, staged: Staged, date: Str, finding: Finding) {
+  name = in_snapshot(date, finding.path).path
+  slot = slot_for(finding)
+  expect_unchanged(backups, staged.name, staged.stat)
+  file_details.make_hard_link_in(backups, staged.name, slot)
+
+  found = finding.found() else {
+    copies.make_parents(backups, name)
+    return backups.rename_new(slot, name, durable: false)
+  }
+
+  // A swap leaves the old file in the slot, so even an edit that comes after this check survives.
+  expect_unchanged(backups, name, found.stat)
+  if backups.is_open_for_writing(name) == true { fail backups.error(name, :busy) }
+  if not backups.swap(slot, name, durable: false) { backups.rename(slot, name, durable: false) }
+}
+
+fn expect_unchanged(backups: io.Folder, name: Str, stat: io.Stat) {
+  if backups.stat(name) != stat { fail backups.error(name, :changed) }
+}
+
+// A slot is named for the contents that are safe to drop from it, so a later run knows them too.
+fn slot_of(contents: Fingerprint) -> Text { "{folder}/old-{contents.hex()}" }
+
+fn slot_for(finding: Finding) -> Text {
+  if finding.found() is some(found) { slot_of(found.contents) } else { "{folder}/new-link" }
+}
+
+// Drops the file that `put` displaced. Returns the name of a draft, if it had been edited again.
+pub fn release(backups: io.Folder, work: Path, finding: Finding) -> Text? {
+  empty_slot(backups, work, slot_for(finding), finding.path)
+}
+
+fn empty_slot(backups: io.Folder, work: Path, slot: Str, path: Str) -> Text? {
+  metadata = try file_details.metadata_in(backups, slot)
+  var draft: Text? = none
+  if metadata.kind is :file and metadata.links == 1 {
+    if backups.is_open_for_writing(slot) == true { fail backups.error(slot, :busy) }
+    file = backups.open(slot)
+    contents = fingerprint.of_file(file)
+    if slot_of(contents) != slot { draft = drafts.save(work, path, file, contents) }
+  }
+
+  backups.remove(slot, durable: false)
+  draft
+}
+
+// Makes the changes of this run or an interrupted one durable, and removes the hidden folder.
+// Returns the names of any drafts that it had to save first.
+pub fn clear(backups: io.Folder, work: Path) -> List<Text> {
+  if not backups.exists(folder) { return [] }
+  backups.sync_tree()
+
+  var saved = List<Text>()
+  for name in backups.list_names(folder) {
+    if not name.starts_with("old-") { continue }
+    if empty_slot(backups, work, "{folder}/{name}", "interrupted repair") is some(draft) {
+      saved.push(draft)
+    }
+  }
+
+  backups.remove_tree(folder)
+  saved
+}

@@ -1,0 +1,85 @@
+import system { FakeDisk }
+import unix { FakeProcess }
+import ./findings { Access, Found }
+
+const true_text = fingerprint.of_bytes("true")
+
+fn disk_with_edit() -> FakeDisk {
+  var disk = FakeDisk.new()
+  disk.write_file("backups/d1/one", "edit")
+  disk.write_file("work/grown", "true story")
+  disk
+}
+
+with Fs, Disk, FileInfo, FileControl = disk_with_edit(), Process = FakeProcess.new()
+
+fn backups() -> io.Folder { io.Folder.open_to_edit("backups") }
+
+fn read_finding() -> Finding {
+  found = Found {
+    stat: backups().open("d1/one").stat(),
+    contents: fingerprint.of_bytes("edit"),
+    access: Access { mode: 0o644, user: 0, group: 0 },
+    is_shared: false,
+  }
+
+  Finding { path: "one", recorded: true_text, state: :file(found) }
+}
+
+fn stage_for(finding: Finding) -> Staged {
+  origin = plan.Origin.copied(:beginning(Place { root: :work, path: "grown" }))
+  stage(
+    Folders { backups: backups(), work: io.Folder.open_to_read("work"), spares: [] },
+    Span { finding, dates: ["d1"] },
+    Replacement { contents: true_text, number: 1, origin },
+  )
+}
+
+test "a name gets the new file with its old permissions, whether or not the disk can swap" {
+  Fs.supports_swaps = each(true, false)
+  file_details.chmod("backups/d1/one", 0o440)
+  finding = read_finding()
+  put(backups(), stage_for(finding), "d1", finding)
+  expect release(backups(), "work", finding) is none
+  expect clear(backups(), "work").is_empty()
+
+  expect io.read_text("backups/d1/one") == "true"
+  expect file_details.metadata_in(backups(), "d1/one")
+    is some(unix.Metadata { mode: 0o440, links: 1, .. })
+  expect backups().list_names() == ["d1"]
+}
+
+test "a source that has changed since the hunt is refused" {
+  io.save("work/grown", each("tRue story", "tru"))
+  expect stage_for(read_finding()) fails io.Error { reason: :changed, .. }
+}
+
+test "a name that has changed since it was read is left alone" {
+  finding = read_finding()
+  staged = stage_for(finding)
+  io.open_to_write("backups/d1/one").add(" again")
+  expect put(backups(), staged, "d1", finding) fails io.Error { reason: :changed, .. }
+  expect release(backups(), "work", finding) is none
+  expect io.read_text("backups/d1/one") == "edit again"
+}
+
+test "a file that an editor has open is left alone" {
+  finding = read_finding()
+  _editor = io.open_to_write("backups/d1/one")
+  expect put(backups(), stage_for(finding), "d1", finding) fails io.Error { reason: :busy, .. }
+}
+
+test "a last-moment edit becomes a draft, even if the run is then killed" {
+  finding = read_finding()
+  put(backups(), stage_for(finding), "d1", finding)
+  backups().open_to_write(slot_for(finding)).add(" again")
+
+  is_killed = each(false, true)
+  draft = if is_killed {
+    clear(backups(), "work")[0]
+  } else {
+    release(backups(), "work", finding) else ""
+  }
+
+  expect io.Folder.open_to_read(".").read_text(draft) == "edit again"
+}
