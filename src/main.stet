@@ -5,9 +5,11 @@ import printf
 import system
 import ./backups
 import ./folders { Folders }
-import ./hunt
+import ./hunt { Hunt }
+import ./plan
 import ./report
 import ./survey
+import ./verdicts { DateVerdict }
 
 // Repairs hard-linked snapshots that were changed by writing through a shared file.
 type Command =
@@ -40,10 +42,17 @@ fn record(backups_path: Path, date: Str) -> u8 {
 fn check(backups_path: Path, options: Options) -> u8 {
   folders = open_folders(io.Folder.open_to_read(backups_path), backups_path, options)
   _lock = folders.backups.lock(shared: true)
-  found = survey.run(folders)
-  print(report.of_check(folders, found.spans, hunt.run(folders, found)))
-  print(found.snapshots.map(report.summary))
-  if found.snapshots.all(snapshot => snapshot.health == :checked([])) { 0 } else { 1 }
+  damage = survey.run(folders)
+  search = hunt.run(folders, damage)
+  steps = plan.make(damage.spans, damage.intact, search.sources)
+  print(report.of_check(folders, steps))
+  conclude(search, verdicts.before_repair(damage.snapshots, steps))
+}
+
+fn conclude(search: Hunt, dates: [DateVerdict]) -> u8 {
+  print(report.of_hunt(search))
+  print(dates.map(report.of_date))
+  verdicts.exit_code(dates)
 }
 
 fn open_folders(take backups_folder: io.Folder, backups_path: Path, options: Options) -> Folders {

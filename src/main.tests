@@ -55,8 +55,8 @@ test "check finds the dates that an edit leaked into" with scenarios {
       "one.txt, d2 to d3 (2 dates): edited",
       "  its true contents weren't found",
       "d1: sound",
-      "d2: damaged: one.txt",
-      "d3: damaged: one.txt",
+      "d2: can't be repaired: one.txt",
+      "d3: can't be repaired: one.txt",
     ])
   })
 }
@@ -78,11 +78,12 @@ test "check tells missing, blocked, unrecorded and shared files apart" with scen
       "c, d1: not in the record",
       "c/c, d1: can't be read: c isn't a folder",
       "d, d1: shared with the working folder",
+      "  can be separated from the working folder",
       "e, d1: can't be read: access is denied",
       "f, d1: can't be read: access is denied",
       "f/f, d1: can't be read: access is denied",
       "couldn't search backups/d1/e: access is denied",
-      "d1: damaged: a, b, c/c, d, e, f/f, f",
+      "d1: can't be repaired: b, c/c, e, f, f/f",
     ])
   })
 }
@@ -159,7 +160,7 @@ test "the search goes on past what it can't read, and says so" with scenarios {
       "  can be restored from drive/c",
       "couldn't search drive/a: access is denied",
       "couldn't search drive/b: access is denied",
-      "d1: damaged: one.txt",
+      "d1: can be repaired",
     ])
     expect run_command("check backups --work work --spare unplugged")
       == refusal("unplugged: no such file or folder")

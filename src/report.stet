@@ -1,28 +1,43 @@
 // The lines that a check or a repair prints.
 import ./findings { Finding, Span }
 import ./folders { Folders }
-import ./hunt { Hunt, Source }
-import ./survey { Snapshot }
+import ./hunt { Hunt }
+import ./plan { Origin, Step }
+import ./verdicts { DateVerdict }
 
-pub fn of_check(folders: Folders, spans: [Span], search: Hunt) -> List<Text> {
+// The spans above the summary name every path, so a date's own line needs only a few.
+const paths_per_date = 5
+
+pub fn of_check(folders: Folders, steps: [Step]) -> List<Text> {
   var lines = List<Text>()
-  for span in spans {
-    lines.push(heading(span))
-    wanted = span.finding.wanted() else continue
-    lines.push(match search.sources.get(wanted) {
-      some(source) => "  can be restored {origin(folders, source)}"
-      none => "  its true contents weren't found"
-    })
+  for step in steps {
+    lines.push(heading(step.span))
+    if is_lost(step) { lines.push("  its true contents weren't found") }
+    if remedy(folders, step) is some(text) { lines.push("  can be {text}") }
   }
 
-  lines + search.unsearched.map(failure => "couldn't search {failure}")
+  lines
 }
 
-fn origin(folders: Folders, source: Source) -> Text {
-  match source {
-    :whole(place) => "from {folders.name_of(place)}"
-    :beginning(place) => "from the beginning of {folders.name_of(place)}"
-    :nothing => "as an empty file"
+fn is_lost(step: Step) -> Bool {
+  step.span.finding.wanted() is some(wanted) and step.replacement?.contents != wanted
+}
+
+fn remedy(folders: Folders, step: Step) -> Text? {
+  replacement = try step.replacement
+  if step.span.finding.wanted() != replacement.contents {
+    return "separated from the working folder"
+  }
+
+  "restored {origin(folders, replacement.origin)}"
+}
+
+fn origin(folders: Folders, from: Origin) -> Text {
+  match from {
+    :sound_file(place, _) => "by linking to {folders.name_of(place)}"
+    :copied(:whole(place)) => "from {folders.name_of(place)}"
+    :copied(:beginning(place)) => "from the beginning of {folders.name_of(place)}"
+    :copied(:nothing) => "as an empty file"
   }
 }
 
@@ -51,10 +66,21 @@ fn trouble(finding: Finding) -> Text {
   }
 }
 
-pub fn summary(snapshot: Snapshot) -> Text {
-  match snapshot.health {
-    :checked(wrong) if wrong.is_empty() => "{snapshot.date}: sound"
-    :checked(wrong) => "{snapshot.date}: damaged: {wrong.join(", ")}"
-    :unchecked(reason) => "{snapshot.date}: can't be checked: {reason}"
+pub fn of_hunt(search: Hunt) -> List<Text> {
+  search.unsearched.map(failure => "couldn't search {failure}")
+}
+
+pub fn of_date(each: DateVerdict) -> Text {
+  match each.verdict {
+    :sound => "{each.date}: sound"
+    :repairable => "{each.date}: can be repaired"
+    :repaired => "{each.date}: repaired"
+    :unrepairable(paths) => "{each.date}: can't be repaired: {first_paths(paths)}"
+    :unchecked(reason) => "{each.date}: can't be checked: {reason}"
   }
+}
+
+fn first_paths(paths: [Text]) -> Text {
+  named = paths.first_items(paths_per_date).join(", ")
+  if paths.size > paths_per_date { "{named} and {paths.size - paths_per_date} more" } else { named }
 }

@@ -1,0 +1,44 @@
+// What a check or a repair says of each date.
+import ./plan { Step }
+import ./survey { Snapshot }
+
+pub type Verdict =
+  | sound
+  | repairable
+  | repaired
+  | unrepairable(paths: List<Text>)
+  | unchecked(reason: Text)
+
+pub data DateVerdict { date: Text, verdict: Verdict }
+
+pub fn exit_code(dates: [DateVerdict]) -> u8 {
+  if dates.all(each => each.verdict is :sound | :repaired) { 0 } else { 1 }
+}
+
+// Says what would come of these steps.
+pub fn before_repair(snapshots: [Snapshot], steps: [Step]) -> List<DateVerdict> {
+  var lost = Map<Text, List<Text>>()
+  for step in steps {
+    if not leaves_damage(step) { continue }
+    for date in step.span.dates { lost.get_or_insert(date, []).push(step.span.finding.path) }
+  }
+
+  snapshots.map(snapshot => {
+    verdict: Verdict = match snapshot.health {
+      :unchecked(reason) => :unchecked(reason)
+      :checked(wrong) if wrong.is_empty() => :sound
+      :checked(_) => if lost.get(snapshot.date) is some(paths) {
+        :unrepairable(paths)
+      } else {
+        :repairable
+      }
+    }
+
+    DateVerdict { date: snapshot.date, verdict }
+  })
+}
+
+fn leaves_damage(step: Step) -> Bool {
+  replacement = step.replacement else return step.span.finding.is_wrong()
+  step.span.finding.recorded is some(recorded) and replacement.contents != recorded
+}
