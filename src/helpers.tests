@@ -46,6 +46,21 @@ pub fn text_of(path: Str) -> Text? {
   main_host().run_function(() => if here().exists(path) { here().read_text(path) } else { none })
 }
 
+pub fn inode_of(path: Str) -> Int? { main_host().run_function(() => here().stat(path)?.inode) }
+
+// The texts of all the drafts, in order.
+pub fn draft_texts() -> List<Text> {
+  main_host().run_function(() => {
+    if not here().exists("work/recovered-drafts") { return [] }
+    drafts = here().subfolder("work/recovered-drafts")
+    drafts
+      .walk(enter: _ => true)
+      .filter(entry => entry.stat.kind is :file and not entry.name.starts_with("."))
+      .map(entry => drafts.read_text(entry.name))
+      .sorted()
+  })
+}
+
 pub fn record(dates: [Str]) {
   for date in dates { expect run_command("record backups {date}").exit_code == 0 }
 }

@@ -4,10 +4,13 @@ import io
 import printf
 import system
 import ./backups
+import ./drafts
 import ./folders { Folders }
 import ./hunt { Hunt }
 import ./plan
+import ./repair
 import ./report
+import ./staging
 import ./survey
 import ./verdicts { DateVerdict }
 
@@ -15,6 +18,7 @@ import ./verdicts { DateVerdict }
 type Command =
   | record(backups: cli.File, date: Text)  // record the sizes and checksums of a new snapshot
   | check(backups: cli.File, Options)      // say what's wrong, and change nothing
+  | repair(backups: cli.File, Options)     // save stray edits as drafts, and restore each date
 
 data Options {
   work: cli.File,         // the working folder
@@ -49,6 +53,21 @@ fn check(backups_path: Path, options: Options) -> u8 {
   conclude(search, verdicts.before_repair(damage.snapshots, steps))
 }
 
+fn repair_all(backups_path: Path, options: Options) -> u8 {
+  folders = open_folders(io.Folder.open_to_edit(backups_path), backups_path, options)
+  work = options.work.path()
+  _lock = folders.backups.lock()
+  print(report.of_late_drafts(staging.clear(folders.backups, work)))
+
+  damage = survey.run(folders)
+  search = hunt.run(folders, damage)
+  steps = plan.make(damage.spans, damage.intact, search.sources)
+  print(report.of_repair(folders, steps, repair.run(folders, work, steps)))
+  print(report.of_late_drafts(staging.clear(folders.backups, work)))
+
+  conclude(search, verdicts.after_repair(damage.snapshots, survey.run(folders).snapshots))
+}
+
 fn conclude(search: Hunt, dates: [DateVerdict]) -> u8 {
   print(report.of_hunt(search))
   print(dates.map(report.of_date))
@@ -58,6 +77,11 @@ fn conclude(search: Hunt, dates: [DateVerdict]) -> u8 {
 fn open_folders(take backups_folder: io.Folder, backups_path: Path, options: Options) -> Folders {
   if io.is_within(options.work.path(), backups_path) {
     fail Refusal { message: "the working folder can't be inside the backups" }
+  }
+
+  drafts_path = drafts.folder_path(options.work.path())
+  if io.is_within(drafts_path, backups_path) or io.is_within(backups_path, drafts_path) {
+    fail Refusal { message: "the folder for drafts has to be apart from the backups" }
   }
 
   if backups.dates(backups_folder).is_empty() {
@@ -79,6 +103,7 @@ fn run(command: Command) -> u8 {
   match command {
     :record(folder, date) => record(folder.path(), date.trim_suffix("/"))
     :check(folder, options) => check(folder.path(), options)
+    :repair(folder, options) => repair_all(folder.path(), options)
   }
 }
 

@@ -3,6 +3,7 @@ import ./findings { Finding, Span }
 import ./folders { Folders }
 import ./hunt { Hunt }
 import ./plan { Origin, Step }
+import ./repair { Outcome }
 import ./verdicts { DateVerdict }
 
 // The spans above the summary name every path, so a date's own line needs only a few.
@@ -17,6 +18,29 @@ pub fn of_check(folders: Folders, steps: [Step]) -> List<Text> {
   }
 
   lines
+}
+
+pub fn of_repair(folders: Folders, steps: [Step], outcome: Outcome) -> List<Text> {
+  var lines = List<Text>()
+  for index, step in steps {
+    lines.push(heading(step.span))
+    if step.span.finding.stray_edit() is some(edited) and outcome.drafts.get(edited) is some(name) {
+      lines.push("  the edit is saved as {name}")
+    }
+
+    if is_lost(step) { lines.push("  its true contents weren't found") }
+    if outcome.mishaps.failures.get(index) is some(failures) {
+      for failure in failures { lines.push("  {failure}") }
+    } else if remedy(folders, step) is some(text) {
+      lines.push("  {text}")
+    }
+  }
+
+  lines + of_late_drafts(outcome.mishaps.late_drafts)
+}
+
+pub fn of_late_drafts(names: [Text]) -> List<Text> {
+  names.map(name => "an edit that was made during a repair is saved as {name}")
 }
 
 fn is_lost(step: Step) -> Bool {

@@ -1,6 +1,6 @@
 // What a check or a repair says of each date.
 import ./plan { Step }
-import ./survey { Snapshot }
+import ./survey { Health, Snapshot }
 
 pub type Verdict =
   | sound
@@ -41,4 +41,21 @@ pub fn before_repair(snapshots: [Snapshot], steps: [Step]) -> List<DateVerdict> 
 fn leaves_damage(step: Step) -> Bool {
   replacement = step.replacement else return step.span.finding.is_wrong()
   step.span.finding.recorded is some(recorded) and replacement.contents != recorded
+}
+
+// Goes by a second reading of the snapshots, and not by what the repair believes it did.
+pub fn after_repair(earlier: [Snapshot], later: [Snapshot]) -> List<DateVerdict> {
+  were_sound = Set.of(earlier.filter(each => each.health == :checked([])).map(each => each.date))
+  later.map(snapshot => DateVerdict {
+    date: snapshot.date,
+    verdict: judge(snapshot.health, were_sound.has(snapshot.date)),
+  })
+}
+
+fn judge(health: Health, was_sound: Bool) -> Verdict {
+  match health {
+    :unchecked(reason) => :unchecked(reason)
+    :checked(wrong) if not wrong.is_empty() => :unrepairable(wrong)
+    :checked(_) => if was_sound { :sound } else { :repaired }
+  }
 }

@@ -1,0 +1,106 @@
+// Carries out a plan. A step that fails is noted, and doesn't stop the others.
+import io
+import ./drafts
+import ./findings { Finding }
+import ./fingerprint { Fingerprint }
+import ./folders { Folders, in_snapshot }
+import ./plan { Replacement, Step }
+import ./staging { Staged }
+
+// What went wrong at each step, by its position, and the drafts of edits made during the repair.
+pub data Mishaps { failures: Map<Int, List<Text>> = Map(), late_drafts: List<Text> = [] }
+
+// `drafts` has the name of the draft that holds each stray edit.
+pub data Outcome { drafts: Map<Fingerprint, Text>, mishaps: Mishaps }
+
+fn Mishaps.note(edit self, step: Int, take failure: Text) {
+  @failures.get_or_insert(step, []).push(failure)
+}
+
+// Every new file is made before any link is replaced, since one span's source may be the beginning
+// of the very file that another span is about to lose.
+pub fn run(folders: Folders, work: Path, steps: [Step]) -> Outcome {
+  var mishaps = Mishaps {}
+  saved = save_drafts(folders, work, steps, edit mishaps)
+  staged = stage_all(folders, steps, edit mishaps)
+
+  for index, step in steps {
+    finding = step.span.finding
+    replacement = step.replacement else continue
+    file = staged.get(replacement) else continue
+    if finding.stray_edit() is some(edited) and not saved.has(edited) { continue }
+
+    for date in step.span.dates {
+      relink(folders.backups, work, file, date, finding, edit mishaps.late_drafts) catch e {
+        mishaps.note(index, "couldn't replace it at {date}: {explain(e)}")
+      }
+    }
+  }
+
+  Outcome { drafts: saved, mishaps }
+}
+
+fn save_drafts(
+  folders: Folders,
+  work: Path,
+  steps: [Step],
+  edit mishaps: Mishaps,
+) -> Map<Fingerprint, Text> {
+  var saved = Map<Fingerprint, Text>()
+  for index, step in steps {
+    edited = step.span.finding.stray_edit() else continue
+    if saved.has(edited) { continue }
+    path = step.span.finding.path
+    name = drafts.save(
+      work,
+      path,
+      folders.open(in_snapshot(step.span.dates[0], path)),
+      edited,
+    ) catch e {
+      mishaps.note(index, "couldn't save the edit: {e.unquoted()}")
+      continue
+    }
+
+    saved[edited] = name
+  }
+
+  saved
+}
+
+fn stage_all(folders: Folders, steps: [Step], edit mishaps: Mishaps) -> Map<Replacement, Staged> {
+  var staged = Map<Replacement, Staged>()
+
+  // A file takes its permissions from the first span that it's made for, so missing ones go last.
+  for is_missing in [false, true] {
+    for index, step in steps {
+      replacement = step.replacement else continue
+      if (step.span.finding.state is :missing) != is_missing or staged.has(replacement) { continue }
+      file = staging.stage(folders, step.span, replacement) catch e {
+        mishaps.note(index, "couldn't make a verified copy: {e.unquoted()}")
+        continue
+      }
+
+      staged[replacement] = file
+    }
+  }
+
+  staged
+}
+
+fn relink(
+  backups: io.Folder,
+  work: Path,
+  file: Staged,
+  date: Str,
+  finding: Finding,
+  edit late_drafts: List<Text>,
+) {
+  var failure: io.Error? = none
+  staging.put(backups, file, date, finding) catch e { failure = e }
+  if staging.release(backups, work, finding) is some(draft) { late_drafts.push(draft) }
+  if failure is some(e) { fail e }
+}
+
+fn explain(failure: io.Error) -> Text {
+  if failure.reason is :busy { "a program has it open for writing" } else { "{failure.reason}" }
+}
