@@ -11,6 +11,7 @@ const max_extension_bytes = 20
 // A draft has this name until it's whole.
 const unfinished = ".unfinished"
 
+// The limits in package.stet have this name too, and allow no other change to the working folder.
 pub fn folder_path(work: Path) -> Path { "{work}/recovered-drafts" }
 
 // Saves a copy of `edited`, which has to have these contents, as a draft of `path`, and returns the
@@ -27,7 +28,7 @@ pub fn save(work: Path, path: Str, edited: io.File, contents: Fingerprint) -> Te
     if has_contents(drafts, name, contents) {
       drafts.sync(name)
       drafts.sync(if name.cut_last('/') is (parent, some(_)) { parent } else { "" })
-      return drafts.name_of(name)
+      return io.Folder.open_to_read(work).name_of("recovered-drafts/{name}")
     }
 
     attempt += 1

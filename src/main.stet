@@ -22,7 +22,7 @@ type Command =
 
 data Options {
   work: cli.File,         // the working folder
-  spare: List<cli.File>,  // another folder or drive to search, which can be repeated
+  spare: List<cli.File>,  // another folder or drive to search
 }
 
 Command is cli.Cli

@@ -301,3 +301,15 @@ test "drafts never go into the backups" with scenarios {
     expect run_repair() == refusal("the folder for drafts has to be apart from the backups")
   })
 }
+
+test "a slash after a folder's name makes no difference" with scenarios {
+  with_tool(() => {
+    back_up("one", "true", ["d1"])
+    helpers.record(["d1"])
+    write("backups/d1/one", "true story")
+    expect run_command("repair backups/ --work work/").stdout.lines()[1..3] == [
+      "  the edit is saved as work/recovered-drafts/one {label("true story")}",
+      "  restored from the beginning of backups/d1/one",
+    ]
+  })
+}
