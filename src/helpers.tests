@@ -75,3 +75,16 @@ pub fn back_up(path: Str, text: Str, dates: [Str]) {
 pub fn printed(exit_code: Int, lines: [Str]) -> CommandResult {
   CommandResult { exit_code, stdout: "{lines.join("\n")}\n" }
 }
+
+pub data FileState { text: Text, inode: Int }
+
+// Every regular file on the machine, by its path.
+pub fn all_files() -> Map<Text, FileState> {
+  main_host().run_function(() => {
+    files = here().walk(enter: _ => true).filter(entry => entry.stat.kind is :file)
+    Map.of(
+      files,
+      file => (file.name, FileState { text: here().read_text(file.name), inode: file.stat.inode }),
+    )
+  })
+}

@@ -1,0 +1,169 @@
+// Plays a generated history of backups and accidents, and compares a repair with what the spec's
+// words say should come of it. The model compares texts, and calls none of the program's code.
+import server/scenarios { run_command }
+import ./helpers { FileState, all_files, draft_texts, link, make_folder, remove, text_of, write }
+import ./main as program
+
+table Name | path: Str {
+  one      | "one.txt"
+  two      | "book/two.txt"
+}
+
+// Some of these begin with others, and some have the same size.
+table Wording | text: Str {
+  empty       | ""
+  short       | "a"
+  longer      | "ab"
+  rival       | "ba"
+  long        | "abc"
+}
+
+type Date = Int where 0 <= it <= 3
+
+type Event =
+  | write_in_place(Name, Wording)
+  | save_as_new_file(Name, Wording)
+  | back_up_linking_to_work
+  | back_up_linking_to_last_date
+  | edit_backup(Date, Name, Wording)
+  | delete_from_backup(Date, Name)
+  | link_backup_into_work(Date, Name, to: Name)
+  | copy_to_spare(Wording)
+
+type History = List<Event> where it.size <= 12
+
+// `truths` has what each file of each snapshot held when it was recorded.
+data World { dates: List<Text> = [], truths: Map<Text, Text> = Map() }
+
+fn World.path_of(self, date: Date, name: Name) -> Text {
+  "backups/{@dates[date % @dates.size]}/{name.path}"
+}
+
+fn World.back_up(edit self, links_to_work: Bool) {
+  date = "d{@dates.size.zero_pad(2)}"
+  for name in Name.all {
+    (from, to) = ("work/{name.path}", "backups/{date}/{name.path}")
+    text = text_of(from) else panic("the working folder always has both files")
+    last = "backups/{@dates.last() else "none"}/{name.path}"
+    if links_to_work {
+      link(from, to)
+    } else if text_of(last) == text {
+      link(last, to)
+    } else {
+      write(to, text)
+    }
+
+    @truths[to] = text
+  }
+
+  helpers.record([date])
+  @dates.push(date)
+}
+
+fn World.play(edit self, event: Event) {
+  match event {
+    :write_in_place(name, wording) => write("work/{name.path}", wording.text)
+    :save_as_new_file(name, wording) => {
+      remove("work/{name.path}")
+      write("work/{name.path}", wording.text)
+    }
+    :back_up_linking_to_work => @back_up(true)
+    :back_up_linking_to_last_date => @back_up(false)
+    :edit_backup(date, name, wording) => write(@path_of(date, name), wording.text)
+    :delete_from_backup(date, name) => remove(@path_of(date, name))
+    :link_backup_into_work(date, name, to) => if text_of(@path_of(date, name)) is not none {
+      remove("work/{to.path}")
+      link(@path_of(date, name), "work/{to.path}")
+    }
+    :copy_to_spare(wording) => write("spare/{wording.name}", wording.text)
+  }
+}
+
+fn can_be_found(truth: Str, files: Map<Text, FileState>) -> Bool {
+  files.any((path, file) => not path.ends_with(".sums") and file.text.starts_with(truth))
+}
+
+fn is_linked_to_work(path: Str, files: Map<Text, FileState>) -> Bool {
+  files.any((other, file) => other.starts_with("work/") and file.inode == files.get(path)?.inode)
+}
+
+fn World.expected_line(self, date: Str, files: Map<Text, FileState>, mended: Str) -> Text {
+  var lost = List<Str>(), is_sound = true
+  for name in ["book/two.txt", "one.txt"] {
+    path = "backups/{date}/{name}"
+    truth = @truths.get(path) else panic("every date has both files")
+    if files.get(path)?.text != truth or is_linked_to_work(path, files) { is_sound = false }
+    if not can_be_found(truth, files) { lost.push(name) }
+  }
+
+  if not lost.is_empty() { return "{date}: can't be repaired: {lost.join(", ")}" }
+  if is_sound { "{date}: sound" } else { "{date}: {mended}" }
+}
+
+fn World.expect_run(self, command: Str, files: Map<Text, FileState>, mended: Str) {
+  expected = @dates.map(date => @expected_line(date, files, mended))
+  run = run_command("{command} backups --work work --spare spare")
+  expect run.stdout.lines().last_items(@dates.size).map(line => Text(line)) == expected
+
+  is_well = expected.all(line => line.ends_with(": sound") or line.ends_with(": repaired"))
+  expect run.exit_code == if is_well { 0 } else { 1 }
+}
+
+fn World.expect_repaired(self, before: Map<Text, FileState>, after: Map<Text, FileState>) {
+  var edits = Set<Text>()
+  for path, truth in @truths {
+    had = before.get(path)?.text
+    if had is some(text) and text != truth { edits.add(text) }
+    expect after.get(path)?.text == if can_be_found(truth, before) { some(truth) } else { had }
+    expect not is_linked_to_work(path, after)
+    if had == truth and not is_linked_to_work(path, before) {
+      expect after.get(path) == before.get(path)
+    }
+
+    // Names that shared a file and still hold the same text take no more room than they did.
+    for other, _ in @truths {
+      if had is none or before.get(other)?.inode != before.get(path)?.inode { continue }
+      is_untouched = [path, other].any(each => after.get(each) == before.get(each))
+      if not is_untouched and after.get(other)?.text == after.get(path)?.text {
+        expect after.get(other) == after.get(path)
+      }
+    }
+  }
+
+  expect draft_texts() == edits.keys().sorted()
+  expect @other_files(after) == @other_files(before)
+}
+
+fn World.other_files(self, files: Map<Text, FileState>) -> Map<Text, FileState> {
+  var others = copy files
+  others.retain(
+    (path, _) => not @truths.has(path) and not path.starts_with("work/recovered-drafts/")
+  )
+  others
+}
+
+test "a repair does what the spec says, after any history" (
+  first: (Wording, Wording),
+  history: History,
+) with scenarios {
+  set_time_limit(120s)
+  scenarios.run(program.main, autostart: false, () => {
+    var world = World {}
+    make_folder("spare")
+    write("work/{Name.one.path}", first.0.text)
+    write("work/{Name.two.path}", first.1.text)
+    for _ in 0..2 { world.back_up(links_to_work: false) }
+    for event in history { world.play(event) }
+
+    before = all_files()
+    world.expect_run("check", before, "can be repaired")
+    expect all_files() == before
+
+    world.expect_run("repair", before, "repaired")
+    after = all_files()
+    world.expect_repaired(before, after)
+
+    world.expect_run("repair", after, "repaired")
+    expect all_files() == after
+  })
+}
