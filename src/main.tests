@@ -313,3 +313,16 @@ test "a slash after a folder's name makes no difference" with scenarios {
     ]
   })
 }
+
+test "the same edit in two files gives two drafts, and a second run adds none" with scenarios {
+  with_tool(() => {
+    back_up("a", "", ["d1"])
+    back_up("b", "lost", ["d1"])
+    helpers.record(["d1"])
+    for name in ["a", "b"] { write("backups/d1/{name}", "edit") }
+    for _ in 0..2 {
+      expect run_repair().exit_code == 1
+      expect draft_texts() == ["edit", "edit"]
+    }
+  })
+}

@@ -110,10 +110,10 @@ fn World.expect_run(self, command: Str, files: Map<Text, FileState>, mended: Str
 }
 
 fn World.expect_repaired(self, before: Map<Text, FileState>, after: Map<Text, FileState>) {
-  var edits = Set<Text>()
+  var edits = Set<(Text, Text)>()
   for path, truth in @truths {
     had = before.get(path)?.text
-    if had is some(text) and text != truth { edits.add(text) }
+    if had is some(text) and text != truth { edits.add((path["backups/d00/".size..], text)) }
     expect after.get(path)?.text == if can_be_found(truth, before) { some(truth) } else { had }
     expect not is_linked_to_work(path, after)
     if had == truth and not is_linked_to_work(path, before) {
@@ -130,7 +130,7 @@ fn World.expect_repaired(self, before: Map<Text, FileState>, after: Map<Text, Fi
     }
   }
 
-  expect draft_texts() == edits.keys().sorted()
+  expect draft_texts() == edits.map(((_, text)) => text).sorted()
   expect @other_files(after) == @other_files(before)
 }
 

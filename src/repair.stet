@@ -10,8 +10,10 @@ import ./staging { Staged }
 // What went wrong at each step, by its position, and the drafts of edits made during the repair.
 pub data Mishaps { failures: Map<Int, List<Text>> = Map(), late_drafts: List<Text> = [] }
 
-// `drafts` has the name of the draft that holds each stray edit.
-pub data Outcome { drafts: Map<Fingerprint, Text>, mishaps: Mishaps }
+// The name of the draft that holds each stray edit, by the edited file's path and contents.
+pub type SavedEdits = Map<(Text, Fingerprint), Text>
+
+pub data Outcome { drafts: SavedEdits, mishaps: Mishaps }
 
 fn Mishaps.note(edit self, step: Int, take failure: Text) {
   @failures.get_or_insert(step, []).push(failure)
@@ -28,7 +30,7 @@ pub fn run(folders: Folders, work: Path, steps: [Step]) -> Outcome {
     finding = step.span.finding
     replacement = step.replacement else continue
     file = staged.get(replacement) else continue
-    if finding.stray_edit() is some(edited) and not saved.has(edited) { continue }
+    if finding.stray_edit() is some(edited) and not saved.has((finding.path, edited)) { continue }
 
     for date in step.span.dates {
       relink(folders.backups, work, file, date, finding, edit mishaps.late_drafts) catch e {
@@ -40,17 +42,12 @@ pub fn run(folders: Folders, work: Path, steps: [Step]) -> Outcome {
   Outcome { drafts: saved, mishaps }
 }
 
-fn save_drafts(
-  folders: Folders,
-  work: Path,
-  steps: [Step],
-  edit mishaps: Mishaps,
-) -> Map<Fingerprint, Text> {
-  var saved = Map<Fingerprint, Text>()
+fn save_drafts(folders: Folders, work: Path, steps: [Step], edit mishaps: Mishaps) -> SavedEdits {
+  var saved = SavedEdits()
   for index, step in steps {
     edited = step.span.finding.stray_edit() else continue
-    if saved.has(edited) { continue }
     path = step.span.finding.path
+    if saved.has((path, edited)) { continue }
     name = drafts.save(
       work,
       path,
@@ -61,7 +58,7 @@ fn save_drafts(
       continue
     }
 
-    saved[edited] = name
+    saved[(path, edited)] = name
   }
 
   saved

@@ -24,7 +24,9 @@ pub fn of_repair(folders: Folders, steps: [Step], outcome: Outcome) -> List<Text
   var lines = List<Text>()
   for index, step in steps {
     lines.push(heading(step.span))
-    if step.span.finding.stray_edit() is some(edited) and outcome.drafts.get(edited) is some(name) {
+    finding = step.span.finding
+    if finding.stray_edit() is some(edited)
+        and outcome.drafts.get((finding.path, edited)) is some(name) {
       lines.push("  the edit is saved as {name}")
     }
 
