@@ -32,6 +32,8 @@ pub fn stage(folders: Folders, span: Span, replacement: Replacement) -> Staged {
       :copied(:nothing) => create(backups, name, span).sync()
     }
 
+    // If a power cut left a slot as this file's only name, it would be taken for an edit.
+    backups.sync(folder)
     stat = copies.verify(backups, name, replacement.contents)
     Staged { name, stat, contents: replacement.contents }
   } catch e {
@@ -111,7 +113,11 @@ fn empty_slot(backups: io.Folder, work: Path, slot: Str, path: Str) -> Text? {
 // Makes the changes of this run or an interrupted one durable, and removes the hidden folder.
 // Returns the names of any drafts that it had to save first.
 pub fn clear(backups: io.Folder, work: Path) -> List<Text> {
-  if not backups.exists(folder) { return [] }
+  if not backups.exists(folder) {
+    backups.sync()  // The run that removed it may have stopped before that was durable.
+    return []
+  }
+
   backups.sync_tree()
 
   var saved = List<Text>()
@@ -122,6 +128,7 @@ pub fn clear(backups: io.Folder, work: Path) -> List<Text> {
     }
   }
 
+  backups.sync(folder)  // The slots have to go first, for the same reason as in `stage`.
   backups.remove_tree(folder)
   saved
 }

@@ -1,0 +1,99 @@
+// Interrupts a repair, or races it, at each of its file operations.
+import sim
+import server/scenarios { check_concurrent, power_loss, run_command }
+import ./helpers { all_files, back_up, draft_texts, link, remove, text_of, write }
+import ./main as program
+
+const repair = "repair backups --work work"
+
+// `leaked` is what the name holds before the repair.
+table Name | path: Str             | truth: Str  | leaked: Str? {
+  first    | "backups/d1/one"      | "Once"      | "Once upon a time"
+  second   | "backups/d2/one"      | "Once upon" | "Once upon a time"
+  third    | "backups/d3/one"      | "Once upon" | "Once upon a time"
+  shared   | "backups/d1/notes"    | "plot"      | "plot"
+  deleted  | "backups/d3/book/two" | "End"       | none
+}
+
+// The edited file is the only source of two versions, and no name outside the snapshots keeps it.
+fn with_leak(scene: fn()) {
+  scenarios.run(program.main, autostart: false, () => {
+    back_up("one", "Once", ["d1"])
+    back_up("notes", "plot", ["d1"])
+    link("backups/d1/notes", "work/notes")
+    helpers.record(["d1"])
+
+    write("backups/d1/one", "Once upon")
+    for date in ["d2", "d3"] { link("backups/d1/one", "backups/{date}/one") }
+    back_up("book/two", "End", ["d2", "d3"])
+    helpers.record(["d2", "d3"])
+
+    write("backups/d1/one", "Once upon a time")
+    remove("backups/d3/book")
+    scene()
+  })
+}
+
+fn expect_no_harm() {
+  for name in Name.all {
+    expect text_of(name.path) == name.truth or text_of(name.path) == name.leaked
+  }
+
+  if [Name.first, Name.second, Name.third].any(name => text_of(name.path) == name.truth) {
+    expect draft_texts().has("Once upon a time")
+  }
+}
+
+fn expect_repaired() {
+  for name in Name.all { expect text_of(name.path) == name.truth }
+  expect draft_texts() == ["Once upon a time"]
+
+  files = all_files()
+  expect files.get(Name.second.path) == files.get(Name.third.path)
+  expect files.get(Name.shared.path) != files.get("work/notes")
+  expect not files.any((path, _) => path.contains("/."))
+}
+
+test "whatever fails, no text is lost, and another run finishes the repair" with scenarios {
+  set_time_limit(120s)
+  with_leak(() => {
+    exit_code = simulate(() => run_command(repair).exit_code)
+    expect_no_harm()
+
+    if exit_code != 0 { expect run_command(repair).exit_code == 0 }
+    power_loss()
+    expect_repaired()
+  })
+}
+
+test "two commands at once act as if one ran after the other" with scenarios {
+  set_time_limit(120s)
+  second = each(repair, "check backups --work work")
+  with_leak(() => check_concurrent(repair, second))
+}
+
+const more_operations_than_a_repair_has = 700
+
+test "an edit that's made at any moment of a repair isn't lost" with scenarios {
+  set_time_limit(120s)
+  operation = each(1..=more_operations_than_a_repair_has)
+  replaces_file = each(false, true)
+  with_leak(() => {
+    (_, edit_made) = sim.pause_at_file_operation(
+      operation,
+      1m,
+      () => run_command(repair),
+      _ => {
+        if replaces_file { remove(Name.third.path) }
+        write(Name.third.path, "Once upon a dream")
+      },
+    )
+
+    if operation == more_operations_than_a_repair_has { expect edit_made is none }
+    if edit_made is none { return }
+
+    expect run_command(repair).exit_code == 0
+    for name in Name.all { expect text_of(name.path) == name.truth }
+    expect draft_texts().has("Once upon a dream")
+  })
+}
