@@ -1,0 +1,26 @@
+#!/bin/sh
+# Repairs a hundred dates of 500 files that are all linked to the working folder, one date that
+# has lost every file, and a recording of 200 MB that grew.
+set -eu
+
+mkdir -p work/book backups
+seq 1 200000 | split -l 400 -a 3 - work/book/chapter-
+yes 'She said yes.' | head -c 200000000 > work/audiobook
+cp -a work truth
+
+cp -al work backups/100
+"$PROGRAM" record backups 100 > /dev/null
+for date in $(seq 101 199); do
+  cp -al work "backups/$date"
+  cp backups/100.sums "backups/$date.sums"
+done
+
+for file in work/audiobook work/book/chapter-a?a; do echo 'A stray line.' >> "$file"; done
+rm -r backups/150/book
+
+"$PROGRAM" repair backups --work work > out
+test "$(grep -c ': repaired$' out)" = 100
+for date in 100 150 199; do diff -r truth "backups/$date"; done
+test "$(find backups/*/ -type f -printf '%i\n' | sort -u | wc -l)" = 501
+test "$(find work -type f -links +1 | wc -l)" = 0
+test "$(find work/recovered-drafts -type f | wc -l)" = 21
