@@ -13,6 +13,8 @@ pub fn fill(to: io.File, from: io.File, contents: Fingerprint) {
 // Reads a file back, and fails with `changed` unless it has these contents. Returns its Stat from
 // before the read, so that any later write makes a difference to it.
 pub fn verify(folder: io.Folder, name: Str, contents: Fingerprint) -> io.Stat {
+  claim if succeeds { last fingerprint.of_file returned contents }
+
   file = folder.open(name)
   stat = file.stat()
   if fingerprint.of_file(file) != contents { fail file.error(:changed) }

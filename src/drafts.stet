@@ -17,6 +17,8 @@ pub fn folder_path(work: Path) -> Path { "{work}/recovered-drafts" }
 // Saves a copy of `edited`, which has to have these contents, as a draft of `path`, and returns the
 // draft's name. It replaces nothing, and reuses a draft that an earlier run made.
 pub fn save(work: Path, path: Str, edited: io.File, contents: Fingerprint) -> Text {
+  claim if succeeds { last fingerprint.of_file returned contents }
+
   drafts = open(work)
   _lock = drafts.lock()
   copies.make_parents(drafts, path)

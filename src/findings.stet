@@ -46,6 +46,19 @@ pub fn Finding.is_wrong(self) -> Bool {
 
 // Returns the names that are wrong or unrecorded. A name that `states` doesn't have is missing.
 pub fn compare(record: Record, states: Map<Text, State>) -> List<Finding> {
+  // Each recorded file is as recorded and apart from the working folder, or is found to be wrong.
+  claim every path, contents in record {
+    (states.get(path) is some(:file(found)) and found.contents == contents and not found.is_shared)
+      or any finding in result { finding.path == path and finding.is_wrong() }
+  }
+
+  // A file that's shared with the working folder is found to be wrong, even if it isn't recorded.
+  claim every path, state in states {
+    if state is :file(found) and found.is_shared {
+      any finding in result { finding.path == path and finding.is_wrong() }
+    }
+  }
+
   var findings = List<Finding>()
   for path, contents in record {
     finding = Finding { path, recorded: contents, state: states.get(path) else :missing }

@@ -28,6 +28,22 @@ data Options {
 Command is cli.Cli
 Options is cli.Cli { work as "--work FOLDER", spare as "--spare FOLDER" }
 
+// These are all the ways in which the program changes files. Of them, only `staging.put` changes a
+// snapshot, and only `repair.run`, whose claims say when it may, calls that.
+claim never uses files except [
+  files.read,
+  io.Folder.open_to_edit,
+  io.Folder.lock,
+  backups.record,
+  drafts.save,
+  staging.stage,
+  staging.put,
+  staging.release,
+  staging.clear,
+]
+
+claim never uses staging.put except [repair.run]
+
 // A reason not to start at all.
 data Refusal { message: Text }
 
@@ -44,6 +60,8 @@ fn record(backups_path: Path, date: Str) -> u8 {
 }
 
 fn check(backups_path: Path, options: Options) -> u8 {
+  claim never uses files except [files.read, io.Folder.lock]
+
   folders = open_folders(io.Folder.open_to_read(backups_path), backups_path, options)
   _lock = folders.backups.lock(shared: true)
   damage = survey.run(folders)

@@ -12,7 +12,15 @@ pub type Origin = sound_file(Place, io.Stat) | copied(Source)
 pub data Replacement { contents: Fingerprint, number: Size, origin: Origin }
 
 // A span that has no replacement is left as it is.
-pub data Step { span: Span, replacement: Replacement? }
+pub type Step { pub readonly span: Span, pub readonly replacement: Replacement? }
+  claim if @replacement is some(file) { may_hold(@span.finding, file.contents) }
+  claim if @span.finding.state is :file(found) and found.is_shared { @replacement is not none }
+
+// A name either gets the contents that its date recorded, or keeps those that it has.
+pub spec fn may_hold(finding: Finding, contents: Fingerprint) -> Bool {
+  finding.recorded == some(contents)
+    or (finding.state is :file(found) and found.contents == contents)
+}
 
 pub fn make(spans: [Span], intact: [Intact], sources: Map<Fingerprint, Source>) -> List<Step> {
   var links = Links.new(spans, intact), steps = List<Step>()

@@ -19,9 +19,22 @@ fn Mishaps.note(edit self, step: Int, take failure: Text) {
   @failures.get_or_insert(step, []).push(failure)
 }
 
+spec fn is_saved(path: Text, contents: Fingerprint) -> Bool {
+  drafts.save(path: path, contents: contents) returned _
+}
+
 // Every new file is made before any link is replaced, since one span's source may be the beginning
 // of the very file that another span is about to lose.
 pub fn run(folders: Folders, work: Path, steps: [Step]) -> Outcome {
+  claim before staging.put(_, file, _, finding) { plan.may_hold(finding, file.contents) }
+
+  // Text that's about to be replaced by other text is in a draft.
+  claim before staging.put(_, file, _, finding) {
+    if finding.state is :file(found) and found.contents != file.contents {
+      is_saved(finding.path, found.contents)
+    }
+  }
+
   var mishaps = Mishaps {}
   saved = save_drafts(folders, work, steps, edit mishaps)
   staged = stage_all(folders, steps, edit mishaps)
@@ -43,6 +56,8 @@ pub fn run(folders: Folders, work: Path, steps: [Step]) -> Outcome {
 }
 
 fn save_drafts(folders: Folders, work: Path, steps: [Step], edit mishaps: Mishaps) -> SavedEdits {
+  claim every (path, contents), _ in result { is_saved(path, contents) }
+
   var saved = SavedEdits()
   for index, step in steps {
     edited = step.span.finding.stray_edit() else continue
@@ -65,6 +80,8 @@ fn save_drafts(folders: Folders, work: Path, steps: [Step], edit mishaps: Mishap
 }
 
 fn stage_all(folders: Folders, steps: [Step], edit mishaps: Mishaps) -> Map<Replacement, Staged> {
+  claim every replacement, file in result { file.contents == replacement.contents }
+
   var staged = Map<Replacement, Staged>()
 
   // A file takes its permissions from the first span that it's made for, so missing ones go last.

@@ -16,6 +16,11 @@ pub type Staged { name: Text, stat: io.Stat, pub readonly contents: Fingerprint 
 
 // Makes the replacement for a span, with the permissions of the span's file.
 pub fn stage(folders: Folders, span: Span, replacement: Replacement) -> Staged {
+  claim if succeeds {
+    result.contents == replacement.contents
+      and copies.verify(name: result.name, contents: result.contents) returned result.stat
+  }
+
   backups = folders.backups
   if not backups.exists(folder) { backups.make_folders(folder, mode: 0o700) }
 

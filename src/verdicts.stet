@@ -15,8 +15,19 @@ pub fn exit_code(dates: [DateVerdict]) -> u8 {
   if dates.all(each => each.verdict is :sound | :repaired) { 0 } else { 1 }
 }
 
+// Every date has a verdict, which is a good one just if nothing was found wrong there.
+spec fn covers(dates: [DateVerdict], snapshots: [Snapshot]) -> Bool {
+  dates.size == snapshots.size and every i in 0..dates.size {
+    dates[i].date == snapshots[i].date
+      and (dates[i].verdict is :sound | :repaired)
+        == (snapshots[i].health is :checked(wrong) and wrong.is_empty())
+  }
+}
+
 // Says what would come of these steps.
 pub fn before_repair(snapshots: [Snapshot], steps: [Step]) -> List<DateVerdict> {
+  claim covers(result, snapshots)
+
   var lost = Map<Text, List<Text>>()
   for step in steps {
     if not leaves_damage(step) { continue }
@@ -45,6 +56,8 @@ fn leaves_damage(step: Step) -> Bool {
 
 // Goes by a second reading of the snapshots, and not by what the repair believes it did.
 pub fn after_repair(earlier: [Snapshot], later: [Snapshot]) -> List<DateVerdict> {
+  claim covers(result, later)
+
   were_sound = Set.of(earlier.filter(each => each.health == :checked([])).map(each => each.date))
   later.map(snapshot => DateVerdict {
     date: snapshot.date,
