@@ -12,7 +12,20 @@ fn is_snapshot(entry: io.Entry) -> Bool {
   entry.stat.kind is :folder and not entry.name.starts_with(".") and entry.name != "lost+found"
 }
 
-pub fn record_name(date: Str) -> Text { "{date}.sums" }
+const record_suffix = ".sums"
+
+pub fn record_name(date: Str) -> Text { "{date}{record_suffix}" }
+
+// Like `dates`, but a date that has only its record left is included, so that it can be named.
+pub fn known_dates(backups: io.Folder) -> List<Text> {
+  var known = Set.of(dates(backups))
+  for entry in backups.list() {
+    if entry.stat.kind is not :file or entry.name.starts_with(".") { continue }
+    if entry.name.strip_suffix(record_suffix) is some(date) { known.add(date) }
+  }
+
+  known.keys().sorted()
+}
 
 // Records what a snapshot holds now, and returns the number of files. It never replaces a record,
 // since that would make an edit look like the date's true contents.

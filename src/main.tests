@@ -326,3 +326,14 @@ test "the same edit in two files gives two drafts, and a second run adds none" w
     }
   })
 }
+
+test "a snapshot that has vanished is named, and isn't brought back" with scenarios {
+  with_tool(() => {
+    back_up("one", "true", ["d1", "d2"])
+    helpers.record(["d1", "d2"])
+    remove("backups/d1")
+    expect run_repair()
+      == printed(1, ["d1: can't be checked: backups/d1: no such file or folder", "d2: sound"])
+    expect inode_of("backups/d1") is none
+  })
+}

@@ -35,7 +35,7 @@ pub fn run(folders: Folders) -> Survey {
   var inspector = Inspector { work_ids: Set.of(work_files.map(file => findings.id_of(file.stat))) }
   var snapshots = List<Snapshot>(), spans = SpanBuilder.new()
 
-  for date in backups.dates(folders.backups) {
+  for date in backups.known_dates(folders.backups) {
     date_findings = inspector.examine(folders.backups, date) catch e {
       reason = match e {
         io.Error(failure) => failure.unquoted()
