@@ -1,7 +1,7 @@
 // Makes new files and folders, for drafts and for snapshots.
 import file_details
 import io
-import unix { Metadata }
+import unix
 import ./fingerprint { Fingerprint }
 
 // Copies the beginning of `from` that should be `contents`, and syncs it.
@@ -23,19 +23,20 @@ pub fn verify(folder: io.Folder, name: Str, contents: Fingerprint) -> io.Stat {
 
 // Makes the missing folders above `path`, and syncs the names of them all.
 pub fn make_parents(folder: io.Folder, path: Str) {
-  (parent, some(_)) = path.cut_last('/') else return
-  make_parents(folder, parent)
-  is_new = not folder.exists(parent)
-  folder.make_folders(parent)
-  if is_new {
-    above = folder.with_parent(parent, (above, _) => file_details.metadata_of(above))
-    give_to_owner(folder.subfolder(parent), above)
+  for at, byte in path.bytes {
+    if byte != '/' { continue }
+    is_new = not folder.exists(path[..at])
+    folder.make_folders(path[..at])
+    if is_new {
+      folder.with_parent(path[..at], (above, name) => give_to_owner(above.subfolder(name), above))
+    }
   }
 }
 
 // A run under sudo would otherwise leave files and folders that only root can change.
-pub fn give_to_owner(created: any file_details.Opened, above: Metadata) {
+pub fn give_to_owner(created: any file_details.Opened, above: io.Folder) {
   if Process.user() == 0 {
-    file_details.set_metadata(created, user: above.user, group: above.group)
+    owner = file_details.metadata_of(above)
+    file_details.set_metadata(created, user: owner.user, group: owner.group)
   }
 }

@@ -1,5 +1,4 @@
 // Saves stray edits as new files in the working folder.
-import file_details
 import io
 import ./copies
 import ./fingerprint { Fingerprint }
@@ -42,9 +41,7 @@ fn open(work: Path) -> io.Folder {
   is_new = not io.exists(folder_path(work))
   if is_new { io.make_private_folders(folder_path(work)) }
   drafts = io.Folder.open_or_create(folder_path(work))
-  if is_new {
-    copies.give_to_owner(drafts, file_details.metadata_of(io.Folder.open_to_read(work)))
-  }
+  if is_new { copies.give_to_owner(drafts, io.Folder.open_to_read(work)) }
 
   drafts
 }
@@ -53,7 +50,7 @@ fn write(drafts: io.Folder, name: Str, edited: io.File, contents: Fingerprint) {
   drafts.remove(unfinished, durable: false)
   draft = drafts.create_new(unfinished, replacing: none)
   {
-    copies.give_to_owner(draft, file_details.metadata_of(drafts))
+    copies.give_to_owner(draft, drafts)
     copies.fill(draft, edited, contents)
     _ = copies.verify(drafts, unfinished, contents)
     drafts.rename_new(unfinished, name)

@@ -62,8 +62,13 @@ fn copy_from(folders: Folders, place: Place, name: Str, span: Span, contents: Fi
 }
 
 fn create(backups: io.Folder, name: Str, span: Span) -> io.File {
-  if span.finding.state is :missing { return backups.create_new(name, replacing: none) }
-  backups.create_new(name, replacing: in_snapshot(span.dates[0], span.finding.path).path)
+  if span.finding.state is not :missing {
+    return backups.create_new(name, replacing: in_snapshot(span.dates[0], span.finding.path).path)
+  }
+
+  file = backups.create_new(name, replacing: none)
+  copies.give_to_owner(file, backups.subfolder(span.dates[0]))
+  file
 }
 
 // Gives a staged file the finding's name at this date, unless that name has changed since it was

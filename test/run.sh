@@ -26,6 +26,8 @@ mkdir -p work/book backups stick
 echo 'It was a dark night.' > work/book/one.txt
 echo 'He smouldered.' > work/book/two.txt
 echo 'Plot.' > "work/$odd_name"
+mkdir -p work/ideas/later
+: > work/ideas/later/empty
 mkfifo work/pipe
 chmod 640 work/book/one.txt
 if [ "$(id -u)" = 0 ]; then chown -R 1234:5678 work; fi
@@ -44,6 +46,7 @@ expect_equal "$(head -n 1 backups/2026-03-01.sums)" \
 echo 'And stormy.' >> backups/2026-03-01/book/one.txt
 echo 'He sulked.' > backups/2026-03-01/book/two.txt
 echo 'Twist.' >> "backups/2026-03-01/$odd_name"
+rm -r backups/2026-03-01/ideas backups/2026-03-02/ideas
 
 expect_exit 1 check backups --work work
 expect_line "2026-03-02: can't be repaired: book/two.txt"
@@ -66,7 +69,7 @@ expect_equal "$(ls -A backups | grep -c '^\.' || true)" 0
 cmp work/book/one.txt work/recovered-drafts/book/one\ *.txt
 cmp work/book/two.txt work/recovered-drafts/book/two\ *.txt
 cmp "work/$odd_name" "work/recovered-drafts/$odd_name"*
-expect_equal "$(find work/recovered-drafts -printf '%U:%G\n' | sort -u)" "$owner"
+expect_equal "$(find work/recovered-drafts backups/*/ -printf '%U:%G\n' | sort -u)" "$owner"
 
 echo 'The end.' >> work/book/one.txt
 expect_exit 0 check backups --work work
