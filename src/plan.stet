@@ -23,6 +23,8 @@ pub spec fn may_hold(finding: Finding, contents: Fingerprint) -> Bool {
 }
 
 pub fn make(spans: [Span], intact: [Intact], sources: Map<Fingerprint, Source>) -> List<Step> {
+  claim every span in spans { any step in result { step.span == span } }
+
   var links = Links.new(spans, intact), steps = List<Step>()
 
   // A missing file has no permissions of its own, so it goes last, and joins one that has.
