@@ -8,6 +8,9 @@
 - **Is a snapshot that's only partly repaired a "repaired snapshot"?** It's named as one that can't
   be repaired, but it's still separated from the working folder, and so is one that was never
   damaged. A file whose true contents are lost or unrecorded keeps its bytes when it's separated.
+- **Does a symbolic link count as sharing a file?** Only hard links to regular files do. Symbolic
+  links are never followed, recorded or replaced, so a shortcut from the working folder into a
+  snapshot goes unnoticed, and still leads there after a repair.
 
 ## Rules that must always hold
 
@@ -17,7 +20,33 @@
    that match that date's recorded size and checksum.
 3. **I'm told about every date that's still wrong.** No date is called sound or repaired unless all
    its recorded files match.
-4. **Writing in my working folder can't change a repaired snapshot.** They share no file.
+4. **Writing to my working files can't change a repaired snapshot.** They share no hard link.
 5. **Nothing else of mine is touched.** The working folder only gains drafts, spare drives and
    records are only read, and a check changes nothing.
 6. **An interrupted repair does no harm,** and running it again finishes the job.
+
+## Other rules
+
+- Each folder directly in the backups is a snapshot, unless it's hidden or is lost+found. Dates are
+  in the order of their names.
+- A snapshot with no readable record is named and searched, but never changed. A record with no
+  snapshot is named too. Either makes the exit code 1.
+- `record` never replaces a record.
+- A recorded file that's missing is restored. If a folder or a symbolic link has its name, that stays,
+  and the date can't be repaired.
+- A file that isn't in the record is reported and kept, and its date can still be sound.
+- A file that's open for writing, or that changes during the repair, keeps its links until a later
+  run. If it changes just as it's replaced, that edit gets a draft too.
+- Every stray edit gets a draft, even if its dates can't be repaired. A draft is a copy, and never
+  replaces a file. The folder for drafts is private when it's first made.
+- Names that shared a file and need the same contents go on sharing one. A restored name also joins
+  a sound file at the same path in another date, if their permissions agree.
+- A copy has the permissions of the file that it replaces, or of its source if that's missing, and
+  its source's modification time. A folder gets the time of the repair if a name in it changes, and
+  the usual permissions if it has to be made again.
+- Under root, drafts and new folders belong to the owner of the folder that they're in.
+- The backups may be inside the working folder, but not the other way round.
+- A run stops if a spare is missing, or if part of the working folder can't be listed. It reports
+  what it can't read in a spare, and goes on.
+- A repair or a `record` waits for other runs on the same backups. A repair keeps its new files in
+  `BACKUPS/.unleak`, and needs room for all of them at once.
