@@ -23,7 +23,9 @@ pub spec fn may_hold(finding: Finding, contents: Fingerprint) -> Bool {
 }
 
 pub fn make(spans: [Span], intact: [Intact], sources: Map<Fingerprint, Source>) -> List<Step> {
-  claim every span in spans { any step in result { step.span == span } }
+  claim every span in spans {
+    any step in result { step.span == span }
+  }
 
   var links = Links.new(spans, intact), steps = List<Step>()
 
