@@ -128,7 +128,7 @@ pub fn clear(backups: io.Folder, work: Path) -> List<Text> {
     return []
   }
 
-  backups.sync_tree()
+  backups.sync_tree() catch io.Error { reason: :denied, .. } { sync_readable(backups) }
 
   var saved = List<Text>()
   for name in backups.list_names(folder) {
@@ -141,4 +141,21 @@ pub fn clear(backups: io.Folder, work: Path) -> List<Text> {
   backups.sync(folder)  // The slots have to go first, for the same reason as in `stage`.
   backups.remove_tree(folder)
   saved
+}
+
+// On some disks `sync_tree` opens each file, and stops at one that belongs to someone else. A
+// repair changes nothing that it can't read, so this leaves those out.
+fn sync_readable(backups: io.Folder) {
+  entries = backups.walk(enter: _ => true, on_failure: (_, e) => ignore_denied(e))
+  for entry in entries {
+    if entry.stat.kind is :file | :folder {
+      backups.sync(entry.name) catch e { ignore_denied(e) }
+    }
+  }
+
+  backups.sync()
+}
+
+fn ignore_denied(failure: io.Error) {
+  if failure.reason is not :denied { fail failure }
 }

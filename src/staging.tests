@@ -83,3 +83,19 @@ test "a last-moment edit becomes a draft, even if the run is then killed" {
 
   expect io.Folder.open_to_read(".").read_text(draft) == "edit again"
 }
+
+const fuse = 0x65735546
+
+test "a file that she may not read doesn't keep a repair from being durable" {
+  Fs.file_system = fuse  // It can't be synced all at once.
+  Fs.write_file("backups/d1/private/diary", "")
+  io.sync_tree(".")
+  Fs.denied = ["backups/d1/private/diary"]
+  finding = read_finding()
+  put(backups(), stage_for(finding), "d1", finding)
+  expect clear(backups(), "work").is_empty()
+
+  Disk.restart(each(0..10))
+  expect io.read_text("backups/d1/one") == "true"
+  expect backups().list_names() == ["d1"]
+}

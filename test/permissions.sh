@@ -1,0 +1,68 @@
+#!/bin/sh
+# Tries the built program on a real disk, with no more rights to files than an ordinary user has.
+set -eu
+. "$(dirname "$0")/helpers.sh"
+
+# Root stays root, but the program runs without the capabilities that override permissions.
+if [ "$(id -u)" = 0 ]; then
+  export UNLEAK="$PROGRAM"
+  PROGRAM=$PWD/unprivileged
+  printf '#!/bin/sh\nexec setpriv --bounding-set=-all --inh-caps=-all "$UNLEAK" "$@"\n' > "$PROGRAM"
+  chmod +x "$PROGRAM"
+  "$PROGRAM" --help > /dev/null || { echo "can't drop capabilities" > "$SKIP_FILE"; exit 0; }
+fi
+
+# Only root can set up another user's file, so anyone else gets one of their own with no rights.
+forbid() {
+  if [ "$(id -u)" = 0 ]; then chmod go= "$@" && chown 1234 "$@"; else chmod 0 "$@"; fi
+}
+
+trap 'chmod -R u+rwX .' EXIT
+mkdir -p work/book backups/lost+found stick/private
+echo 'It was a dark night.' > work/book/one.txt
+echo 'He smouldered.' > work/two.txt
+chmod 600 work/two.txt
+cp -a work truth
+for date in d1 d2 d3; do
+  cp -al work "backups/$date"
+  expect_exit 0 record backups "$date"
+done
+
+echo 'And stormy.' >> work/book/one.txt
+echo 'He sulked.' > work/two.txt
+chmod 444 work/book/one.txt
+cp truth/two.txt stick/two.bak
+: > backups/d3/secret
+forbid backups/d3/secret stick/private
+
+# While no draft can be saved, no edit is replaced.
+chmod a-w work
+expect_exit 1 repair backups --work work --spare stick
+expect_line "  couldn't save the edit: work/recovered-drafts: access is denied"
+for date in d1 d2 d3; do diff -r -x secret work "backups/$date"; done
+chmod u+w work
+
+# A folder that can't be changed and a file that can't be read cost only their own dates.
+chmod a-w backups/d2/book
+expect_exit 1 repair backups --work work --spare stick
+expect_line "  couldn't replace it at d2: access is denied"
+expect_line "couldn't search stick/private: access is denied"
+expect_line 'd1: repaired'
+expect_line "d2: can't be repaired: book/one.txt"
+expect_line "d3: can't be repaired: secret"
+cmp work/book/one.txt backups/d2/book/one.txt
+
+chmod u+w backups/d2/book
+rm -f backups/d3/secret
+forbid backups/lost+found
+expect_exit 0 repair backups --work work
+for date in d1 d2 d3; do diff -r truth "backups/$date"; done
+expect_equal "$(stat -c %a backups/d2/book/one.txt backups/d2/two.txt | xargs)" '444 600'
+expect_equal "$({ inodes backups/d?; inodes work; } | sort | uniq -d)" ''
+expect_equal "$(ls -A backups | grep -c '^\.' || true)" 0
+
+# The drafts are hers to edit, and nobody else's to read.
+cmp work/book/one.txt work/recovered-drafts/book/one\ *.txt
+cmp work/two.txt work/recovered-drafts/two\ *.txt
+expect_equal "$(find work/recovered-drafts -type f -perm -u+w | wc -l)" 2
+expect_equal "$(stat -c %a work/recovered-drafts)" 700
