@@ -8,8 +8,10 @@ pub fn dates(backups: io.Folder) -> List<Text> {
   backups.list().filter(is_snapshot).map(entry => entry.name)
 }
 
-fn is_snapshot(entry: io.Entry) -> Bool {
-  entry.stat.kind is :folder and not entry.name.starts_with(".") and entry.name != "lost+found"
+fn is_snapshot(entry: io.Entry) -> Bool { entry.stat.kind is :folder and is_date(entry.name) }
+
+fn is_date(name: Str) -> Bool {
+  not name.is_empty() and not name.starts_with(".") and name != "lost+found"
 }
 
 const record_suffix = ".sums"
@@ -20,8 +22,8 @@ pub fn record_name(date: Str) -> Text { "{date}{record_suffix}" }
 pub fn known_dates(backups: io.Folder) -> List<Text> {
   var known = Set.of(dates(backups))
   for entry in backups.list() {
-    if entry.stat.kind is not :file or entry.name.starts_with(".") { continue }
-    if entry.name.strip_suffix(record_suffix) is some(date) { known.add(date) }
+    if entry.stat.kind is not :file { continue }
+    if entry.name.strip_suffix(record_suffix) is some(date) and is_date(date) { known.add(date) }
   }
 
   known.keys().sorted()

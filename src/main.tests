@@ -337,3 +337,15 @@ test "a snapshot that has vanished is named, and isn't brought back" with scenar
     expect inode_of("backups/d1") is none
   })
 }
+
+test "a hidden folder or lost+found is left alone, even if it has a record" with scenarios {
+  with_tool(() => {
+    back_up("one", "true", ["d1"])
+    helpers.record(["d1"])
+    name = each(".trash", "lost+found")
+    write("backups/{name}/one", "true story")
+    link("backups/d1.sums", "backups/{name}.sums")
+    expect run_repair() == printed(0, ["d1: sound"])
+    expect text_of("backups/{name}/one") == "true story"
+  })
+}
