@@ -7,8 +7,9 @@ import ./fingerprint { Fingerprint }
 const max_stem_bytes = 190
 const max_extension_bytes = 20
 
-// A draft has this name until it's whole.
-const unfinished = ".unfinished"
+// A draft has this name until it's whole. The drafts' folders are named after hers, so it has to be
+// one that she wouldn't choose.
+const unfinished = ".unleak-unfinished-draft"
 
 // The limits in package.stet have this name too, and allow no other change to the working folder.
 pub fn folder_path(work: Path) -> Path { "{work}/recovered-drafts" }

@@ -55,7 +55,7 @@ pub fn draft_texts() -> List<Text> {
     drafts = here().subfolder("work/recovered-drafts")
     drafts
       .walk(enter: _ => true)
-      .filter(entry => entry.stat.kind is :file and not entry.name.starts_with("."))
+      .filter(entry => entry.stat.kind is :file and not entry.name.starts_with(".unleak"))
       .map(entry => drafts.read_text(entry.name))
       .sorted()
   })

@@ -349,3 +349,14 @@ test "a hidden folder or lost+found is left alone, even if it has a record" with
     expect text_of("backups/{name}/one") == "true story"
   })
 }
+
+test "her own folder named .unfinished doesn't get in the way of drafts" with scenarios {
+  with_tool(() => {
+    for path in [".unfinished/sequel/one", "two"] { back_up(path, "true", ["d1"]) }
+    helpers.record(["d1"])
+    write("backups/d1/.unfinished/sequel/one", "true story")
+    write("backups/d1/two", "true love")
+    expect run_repair().exit_code == 0
+    expect draft_texts() == ["true love", "true story"]
+  })
+}
