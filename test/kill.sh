@@ -1,0 +1,76 @@
+#!/bin/sh
+# Kills a repair on a real disk at each system call that changes something, and then runs it again.
+set -eu
+. "$(dirname "$0")/helpers.sh"
+
+strace -o /dev/null true || { echo "needs strace, to time the kills" > "$SKIP_FILE"; exit 0; }
+
+# The edited file is the only source of two versions, and no name outside the snapshots keeps it.
+mkdir -p leaked/work leaked/backups/d1 leaked/backups/d2 leaked/backups/d3/book leaked/stick truth
+cd leaked
+printf 'Once' > backups/d1/one
+printf 'plot' > work/notes
+ln work/notes backups/d1/notes
+"$PROGRAM" record backups d1 > /dev/null
+cp -a backups/d1 ../truth
+printf ' upon' >> backups/d1/one
+printf 'End' | tee stick/two > backups/d3/book/two
+for date in d2 d3; do
+  ln backups/d1/one "backups/$date/one"
+  "$PROGRAM" record backups "$date" > /dev/null
+  cp -a "backups/$date" ../truth
+done
+printf ' a time' >> backups/d1/one
+rm -r backups/d3/book
+cd ..
+
+has_draft() { grep -qsxF 'Once upon a time' work/recovered-drafts/one\ *; }
+
+expect_no_harm() {
+  for name in d1/one d1/notes d2/one d3/one d3/book/two; do
+    if [ ! -e "backups/$name" ]; then
+      expect_equal "$name" d3/book/two
+    elif ! cmp -s "backups/$name" "../leaked/backups/$name"; then
+      cmp "backups/$name" "../truth/$name"
+      has_draft || { echo "$name was replaced before its draft was saved"; exit 1; }
+    fi
+  done
+
+  for name in work/notes stick/two backups/d1.sums backups/d2.sums backups/d3.sums; do
+    cmp "$name" "../leaked/$name"
+  done
+}
+
+expect_repaired() {
+  diff -r -x '*.sums' ../truth backups
+  has_draft
+  expect_equal "$(find work -type f | wc -l)" 2
+  expect_equal "$(inodes backups/d2/one)" "$(inodes backups/d3/one)"
+  expect_equal "$({ inodes backups; inodes work stick; } | sort | uniq -d)" ''
+}
+
+for call in mkdirat pwrite64 fsync linkat renameat2 unlinkat; do
+  for count in $(seq 1 200); do
+    echo "a kill at $call number $count"
+    rm -rf trial
+    cp -a leaked trial
+    cd trial
+    status=0
+    strace -f -o /dev/null -e "trace=$call" -e "inject=$call:signal=KILL:when=$count" \
+      "$PROGRAM" repair backups --work work --spare stick > out 2>&1 || status=$?
+    expect_no_harm
+    if [ "$status" != 0 ]; then
+      expect_equal "$status" 137
+      expect_exit 0 repair backups --work work --spare stick
+      expect_no_harm
+    fi
+
+    expect_repaired
+    cd ..
+    if [ "$status" = 0 ]; then break; fi
+  done
+
+  # The last run had no such call left to be killed at, and the first one did.
+  expect_equal "$status" 0
+  [ "$count" -gt 1 ] || { echo "no repair was killed at $call"; exit 1; }
+done
