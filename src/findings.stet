@@ -14,7 +14,17 @@ pub data Access { mode: Int, user: Int, group: Int }
 pub data Found { stat: io.Stat, contents: Fingerprint, access: Access, is_shared: Bool }
 
 // A file that's as this date recorded it, and that the working folder doesn't link to.
-pub data Intact { date: Text, path: Text, found: Found }
+// A repair may give it more names.
+pub type Intact { pub readonly date: Text, pub readonly path: Text, pub readonly found: Found }
+  claim not @found.is_shared
+
+pub fn Intact.of(date: Str, path: Str, recorded: Fingerprint, found: Found) -> Intact? {
+  if found.contents == recorded and not found.is_shared {
+    Intact { date, path, found }
+  } else {
+    none
+  }
+}
 
 // A name is blocked if it can't be read, or has something other than a regular file.
 pub type State = file(Found) | missing | blocked(reason: Text)

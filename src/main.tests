@@ -360,3 +360,16 @@ test "her own folder named .unfinished doesn't get in the way of drafts" with sc
     expect draft_texts() == ["true love", "true story"]
   })
 }
+
+test "a date is never restored by linking to a file that the working folder shares" with scenarios {
+  with_tool(() => {
+    back_up("one", "true", ["d1", "d2"])
+    helpers.record(["d1", "d2"])
+    link("backups/d1/one", "work/one")
+    remove("backups/d2/one")
+    expect run_repair().exit_code == 0
+
+    write("work/one", "a later edit")
+    expect text_of("backups/d1/one") == "true" and text_of("backups/d2/one") == "true"
+  })
+}

@@ -1,12 +1,11 @@
 // Decides what each span should hold, and which spans should share a file. It touches no disk.
-import io
 import ./findings { Access, FileId, Finding, Intact, Span }
 import ./fingerprint { Fingerprint }
-import ./folders { Place, in_snapshot }
+import ./folders { in_snapshot }
 import ./hunt { Source }
 
 // A replacement is either one more link to a sound file of another date, or a fresh copy.
-pub type Origin = sound_file(Place, io.Stat) | copied(Source)
+pub type Origin = sound_file(Intact) | copied(Source)
 
 // Steps whose replacements are equal get links to the same file. `number` tells copies apart.
 pub data Replacement { contents: Fingerprint, number: Size, origin: Origin }
@@ -70,8 +69,7 @@ fn Links.new(spans: [Span], intact: [Intact]) -> Links {
   paths = Set.of(spans.map(span => span.finding.path))
   for file in intact {
     if not paths.has(file.path) { continue }
-    origin = Origin.sound_file(in_snapshot(file.date, file.path), file.found.stat)
-    candidate = links.new_candidate(origin, file.found.access)
+    candidate = links.new_candidate(:sound_file(file), file.found.access)
     links.by_path.get_or_insert((file.path, file.found.contents), []).push(candidate)
   }
 

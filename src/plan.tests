@@ -1,5 +1,7 @@
+import io
 import system { FileTime }
 import ./findings { Found, State }
+import ./folders { Place }
 
 fn found(inode: Int, text: Str, is_shared: Bool = false, mode: Int = 0o644) -> Found {
   modified = FileTime.from_seconds(0)
@@ -42,7 +44,9 @@ test "one file is split by what each date recorded, and stays shared across a re
 }
 
 test "a span rejoins a sound date only under the same path and permissions" {
-  intact = [Intact { date: "0", path: "a", found: found(9, "old") }]
+  intact = [
+    Intact.of("0", "a", fingerprint.of_bytes("old"), found(9, "old")) else panic("it's intact"),
+  ]
   spans = [
     span("1", "a", "old", :missing),
     span("2", "a", "old", :file(found(1, "edit"))),

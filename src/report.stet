@@ -1,6 +1,6 @@
 // The lines that a check or a repair prints.
 import ./findings { Finding, Span }
-import ./folders { Folders }
+import ./folders { Folders, in_snapshot }
 import ./hunt { Hunt }
 import ./plan { Origin, Step }
 import ./repair { Outcome }
@@ -60,7 +60,7 @@ fn remedy(folders: Folders, step: Step) -> Text? {
 
 fn origin(folders: Folders, from: Origin) -> Text {
   match from {
-    :sound_file(place, _) => "by linking to {folders.name_of(place)}"
+    :sound_file(file) => "by linking to {folders.name_of(in_snapshot(file.date, file.path))}"
     :copied(:whole(place)) => "from {folders.name_of(place)}"
     :copied(:beginning(place)) => "from the beginning of {folders.name_of(place)}"
     :copied(:nothing) => "as an empty file"

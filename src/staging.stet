@@ -21,6 +21,15 @@ pub fn stage(folders: Folders, span: Span, replacement: Replacement) -> Staged {
       and copies.verify(name: result.name, contents: result.contents) returned result.stat
   }
 
+  // The working folder has no link to it, since it's a new file or one that was found to have none.
+  claim if succeeds {
+    match replacement.origin {
+      :sound_file(file) => result.stat == file.found.stat and not file.found.is_shared
+      :copied(_) => io.Folder.create_new(path: result.name) returned _
+        and file_details.make_hard_link_in never called
+    }
+  }
+
   backups = folders.backups
   if not backups.exists(folder) { backups.make_folders(folder, mode: 0o700) }
 
@@ -28,10 +37,8 @@ pub fn stage(folders: Folders, span: Span, replacement: Replacement) -> Staged {
   backups.remove(name, durable: false)
   {
     match replacement.origin {
-      :sound_file(place, stat) => {
-        file_details.make_hard_link_in(backups, place.path, name)
-        expect_unchanged(backups, name, stat)
-      }
+      :sound_file(file) =>
+        file_details.make_hard_link_in(backups, in_snapshot(file.date, file.path).path, name)
       :copied(:whole(place) | :beginning(place)) =>
         copy_from(folders, place, name, span, replacement.contents)
       :copied(:nothing) => create(backups, name, span).sync()
@@ -40,6 +47,10 @@ pub fn stage(folders: Folders, span: Span, replacement: Replacement) -> Staged {
     // If a power cut left a slot as this file's only name, it would be taken for an edit.
     backups.sync(folder)
     stat = copies.verify(backups, name, replacement.contents)
+    if replacement.origin is :sound_file(file) and stat != file.found.stat {
+      fail backups.error(name, :changed)
+    }
+
     Staged { name, stat, contents: replacement.contents }
   } catch e {
     backups.remove(name, durable: false)  // On a full disk, smaller files may still fit.

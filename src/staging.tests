@@ -1,6 +1,6 @@
 import system { FakeDisk }
 import unix { FakeProcess }
-import ./findings { Access, Found }
+import ./findings { Access, Found, Intact }
 
 const true_text = fingerprint.of_bytes("true")
 
@@ -26,8 +26,9 @@ fn read_finding() -> Finding {
   Finding { path: "one", recorded: true_text, state: :file(found) }
 }
 
-fn stage_for(finding: Finding) -> Staged {
-  origin = plan.Origin.copied(:beginning(Place { root: :work, path: "grown" }))
+const grown_file = plan.Origin.copied(:beginning(Place { root: :work, path: "grown" }))
+
+fn stage_for(finding: Finding, origin: plan.Origin = grown_file) -> Staged {
   stage(
     Folders { backups: backups(), work: io.Folder.open_to_read("work"), spares: [] },
     Span { finding, dates: ["d1"] },
@@ -98,4 +99,16 @@ test "a file that she may not read doesn't keep a repair from being durable" {
   Disk.restart(each(0..10))
   expect io.read_text("backups/d1/one") == "true"
   expect backups().list_names() == ["d1"]
+}
+
+test "a sound file isn't linked to if another file has taken its name since the survey" {
+  io.save("backups/d1/sound", "true")
+  edited = read_finding().found() else panic("it's a file")
+  found = Found { ..edited, stat: backups().open("d1/sound").stat(), contents: true_text }
+  intact = Intact.of("d1", "sound", true_text, found) else panic("it's intact")
+
+  io.save("work/twin", "true")
+  io.remove("backups/d1/sound")
+  file_details.make_hard_link_in(io.Folder.open_to_edit("."), "work/twin", "backups/d1/sound")
+  expect stage_for(read_finding(), :sound_file(intact)) fails io.Error { reason: :changed, .. }
 }

@@ -88,9 +88,8 @@ fn Inspector.examine(edit self, backups_folder: io.Folder, date: Str) -> List<Fi
     }
 
     if states.get(path) is some(:file(found))
-        and found.contents == contents
-        and not found.is_shared {
-      _ = @intact.get_or_insert((path, found.stat), Intact { date, path, found })
+        and Intact.of(date, path, contents, found) is some(file) {
+      _ = @intact.get_or_insert((path, found.stat), file)
     }
   }
 
