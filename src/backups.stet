@@ -1,6 +1,6 @@
 // The layout of the folder of backups: a folder DATE for each snapshot, and its record DATE.sums.
 import io
-import ./fingerprint
+import ./fingerprint { Fingerprint }
 import ./records { Record }
 
 // The names of the snapshots, in order. A symbolic link such as `latest` isn't one.
@@ -16,7 +16,22 @@ fn is_date(name: Str) -> Bool {
 
 const record_suffix = ".sums"
 
-pub fn record_name(date: Str) -> Text { "{date}{record_suffix}" }
+fn record_name(date: Str) -> Text { "{date}{record_suffix}" }
+
+pub fn read_record(backups: io.Folder, date: Str) -> Record {
+  claim if succeeds {
+    any io.Folder.read(_, name) returned bytes {
+      name == "{date}.sums" and identical(records.decode(bytes), result)
+    }
+  }
+
+  records.decode(backups.read(record_name(date)))
+}
+
+// This date's record was read, and has these contents for the path, or none if it isn't listed.
+pub spec fn was_recorded(date: Str, path: Str, contents: Fingerprint?) -> Bool {
+  any read_record(date: read) returned record { read == date and record.get(path) == contents }
+}
 
 // Like `dates`, but a date that has only its record left is included, so that it can be named.
 pub fn known_dates(backups: io.Folder) -> List<Text> {

@@ -69,6 +69,12 @@ pub fn compare(record: Record, states: Map<Text, State>) -> List<Finding> {
     }
   }
 
+  // A finding says what this record and this snapshot have under its path.
+  claim every finding in result {
+    finding.recorded == record.get(finding.path)
+      and finding.state == (states.get(finding.path) else :missing)
+  }
+
   var findings = List<Finding>()
   for path, contents in record {
     finding = Finding { path, recorded: contents, state: states.get(path) else :missing }
@@ -85,12 +91,30 @@ pub fn compare(record: Record, states: Map<Text, State>) -> List<Finding> {
 // Consecutive dates at which one path has the same file, and should have the same contents.
 pub data Span { finding: Finding, dates: List<Text> } where not dates.is_empty()
 
+pub spec fn is_in_span(spans: [Span], date: Str, finding: Finding) -> Bool {
+  any span in spans { span.finding == finding and span.dates.has(date) }
+}
+
 // Joins each date's findings into spans. `latest` says which span has each of the last date's.
-pub type SpanBuilder { spans: List<Span>, latest: Map<Finding, Size> }
+pub type SpanBuilder { pub readonly spans: List<Span>, latest: Map<Finding, Size> }
+  claim every finding, index in @latest { index < @spans.size and @spans[index].finding == finding }
 
 pub fn SpanBuilder.new() -> SpanBuilder { SpanBuilder { spans: [], latest: Map() } }
 
 pub fn SpanBuilder.add(edit self, date: Str, findings: [Finding]) {
+  // A span only gains a date at which its finding was made.
+  claim every span in @spans {
+    every each in span.dates {
+      (each == date and findings.has(span.finding)) or is_in_span(old @spans, each, span.finding)
+    }
+  }
+
+  // No finding is left out, and no earlier one is dropped.
+  claim every finding in findings { is_in_span(@spans, date, finding) }
+  claim every span in old @spans {
+    every each in span.dates { is_in_span(@spans, each, span.finding) }
+  }
+
   var continued = Map<Finding, Size>()
   for finding in findings {
     if @latest.get(finding) is some(index) {
@@ -109,5 +133,7 @@ fn Span.add_date(edit self, date: Str) { @dates.push(date) }
 
 // Returns the spans in order of path, and then of date.
 pub fn SpanBuilder.finish(take self) -> List<Span> {
+  claim is_permutation(result, @spans)
+
   @spans.sorted_by(span => span.finding.path[..])
 }

@@ -44,6 +44,15 @@ claim never uses files except [
 
 claim never uses staging.put except [repair.run]
 
+// A name in a snapshot gets the contents that its own date's record lists, or keeps those that it
+// has. Either way, that date has a record.
+claim before staging.put(_, file, date, finding) {
+  backups.was_recorded(date, finding.path, file.contents)
+    or (backups.was_recorded(date, finding.path, finding.recorded)
+      and finding.state is :file(found)
+      and found.contents == file.contents)
+}
+
 // A reason not to start at all.
 data Refusal { message: Text }
 

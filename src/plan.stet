@@ -26,6 +26,8 @@ pub fn make(spans: [Span], intact: [Intact], sources: Map<Fingerprint, Source>) 
     any step in result { step.span == span }
   }
 
+  claim every step in result { spans.has(step.span) }
+
   var links = Links.new(spans, intact), steps = List<Step>()
 
   // A missing file has no permissions of its own, so it goes last, and joins one that has.

@@ -26,6 +26,16 @@ spec fn is_saved(path: Text, contents: Fingerprint) -> Bool {
 // Every new file is made before any link is replaced, since one span's source may be the beginning
 // of the very file that another span is about to lose.
 pub fn run(folders: Folders, work: Path, steps: [Step]) -> Outcome {
+  // A name is only replaced at a date of its own span, and with the file that was planned for it.
+  claim before staging.put(_, file, date, finding) {
+    any step in steps {
+      step.span.finding == finding
+        and step.span.dates.has(date)
+        and step.replacement is some(planned)
+        and planned.contents == file.contents
+    }
+  }
+
   claim before staging.put(_, file, _, finding) { plan.may_hold(finding, file.contents) }
 
   // Text that's about to be replaced by other text is in a draft.

@@ -31,6 +31,15 @@ type Inspector {
 
 // Fails if part of the working folder can't be listed, since any file might be linked from there.
 pub fn run(folders: Folders) -> Survey {
+  // Each date of a span has a record, which says what the span does.
+  claim if succeeds {
+    every span in result.spans {
+      every date in span.dates {
+        backups.was_recorded(date, span.finding.path, span.finding.recorded)
+      }
+    }
+  }
+
   work_files = folders.list_files(:work, io.fail_walk)
   var inspector = Inspector { work_ids: Set.of(work_files.map(file => findings.id_of(file.stat))) }
   var snapshots = List<Snapshot>(), spans = SpanBuilder.new()
@@ -62,6 +71,10 @@ pub fn run(folders: Folders) -> Survey {
 }
 
 fn Inspector.examine(edit self, backups_folder: io.Folder, date: Str) -> List<Finding> {
+  claim if succeeds {
+    every finding in result { backups.was_recorded(date, finding.path, finding.recorded) }
+  }
+
   snapshot = backups_folder.subfolder(date)
   var states = Map<Text, State>()
   entries = snapshot.walk(
@@ -77,7 +90,7 @@ fn Inspector.examine(edit self, backups_folder: io.Folder, date: Str) -> List<Fi
     }
   }
 
-  record = records.decode(backups_folder.read(backups.record_name(date)))
+  record = backups.read_record(backups_folder, date)
   for file in files {
     states[file.name] = State.file(@read(snapshot, file)) catch e { blocked_by(e) }
   }
