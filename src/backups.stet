@@ -5,14 +5,22 @@ import ./records { Record }
 
 // The names of the snapshots, in order. A symbolic link such as `latest` isn't one.
 pub fn dates(backups: io.Folder) -> List<Text> {
+  claim if succeeds {
+    any io.Folder.list returned entries {
+      every entry in entries {
+        if entry.stat.kind is :folder and not entry.name.starts_with(".") {
+          result.has(entry.name) or entry.name == "lost+found"
+        }
+      }
+    }
+  }
+
   backups.list().filter(is_snapshot).map(entry => entry.name)
 }
 
 fn is_snapshot(entry: io.Entry) -> Bool { entry.stat.kind is :folder and is_date(entry.name) }
 
-fn is_date(name: Str) -> Bool {
-  not name.is_empty() and not name.starts_with(".") and name != "lost+found"
-}
+fn is_date(name: Str) -> Bool { not name.starts_with(".") and name != "lost+found" }
 
 const record_suffix = ".sums"
 
@@ -35,9 +43,15 @@ pub spec fn was_recorded(date: Str, path: Str, contents: Fingerprint?) -> Bool {
 
 // Like `dates`, but a date that has only its record left is included, so that it can be named.
 pub fn known_dates(backups: io.Folder) -> List<Text> {
+  claim if succeeds {
+    any dates returned snapshots {
+      every date in snapshots { result.has(date) }
+    }
+  }
+
   var known = Set.of(dates(backups))
   for entry in backups.list() {
-    if entry.stat.kind is not :file { continue }
+    if entry.stat.kind is not :file or not is_date(entry.name) { continue }
     if entry.name.strip_suffix(record_suffix) is some(date) and is_date(date) { known.add(date) }
   }
 

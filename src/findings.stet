@@ -54,8 +54,23 @@ pub fn Finding.is_wrong(self) -> Bool {
   @state is not :file(_) or @stray_edit() is not none or @is_shared()
 }
 
+// Every recorded file is as recorded, and every name could be read and is apart from the working
+// folder.
+pub spec fn is_sound(record: Record, states: Map<Text, State>) -> Bool {
+  (every path, contents in record {
+    states.get(path) is some(:file(found)) and found.contents == contents
+  }) and every _, state in states { state is :file(found) and not found.is_shared }
+}
+
 // Returns the names that are wrong or unrecorded. A name that `states` doesn't have is missing.
 pub fn compare(record: Record, states: Map<Text, State>) -> List<Finding> {
+  // Something is found to be wrong just if the snapshot isn't sound.
+  claim if is_sound(record, states) {
+    every finding in result { not finding.is_wrong() }
+  }
+
+  claim is_sound(record, states) or any finding in result { finding.is_wrong() }
+
   // Each recorded file is as recorded and apart from the working folder, or is found to be wrong.
   claim every path, contents in record {
     (states.get(path) is some(:file(found)) and found.contents == contents and not found.is_shared)
@@ -82,6 +97,12 @@ pub fn compare(record: Record, states: Map<Text, State>) -> List<Finding> {
   }
 
   for path, state in states {
+    invariant every done, had in states {
+      if not _rest.has(done) and not record.has(done) {
+        findings.has(Finding { path: done, recorded: none, state: had })
+      }
+    }
+
     if not record.has(path) { findings.push(Finding { path, recorded: none, state }) }
   }
 

@@ -68,8 +68,17 @@ fn record(backups_path: Path, date: Str) -> u8 {
   0
 }
 
+// Every date of the latest survey was given its verdict, and the exit code is 0 just if all of
+// them were sound.
+spec fn told_of_last_survey(exit_code: u8) -> Bool {
+  last survey.run returned latest
+    and (any conclude(_, dates) returned _ { verdicts.covers(dates, latest.snapshots) })
+    and exit_code == if latest.snapshots.all(each => survey.is_sound(each)) { 0 } else { 1 }
+}
+
 fn check(backups_path: Path, options: Options) -> u8 {
   claim never uses files except [files.read, io.Folder.lock]
+  claim if succeeds { told_of_last_survey(result) }
 
   folders = open_folders(io.Folder.open_to_read(backups_path), backups_path, options)
   _lock = folders.backups.lock(shared: true)
@@ -81,6 +90,13 @@ fn check(backups_path: Path, options: Options) -> u8 {
 }
 
 fn repair_all(backups_path: Path, options: Options) -> u8 {
+  claim if succeeds { told_of_last_survey(result) }
+
+  // The verdicts go by what's there once the repair is over.
+  claim after repair.run returned _ {
+    if succeeds { survey.run returned _ }
+  }
+
   folders = open_folders(io.Folder.open_to_edit(backups_path), backups_path, options)
   work = options.work.path()
   _lock = folders.backups.lock()
@@ -96,6 +112,10 @@ fn repair_all(backups_path: Path, options: Options) -> u8 {
 }
 
 fn conclude(search: Hunt, dates: [DateVerdict]) -> u8 {
+  claim every each in dates {
+    Console.print(printf.replace_control_chars(report.of_date(each))) called
+  }
+
   print(report.of_hunt(search))
   print(dates.map(report.of_date))
   verdicts.exit_code(dates)
@@ -135,6 +155,11 @@ fn run(command: Command) -> u8 {
 }
 
 fn main() -> u8 {
+  // A check or a repair gives the exit code, which is 2 if it couldn't finish.
+  claim every check returned exit_code { result == exit_code }
+  claim every repair_all returned exit_code { result == exit_code }
+  claim if check failed _ or repair_all failed _ { result == 2 }
+
   command = cli.read<Command>("unleak") catch e { return cli.report(e) }
   run(command) catch e {
     message = match e {

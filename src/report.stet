@@ -97,6 +97,10 @@ pub fn of_hunt(search: Hunt) -> List<Text> {
 }
 
 pub fn of_date(each: DateVerdict) -> Text {
+  claim result.starts_with("{each.date}: ")
+  claim (result == "{each.date}: sound" or result == "{each.date}: repaired")
+    == (each.verdict is :sound | :repaired)
+
   match each.verdict {
     :sound => "{each.date}: sound"
     :repairable => "{each.date}: can be repaired"

@@ -2,7 +2,7 @@
 import file_details
 import io
 import ./backups
-import ./findings { Access, FileId, Finding, Found, Intact, Span, SpanBuilder, State }
+import ./findings { Access, FileId, Found, Intact, Span, SpanBuilder, State }
 import ./fingerprint
 import ./folders { Folders, ListedFile, in_snapshot }
 import ./records { Record }
@@ -11,6 +11,13 @@ import ./records { Record }
 pub type Health = checked(wrong: List<Text>) | unchecked(reason: Text)
 
 pub data Snapshot { date: Text, health: Health }
+
+pub spec fn is_sound(snapshot: Snapshot) -> Bool {
+  snapshot.health is :checked(wrong) and wrong.is_empty()
+}
+
+// A date's record, and what its snapshot has under each name.
+data Reading { record: Record, states: Map<Text, State> }
 
 // `files` has one name for each distinct file in the snapshots and the working folder, and
 // `intact` has one date for each path of each sound file.
@@ -29,23 +36,48 @@ type Inspector {
   intact: Map<(Text, io.Stat), Intact> = Map(),
 }
 
+// Each date of each span has a record, which says what the span does.
+spec fn agree_with_records(spans: [Span]) -> Bool {
+  every span in spans {
+    every date in span.dates {
+      backups.was_recorded(date, span.finding.path, span.finding.recorded)
+    }
+  }
+}
+
 // Fails if part of the working folder can't be listed, since any file might be linked from there.
 pub fn run(folders: Folders) -> Survey {
-  // Each date of a span has a record, which says what the span does.
+  // No date is left out.
   claim if succeeds {
-    every span in result.spans {
-      every date in span.dates {
-        backups.was_recorded(date, span.finding.path, span.finding.recorded)
+    any backups.known_dates returned dates { result.snapshots.map(each => each.date) == dates }
+  }
+
+  // A date is sound just if it could be read, and its own reading is sound.
+  claim if succeeds {
+    every snapshot in result.snapshots {
+      if snapshot.health is :unchecked(_) {
+        Inspector.read_snapshot(date: snapshot.date) failed _
+      } else {
+        any Inspector.read_snapshot(date: date) returned reading {
+          date == snapshot.date
+            and is_sound(snapshot) == findings.is_sound(reading.record, reading.states)
+        }
       }
     }
   }
+
+  claim if succeeds { agree_with_records(result.spans) }
 
   work_files = folders.list_files(:work, io.fail_walk)
   var inspector = Inspector { work_ids: Set.of(work_files.map(file => findings.id_of(file.stat))) }
   var snapshots = List<Snapshot>(), spans = SpanBuilder.new()
 
-  for date in backups.known_dates(folders.backups) {
-    date_findings = inspector.examine(folders.backups, date) catch e {
+  dates = backups.known_dates(folders.backups)
+  for at, date in dates {
+    invariant snapshots.size == at and every i in 0..at { snapshots[i].date == dates[i] }
+    invariant agree_with_records(spans.spans)
+
+    reading = inspector.read_snapshot(folders.backups, date) catch e {
       reason = match e {
         io.Error(failure) => failure.unquoted()
         records.BadLine(bad) => "line {bad.line_number} of its record: {bad.flaw.message}"
@@ -54,6 +86,11 @@ pub fn run(folders: Folders) -> Survey {
       snapshots.push(Snapshot { date, health: :unchecked(reason) })
       spans.add(date, [])
       continue
+    }
+
+    date_findings = findings.compare(reading.record, reading.states)
+    prove every finding in date_findings {
+      backups.was_recorded(date, finding.path, finding.recorded)
     }
 
     wrong = date_findings.filter(finding => finding.is_wrong()).map(finding => finding.path)
@@ -70,9 +107,11 @@ pub fn run(folders: Folders) -> Survey {
   }
 }
 
-fn Inspector.examine(edit self, backups_folder: io.Folder, date: Str) -> List<Finding> {
+fn Inspector.read_snapshot(edit self, backups_folder: io.Folder, date: Str) -> Reading {
   claim if succeeds {
-    every finding in result { backups.was_recorded(date, finding.path, finding.recorded) }
+    any backups.read_record(date: read) returned record {
+      read == date and identical(record, result.record)
+    }
   }
 
   snapshot = backups_folder.subfolder(date)
@@ -106,7 +145,7 @@ fn Inspector.examine(edit self, backups_folder: io.Folder, date: Str) -> List<Fi
     }
   }
 
-  findings.compare(record, states)
+  Reading { record, states }
 }
 
 fn Inspector.read(edit self, snapshot: io.Folder, entry: io.Entry) -> Found {

@@ -16,11 +16,10 @@ pub fn exit_code(dates: [DateVerdict]) -> u8 {
 }
 
 // Every date has a verdict, which is a good one just if nothing was found wrong there.
-spec fn covers(dates: [DateVerdict], snapshots: [Snapshot]) -> Bool {
+pub spec fn covers(dates: [DateVerdict], snapshots: [Snapshot]) -> Bool {
   dates.size == snapshots.size and every i in 0..dates.size {
     dates[i].date == snapshots[i].date
-      and (dates[i].verdict is :sound | :repaired)
-        == (snapshots[i].health is :checked(wrong) and wrong.is_empty())
+      and (dates[i].verdict is :sound | :repaired) == survey.is_sound(snapshots[i])
   }
 }
 
