@@ -23,6 +23,13 @@ spec fn is_saved(path: Text, contents: Fingerprint) -> Bool {
   drafts.save(path: path, contents: contents) returned _
 }
 
+// If the step has a replacement, that was put in place at every date of its span.
+spec fn is_done(step: Step) -> Bool {
+  step.replacement is none or every date in step.span.dates {
+    staging.put(date: date, finding: step.span.finding) returned _
+  }
+}
+
 // Every new file is made before any link is replaced, since one span's source may be the beginning
 // of the very file that another span is about to lose.
 pub fn run(folders: Folders, work: Path, steps: [Step]) -> Outcome {
@@ -33,6 +40,7 @@ pub fn run(folders: Folders, work: Path, steps: [Step]) -> Outcome {
         and step.span.dates.has(date)
         and step.replacement is some(planned)
         and planned.contents == file.contents
+        and staging.stage(replacement: planned) returned file
     }
   }
 
@@ -45,17 +53,30 @@ pub fn run(folders: Folders, work: Path, steps: [Step]) -> Outcome {
     }
   }
 
+  claim every index, step in steps { is_done(step) or result.mishaps.failures.has(index) }
+
   var mishaps = Mishaps {}
   saved = save_drafts(folders, work, steps, edit mishaps)
   staged = stage_all(folders, steps, edit mishaps)
 
   for index, step in steps {
+    invariant every i in 0..index { is_done(steps[i]) or mishaps.failures.has(i) }
+    invariant every i, each in steps {
+      (is_drafted(each, saved) and is_staged(each, staged)) or mishaps.failures.has(i)
+    }
+
     finding = step.span.finding
     replacement = step.replacement else continue
     file = staged.get(replacement) else continue
     if finding.stray_edit() is some(edited) and not saved.has((finding.path, edited)) { continue }
 
-    for date in step.span.dates {
+    spec noted = mishaps.failures
+    for at, date in step.span.dates {
+      invariant every i, _ in noted { mishaps.failures.has(i) }
+      invariant mishaps.failures.has(index) or every done in step.span.dates[..at] {
+        staging.put(date: done, finding: finding) returned _
+      }
+
       relink(folders.backups, work, file, date, finding, edit mishaps.late_drafts) catch e {
         mishaps.note(index, "couldn't replace it at {date}: {explain(e)}")
       }
@@ -65,8 +86,13 @@ pub fn run(folders: Folders, work: Path, steps: [Step]) -> Outcome {
   Outcome { drafts: saved, mishaps }
 }
 
+spec fn is_drafted(step: Step, saved: SavedEdits) -> Bool {
+  if step.span.finding.stray_edit() is some(edited) { saved.has((step.span.finding.path, edited)) }
+}
+
 fn save_drafts(folders: Folders, work: Path, steps: [Step], edit mishaps: Mishaps) -> SavedEdits {
   claim every (path, contents), _ in result { is_saved(path, contents) }
+  claim every index, step in steps { is_drafted(step, result) or mishaps.failures.has(index) }
 
   var saved = SavedEdits()
   for index, step in steps {
@@ -89,14 +115,33 @@ fn save_drafts(folders: Folders, work: Path, steps: [Step], edit mishaps: Mishap
   saved
 }
 
+spec fn is_staged(step: Step, staged: Map<Replacement, Staged>) -> Bool {
+  if step.replacement is some(replacement) { staged.has(replacement) }
+}
+
 fn stage_all(folders: Folders, steps: [Step], edit mishaps: Mishaps) -> Map<Replacement, Staged> {
-  claim every replacement, file in result { file.contents == replacement.contents }
+  claim every replacement, file in result {
+    file.contents == replacement.contents and staging.stage(replacement: replacement) returned file
+  }
+
+  claim every index, _ in old mishaps.failures { mishaps.failures.has(index) }
+  claim every index, step in steps { is_staged(step, result) or mishaps.failures.has(index) }
 
   var staged = Map<Replacement, Staged>()
 
   // A file takes its permissions from the first span that it's made for, so missing ones go last.
   for is_missing in [false, true] {
     for index, step in steps {
+      invariant every i, each in steps {
+        is_tried = if each.span.finding.state is :missing {
+          is_missing and i < index
+        } else {
+          is_missing or i < index
+        }
+
+        if is_tried { is_staged(each, staged) or mishaps.failures.has(i) }
+      }
+
       replacement = step.replacement else continue
       if (step.span.finding.state is :missing) != is_missing or staged.has(replacement) { continue }
       file = staging.stage(folders, step.span, replacement) catch e {
@@ -119,6 +164,8 @@ fn relink(
   finding: Finding,
   edit late_drafts: List<Text>,
 ) {
+  claim if succeeds { staging.put(date: date, finding: finding) returned _ }
+
   var failure: io.Error? = none
   staging.put(backups, file, date, finding) catch e { failure = e }
   if staging.release(backups, work, finding) is some(draft) { late_drafts.push(draft) }

@@ -35,12 +35,32 @@ type Inspector {
   listed: Map<io.Stat, ListedFile> = Map(),
   intact: Map<(Text, io.Stat), Intact> = Map(),
 }
+  claim every stat, found in @seen { found.stat == stat and knows_sharing(found, @work_ids) }
+  claim every _, file in @intact { knows_sharing(file.found, @work_ids) }
+
+spec fn knows_sharing(found: Found, work_ids: Set<FileId>) -> Bool {
+  found.is_shared == work_ids.has(findings.id_of(found.stat))
+}
+
+spec fn is_linked_from(files: [ListedFile], stat: io.Stat) -> Bool {
+  any file in files {
+    file.stat.device == stat.device and file.stat.inode == stat.inode
+  }
+}
 
 // Each date of each span has a record, which says what the span does.
 spec fn agree_with_records(spans: [Span]) -> Bool {
   every span in spans {
     every date in span.dates {
       backups.was_recorded(date, span.finding.path, span.finding.recorded)
+    }
+  }
+}
+
+spec fn sharing_was_read_from(work_files: [ListedFile]) -> Bool {
+  every Inspector.read_snapshot returned reading {
+    every _, state in reading.states {
+      if state is :file(found) { found.is_shared == is_linked_from(work_files, found.stat) }
     }
   }
 }
@@ -68,14 +88,37 @@ pub fn run(folders: Folders) -> Survey {
 
   claim if succeeds { agree_with_records(result.spans) }
 
+  // Whatever was found is in a span, at the date where it was found.
+  claim if succeeds {
+    every Inspector.read_snapshot(date: date) returned reading {
+      every finding in findings.compare(reading.record, reading.states) {
+        findings.is_in_span(result.spans, date, finding)
+      }
+    }
+  }
+
+  // A file counts as shared just if the working folder lists it, and then no repair links to it.
+  claim if succeeds {
+    any Folders.list_files(root: root) returned work_files {
+      root is :work
+        and sharing_was_read_from(work_files)
+        and every file in result.intact { not is_linked_from(work_files, file.found.stat) }
+    }
+  }
+
   work_files = folders.list_files(:work, io.fail_walk)
   var inspector = Inspector { work_ids: Set.of(work_files.map(file => findings.id_of(file.stat))) }
   var snapshots = List<Snapshot>(), spans = SpanBuilder.new()
+
+  prove every stat: io.Stat {
+    inspector.work_ids.has(findings.id_of(stat)) == is_linked_from(work_files, stat)
+  }
 
   dates = backups.known_dates(folders.backups)
   for at, date in dates {
     invariant snapshots.size == at and every i in 0..at { snapshots[i].date == dates[i] }
     invariant agree_with_records(spans.spans)
+    invariant sharing_was_read_from(work_files)
 
     reading = inspector.read_snapshot(folders.backups, date) catch e {
       reason = match e {
@@ -98,6 +141,7 @@ pub fn run(folders: Folders) -> Survey {
     spans.add(date, date_findings)
   }
 
+  prove every _, file in inspector.intact { not is_linked_from(work_files, file.found.stat) }
   for file in work_files { _ = inspector.listed.get_or_insert(file.stat, file) }
   Survey {
     snapshots,
@@ -111,6 +155,21 @@ fn Inspector.read_snapshot(edit self, backups_folder: io.Folder, date: Str) -> R
   claim if succeeds {
     any backups.read_record(date: read) returned record {
       read == date and identical(record, result.record)
+    }
+  }
+
+  claim if succeeds {
+    every _, state in result.states {
+      if state is :file(found) { knows_sharing(found, @work_ids) }
+    }
+  }
+
+  // Each regular file that the walk met is accounted for, whether or not it's recorded.
+  claim if succeeds {
+    any io.Folder.walk returned entries {
+      every entry in entries {
+        if entry.stat.kind is :file { result.states.has(entry.name) }
+      }
     }
   }
 
@@ -135,6 +194,12 @@ fn Inspector.read_snapshot(edit self, backups_folder: io.Folder, date: Str) -> R
   }
 
   for path, contents in record {
+    invariant every _, state in states {
+      if state is :file(found) { knows_sharing(found, @work_ids) }
+    }
+
+    invariant every _, file in @intact { knows_sharing(file.found, @work_ids) }
+
     if not states.has(path) {
       states[path] = absence(snapshot, path) catch e { blocked_by(e) }
     }
@@ -149,6 +214,17 @@ fn Inspector.read_snapshot(edit self, backups_folder: io.Folder, date: Str) -> R
 }
 
 fn Inspector.read(edit self, snapshot: io.Folder, entry: io.Entry) -> Found {
+  claim if succeeds {
+    result.stat == entry.stat and knows_sharing(result, @work_ids)
+  }
+
+  // The contents are those of the file with this name, or of one that had the very same Stat.
+  claim if succeeds {
+    (old @seen).get(entry.stat) == result
+      or (io.Folder.open(path: entry.name) returned _
+        and fingerprint.of_file returned result.contents)
+  }
+
   if @seen.get(entry.stat) is some(found) { return found }
 
   file = snapshot.open(entry.name)
