@@ -61,6 +61,9 @@ pub fn known_dates(backups: io.Folder) -> List<Text> {
 // Records what a snapshot holds now, and returns the number of files. It never replaces a record,
 // since that would make an edit look like the date's true contents.
 pub fn record(backups: io.Folder, date: Str) -> Int {
+  claim never uses files except [files.read, io.Folder.save_new]
+  claim before io.Folder.save_new(_, saved) { saved == "{date}.sums" }
+
   name = record_name(date)
   if backups.exists(name) { fail backups.error(name, :exists) }
 

@@ -4,8 +4,16 @@ import io
 import unix
 import ./fingerprint { Fingerprint }
 
+// This file was created by the function that makes the claim, so it isn't one of hers.
+pub spec fn is_new(file: io.File) -> Bool {
+  any io.Folder.create_new returned created { identical(created, file) }
+}
+
 // Copies the beginning of `from` that should be `contents`, and syncs it.
 pub fn fill(to: io.File, from: io.File, contents: Fingerprint) {
+  claim never uses files except [files.read, io.File.add, io.File.sync]
+  claim before io.File.add(file) { identical(file, to) }
+
   from.read_with(max_bytes: contents.size, chunk => to.add(chunk))
   to.sync()
 }
@@ -23,11 +31,16 @@ pub fn verify(folder: io.Folder, name: Str, contents: Fingerprint) -> io.Stat {
 
 // Makes the missing folders above `path`, and syncs the names of them all.
 pub fn make_parents(folder: io.Folder, path: Str) {
+  claim never uses files except [files.read, io.Folder.make_folders, give_to_owner]
+  claim before io.Folder.make_folders(above, made) {
+    above.name == folder.name and path.starts_with("{made}/")
+  }
+
   for at, byte in path.bytes {
     if byte != '/' { continue }
-    is_new = not folder.exists(path[..at])
+    is_missing = not folder.exists(path[..at])
     folder.make_folders(path[..at])
-    if is_new {
+    if is_missing {
       folder.with_parent(path[..at], (above, name) => give_to_owner(above.subfolder(name), above))
     }
   }
@@ -35,6 +48,8 @@ pub fn make_parents(folder: io.Folder, path: Str) {
 
 // A run under sudo would otherwise leave files and folders that only root can change.
 pub fn give_to_owner(created: any file_details.Opened, above: io.Folder) {
+  claim never uses files except [files.read, file_details.set_metadata]
+
   if Process.user() == 0 {
     owner = file_details.metadata_of(above)
     file_details.set_metadata(created, user: owner.user, group: owner.group)

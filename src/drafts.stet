@@ -14,10 +14,38 @@ const unfinished = ".unleak-unfinished-draft"
 // The limits in package.stet have this name too, and allow no other change to the working folder.
 pub fn folder_path(work: Path) -> Path { "{work}/recovered-drafts" }
 
+spec fn is_for_drafts(folder: io.Folder) -> Bool {
+  any open returned drafts { drafts.name == folder.name }
+}
+
+pub spec fn is_unfinished(folder: io.Folder, name: Str) -> Bool {
+  is_for_drafts(folder) and name == unfinished
+}
+
 // Saves a copy of `edited`, which has to have these contents, as a draft of `path`, and returns the
 // draft's name. It replaces nothing, and reuses a draft that an earlier run made.
 pub fn save(work: Path, path: Str, edited: io.File, contents: Fingerprint) -> Text {
   claim if succeeds { last fingerprint.of_file returned contents }
+
+  // It only adds to the folder for drafts, apart from removing its own unfinished one.
+  claim never uses files except [
+    files.read,
+    open,
+    io.Folder.lock,
+    copies.make_parents,
+    io.Folder.remove,
+    io.Folder.create_new,
+    copies.give_to_owner,
+    copies.fill,
+    io.Folder.rename_new,
+    io.Folder.sync,
+  ]
+  claim before copies.make_parents(folder) { is_for_drafts(folder) }
+  claim before io.Folder.remove(folder, name) { is_unfinished(folder, name) }
+  claim before io.Folder.create_new(folder, name) { is_unfinished(folder, name) }
+  claim before io.Folder.rename_new(folder, from) { is_unfinished(folder, from) }
+  claim before copies.fill(file) { copies.is_new(file) }
+  claim before copies.give_to_owner<io.File>(file) { copies.is_new(file) }
 
   drafts = open(work)
   _lock = drafts.lock()
@@ -39,6 +67,14 @@ pub fn save(work: Path, path: Str, edited: io.File, contents: Fingerprint) -> Te
 
 // The folder is private, since an edit may come from a folder that was.
 fn open(work: Path) -> io.Folder {
+  claim never uses files except [
+    files.read,
+    io.make_private_folders,
+    io.Folder.open_or_create,
+    copies.give_to_owner,
+  ]
+  claim if succeeds { io.Folder.open_or_create(folder_path(work)) returned _ }
+
   is_new = not io.exists(folder_path(work))
   if is_new { io.make_private_folders(folder_path(work)) }
   drafts = io.Folder.open_or_create(folder_path(work))

@@ -28,8 +28,8 @@ data Options {
 Command is cli.Cli
 Options is cli.Cli { work as "--work FOLDER", spare as "--spare FOLDER" }
 
-// These are all the ways in which the program changes files. Of them, only `staging.put` changes a
-// snapshot, and only `repair.run`, whose claims say when it may, calls that.
+// These are all the ways in which the program changes files, and each has claims about what it may
+// change. Only `staging.put` changes a snapshot, and only `repair.run` calls that.
 claim never uses files except [
   files.read,
   io.Folder.open_to_edit,
@@ -90,6 +90,7 @@ fn check(backups_path: Path, options: Options) -> u8 {
 }
 
 fn repair_all(backups_path: Path, options: Options) -> u8 {
+  claim never uses backups.record
   claim if succeeds { told_of_last_survey(result) }
 
   // The verdicts go by what's there once the repair is over.

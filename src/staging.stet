@@ -14,6 +14,16 @@ const folder = ".unleak"
 // A file that was read back, and had these contents and this Stat.
 pub type Staged { name: Text, stat: io.Stat, pub readonly contents: Fingerprint }
 
+// This path is in the hidden folder, so it's no record, and no snapshot has it.
+spec fn is_hidden(above: io.Folder, path: Str, backups: io.Folder) -> Bool {
+  above.name == backups.name and (path == ".unleak" or path.starts_with(".unleak/"))
+}
+
+// This path is the finding's own, at this date. It has a slash, so it's no record.
+spec fn is_target(path: Str, date: Str, finding: Finding) -> Bool {
+  path == "{date}/{finding.path}"
+}
+
 // Makes the replacement for a span, with the permissions of the span's file.
 pub fn stage(folders: Folders, span: Span, replacement: Replacement) -> Staged {
   claim if succeeds {
@@ -29,6 +39,33 @@ pub fn stage(folders: Folders, span: Span, replacement: Replacement) -> Staged {
         and file_details.make_hard_link_in never called
     }
   }
+
+  // It changes only the hidden folder, and writes only to a file that it has just created there.
+  claim never uses files except [
+    files.read,
+    io.Folder.make_folders,
+    io.Folder.remove,
+    io.Folder.create_new,
+    file_details.make_hard_link_in,
+    io.Folder.sync,
+    io.File.sync,
+    copies.fill,
+    copies.give_to_owner,
+    file_details.copy_permissions,
+    file_details.set_metadata,
+  ]
+  claim before io.Folder.make_folders(above, path) { is_hidden(above, path, folders.backups) }
+  claim before io.Folder.remove(above, path) { is_hidden(above, path, folders.backups) }
+  claim before io.Folder.create_new(above, path) { is_hidden(above, path, folders.backups) }
+  claim before file_details.make_hard_link_in(above, _, at) {
+    is_hidden(above, at, folders.backups)
+  }
+
+  claim before copies.fill(file) { copies.is_new(file) }
+  claim before copies.give_to_owner<io.File>(file) { copies.is_new(file) }
+  claim before file_details.copy_permissions<io.File, io.File>(_, file) { copies.is_new(file) }
+  claim before file_details.set_metadata<io.File>(file) { copies.is_new(file) }
+  claim file_details.set_metadata<io.Folder> never called
 
   backups = folders.backups
   if not backups.exists(folder) { backups.make_folders(folder, mode: 0o700) }
@@ -82,9 +119,46 @@ fn create(backups: io.Folder, name: Str, span: Span) -> io.File {
   file
 }
 
+spec fn may_move(
+  above: io.Folder,
+  from: Str,
+  to: Str,
+  backups: io.Folder,
+  date: Str,
+  finding: Finding,
+) -> Bool {
+  above.name == backups.name and from == slot_for(finding) and is_target(to, date, finding)
+}
+
 // Gives a staged file the finding's name at this date, unless that name has changed since it was
 // read. Call `release` afterward, even after a failure. The change is durable after `clear`.
 pub fn put(backups: io.Folder, staged: Staged, date: Str, finding: Finding) {
+  // Outside the hidden folder it changes only that name, and makes any folders above it.
+  claim never uses files except [
+    files.read,
+    file_details.make_hard_link_in,
+    copies.make_parents,
+    io.Folder.rename_new,
+    io.Folder.swap,
+    io.Folder.rename,
+  ]
+  claim before file_details.make_hard_link_in(above, from, at) {
+    from == staged.name and at == slot_for(finding) and is_hidden(above, at, backups)
+  }
+
+  claim before copies.make_parents(above, path) {
+    above.name == backups.name and is_target(path, date, finding)
+  }
+
+  claim before io.Folder.rename_new(above, from, to) {
+    may_move(above, from, to, backups, date, finding)
+  }
+
+  claim before io.Folder.swap(above, from, to) { may_move(above, from, to, backups, date, finding) }
+  claim before io.Folder.rename(above, from, to) {
+    may_move(above, from, to, backups, date, finding)
+  }
+
   name = in_snapshot(date, finding.path).path
   slot = slot_for(finding)
   expect_unchanged(backups, staged.name, staged.stat)
@@ -114,10 +188,18 @@ fn slot_for(finding: Finding) -> Text {
 
 // Drops the file that `put` displaced. Returns the name of a draft, if it had been edited again.
 pub fn release(backups: io.Folder, work: Path, finding: Finding) -> Text? {
+  claim never uses files except [files.read, empty_slot]
+  claim before empty_slot(above, _, slot) { is_hidden(above, slot, backups) }
+
   empty_slot(backups, work, slot_for(finding), finding.path)
 }
 
 fn empty_slot(backups: io.Folder, work: Path, slot: Str, path: Str) -> Text? {
+  claim never uses files except [files.read, drafts.save, io.Folder.remove]
+  claim before io.Folder.remove(above, name) {
+    (above.name == backups.name and name == slot) or drafts.is_unfinished(above, name)
+  }
+
   metadata = try file_details.metadata_in(backups, slot)
   var draft: Text? = none
   if metadata.kind is :file and metadata.links == 1 {
@@ -134,6 +216,16 @@ fn empty_slot(backups: io.Folder, work: Path, slot: Str, path: Str) -> Text? {
 // Makes the changes of this run or an interrupted one durable, and removes the hidden folder.
 // Returns the names of any drafts that it had to save first.
 pub fn clear(backups: io.Folder, work: Path) -> List<Text> {
+  claim never uses files except [
+    files.read,
+    empty_slot,
+    io.Folder.sync,
+    io.Folder.sync_tree,
+    io.Folder.remove_tree,
+  ]
+  claim before empty_slot(above, _, slot) { is_hidden(above, slot, backups) }
+  claim before io.Folder.remove_tree(above, path) { is_hidden(above, path, backups) }
+
   if not backups.exists(folder) {
     backups.sync()  // The run that removed it may have stopped before that was durable.
     return []
