@@ -27,6 +27,16 @@ pub spec fn is_unfinished(folder: io.Folder, name: Str) -> Bool {
 pub fn save(work: Path, path: Str, edited: io.File, contents: Fingerprint) -> Text {
   claim if succeeds { last fingerprint.of_file returned contents }
 
+  // The draft was read back under its own name, and that file and its folder were synced.
+  claim if succeeds {
+    any has_contents(folder, name, wanted) returned true {
+      is_for_drafts(folder)
+        and wanted == contents
+        and io.Folder.sync(path: name) returned _
+        and io.Folder.sync(path: parent_of(name)) returned _
+    }
+  }
+
   // It only adds to the folder for drafts, apart from removing its own unfinished one.
   claim never uses files except [
     files.read,
@@ -57,12 +67,16 @@ pub fn save(work: Path, path: Str, edited: io.File, contents: Fingerprint) -> Te
     if not drafts.exists(name) { write(drafts, name, edited, contents) }
     if has_contents(drafts, name, contents) {
       drafts.sync(name)
-      drafts.sync(if name.cut_last('/') is (parent, some(_)) { parent } else { "" })
+      drafts.sync(parent_of(name))
       return io.Folder.open_to_read(work).name_of("recovered-drafts/{name}")
     }
 
     attempt += 1
   }
+}
+
+fn parent_of(name: Str) -> Str {
+  if name.cut_last('/') is (parent, some(_)) { parent } else { "" }
 }
 
 // The folder is private, since an edit may come from a folder that was.
@@ -98,6 +112,10 @@ fn write(drafts: io.Folder, name: Str, edited: io.File, contents: Fingerprint) {
 }
 
 fn has_contents(drafts: io.Folder, name: Str, contents: Fingerprint) -> Bool {
+  claim if succeeds and result {
+    io.Folder.open(path: name) returned _ and fingerprint.of_file returned contents
+  }
+
   stat = drafts.stat(name) else return false
   stat.kind is :file and fingerprint.of_file(drafts.open(name)) == contents
 }

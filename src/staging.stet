@@ -130,6 +130,18 @@ spec fn may_move(
   above.name == backups.name and from == slot_for(finding) and is_target(to, date, finding)
 }
 
+spec fn had_stat(name: Str, stat: io.Stat) -> Bool {
+  io.Folder.stat(path: name) returned some(stat)
+}
+
+spec fn may_displace(name: Str, finding: Finding) -> Bool {
+  finding.state is :file(found)
+    and had_stat(name, found.stat)
+    and any io.Folder.is_open_for_writing(_, asked) returned is_open {
+      asked == name and is_open != true
+    }
+}
+
 // Gives a staged file the finding's name at this date, unless that name has changed since it was
 // read. Call `release` afterward, even after a failure. The change is durable after `clear`.
 pub fn put(backups: io.Folder, staged: Staged, date: Str, finding: Finding) {
@@ -159,6 +171,13 @@ pub fn put(backups: io.Folder, staged: Staged, date: Str, finding: Finding) {
     may_move(above, from, to, backups, date, finding)
   }
 
+  // It links only to the file that was verified, and displaces only the file that was read.
+  claim before file_details.make_hard_link_in(_, from) { had_stat(from, staged.stat) }
+  claim before io.Folder.swap(_, _, to) { may_displace(to, finding) }
+  claim before io.Folder.rename(_, _, to) {
+    may_displace(to, finding) and io.Folder.swap returned false
+  }
+
   name = in_snapshot(date, finding.path).path
   slot = slot_for(finding)
   expect_unchanged(backups, staged.name, staged.stat)
@@ -183,6 +202,8 @@ fn expect_unchanged(backups: io.Folder, name: Str, stat: io.Stat) {
 fn slot_of(contents: Fingerprint) -> Text { "{folder}/old-{contents.hex()}" }
 
 fn slot_for(finding: Finding) -> Text {
+  claim if finding.state is :file(found) { result == ".unleak/old-{found.contents.hex()}" }
+
   if finding.found() is some(found) { slot_of(found.contents) } else { "{folder}/new-link" }
 }
 
@@ -194,10 +215,23 @@ pub fn release(backups: io.Folder, work: Path, finding: Finding) -> Text? {
   empty_slot(backups, work, slot_for(finding), finding.path)
 }
 
+// A displaced file only loses its last name if it has the text that was found, or is in a draft.
+spec fn is_safe_to_drop(slot: Str) -> Bool {
+  has_other_names = any file_details.metadata_in(_, path) returned some(metadata) {
+    path == slot and (metadata.kind is not :file or metadata.links != 1)
+  }
+
+  has_other_names
+    or (io.Folder.open(path: slot) returned _ and any fingerprint.of_file returned contents {
+      slot == slot_of(contents) or drafts.save(contents: contents) returned _
+    })
+}
+
 fn empty_slot(backups: io.Folder, work: Path, slot: Str, path: Str) -> Text? {
   claim never uses files except [files.read, drafts.save, io.Folder.remove]
   claim before io.Folder.remove(above, name) {
-    (above.name == backups.name and name == slot) or drafts.is_unfinished(above, name)
+    drafts.is_unfinished(above, name)
+      or (above.name == backups.name and name == slot and is_safe_to_drop(slot))
   }
 
   metadata = try file_details.metadata_in(backups, slot)
@@ -213,6 +247,14 @@ fn empty_slot(backups: io.Folder, work: Path, slot: Str, path: Str) -> Text? {
   draft
 }
 
+spec fn were_emptied(names: [Text]) -> Bool {
+  every name in names {
+    if name.starts_with("old-") {
+      any empty_slot(slot: slot) returned _ { slot == "{folder}/{name}" }
+    }
+  }
+}
+
 // Makes the changes of this run or an interrupted one durable, and removes the hidden folder.
 // Returns the names of any drafts that it had to save first.
 pub fn clear(backups: io.Folder, work: Path) -> List<Text> {
@@ -226,6 +268,11 @@ pub fn clear(backups: io.Folder, work: Path) -> List<Text> {
   claim before empty_slot(above, _, slot) { is_hidden(above, slot, backups) }
   claim before io.Folder.remove_tree(above, path) { is_hidden(above, path, backups) }
 
+  // No displaced file goes with the hidden folder.
+  claim before io.Folder.remove_tree(_) {
+    any io.Folder.list_names(_, path) returned listed { path == folder and were_emptied(listed) }
+  }
+
   if not backups.exists(folder) {
     backups.sync()  // The run that removed it may have stopped before that was durable.
     return []
@@ -234,7 +281,10 @@ pub fn clear(backups: io.Folder, work: Path) -> List<Text> {
   backups.sync_tree() catch io.Error { reason: :denied, .. } { sync_readable(backups) }
 
   var saved = List<Text>()
-  for name in backups.list_names(folder) {
+  names = backups.list_names(folder)
+  for at, name in names {
+    invariant were_emptied(names[..at])
+
     if not name.starts_with("old-") { continue }
     if empty_slot(backups, work, "{folder}/{name}", "interrupted repair") is some(draft) {
       saved.push(draft)
