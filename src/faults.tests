@@ -1,7 +1,7 @@
 // Interrupts a repair, or races it, at each of its file operations.
 import sim
 import server/scenarios { check_concurrent, power_loss, run_command }
-import ./helpers { all_files, back_up, draft_texts, link, remove, text_of, write }
+import ./helpers { FileState, all_files, back_up, draft_texts, link, remove, text_of, write }
 import ./main as program
 
 const repair = "repair backups --work work"
@@ -34,6 +34,13 @@ fn with_leak(scene: fn()) {
   })
 }
 
+// The files that a repair has no business with, which are the records and her working files.
+fn bystanders() -> Map<Text, FileState> {
+  var files = all_files()
+  files.retain((path, _) => path.ends_with(".sums") or path == "work/notes")
+  files
+}
+
 fn expect_no_harm() {
   for name in Name.all {
     expect text_of(name.path) == name.truth or text_of(name.path) == name.leaked
@@ -57,12 +64,15 @@ fn expect_repaired() {
 test "whatever fails, no text is lost, and another run finishes the repair" with scenarios {
   set_time_limit(120s)
   with_leak(() => {
+    before = bystanders()
     exit_code = simulate(() => run_command(repair).exit_code)
     expect_no_harm()
+    expect bystanders() == before
 
     if exit_code != 0 { expect run_command(repair).exit_code == 0 }
     power_loss()
     expect_repaired()
+    expect bystanders() == before
   })
 }
 

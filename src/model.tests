@@ -29,15 +29,25 @@ type Event =
   | delete_from_backup(Date, Name)
   | link_backup_into_work(Date, Name, to: Name)
   | copy_to_spare(Wording)
+  | link_work_into_backup(Name, Date)
+  | lose_record(Date)
 
 type History = List<Event> where it.size <= 12
 
-// `truths` has what each file of each snapshot held when it was recorded.
-data World { dates: List<Text> = [], truths: Map<Text, Text> = Map() }
-
-fn World.path_of(self, date: Date, name: Name) -> Text {
-  "backups/{@dates[date % @dates.size]}/{name.path}"
+// `truths` has what each file of each snapshot held when it was recorded, unless that record is
+// lost.
+data World {
+  dates: List<Text> = [],
+  truths: Map<Text, Text> = Map(),
+  lost_records: Set<Text> = Set(),
 }
+
+// A name that no record lists.
+fn extra_path(date: Str) -> Text { "backups/{date}/extra.txt" }
+
+fn World.date_at(self, date: Date) -> Text { @dates[date % @dates.size] }
+
+fn World.path_of(self, date: Date, name: Name) -> Text { "backups/{@date_at(date)}/{name.path}" }
 
 fn World.back_up(edit self, links_to_work: Bool) {
   date = "d{@dates.size.zero_pad(2)}"
@@ -76,6 +86,15 @@ fn World.play(edit self, event: Event) {
       link(@path_of(date, name), "work/{to.path}")
     }
     :copy_to_spare(wording) => write("spare/{wording.name}", wording.text)
+    :link_work_into_backup(name, date) => {
+      remove(extra_path(@date_at(date)))
+      link("work/{name.path}", extra_path(@date_at(date)))
+    }
+    :lose_record(date) => {
+      remove("backups/{@date_at(date)}.sums")
+      @lost_records.add(@date_at(date))
+      for name in Name.all { _ = @truths.swap_remove(@path_of(date, name)) }
+    }
   }
 }
 
@@ -88,7 +107,11 @@ fn is_linked_to_work(path: Str, files: Map<Text, FileState>) -> Bool {
 }
 
 fn World.expected_line(self, date: Str, files: Map<Text, FileState>, mended: Str) -> Text {
-  var lost = List<Str>(), is_sound = true
+  if @lost_records.has(date) {
+    return "{date}: can't be checked: backups/{date}.sums: no such file or folder"
+  }
+
+  var lost = List<Str>(), is_sound = not is_linked_to_work(extra_path(date), files)
   for name in ["book/two.txt", "one.txt"] {
     path = "backups/{date}/{name}"
     truth = @truths.get(path) else panic("every date has both files")
@@ -130,14 +153,27 @@ fn World.expect_repaired(self, before: Map<Text, FileState>, after: Map<Text, Fi
     }
   }
 
+  for path in @extra_paths() {
+    expect after.get(path)?.text == before.get(path)?.text
+    expect not is_linked_to_work(path, after)
+    if not is_linked_to_work(path, before) { expect after.get(path) == before.get(path) }
+  }
+
   expect draft_texts() == edits.map(((_, text)) => text).sorted()
   expect @other_files(after) == @other_files(before)
 }
 
+fn World.extra_paths(self) -> List<Text> {
+  @dates.filter(date => not @lost_records.has(date)).map(date => extra_path(date))
+}
+
+// These include the records, and all the files of a snapshot that has none.
 fn World.other_files(self, files: Map<Text, FileState>) -> Map<Text, FileState> {
   var others = copy files
   others.retain(
-    (path, _) => not @truths.has(path) and not path.starts_with("work/recovered-drafts/")
+    (path, _) => not @truths.has(path)
+      and not @extra_paths().has(path)
+      and not path.starts_with("work/recovered-drafts/")
   )
   others
 }
