@@ -88,3 +88,15 @@ pub fn all_files() -> Map<Text, FileState> {
     )
   })
 }
+
+pub fn mode_of(path: Str) -> Int? {
+  main_host().run_function(() => file_details.metadata_in(here(), path)?.mode)
+}
+
+pub fn modified_time_of(path: Str) -> system.FileTime? {
+  main_host().run_function(() => here().stat(path)?.modified)
+}
+
+pub fn set_modified_time(path: Str, modified: system.FileTime) {
+  main_host().run_function(() => file_details.set_metadata(here(), path, modified: modified))
+}

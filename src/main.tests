@@ -1,4 +1,5 @@
 // These tests run the real main on a simulated machine.
+import system { FileTime }
 import server/scenarios { CommandResult, run_command }
 import ./fingerprint
 import ./helpers {
@@ -371,5 +372,72 @@ test "a date is never restored by linking to a file that the working folder shar
 
     write("work/one", "a later edit")
     expect text_of("backups/d1/one") == "true" and text_of("backups/d2/one") == "true"
+  })
+}
+
+test "a copy has its source's time, and its source's permissions only if the file was missing"
+    with scenarios {
+  with_tool(() => {
+    for path in ["edited", "missing"] {
+      back_up(path, path, ["d1"])
+      chmod("backups/d1/{path}", 0o640)
+      write("work/{path}", path)
+      chmod("work/{path}", 0o600)
+      helpers.set_modified_time("work/{path}", FileTime.from_seconds(1000))
+    }
+
+    helpers.record(["d1"])
+    write("backups/d1/edited", "edit")
+    remove("backups/d1/missing")
+    expect run_repair().exit_code == 0
+
+    expect helpers.mode_of("backups/d1/edited") == 0o640
+    expect helpers.mode_of("backups/d1/missing") == 0o600
+    for path in ["edited", "missing"] {
+      expect helpers.modified_time_of("backups/d1/{path}") == FileTime.from_seconds(1000)
+    }
+  })
+}
+
+test "a date's line names five lost files, and counts the rest" with scenarios {
+  with_tool(() => {
+    (count, rest) = each((5, ""), (6, " and 1 more"))
+    for number in 1..=count { back_up("{number}", "lost", ["d1"]) }
+    helpers.record(["d1"])
+    for number in 1..=count { remove("backups/d1/{number}") }
+    expect run_repair().stdout.lines().last() == "d1: can't be repaired: 1, 2, 3, 4, 5{rest}"
+  })
+}
+
+test "an edit that an interrupted repair displaced is saved and named, though not by a check"
+    with scenarios {
+  with_tool(() => {
+    back_up("one", "true", ["d1"])
+    helpers.record(["d1"])
+    write("backups/.unleak/old-{fingerprint.of_bytes("edit").hex()}", "edit again")
+    before = helpers.all_files()
+    expect run_check() == printed(0, ["d1: sound"])
+    expect helpers.all_files() == before
+
+    draft = "work/recovered-drafts/interrupted repair {label("edit again")}"
+    expect run_repair()
+      == printed(0, ["an edit that was made during a repair is saved as {draft}", "d1: sound"])
+    expect text_of(draft) == "edit again"
+  })
+}
+
+test "a folder or a symbolic link that has a recorded file's name is kept" with scenarios {
+  with_tool(() => {
+    for path in ["a", "b", "c/c"] { back_up(path, "true", ["d1", "d2"]) }
+    helpers.record(["d1", "d2"])
+    for path in ["a", "b", "c"] { remove("backups/d2/{path}") }
+    write("backups/d2/a/inside", "mine")
+    write("work/b", "true story")
+    symlink("../../work/b", "backups/d2/b")
+    symlink("../../work", "backups/d2/c")
+
+    before = helpers.all_files()
+    expect run_repair().stdout.lines().last() == "d2: can't be repaired: a, b, c/c"
+    expect helpers.all_files() == before
   })
 }

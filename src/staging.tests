@@ -112,3 +112,36 @@ test "a sound file isn't linked to if another file has taken its name since the 
   file_details.make_hard_link_in(io.Folder.open_to_edit("."), "work/twin", "backups/d1/sound")
   expect stage_for(read_finding(), :sound_file(intact)) fails io.Error { reason: :changed, .. }
 }
+
+test "a displaced file is kept for as long as an editor has it open" {
+  finding = read_finding()
+  put(backups(), stage_for(finding), "d1", finding)
+  editor = backups().open_to_write(slot_for(finding))
+  expect release(backups(), "work", finding) fails io.Error { reason: :busy, .. }
+  expect clear(backups(), "work") fails io.Error { reason: :busy, .. }
+
+  editor.add(" again")
+  editor.close()
+  expect io.Folder.open_to_read(".").read_text(clear(backups(), "work")[0]) == "edit again"
+}
+
+test "a staged file that was edited through its first date isn't given to the next" {
+  Fs.write_file("backups/d2/other", "")
+  finding = read_finding()
+  staged = stage_for(finding)
+  put(backups(), staged, "d1", finding)
+  io.open_to_write("backups/d1/one").add(" again")
+
+  expect put(backups(), staged, "d2", Finding { ..finding, state: :missing }) fails io.Error {
+    reason: :changed,
+    ..,
+  }
+
+  expect not io.exists("backups/d2/one")
+}
+
+test "a missing file isn't restored over one that has appeared since" {
+  finding = Finding { ..read_finding(), state: :missing }
+  expect put(backups(), stage_for(finding), "d1", finding) fails io.Error { reason: :exists, .. }
+  expect io.read_text("backups/d1/one") == "edit"
+}
