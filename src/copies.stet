@@ -13,6 +13,9 @@ pub spec fn is_new(file: io.File) -> Bool {
 pub fn fill(to: io.File, from: io.File, contents: Fingerprint) {
   claim never uses files except [files.read, io.File.add, io.File.sync]
   claim before io.File.add(file) { identical(file, to) }
+  claim if succeeds {
+    any io.File.sync(file) returned _ { identical(file, to) }
+  }
 
   from.read_with(max_bytes: contents.size, chunk => to.add(chunk))
   to.sync()
