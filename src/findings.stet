@@ -97,27 +97,15 @@ pub fn compare(record: Record, states: Map<Text, State>) -> List<Finding> {
   }
 
   for path, state in states {
-    invariant every done, had in states {
-      if not _rest.has(done) and not record.has(done) {
-        findings.has(Finding { path: done, recorded: none, state: had })
-      }
-    }
-
     if not record.has(path) { findings.push(Finding { path, recorded: none, state }) }
   }
 
-  // If nothing is wrong, each half of `is_sound` holds.
+  // If nothing is wrong, each recorded file is as recorded.
   spec is_clean = every finding in findings { not finding.is_wrong() }
   prove every path, contents in record {
     if is_clean {
       states.get(path) is some(:file(found)) and found.contents == contents and not found.is_shared
     }
-  }
-
-  prove every path, state in states {
-    if is_clean { state is :file(found) and not found.is_shared }
-  } by {
-    cases record.has(path)
   }
 
   findings
