@@ -53,6 +53,17 @@ claim before staging.put(_, file, date, finding) {
       and found.contents == file.contents)
 }
 
+// The claims of these functions speak of paths in the folder that they're given.
+claim before backups.read_record(folder) { is_backups(folder) }
+claim before staging.stage(folders) { is_backups(folders.backups) }
+claim before staging.put(folder) { is_backups(folder) }
+claim before staging.release(folder) { is_backups(folder) }
+claim before staging.clear(folder) { is_backups(folder) }
+
+spec fn is_backups(folder: io.Folder) -> Bool {
+  any open_folders returned opened { identical(opened.backups, folder) }
+}
+
 // A reason not to start at all.
 data Refusal { message: Text }
 
@@ -92,6 +103,14 @@ fn check(backups_path: Path, options: Options) -> u8 {
 fn repair_all(backups_path: Path, options: Options) -> u8 {
   claim never uses backups.record
   claim if succeeds { told_of_last_survey(result) }
+
+  // The repair is run, and has a step for every span that was found.
+  claim if succeeds { repair.run returned _ }
+  claim before repair.run(_, _, planned) {
+    last survey.run returned found and every span in found.spans {
+      any step in planned { step.span == span }
+    }
+  }
 
   // The verdicts go by what's there once the repair is over.
   claim after repair.run returned _ {

@@ -55,7 +55,10 @@ pub fn stage(folders: Folders, span: Span, replacement: Replacement) -> Staged {
     file_details.set_metadata,
   ]
   claim before io.Folder.make_folders(above, path) { is_hidden(above, path, folders.backups) }
-  claim before io.Folder.remove(above, path) { is_hidden(above, path, folders.backups) }
+  claim before io.Folder.remove(above, path) {
+    is_hidden(above, path, folders.backups) and path.starts_with(".unleak/new-")
+  }
+
   claim before io.Folder.create_new(above, path) { is_hidden(above, path, folders.backups) }
   claim before file_details.make_hard_link_in(above, _, at) {
     is_hidden(above, at, folders.backups)
