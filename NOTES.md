@@ -27,20 +27,22 @@
 
 ## Other rules
 
-- Each folder directly in the backups is a snapshot, unless it's hidden or is lost+found. Dates are
-  in the order of their names.
+- Each folder directly in the backups is a snapshot, unless it's hidden or is lost+found, even
+  if that has a record. Dates are in the order of their names.
 - A snapshot with no readable record is named and searched, but never changed. A record with no
   snapshot is named too. Either makes the exit code 1.
 - `record` never replaces a record.
 - A recorded file that's missing is restored. If a folder or a symbolic link has its name, that stays,
   and the date can't be repaired.
+- A file or a folder that can't be read keeps its own date from being sound, and stops no other.
 - A file that isn't in the record is reported and kept, and its date can still be sound.
 - A file that's open for writing, or that changes during the repair, keeps its links until a later
   run. If it changes just as it's replaced, that edit gets a draft too.
 - Every stray edit gets a draft, even if its dates can't be repaired. A draft is a copy, and never
   replaces a file. The folder for drafts is private when it's first made.
 - Names that shared a file and need the same contents go on sharing one. A restored name also joins
-  a sound file at the same path in another date, if their permissions agree.
+  a sound file at the same path in another date, if their permissions agree. If the system refuses
+  that link, as it may for another user's file, the date is named as one that can't be repaired.
 - A copy has the permissions of the file that it replaces, or of its source if that's missing, and
   its source's modification time. A folder gets the time of the repair if a name in it changes, and
   the usual permissions if it has to be made again.

@@ -45,24 +45,50 @@ so it can't help with an edit that came before it.
 
 ## How sure it is
 
-**Proved,** given what was read from the disk:
+The proofs start from what the disk answered, and end at the calls that change a file or print a
+line. The numbers are those of the rules in NOTES.md.
 
-- A link is replaced with different text only after a draft of the text that was found there has
-  been saved.
-- A link is replaced only with a file that was verified against that date's recorded size and
-  checksum, or against those of the file that it replaces.
-- The plan has a replacement for every span that was found to be shared with the working folder.
-- Comparing a snapshot with its record finds every file that's missing, different or shared. Every
-  date that was read gets a verdict, which is "sound" or "repaired" just if nothing was found wrong.
-- `check` only reads files and takes a lock.
+**Proved:**
 
-**Checked on every run:** each draft and each new file is read back and checksummed before it's used.
-After a repair, every snapshot is read again, and the verdicts come from that reading. The runtime
-refuses any write outside the backups and `recovered-drafts`.
+1. A link is replaced with different text only after a draft of the text that was found there has
+   been saved, read back and synced. A name is only replaced if, when it was looked at just before,
+   it had the same file, size and time as when it was read, and wasn't known to be open for writing.
+   A file that was swapped out and has no other name is only dropped once it's been checksummed
+   again, and has a draft if it changed.
+2. A name gets only a file that was verified against the size and checksum in that date's own
+   record, or against those that the name was found to have. That holds even if one file was shared
+   by dates whose records differ.
+3. If a check or a repair finishes, it prints a line for every snapshot. The line says "sound" or
+   "repaired" just if the snapshot and its record could be read, every recorded file was found to
+   match, and no name was unreadable or shared with the working folder. The exit code is 0 just if
+   every line does. A repair goes by a second reading, which it makes after its replacements.
+4. A file counts as shared just if the listing of the working folder has the same file. Every shared
+   file that was found, at a date whose record could be read, gets a planned replacement, which is a
+   new file or one that wasn't shared. That's put in place at each of its dates, or else a failure is
+   noted for it.
+5. `check` only reads files and takes a lock. `record` only creates `DATE.sums`, and replaces nothing.
+   A repair writes bytes only to files that it has just created. It creates, replaces or removes
+   names only in `BACKUPS/.unleak`, in `recovered-drafts`, where it replaces no draft, and in
+   snapshots whose records it has read, where it removes none. So it never changes a record.
 
-**Only tested:** reading the disk and the records, computing checksums, passing the findings on to
-the plan and the verdicts, the hunt, which dates end up sharing a file, the system calls that save a
-draft or replace a link, and what's printed. Whole runs are compared with a model on generated
-histories. A repair is also tried against kills, power cuts, a failing disk, a second run, and an edit
-at each of its file operations. On a disk that can't swap two names in one step, such as NFS, an edit
-in the instant before its last link is replaced can be lost.
+**Checked on every run:** each draft and each new file is read back and checksummed before it's used,
+and the second reading shows whether the repair worked. The runtime refuses any write outside the
+backups and `recovered-drafts`.
+
+**Only tested:**
+
+- Reading: listing folders, parsing a record, computing checksums, matching each name with the file
+  that was read for it, and naming a date that has only its record left.
+- That a date is repaired whenever its true contents can be found. That takes in the hunt, which
+  dates end up sharing a file, and what `check` says can be repaired.
+- Rule 6, that an interrupted repair does no harm and can be finished.
+- Permissions, owners and times, and all the printed text but "sound" and "repaired".
+
+Whole runs are compared with a model on generated histories. On a simulated disk, a repair is tried
+against kills, power cuts, a failing disk, a second run, and an edit at each of its file operations.
+On a real disk, scripts in test/ kill it at each call that makes a folder, writes, syncs, links,
+renames or removes, and run it with an ordinary user's rights to files. The first needs `strace`.
+Under root, the second drops root's capabilities, and doesn't become another user.
+
+On a disk that can't swap two names in one step, such as NFS, an edit in the instant before its last
+link is replaced can be lost.
