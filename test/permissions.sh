@@ -66,3 +66,9 @@ cmp work/book/one.txt work/recovered-drafts/book/one\ *.txt
 cmp work/two.txt work/recovered-drafts/two\ *.txt
 expect_equal "$(find work/recovered-drafts -type f -perm -u+w | wc -l)" 2
 expect_equal "$(stat -c %a work/recovered-drafts)" 700
+
+# Linux may refuse a hard link to another user's file, even one that she can read.
+if [ "$(id -u)" = 0 ]; then chown 1234 backups/d1/book/one.txt; fi
+rm backups/d2/book/one.txt
+expect_exit 0 repair backups --work work
+diff -r truth backups/d2
