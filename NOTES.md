@@ -42,7 +42,8 @@
   replaces a file. The folder for drafts is private when it's first made.
 - Names that shared a file and need the same contents go on sharing one. A restored name also joins
   a sound file at the same path in another date, if their permissions agree. If the system refuses
-  that link, as it may for another user's file, the date is named as one that can't be repaired.
+  that link, as it may for another user's file, the name gets a copy. If a file runs out of links
+  partway, the next run gives the remaining names a copy.
 - A copy has the permissions of the file that it replaces, or of its source if that's missing, and
   its source's modification time. A folder gets the time of the repair if a name in it changes, and
   the usual permissions if it has to be made again.

@@ -13,7 +13,7 @@ pub data Mishaps { failures: Map<Int, List<Text>> = Map(), late_drafts: List<Tex
 // The name of the draft that holds each stray edit, by the edited file's path and contents.
 pub type SavedEdits = Map<(Text, Fingerprint), Text>
 
-pub data Outcome { drafts: SavedEdits, mishaps: Mishaps }
+pub data Outcome { drafts: SavedEdits, staged: Map<Replacement, Staged>, mishaps: Mishaps }
 
 fn Mishaps.note(edit self, step: Int, take failure: Text) {
   @failures.get_or_insert(step, []).push(failure)
@@ -83,7 +83,7 @@ pub fn run(folders: Folders, work: Path, steps: [Step]) -> Outcome {
     }
   }
 
-  Outcome { drafts: saved, mishaps }
+  Outcome { drafts: saved, staged, mishaps }
 }
 
 spec fn is_drafted(step: Step, saved: SavedEdits) -> Bool {

@@ -92,4 +92,10 @@ test "a date is repaired however few links the system allows a sound file" {
   }
 
   for date in dates { expect here().read_text("backups/{date}/one") == "true" }
+
+  // A link is only given up if it has to be, and the report says which it was.
+  if damage is not :shared and limit.max_links != 3 {
+    how = if limit.max_links > 3 { "by linking to" } else { "from" }
+    expect Stdout.out.utf8_lossy().lines().has("  restored {how} backups/d1/one")
+  }
 }

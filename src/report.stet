@@ -1,5 +1,6 @@
 // The lines that a check or a repair prints.
 import ./findings { Finding, Span }
+import ./fingerprint { Fingerprint }
 import ./folders { Folders, in_snapshot }
 import ./hunt { Hunt }
 import ./plan { Origin, Step }
@@ -14,7 +15,9 @@ pub fn of_check(folders: Folders, steps: [Step]) -> List<Text> {
   for step in steps {
     lines.push(heading(step.span))
     if is_lost(step) { lines.push("  its true contents weren't found") }
-    if remedy(folders, step) is some(text) { lines.push("  can be {text}") }
+    if step.replacement is some(planned) {
+      lines.push("  can be {remedy(folders, step.span.finding, planned.contents, planned.origin)}")
+    }
   }
 
   lines
@@ -33,8 +36,9 @@ pub fn of_repair(folders: Folders, steps: [Step], outcome: Outcome) -> List<Text
     if is_lost(step) { lines.push("  its true contents weren't found") }
     if outcome.mishaps.failures.get(index) is some(failures) {
       for failure in failures { lines.push("  {failure}") }
-    } else if remedy(folders, step) is some(text) {
-      lines.push("  {text}")
+    } else if step.replacement is some(planned) {
+      file = outcome.staged.get(planned) else panic("a step that didn't fail has its file")
+      lines.push("  {remedy(folders, finding, file.contents, file.origin)}")
     }
   }
 
@@ -49,13 +53,9 @@ fn is_lost(step: Step) -> Bool {
   step.span.finding.wanted() is some(wanted) and step.replacement?.contents != wanted
 }
 
-fn remedy(folders: Folders, step: Step) -> Text? {
-  replacement = try step.replacement
-  if step.span.finding.wanted() != replacement.contents {
-    return "separated from the working folder"
-  }
-
-  "restored {origin(folders, replacement.origin)}"
+fn remedy(folders: Folders, finding: Finding, contents: Fingerprint, from: Origin) -> Text {
+  if finding.wanted() != contents { return "separated from the working folder" }
+  "restored {origin(folders, from)}"
 }
 
 fn origin(folders: Folders, from: Origin) -> Text {

@@ -4,15 +4,21 @@ import file_details
 import io
 import ./copies
 import ./drafts
-import ./findings { Finding, Span }
+import ./findings { Finding, Intact, Span }
 import ./fingerprint { Fingerprint }
 import ./folders { Folders, Place, in_snapshot }
-import ./plan { Replacement }
+import ./plan { Origin, Replacement }
 
 const folder = ".unleak"
 
-// A file that was read back, and had these contents and this Stat.
-pub type Staged { name: Text, stat: io.Stat, pub readonly contents: Fingerprint }
+// A file that was read back, and had these contents and this Stat. `origin` is the planned one,
+// unless a link was refused and this is a copy.
+pub type Staged {
+  name: Text,
+  stat: io.Stat,
+  pub readonly contents: Fingerprint,
+  pub readonly origin: Origin,
+}
 
 // This path is in the hidden folder, so it's no record, and no snapshot has it.
 spec fn is_hidden(above: io.Folder, path: Str, backups: io.Folder) -> Bool {
@@ -33,10 +39,10 @@ pub fn stage(folders: Folders, span: Span, replacement: Replacement) -> Staged {
 
   // The working folder has no link to it, since it's a new file or one that was found to have none.
   claim if succeeds {
-    match replacement.origin {
+    match result.origin {
       :sound_file(file) => result.stat == file.found.stat and not file.found.is_shared
       :copied(_) => io.Folder.create_new(path: result.name) returned _
-        and file_details.make_hard_link_in never called
+        and file_details.make_hard_link_in(at: result.name) never returned _
     }
   }
 
@@ -76,9 +82,13 @@ pub fn stage(folders: Folders, span: Span, replacement: Replacement) -> Staged {
   name = "{folder}/new-{replacement.number}"
   backups.remove(name, durable: false)
   {
-    match replacement.origin {
-      :sound_file(file) =>
-        file_details.make_hard_link_in(backups, in_snapshot(file.date, file.path).path, name)
+    var origin = replacement.origin
+    if replacement.origin is :sound_file(file) and not try_link(backups, file, name) {
+      origin = :copied(:whole(in_snapshot(file.date, file.path)))
+    }
+
+    match origin {
+      :sound_file(_) => {}
       :copied(:whole(place) | :beginning(place)) =>
         copy_from(folders, place, name, span, replacement.contents)
       :copied(:nothing) => create(backups, name, span).sync()
@@ -87,15 +97,32 @@ pub fn stage(folders: Folders, span: Span, replacement: Replacement) -> Staged {
     // If a power cut left a slot as this file's only name, it would be taken for an edit.
     backups.sync(folder)
     stat = copies.verify(backups, name, replacement.contents)
-    if replacement.origin is :sound_file(file) and stat != file.found.stat {
+    if origin is :sound_file(file) and stat != file.found.stat {
       fail backups.error(name, :changed)
     }
 
-    Staged { name, stat, contents: replacement.contents }
+    Staged { name, stat, contents: replacement.contents, origin }
   } catch e {
     backups.remove(name, durable: false)  // On a full disk, smaller files may still fit.
     fail e
   }
+}
+
+// Links the file at `name`, unless the system refuses, as it may if the file is another user's or
+// has too many links. The trial link makes sure that there's then room for one in a snapshot.
+fn try_link(backups: io.Folder, file: Intact, name: Str) -> Bool {
+  from = in_snapshot(file.date, file.path).path
+  trial = "{folder}/new-trial"
+  is_linked = {
+    file_details.make_hard_link_in(backups, from, trial)
+    file_details.make_hard_link_in(backups, from, name)
+    true
+  } catch _ {
+    false
+  }
+
+  backups.remove(trial, durable: false)
+  is_linked
 }
 
 fn copy_from(folders: Folders, place: Place, name: Str, span: Span, contents: Fingerprint) {
