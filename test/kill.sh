@@ -24,6 +24,13 @@ printf ' a time' >> backups/d1/one
 rm -r backups/d3/book
 cd ..
 
+# Under sudo, the repair has to give her what it makes.
+calls='mkdirat pwrite64 fsync linkat renameat2 unlinkat'
+if [ "$(id -u)" = 0 ]; then
+  chown -R 1234:5678 leaked
+  calls="$calls fchown"
+fi
+
 has_draft() { grep -qsxF 'Once upon a time' work/recovered-drafts/one\ *; }
 
 expect_no_harm() {
@@ -45,11 +52,12 @@ expect_repaired() {
   diff -r -x '*.sums' ../truth backups
   has_draft
   expect_equal "$(find work -type f | wc -l)" 2
+  expect_equal "$(find work backups -printf '%U:%G\n' | sort -u | xargs)" "$(stat -c %u:%g work)"
   expect_equal "$(inodes backups/d2/one)" "$(inodes backups/d3/one)"
   expect_equal "$({ inodes backups; inodes work stick; } | sort | uniq -d)" ''
 }
 
-for call in mkdirat pwrite64 fsync linkat renameat2 unlinkat; do
+for call in $calls; do
   for count in $(seq 1 200); do
     echo "a kill at $call number $count"
     rm -rf trial
