@@ -30,6 +30,7 @@ fn with_leak(scene: fn()) {
 
     write("backups/d1/one", "Once upon a time")
     remove("backups/d3/book")
+    for top in ["backups", "work"] { helpers.chown(top, helpers.novelist) }
     scene()
   })
 }
@@ -59,6 +60,7 @@ fn expect_repaired() {
   expect files.get(Name.second.path) == files.get(Name.third.path)
   expect files.get(Name.shared.path) != files.get("work/notes")
   expect not files.any((path, _) => path.contains("/."))
+  for top in ["backups", "work"] { expect helpers.not_owned_by(helpers.novelist, top) == [] }
 }
 
 test "whatever fails, no text is lost, and another run finishes the repair" with scenarios {

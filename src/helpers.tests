@@ -100,3 +100,26 @@ pub fn modified_time_of(path: Str) -> system.FileTime? {
 pub fn set_modified_time(path: Str, modified: system.FileTime) {
   main_host().run_function(() => file_details.set_metadata(here(), path, modified: modified))
 }
+
+// The program runs as root, as it does under sudo.
+pub const novelist = 1234
+
+// Gives away a file, or a folder and everything in it.
+pub fn chown(path: Str, user: Int) {
+  main_host().run_function(() => {
+    for each_path in tree(path) { file_details.set_metadata(here(), each_path, user: user) }
+    here().sync_tree()
+  })
+}
+
+// The files and folders, at or below this path, that belong to anyone else.
+pub fn not_owned_by(user: Int, path: Str) -> List<Text> {
+  main_host().run_function(() => {
+    tree(path).filter(each_path => file_details.metadata_in(here(), each_path)?.user != user)
+  })
+}
+
+fn tree(path: Str) -> List<Text> {
+  paths = here().walk(enter: _ => true).map(entry => entry.name)
+  paths.filter(each_path => each_path == path or each_path.starts_with("{path}/"))
+}
