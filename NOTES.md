@@ -47,7 +47,9 @@
 - A copy has the permissions of the file that it replaces, or of its source if that's missing, and
   its source's modification time. A folder gets the time of the repair if a name in it changes, and
   the usual permissions if it has to be made again.
-- Under root, drafts and new folders belong to the owner of the folder that they're in.
+- Under root, drafts and new folders belong to the owner of the folder that they're in. An empty
+  folder of root's counts as new when a file is put in it, since an interrupted repair may have
+  made it.
 - The backups may be inside the working folder, but not the other way round.
 - A run stops if a spare is missing, or if part of the working folder can't be listed. It reports
   what it can't read in a spare, and goes on.

@@ -34,19 +34,37 @@ pub fn verify(folder: io.Folder, name: Str, contents: Fingerprint) -> io.Stat {
 
 // Makes the missing folders above `path`, and syncs the names of them all.
 pub fn make_parents(folder: io.Folder, path: Str) {
-  claim never uses files except [files.read, io.Folder.make_folders, give_to_owner]
+  claim never uses files except [files.read, io.Folder.make_folders, hand_over]
   claim before io.Folder.make_folders(above, made) {
     above.name == folder.name and path.starts_with("{made}/")
   }
 
   for at, byte in path.bytes {
     if byte != '/' { continue }
-    is_missing = not folder.exists(path[..at])
-    folder.make_folders(path[..at])
-    if is_missing {
-      folder.with_parent(path[..at], (above, name) => give_to_owner(above.subfolder(name), above))
-    }
+    folder.with_parent(path[..at], (above, name) => {
+      is_new = needs_making(above, name)
+      folder.make_folders(path[..at])
+      if is_new { hand_over(above.subfolder(name), above) }
+    })
   }
+}
+
+// A folder is also new if a run under sudo made it, and was stopped before it could hand it over.
+// It's then root's and empty, in a folder that isn't root's.
+pub fn needs_making(above: io.Folder, name: Str) -> Bool {
+  metadata = file_details.metadata_in(above, name) else return true
+  Process.user() == 0
+    and metadata is unix.Metadata { kind: :folder, user: 0, .. }
+    and file_details.metadata_of(above).user != 0
+    and above.list_names(name).is_empty()
+}
+
+// A new folder's owner has to be durable before anything is put in it.
+pub fn hand_over(created: io.Folder, above: io.Folder) {
+  claim never uses files except [give_to_owner, io.Folder.sync]
+
+  give_to_owner(created, above)
+  created.sync()
 }
 
 // A run under sudo would otherwise leave files and folders that only root can change.

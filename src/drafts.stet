@@ -85,14 +85,15 @@ fn open(work: Path) -> io.Folder {
     files.read,
     io.make_private_folders,
     io.Folder.open_or_create,
-    copies.give_to_owner,
+    copies.hand_over,
   ]
   claim if succeeds { io.Folder.open_or_create(folder_path(work)) returned _ }
 
-  is_new = not io.exists(folder_path(work))
+  above = io.Folder.open_to_read(work)
+  is_new = copies.needs_making(above, "recovered-drafts")
   if is_new { io.make_private_folders(folder_path(work)) }
   drafts = io.Folder.open_or_create(folder_path(work))
-  if is_new { copies.give_to_owner(drafts, io.Folder.open_to_read(work)) }
+  if is_new { copies.hand_over(drafts, above) }
 
   drafts
 }

@@ -441,3 +441,15 @@ test "a folder or a symbolic link that has a recorded file's name is kept" with 
     expect helpers.all_files() == before
   })
 }
+
+test "a folder of root's that's in use stays root's" with scenarios {
+  with_tool(() => {
+    for path in ["book/kept", "book/missing"] { back_up(path, "true", ["d1"]) }
+    helpers.record(["d1"])
+    remove("backups/d1/book/missing")
+    helpers.chown("backups", helpers.novelist)
+    helpers.chown("backups/d1/book", 0)
+    expect run_repair().exit_code == 0
+    expect helpers.not_owned_by(helpers.novelist, "backups").has("backups/d1/book")
+  })
+}
