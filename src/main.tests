@@ -453,3 +453,17 @@ test "a folder of root's that's in use stays root's" with scenarios {
     expect helpers.not_owned_by(helpers.novelist, "backups").has("backups/d1/book")
   })
 }
+
+test "under sudo, a missing file isn't given to the owner of the spare" with scenarios {
+  with_tool(() => {
+    back_up("one", "true", ["d1"])
+    helpers.record(["d1"])
+    remove("backups/d1/one")
+    helpers.chown("backups", helpers.novelist)
+    write("stick/one", "true")
+    chmod("stick/one", 0o600)
+    helpers.chown("stick", 501)
+    expect run_command("repair backups --work work --spare stick").exit_code == 0
+    expect helpers.not_owned_by(helpers.novelist, "backups") == []
+  })
+}
