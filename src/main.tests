@@ -467,3 +467,26 @@ test "under sudo, a missing file isn't given to the owner of the spare" with sce
     expect helpers.not_owned_by(helpers.novelist, "backups") == []
   })
 }
+
+type Loss = edited | file_deleted | folder_deleted
+
+test "under sudo, her files come back as hers, whoever has the source" with scenarios {
+  with_tool(() => {
+    text = each("", "true")
+    back_up("home/book/one", text, ["d1"])
+    helpers.record(["d1"])
+    match each(Loss.all) {
+      :edited => write("backups/d1/home/book/one", "edit")
+      :file_deleted => remove("backups/d1/home/book/one")
+      :folder_deleted => remove("backups/d1/home/book")
+    }
+
+    // Backups that root makes have folders of root's above hers.
+    helpers.chown(each("backups", "backups/d1/home"), helpers.novelist)
+    write("stick/one", "{text}{each("", " story")}")
+    helpers.chown("stick", each(0, 501, helpers.novelist))
+
+    expect run_command("repair backups --work work --spare stick").exit_code == 0
+    expect helpers.not_owned_by(helpers.novelist, "backups/d1/home") == []
+  })
+}
