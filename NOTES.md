@@ -49,7 +49,8 @@
   the usual permissions if it has to be made again.
 - Under root, drafts and new folders belong to the owner of the folder that they're in. An empty
   folder of root's counts as new when a file is put in it, since an interrupted repair may have
-  made it.
+  made it. A copy for a missing file belongs to its folder's owner too, unless that's root, and then
+  to its source's.
 - The backups may be inside the working folder, but not the other way round.
 - A run stops if a spare is missing, or if part of the working folder can't be listed. It reports
   what it can't read in a spare, and goes on.

@@ -49,6 +49,15 @@ pub fn make_parents(folder: io.Folder, path: Str) {
   }
 }
 
+// Returns the outermost folder above `path` that needs making, or else `path` itself.
+pub fn first_new_part(folder: io.Folder, path: Str) -> Str {
+  for at, byte in path.bytes {
+    if byte == '/' and folder.with_parent(path[..at], needs_making) { return path[..at] }
+  }
+
+  path
+}
+
 // A folder is also new if a run under sudo made it, and was stopped before it could hand it over.
 // It's then root's and empty, in a folder that isn't root's.
 pub fn needs_making(above: io.Folder, name: Str) -> Bool {

@@ -490,3 +490,15 @@ test "under sudo, her files come back as hers, whoever has the source" with scen
     expect helpers.not_owned_by(helpers.novelist, "backups/d1/home") == []
   })
 }
+
+test "in a folder of root's, a missing file has its source's owner" with scenarios {
+  with_tool(() => {
+    back_up("one", "true", ["d1"])
+    helpers.record(["d1"])
+    remove("backups/d1/one")
+    write("work/one", "true")
+    helpers.chown("work", helpers.novelist)
+    expect run_repair().exit_code == 0
+    expect helpers.not_owned_by(helpers.novelist, "backups/d1") == ["backups/d1"]
+  })
+}

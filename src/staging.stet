@@ -91,7 +91,7 @@ pub fn stage(folders: Folders, span: Span, replacement: Replacement) -> Staged {
       :sound_file(_) => {}
       :copied(:whole(place) | :beginning(place)) =>
         copy_from(folders, place, name, span, replacement.contents)
-      :copied(:nothing) => create(backups, name, span).sync()
+      :copied(:nothing) => create(backups, name, span, none).sync()
     }
 
     // If a power cut left a slot as this file's only name, it would be taken for an edit.
@@ -127,25 +127,26 @@ fn try_link(backups: io.Folder, file: Intact, name: Str) -> Bool {
 
 fn copy_from(folders: Folders, place: Place, name: Str, span: Span, contents: Fingerprint) {
   source = folders.open(place)
-  file = create(folders.backups, name, span)
-  if span.finding.state is :missing {
-    // If the source's group can't be kept, the narrower permissions are right.
-    _ = file_details.copy_permissions(source, file)
-  }
-
+  file = create(folders.backups, name, span, source)
   copies.fill(file, source, contents)
 
   // With the time of the edit, rsync could take this file for the edited one at the next backup.
   file_details.set_metadata(file, modified: source.stat().modified)
 }
 
-fn create(backups: io.Folder, name: Str, span: Span) -> io.File {
-  if span.finding.state is not :missing {
-    return backups.create_new(name, replacing: in_snapshot(span.dates[0], span.finding.path).path)
-  }
+fn create(backups: io.Folder, name: Str, span: Span, source: read io.File?) -> io.File {
+  target = in_snapshot(span.dates[0], span.finding.path).path
+  if span.finding.state is not :missing { return backups.create_new(name, replacing: target) }
 
+  // If the source's group can't be kept, the narrower permissions are right.
   file = backups.create_new(name, replacing: none)
-  copies.give_to_owner(file, backups.subfolder(span.dates[0]))
+  if source is some(from) { _ = file_details.copy_permissions(from, file) }
+
+  // Under sudo that gave it the source's owner, which is the best guess only in a folder of root's.
+  backups.with_parent(copies.first_new_part(backups, target), (above, _) => {
+    if file_details.metadata_of(above).user != 0 { copies.give_to_owner(file, above) }
+  })
+
   file
 }
 
