@@ -145,3 +145,20 @@ test "a missing file isn't restored over one that has appeared since" {
   expect put(backups(), stage_for(finding), "d1", finding) fails io.Error { reason: :exists, .. }
   expect io.read_text("backups/d1/one") == "edit"
 }
+
+test "on a disk that can't swap, an edit that the last look missed becomes a draft" {
+  Fs.supports_swaps = false
+  finding = read_finding()
+  staged = stage_for(finding)
+
+  // This edit leaves the size and the time as they were, so it's as if it came after the look.
+  file = io.open_to_write("backups/d1/one")
+  modified = file.stat().modified
+  file.write_at(0, "EDIT")
+  file_details.set_metadata(file, modified: modified)
+  file.close()
+
+  put(backups(), staged, "d1", finding)
+  draft = release(backups(), "work", finding)
+  expect draft.map(name => io.Folder.open_to_read(".").read_text(name)) == "EDIT"
+}
