@@ -1,6 +1,6 @@
 // Interrupts a repair, or races it, at each of its file operations.
 import sim
-import server/scenarios { check_concurrent, power_loss, run_command }
+import server/scenarios { check_concurrent, main_host, power_loss, run_command }
 import ./helpers { FileState, all_files, back_up, draft_texts, link, remove, text_of, write }
 import ./main as program
 
@@ -89,8 +89,11 @@ const more_operations_than_a_repair_has = 700
 test "an edit that's made at any moment of a repair isn't lost" with scenarios {
   set_time_limit(120s)
   operation = each(1..=more_operations_than_a_repair_has)
-  replaces_file = each(false, true)
+
+  // Without a swap, nothing can keep a new file that takes the name just before the repair does.
+  (replaces_file, can_swap) = each((false, true), (true, true), (false, false))
   with_leak(() => {
+    main_host().edit_disk(disk => { disk.supports_swaps = can_swap })
     (_, edit_made) = sim.pause_at_file_operation(
       operation,
       1m,

@@ -209,6 +209,12 @@ pub fn put(backups: io.Folder, staged: Staged, date: Str, finding: Finding) {
     may_displace(to, finding) and io.Folder.swap returned false
   }
 
+  // A swap keeps the displaced file in its slot, and a rename has to have put it there already.
+  claim before io.Folder.rename(_, _, to) {
+    is_target(to, date, finding)
+      and file_details.make_hard_link_in(from: to, at: slot_for(finding)) returned _
+  }
+
   name = in_snapshot(date, finding.path).path
   slot = slot_for(finding)
   expect_unchanged(backups, staged.name, staged.stat)
