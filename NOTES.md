@@ -38,6 +38,8 @@
 - A file that isn't in the record is reported and kept, and its date can still be sound.
 - A file that's open for writing, or that changes during the repair, keeps its links until a later
   run. If it changes just as it's replaced, that edit gets a draft too.
+- On a disk that can't swap two names, a file is only replaced if the system allows one more link
+  to it.
 - Every stray edit gets a draft, even if its dates can't be repaired. A draft is a copy, and never
   replaces a file. The folder for drafts is private when it's first made.
 - Names that shared a file and need the same contents go on sharing one. A restored name also joins

@@ -90,5 +90,6 @@ On a real disk, scripts in test/ kill it at each call that makes a folder, write
 renames or removes, and run it with an ordinary user's rights to files. The first needs `strace`.
 Under root, the second drops root's capabilities, and doesn't become another user.
 
-On a disk that can't swap two names in one step, such as NFS, an edit in the instant before its last
-link is replaced can be lost.
+On a disk that can't swap two names in one step, such as NFS, an edit can be lost if an editor saves
+it as a new file under that name in the instant before it's replaced. One that's written in place
+gets a draft.

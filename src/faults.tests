@@ -65,7 +65,9 @@ fn expect_repaired() {
 
 test "whatever fails, no text is lost, and another run finishes the repair" with scenarios {
   set_time_limit(120s)
+  can_swap = each(true, false)
   with_leak(() => {
+    main_host().edit_disk(disk => { disk.supports_swaps = can_swap })
     before = bystanders()
     exit_code = simulate(() => run_command(repair).exit_code)
     expect_no_harm()

@@ -1,6 +1,6 @@
 // These tests run the real main on a simulated machine.
 import system { FileTime }
-import server/scenarios { CommandResult, run_command }
+import server/scenarios { CommandResult, main_host, run_command }
 import ./fingerprint
 import ./helpers {
   back_up, chmod, draft_texts, inode_of, link, make_folder, printed, remove, symlink, text_of,
@@ -287,6 +287,8 @@ test "a date that can't be changed doesn't stop the others" with scenarios {
     helpers.record(["d1", "d2"])
     write("backups/d1/one", "true story")
     chmod("backups/d1", 0o555)
+    can_swap = each(true, false)
+    main_host().edit_disk(disk => { disk.supports_swaps = can_swap })
     expect run_repair().stdout.lines()[2..] == [
       "  couldn't replace it at d1: access is denied",
       "d1: can't be repaired: one",

@@ -10,6 +10,7 @@ import ./folders { Folders, Place, in_snapshot }
 import ./plan { Origin, Replacement }
 
 const folder = ".unleak"
+const incoming = ".unleak/new-incoming"
 
 // A file that was read back, and had these contents and this Stat. `origin` is the planned one,
 // unless a link was refused and this is a copy.
@@ -184,9 +185,10 @@ pub fn put(backups: io.Folder, staged: Staged, date: Str, finding: Finding) {
     io.Folder.rename_new,
     io.Folder.swap,
     io.Folder.rename,
+    io.Folder.remove,
   ]
-  claim before file_details.make_hard_link_in(above, from, at) {
-    from == staged.name and at == slot_for(finding) and is_hidden(above, at, backups)
+  claim before file_details.make_hard_link_in(above, _, at) {
+    at == slot_for(finding) and is_hidden(above, at, backups)
   }
 
   claim before copies.make_parents(above, path) {
@@ -195,15 +197,23 @@ pub fn put(backups: io.Folder, staged: Staged, date: Str, finding: Finding) {
 
   claim before io.Folder.rename_new(above, from, to) {
     may_move(above, from, to, backups, date, finding)
+      or (from == slot_for(finding) and to == incoming and is_hidden(above, to, backups))
   }
 
   claim before io.Folder.swap(above, from, to) { may_move(above, from, to, backups, date, finding) }
   claim before io.Folder.rename(above, from, to) {
-    may_move(above, from, to, backups, date, finding)
+    above.name == backups.name and from == incoming and is_target(to, date, finding)
   }
 
-  // It links only to the file that was verified, and displaces only the file that was read.
-  claim before file_details.make_hard_link_in(_, from) { had_stat(from, staged.stat) }
+  claim before io.Folder.remove(above, path) { above.name == backups.name and path == incoming }
+
+  // It links to the file that was verified, or else keeps the old one once the new one has left the
+  // slot. It displaces only the file that was read.
+  claim before file_details.make_hard_link_in(_, from) {
+    (from == staged.name and had_stat(from, staged.stat))
+      or (is_target(from, date, finding) and io.Folder.rename_new(to: incoming) returned _)
+  }
+
   claim before io.Folder.swap(_, _, to) { may_displace(to, finding) }
   claim before io.Folder.rename(_, _, to) {
     may_displace(to, finding) and io.Folder.swap returned false
@@ -211,8 +221,7 @@ pub fn put(backups: io.Folder, staged: Staged, date: Str, finding: Finding) {
 
   // A swap keeps the displaced file in its slot, and a rename has to have put it there already.
   claim before io.Folder.rename(_, _, to) {
-    is_target(to, date, finding)
-      and file_details.make_hard_link_in(from: to, at: slot_for(finding)) returned _
+    file_details.make_hard_link_in(from: to, at: slot_for(finding)) returned _
   }
 
   name = in_snapshot(date, finding.path).path
@@ -228,7 +237,15 @@ pub fn put(backups: io.Folder, staged: Staged, date: Str, finding: Finding) {
   // A swap leaves the old file in the slot, so even an edit that comes after this check survives.
   expect_unchanged(backups, name, found.stat)
   if backups.is_open_for_writing(name) == true { fail backups.error(name, :busy) }
-  if not backups.swap(slot, name, durable: false) { backups.rename(slot, name, durable: false) }
+  if not backups.swap(slot, name, durable: false) { swap_in_steps(backups, slot, name) }
+}
+
+// Stands in for a swap on a disk that has none. `name` has one file or the other throughout.
+fn swap_in_steps(backups: io.Folder, slot: Str, name: Str) {
+  backups.remove(incoming, durable: false)
+  backups.rename_new(slot, incoming, durable: false)
+  file_details.make_hard_link_in(backups, name, slot)
+  backups.rename(incoming, name, durable: false)
 }
 
 fn expect_unchanged(backups: io.Folder, name: Str, stat: io.Stat) {
