@@ -504,3 +504,15 @@ test "in a folder of root's, a missing file has its source's owner" with scenari
     expect helpers.not_owned_by(helpers.novelist, "backups/d1") == ["backups/d1"]
   })
 }
+
+test "a link named recovered-drafts doesn't send drafts to a spare" with scenarios {
+  with_tool(() => {
+    back_up("one", "true", ["d1"])
+    helpers.record(["d1"])
+    write("backups/d1/one", "true story")
+    make_folder("stick")
+    symlink("../stick", "work/recovered-drafts")
+    _ = run_command("repair backups --work work --spare stick")
+    expect helpers.all_files().keys().filter(path => path.starts_with("stick/")) == []
+  })
+}
