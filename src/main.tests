@@ -516,3 +516,33 @@ test "a link named recovered-drafts doesn't send drafts to a spare" with scenari
     expect helpers.all_files().keys().filter(path => path.starts_with("stick/")) == []
   })
 }
+
+test "wherever a link leads, a repair adds files only where the next one will look" with scenarios {
+  with_tool(() => {
+    back_up("one", "true", ["d1"])
+    helpers.record(["d1"])
+    write("backups/d1/one", "true story")
+    for path in ["stick/old", "away", "work-old", "work/book", "backups/.hidden"] {
+      make_folder(path)
+    }
+
+    target = each(
+      "../stick/old",
+      "../away",
+      "../work-old",
+      "..",
+      "../backups/.hidden",
+      "../nothing",
+      "book",
+      "../work/book",
+    )
+    symlink(target, "work/recovered-drafts")
+
+    before = helpers.all_files()
+    run = run_command("repair backups --work work --spare stick")
+    added = helpers.all_files().keys().filter(path => not before.has(path))
+    expect added
+      == if target.ends_with("book") { ["work/book/one {label("true story")}"] } else { [] }
+    expect (run.exit_code == 0) == not added.is_empty()
+  })
+}
