@@ -54,6 +54,7 @@
   made it. A copy for a missing file belongs to its folder's owner too, unless that's root, and then
   to its source's.
 - The backups may be inside the working folder, but not the other way round.
+- `recovered-drafts` may be a symbolic link, but a run stops if it leads out of the working folder.
 - A run stops if a spare is missing, or if part of the working folder can't be listed. It reports
   what it can't read in a spare, and goes on.
 - A repair or a `record` waits for other runs on the same backups. A repair keeps its new files in

@@ -151,6 +151,10 @@ fn open_folders(take backups_folder: io.Folder, backups_path: Path, options: Opt
     fail Refusal { message: "the folder for drafts has to be apart from the backups" }
   }
 
+  if not io.is_within(drafts_path, options.work.path()) {
+    fail Refusal { message: "the folder for drafts can't be a link out of the working folder" }
+  }
+
   if backups.dates(backups_folder).is_empty() {
     fail Refusal { message: "{backups_folder.name} has no snapshots" }
   }
