@@ -546,3 +546,12 @@ test "wherever a link leads, a repair adds files only where the next one will lo
     expect (run.exit_code == 0) == not added.is_empty()
   })
 }
+
+test "a date is named even if its snapshot was the only one" with scenarios {
+  with_tool(() => {
+    back_up("one", "true", ["d1"])
+    helpers.record(["d1"])
+    remove("backups/d1")
+    expect run_repair() == printed(1, ["d1: can't be checked: backups/d1: no such file or folder"])
+  })
+}
