@@ -155,7 +155,7 @@ fn open_folders(take backups_folder: io.Folder, backups_path: Path, options: Opt
     fail Refusal { message: "the folder for drafts can't be a link out of the working folder" }
   }
 
-  if backups.dates(backups_folder).is_empty() {
+  if backups.known_dates(backups_folder).is_empty() {
     fail Refusal { message: "{backups_folder.name} has no snapshots" }
   }
 
