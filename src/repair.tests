@@ -1,12 +1,15 @@
 // Runs whole repairs on a disk with limits that a scenario's disk doesn't have.
 import file_details
-import system { FakeDisk, FakeEnv, FakeStdout, FsError, OpenFile }
+import system { Disk, FakeDisk, FakeEnv, FakeStdout, FsError, OpenFile }
 import unix { FakeProcess, FileControl, FileInfo }
 import ./backups
 import ./main as program
 
 fn repair_arguments() -> FakeEnv {
-  FakeEnv { arguments: ["repair", "backups", "--work", "work"], trusts_arguments: true }
+  FakeEnv {
+    arguments: ["repair", "backups", "--work", "work", "--spare", "stick"],
+    trusts_arguments: true,
+  }
 }
 
 with Fs, Disk, FileInfo, FileControl = FakeDisk.new(),
@@ -64,7 +67,7 @@ fn here() -> io.Folder { io.Folder.open_to_edit(".") }
 test "a date is repaired however few links the system allows a sound file" {
   damage = each(Damage.all)
   dates = ["d1", "d2", "d3"]
-  here().make_folders("work")
+  for folder in ["work", "stick"] { here().make_folders(folder) }
   for date in dates {
     Fs.write_file("backups/{date}/one", "true")
     _ = backups.record(here().subfolder("backups"), date)
@@ -98,4 +101,71 @@ test "a date is repaired however few links the system allows a sound file" {
     how = if limit.max_links > 3 { "by linking to" } else { "from" }
     expect Stdout.out.utf8_lossy().lines().has("  restored {how} backups/d1/one")
   }
+}
+
+// One file can't be read at this offset.
+type BadSector { inode: Int, offset: Int }
+
+fn BadSector.is_hit(self, file: OpenFile, at: Int, count: Int) -> Bool {
+  at <= @offset < at + count and Disk.stat_file(file) is :ok(stat) and stat.inode == @inode
+}
+
+BadSector is Disk {
+  forward open,
+    open_like,
+    open_to_change,
+    open_above,
+    save_target,
+    draft,
+    draft_in_turn,
+    draft_like,
+    create_to_replace,
+    publish,
+    copy_range,
+    write_at,
+    sync,
+    sync_yielding,
+    resize,
+    reserve,
+    truncate_and_reopen,
+    size,
+    stat_file,
+    lock,
+    is_locked,
+    sync_parent,
+    unlink,
+    keep_open,
+    free_space,
+    close,
+    real_path
+
+  fn read_at(self, file: OpenFile, at: Int, edit into: [u8]) -> Disk.read_at {
+    if @is_hit(file, at, into.size) { return :failed(:other) }
+    Disk.read_at(file, at, edit into)
+  }
+
+  fn read_at_yielding(self, file: OpenFile, at: Int, edit into: [u8]) -> Disk.read_at_yielding {
+    if @is_hit(file, at, into.size) { return :failed(:other) }
+    Disk.read_at_yielding(file, at, edit into)
+  }
+}
+
+// Loses files of these sizes, which were all beginnings of the one that's left, at stick/book.
+fn lose_beginnings(sizes: [Size]) {
+  book = List.filled_by(300_000, i => u8(i % 251))
+  here().make_folders("work")
+  Fs.write_file("stick/book", book)
+  for size in sizes { Fs.write_file("backups/d1/{size}", book[..size]) }
+  _ = backups.record(here().subfolder("backups"), "d1")
+  for size in sizes { here().remove("backups/d1/{size}") }
+}
+
+fn bad_sector_in_book(offset: Int) -> BadSector {
+  BadSector { inode: here().open("stick/book").stat().inode, offset }
+}
+
+test "a bad sector in a spare doesn't hide the text before it" {
+  lose_beginnings([5, 250_000])
+  with Disk = bad_sector_in_book(200_000) { expect program.main() == 1 }
+  expect Stdout.out.utf8_lossy().lines().last() == "d1: can't be repaired: 250000"
 }
