@@ -169,3 +169,13 @@ test "a bad sector in a spare doesn't hide the text before it" {
   with Disk = bad_sector_in_book(200_000) { expect program.main() == 1 }
   expect Stdout.out.utf8_lossy().lines().last() == "d1: can't be repaired: 250000"
 }
+
+type Offset = Int where 0 <= it < 300_000
+type Offsets = List<Offset> where it.size <= 4
+
+test "every beginning that can be read is restored" (others: Offsets, bad: Offset) {
+  sizes: List<Size> = Set.of((others + [bad]).map(size => Size(size))).keys()
+  lose_beginnings(sizes)
+  with Disk = bad_sector_in_book(bad) { _ = program.main() }
+  for size in sizes { expect here().exists("backups/d1/{size}") == (size <= bad) }
+}
