@@ -60,8 +60,9 @@ fn Hunt.wanted_sizes(self) -> List<Size> { Set.of(@wanted.map(each => each.size)
 
 fn Hunt.search_file(edit self, folders: Folders, file: ListedFile, sizes: [Size]) {
   if sizes.is_empty() { return }
-  found = beginnings(folders.open(file.place), sizes) catch e { return @skip(e) }
-  for contents in found {
+  var beginnings = Beginnings {}
+  beginnings.read(folders.open(file.place), sizes) catch e { @skip(e) }
+  for contents in beginnings.found {
     if not @wanted.has(contents) { continue }
     is_whole = contents.size == file.stat.size
     @note(contents, if is_whole { :whole(file.place) } else { :beginning(file.place) })
@@ -75,21 +76,29 @@ fn Hunt.note(edit self, contents: Fingerprint, take source: Source) {
 
 fn Hunt.skip(edit self, failure: io.Error) { @unsearched.add(failure.unquoted()) }
 
-// Returns the fingerprints of the file's beginnings that have these sizes, which are in rising
-// order. It reads the file once, however many there are.
-fn beginnings(file: io.File, sizes: [Size]) -> List<Fingerprint> {
-  var found = List<Fingerprint>(), hash = Sha256.new()
-  file.read_with(max_bytes: sizes.last() else 0, chunk => {
+// The fingerprints of one file's beginnings, and the hash of all that's been read of it.
+type Beginnings { found: List<Fingerprint> = [], hash: Sha256 = Sha256.new() }
+
+// Finds the beginnings that have these sizes, which are in rising order. It reads the file once,
+// however many there are. If it fails, `found` has those that end before the fault.
+fn Beginnings.read(edit self, file: io.File, sizes: [Size]) {
+  @read_on(file, sizes) catch _ {
+    // The read that failed may have taken in some that end just before a bad sector.
+    for index in @found.size..sizes.size { @read_on(file, sizes[..index + 1]) }
+  }
+}
+
+fn Beginnings.read_on(edit self, file: io.File, sizes: [Size]) {
+  end = sizes.last() else return
+  file.read_with(at: @hash.size(), max_bytes: end - @hash.size(), chunk => {
     var rest = chunk
-    while sizes.get(found.size) is some(size) and size - hash.size() <= rest.size {
-      count = size - hash.size()
-      hash.add(rest[..count])
+    while sizes.get(@found.size) is some(size) and size - @hash.size() <= rest.size {
+      count = size - @hash.size()
+      @hash.add(rest[..count])
       rest = rest[count..]
-      found.push(Fingerprint { size, checksum: hash.digest() })
+      @found.push(Fingerprint { size, checksum: @hash.digest() })
     }
 
-    hash.add(rest)
+    @hash.add(rest)
   })
-
-  found
 }

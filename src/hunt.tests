@@ -11,5 +11,7 @@ test "one pass gives each beginning that the file is long enough for" (picks: Li
 
   expected =
     sizes.filter(size => size <= contents.size).map(size => fingerprint.of_bytes(contents[..size]))
-  expect beginnings(io.open("file"), sizes) == expected
+  var beginnings = Beginnings {}
+  beginnings.read(io.open("file"), sizes)
+  expect beginnings.found == expected
 }
