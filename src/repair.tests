@@ -179,3 +179,21 @@ test "every beginning that can be read is restored" (others: Offsets, bad: Offse
   with Disk = bad_sector_in_book(bad) { _ = program.main() }
   for size in sizes { expect here().exists("backups/d1/{size}") == (size <= bad) }
 }
+
+// Runs a repair that can't find a lost file, and counts its reads.
+fn reads_in_vain() -> Int {
+  before = Disk.read_at.calls.size + Disk.read_at_yielding.calls.size
+  expect program.main() == 1
+  Disk.read_at.calls.size + Disk.read_at_yielding.calls.size - before
+}
+
+test "a spare that's a copy of the backups isn't read once for each date" {
+  lose_beginnings([250_000])
+  here().open_to_write("stick/book").write_at(0, "edit")
+  reads = reads_in_vain()
+  for date in 0..30 {
+    file_details.make_hard_link_in(here(), "stick/book", "stick/{date}")
+  }
+
+  expect reads_in_vain() == reads
+}
