@@ -197,3 +197,24 @@ test "a spare that's a copy of the backups isn't read once for each date" {
 
   expect reads_in_vain() == reads
 }
+
+table Root | path: Str {
+  snapshot | "backups/d2"
+  work     | "work"
+  spare    | "stick"
+}
+
+test "more names for a file cost no more reading, wherever they are" {
+  (home, linked) = (each(Root.all), each(Root.all))
+  lose_beginnings([each(250_000, 300_000)])
+  here().open_to_write("stick/book").write_at(0, "edit")
+  here().make_folders("backups/d2")
+  here().rename("stick/book", "{home.path}/text")
+
+  reads = reads_in_vain()
+  for number in 0..3 {
+    file_details.make_hard_link_in(here(), "{home.path}/text", "{linked.path}/{number}")
+  }
+
+  expect reads_in_vain() == reads
+}
