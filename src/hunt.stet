@@ -11,6 +11,7 @@ pub type Source = whole(Place) | beginning(Place) | nothing
 // `unsearched` has the files and folders that couldn't be read.
 pub type Hunt {
   wanted: Set<Fingerprint>,
+  searched: Set<io.Stat> = Set(),
   pub readonly sources: Map<Fingerprint, Source> = Map(),
   pub readonly unsearched: Set<Text> = Set(),
 }
@@ -41,7 +42,9 @@ pub fn run(folders: Folders, damage: Survey) -> Hunt {
   hunt
 }
 
-fn Hunt.search(edit self, folders: Folders, files: [ListedFile]) {
+// A file is searched under only one of its names. That's enough, since `wanted` never grows.
+fn Hunt.search(edit self, folders: Folders, names: [ListedFile]) {
+  files = names.filter(file => @searched.add(file.stat))
   exact_sizes = Set.of(@wanted_sizes())
   for file in files {
     if @wanted.is_empty() { return }
