@@ -65,7 +65,15 @@ pub fn needs_making(above: io.Folder, name: Str) -> Bool {
   Process.user() == 0
     and metadata is unix.Metadata { kind: :folder, user: 0, .. }
     and file_details.metadata_of(above).user != 0
-    and above.list_names(name).is_empty()
+    and is_empty(above.subfolder(name))
+}
+
+// Unlike a listing, this takes no longer for a large folder.
+fn is_empty(folder: io.Folder) -> Bool {
+  match unix.FileInfo.read_names(folder.handle, true) {
+    :ok(first_names) => first_names.is_empty()
+    :failed(reason) => fail folder.error("", reason)
+  }
 }
 
 // A new folder's owner has to be durable before anything is put in it.
