@@ -25,6 +25,7 @@ pub fn fill(to: io.File, from: io.File, contents: Fingerprint) {
 // before the read, so that any later write makes a difference to it.
 pub fn verify(folder: io.Folder, name: Str, contents: Fingerprint) -> io.Stat {
   claim if succeeds { last fingerprint.of_file returned contents }
+  claim if succeeds { fingerprint.was_read(name, contents) }
 
   file = folder.open(name)
   stat = file.stat()

@@ -113,9 +113,7 @@ fn write(drafts: io.Folder, name: Str, edited: io.File, contents: Fingerprint) {
 }
 
 fn has_contents(drafts: io.Folder, name: Str, contents: Fingerprint) -> Bool {
-  claim if succeeds and result {
-    io.Folder.open(path: name) returned _ and fingerprint.of_file returned contents
-  }
+  claim if succeeds and result { fingerprint.was_read(name, contents) }
 
   stat = drafts.stat(name) else return false
   stat.kind is :file and fingerprint.of_file(drafts.open(name)) == contents

@@ -16,6 +16,14 @@ pub fn of_file(file: io.File) -> Fingerprint {
   Fingerprint { size: hash.size(), checksum: hash.digest() }
 }
 
+// The file that was opened under this name was read, and had these contents.
+pub spec fn was_read(name: Str, contents: Fingerprint) -> Bool {
+  any io.Folder.open(_, path) returned opened {
+    path == name
+      and any of_file(file) returned found { identical(file, opened) and found == contents }
+  }
+}
+
 pub fn Fingerprint.hex(self) -> Text { codec.hex(@checksum) }
 
 expect of_bytes("abc").hex() == "ba7816bf8f01cfea414140de5dae2223b00361a396177a9cb410ff61f20015ad"

@@ -171,6 +171,12 @@ fn print(lines: [Text]) {
 }
 
 fn run(command: Command) -> u8 {
+  // No command does another's work, so the claims of each one's function are the command's.
+  claim if command is not :record(..) { record never called }
+  claim if command is not :repair(..) { repair_all never called }
+  claim if command is :check(..) { check called }
+  claim if command is :repair(..) { repair_all called }
+
   match command {
     :record(folder, date) => record(folder.path(), date.trim_suffix("/"))
     :check(folder, options) => check(folder.path(), options)

@@ -166,6 +166,10 @@ spec fn had_stat(name: Str, stat: io.Stat) -> Bool {
   io.Folder.stat(path: name) returned some(stat)
 }
 
+spec fn is_in_slot(staged: Staged, finding: Finding) -> Bool {
+  file_details.make_hard_link_in(from: staged.name, at: slot_for(finding)) returned _
+}
+
 spec fn may_displace(name: Str, finding: Finding) -> Bool {
   finding.state is :file(found)
     and had_stat(name, found.stat)
@@ -217,6 +221,21 @@ pub fn put(backups: io.Folder, staged: Staged, date: Str, finding: Finding) {
   claim before io.Folder.swap(_, _, to) { may_displace(to, finding) }
   claim before io.Folder.rename(_, _, to) {
     may_displace(to, finding) and io.Folder.swap returned false
+  }
+
+  // What the name gets is the link that this call made, and never a file that was left in the slot.
+  claim before io.Folder.rename_new(_) {
+    is_in_slot(staged, finding) and io.Folder.swap never returned true
+  }
+
+  claim before io.Folder.swap(_) { is_in_slot(staged, finding) and io.Folder.swap never called }
+  claim before io.Folder.rename(_) { io.Folder.rename_new(to: incoming) returned _ }
+
+  // It doesn't succeed without giving the name that link.
+  claim if succeeds {
+    io.Folder.rename_new(to: "{date}/{finding.path}") returned _
+      or io.Folder.swap returned true
+      or io.Folder.rename returned _
   }
 
   // A swap keeps the displaced file in its slot, and a rename has to have put it there already.
@@ -276,8 +295,9 @@ spec fn is_safe_to_drop(slot: Str) -> Bool {
   }
 
   has_other_names
-    or (io.Folder.open(path: slot) returned _ and any fingerprint.of_file returned contents {
-      slot == slot_of(contents) or drafts.save(contents: contents) returned _
+    or (any fingerprint.of_file returned contents {
+      fingerprint.was_read(slot, contents)
+        and (slot == slot_of(contents) or drafts.save(contents: contents) returned _)
     })
 }
 
