@@ -9,8 +9,13 @@
   be repaired, but it's still separated from the working folder, and so is one that was never
   damaged. A file whose true contents are lost or unrecorded keeps its bytes when it's separated.
 - **Does a symbolic link count as sharing a file?** Only hard links to regular files do. Symbolic
-  links are never followed, recorded or replaced, so a shortcut from the working folder into a
-  snapshot goes unnoticed, and still leads there after a repair.
+  links are never followed, recorded or replaced. So a date is called sound even if she can still
+  edit it through a shortcut in the working folder, whether that leads into the snapshot or to a
+  folder elsewhere that has hard links to it. The alternative is to follow such shortcuts, which
+  means reading outside the folders that she named, and to name the dates that they reach.
+- **Should a file that isn't in the record keep its date from being sound?** It doesn't, so that an
+  editor's leftovers do no harm. But a record that's been emptied, or has lost whole lines, then
+  passes too. The alternative is to name such a date, or to end each record with its own checksum.
 
 ## Rules that must always hold
 
@@ -35,7 +40,7 @@
 - A recorded file that's missing is restored. If a folder or a symbolic link has its name, that stays,
   and the date can't be repaired.
 - A file or a folder that can't be read keeps its own date from being sound, and stops no other.
-- A file that isn't in the record is reported and kept, and its date can still be sound.
+- A file that isn't in the record is reported and kept.
 - A file that's open for writing, or that changes during the repair, keeps its links until a later
   run. If it changes just as it's replaced, that edit gets a draft too.
 - On a disk that can't swap two names, a file is only replaced if the system allows one more link
@@ -49,6 +54,10 @@
 - A copy has the permissions of the file that it replaces, or of its source if that's missing, and
   its source's modification time. A folder gets the time of the repair if a name in it changes, and
   the usual permissions if it has to be made again.
+- A copy is never set-user-ID or set-group-ID. Without root, a copy of another user's file is hers,
+  and has narrower permissions if she can't keep its group.
+- A file can't be replaced if it's on another disk than `BACKUPS` itself, or has other links and is
+  in a sticky folder that everyone can write to. Its date is named.
 - Under root, drafts and new folders belong to the owner of the folder that they're in. An empty
   folder of root's counts as new when a file is put in it, since an interrupted repair may have
   made it. A copy for a missing file belongs to its folder's owner too, unless that's root, and then
@@ -56,6 +65,6 @@
 - The backups may be inside the working folder, but not the other way round.
 - `recovered-drafts` may be a symbolic link, but a run stops if it leads out of the working folder.
 - A run stops if a spare is missing, or if part of the working folder can't be listed. It reports
-  what it can't read in a spare, and goes on.
+  what it can't read in a spare, and goes on. It still uses what comes before a bad sector.
 - A repair or a `record` waits for other runs on the same backups. A repair keeps its new files in
   `BACKUPS/.unleak`, and needs room for all of them at once.

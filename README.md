@@ -11,7 +11,7 @@ Build it with `stet release -o out/unleak`, and put out/ on your PATH.
     unleak repair BACKUPS --work FOLDER [--spare FOLDER]...
 
 It exits with 0 if every date is sound or repaired, with 1 if any isn't, and with 2 if it couldn't
-start or finish.
+start or finish. A closed pipe ends it with 141, and other lost output with 101.
 
 ## An example
 
@@ -86,9 +86,10 @@ backups and `recovered-drafts`.
 
 Whole runs are compared with a model on generated histories. On a simulated disk, a repair is tried
 against kills, power cuts, a failing disk, a second run, and an edit at each of its file operations.
-On a real disk, scripts in test/ kill it at each call that makes a folder, writes, syncs, links,
-renames or removes, and run it with an ordinary user's rights to files. The first needs `strace`.
-Under root, the second drops root's capabilities, and doesn't become another user.
+It's also tried against bad sectors and refused links. On a real disk, scripts in test/ kill it at
+each call that makes a folder, writes, syncs, links, renames, removes or changes an owner, and run it
+with an ordinary user's rights to files. The first needs `strace`. Under root, the second drops
+root's capabilities, and doesn't become another user.
 
 On a disk that can't swap two names in one step, such as NFS, an edit can be lost if an editor saves
 it as a new file under that name in the instant before it's replaced. One that's written in place

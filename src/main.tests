@@ -555,3 +555,16 @@ test "a date is named even if its snapshot was the only one" with scenarios {
     expect run_repair() == printed(1, ["d1: can't be checked: backups/d1: no such file or folder"])
   })
 }
+
+test "a snapshot on another disk is named, and doesn't stop the others" with scenarios {
+  with_tool(() => {
+    make_folder("backups/d1")
+    main_host().edit_disk(disk => disk.mount("backups/d1"))
+    for date in ["d1", "d2"] { back_up("one", "true", [date]) }
+    helpers.record(["d1", "d2"])
+    for date in ["d1", "d2"] { write("backups/{date}/one", "true story") }
+    expect run_repair().stdout.lines().last_items(2)
+      == ["d1: can't be repaired: one", "d2: repaired"]
+    expect text_of("backups/d1/one") == "true story"
+  })
+}
