@@ -87,8 +87,8 @@ backups and `recovered-drafts`.
 Whole runs are compared with a model on generated histories. On a simulated disk, a repair is tried
 against kills, power cuts, a failing disk, a second run, and an edit at each of its file operations.
 It's also tried against bad sectors and refused links. On a real disk, scripts in test/ kill it at
-each call that makes a folder, writes, syncs, links, renames, removes or changes an owner, and run it
-with an ordinary user's rights to files. The first needs `strace`. Under root, the second drops
+each call that makes a folder, writes, syncs, links, renames, removes or changes an owner, and run
+it with an ordinary user's rights to files. The first needs `strace`. Under root, the second drops
 root's capabilities, and doesn't become another user.
 
 On a disk that can't swap two names in one step, such as NFS, an edit can be lost if an editor saves
