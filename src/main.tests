@@ -568,3 +568,16 @@ test "a snapshot on another disk is named, and doesn't stop the others" with sce
     expect text_of("backups/d1/one") == "true story"
   })
 }
+
+test "a date whose record was emptied or cut short isn't called sound" with scenarios {
+  with_tool(() => {
+    for path in ["one", "two"] { back_up(path, "true", ["d1"]) }
+    helpers.record(["d1"])
+    whole = text_of("backups/d1.sums") else panic("it was just recorded")
+    lines = whole.lines()
+    write("backups/d1.sums", each("", "{lines[..lines.size - 1].join("\n")}\n"))
+    write("backups/d1/two", "true story")
+    expect run_command("{each("check", "repair")} backups --work work")
+      == printed(1, ["d1: can't be checked: its record is damaged"])
+  })
+}
