@@ -20,6 +20,8 @@ table Wording | text: Str {
 
 type Date = Int where 0 <= it <= 3
 
+type Damage = emptied | lost_line(Name) | changed_size(Name) | changed_path(Name)
+
 type Event =
   | write_in_place(Name, Wording)
   | save_as_new_file(Name, Wording)
@@ -31,16 +33,19 @@ type Event =
   | copy_to_spare(Wording)
   | link_work_into_backup(Name, Date)
   | lose_record(Date)
+  | damage_record(Date, Damage)
 
 type History = List<Event> where it.size <= 12
 
 // `truths` has what each file of each snapshot held when it was recorded, unless that record is
-// lost.
+// lost or damaged.
 data World {
   dates: List<Text> = [],
   truths: Map<Text, Text> = Map(),
-  lost_records: Set<Text> = Set(),
+  unusable: Map<Text, Trouble> = Map(),
 }
+
+type Trouble = lost | emptied | damaged
 
 // A name that no record lists.
 fn extra_path(date: Str) -> Text { "backups/{date}/extra.txt" }
@@ -92,9 +97,29 @@ fn World.play(edit self, event: Event) {
     }
     :lose_record(date) => {
       remove("backups/{@date_at(date)}.sums")
-      @lost_records.add(@date_at(date))
-      for name in Name.all { _ = @truths.swap_remove(@path_of(date, name)) }
+      @forget(date, :lost)
     }
+    :damage_record(date, damage) => if not @unusable.has(@date_at(date)) {
+      path = "backups/{@date_at(date)}.sums"
+      lines = text_of(path) else panic("it has its record")
+      write(path, lines.lines().map(line => damaged_line(line, damage)).join(""))
+      @forget(date, if damage is :emptied { :emptied } else { :damaged })
+    }
+  }
+}
+
+fn World.forget(edit self, date: Date, trouble: Trouble) {
+  @unusable[@date_at(date)] = trouble
+  for name in Name.all { _ = @truths.swap_remove(@path_of(date, name)) }
+}
+
+fn damaged_line(line: Str, damage: Damage) -> Text {
+  match damage {
+    :emptied => ""
+    :lost_line(name) if line.ends_with(name.path) => ""
+    :changed_size(name) if line.ends_with(name.path) => "{line[..65]}1{line[65..]}\n"
+    :changed_path(name) if line.ends_with(name.path) => "{line}~\n"
+    else => "{line}\n"
   }
 }
 
@@ -107,8 +132,13 @@ fn is_linked_to_work(path: Str, files: Map<Text, FileState>) -> Bool {
 }
 
 fn World.expected_line(self, date: Str, files: Map<Text, FileState>, mended: Str) -> Text {
-  if @lost_records.has(date) {
-    return "{date}: can't be checked: backups/{date}.sums: no such file or folder"
+  if @unusable.get(date) is some(trouble) {
+    has_files = files.any((path, _) => path.starts_with("backups/{date}/"))
+    return match trouble {
+      :lost => "{date}: can't be checked: backups/{date}.sums: no such file or folder"
+      :emptied if not has_files => "{date}: sound"  // It's just like an old record of no files.
+      :emptied | :damaged => "{date}: can't be checked: its record is damaged"
+    }
   }
 
   var lost = List<Str>(), is_sound = not is_linked_to_work(extra_path(date), files)
@@ -164,10 +194,10 @@ fn World.expect_repaired(self, before: Map<Text, FileState>, after: Map<Text, Fi
 }
 
 fn World.extra_paths(self) -> List<Text> {
-  @dates.filter(date => not @lost_records.has(date)).map(date => extra_path(date))
+  @dates.filter(date => not @unusable.has(date)).map(date => extra_path(date))
 }
 
-// These include the records, and all the files of a snapshot that has none.
+// These include the records, and all the files of a snapshot that has no usable one.
 fn World.other_files(self, files: Map<Text, FileState>) -> Map<Text, FileState> {
   var others = copy files
   others.retain(

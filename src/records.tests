@@ -42,3 +42,19 @@ test "a damaged record is refused or read, without a panic" (position: u8, new_b
   record = decode(input) catch _ { return }
   expect decode(encode(record)) == record
 }
+
+test "a record that has lost or changed any stretch of its file lines is refused" (
+  sizes: List<u8>,
+  from_end: u16,
+  length: u8,
+  new_bytes: List<u8>,
+) {
+  var record = Record()
+  for index, size in sizes { record["{index}"] = fingerprint.of_bytes("x".repeat(size)) }
+  whole = encode(record)
+  file_lines = whole.split('\n').filter(line => not line.starts_with("unleak-record ")).join("\n")
+
+  start = whole.size - Int(from_end) % (file_lines.size + 1)
+  input = concat([whole[..start], new_bytes, whole[min(start + length, whole.size)..]])
+  if input != whole { expect decode(input) fails _ }
+}
