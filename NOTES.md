@@ -2,20 +2,11 @@
 
 ## Open questions about the spec
 
-- **What do the recorded sizes and checksums look like?** The spec names no format. Each snapshot
-  `BACKUPS/DATE` has a text file `BACKUPS/DATE.sums`, which this program can write. It's beside the
-  snapshot, so that the next backup can't link to it.
-- **Is a snapshot that's only partly repaired a "repaired snapshot"?** It's named as one that can't
-  be repaired, but it's still separated from the working folder, and so is one that was never
-  damaged. A file whose true contents are lost or unrecorded keeps its bytes when it's separated.
 - **Does a symbolic link count as sharing a file?** Only hard links to regular files do. Symbolic
   links are never followed, recorded or replaced. So a date is called sound even if she can still
   edit it through a shortcut in the working folder, whether that leads into the snapshot or to a
   folder elsewhere that has hard links to it. The alternative is to follow such shortcuts, which
   means reading outside the folders that she named, and to name the dates that they reach.
-- **Should a file that isn't in the record keep its date from being sound?** It doesn't, so that an
-  editor's leftovers do no harm. But a record that's been emptied, or has lost whole lines, then
-  passes too. The alternative is to name such a date, or to end each record with its own checksum.
 
 ## Rules that must always hold
 
@@ -29,18 +20,23 @@
 5. **Nothing else of mine is touched.** The working folder only gains drafts, spare drives and
    records are only read, and a check changes nothing.
 6. **An interrupted repair does no harm,** and running it again finishes the job.
+7. **A damaged record is never trusted.** A date whose new record has lost or changed any of its
+   file lines is never changed, or called sound or repaired.
+8. **My existing records still work.**
 
 ## Other rules
 
 - Each folder directly in the backups is a snapshot, unless it's hidden or is lost+found, even
   if that has a record. Dates are in the order of their names.
-- A snapshot with no readable record is named and searched, but never changed. A record with no
-  snapshot is named too. Either makes the exit code 1.
+- A snapshot whose record is missing, unreadable or damaged is named and searched, but never
+  changed. A record with no snapshot is named too. Either makes the exit code 1.
 - `record` never replaces a record.
 - A recorded file that's missing is restored. If a folder or a symbolic link has its name, that stays,
   and the date can't be repaired.
 - A file or a folder that can't be read keeps its own date from being sound, and stops no other.
-- A file that isn't in the record is reported and kept.
+- A file that isn't in the record is reported and kept, and doesn't keep its date from being sound.
+- A date that's undamaged, or that can't be repaired, is still separated from the working folder. A
+  file whose true contents are lost or unrecorded keeps its bytes when it's separated.
 - A file that's open for writing, or that changes during the repair, keeps its links until a later
   run. If it changes just as it's replaced, that edit gets a draft too.
 - On a disk that can't swap two names, a file is only replaced if the system allows one more link

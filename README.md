@@ -38,10 +38,17 @@ with another spare. It's also safe to run a repair again after it was interrupte
 
 ## Records
 
-The record of `BACKUPS/DATE` is `BACKUPS/DATE.sums`, so rename or remove the two together. It has a
-line `SHA256 SIZE PATH` for each regular file, where a backslash, a line feed or a carriage return in
-the path is written as `\\`, `\n` or `\r`. `record` takes whatever the snapshot holds for the truth,
-so it can't help with an edit that came before it.
+The record of `BACKUPS/DATE` is `BACKUPS/DATE.sums`, so rename or remove the two together. Its first
+line is `unleak-record SHA256`, with the lower-case checksum of all the bytes after that line. Then
+it has a line `SHA256 SIZE PATH` for each regular file, where a backslash, a line feed or a carriage
+return in the path is written as `\\`, `\n` or `\r`. `record` takes whatever the snapshot holds for
+the truth, so it can't help with an edit that came before it.
+
+If that first line is wrong, the date is named as `can't be checked: its record is damaged`, and
+it's searched but never changed. Older records have no such line. They still work, and are never
+rewritten. An empty one is damaged if its snapshot holds a regular file, but otherwise lines that
+are lost from such a record go unnoticed. A new record that has lost its first line is read as an
+old one.
 
 ## How sure it is
 

@@ -26,14 +26,21 @@ const record_suffix = ".sums"
 
 fn record_name(date: Str) -> Text { "{date}{record_suffix}" }
 
-pub fn read_record(backups: io.Folder, date: Str) -> Record {
+// An empty record has no header to show what it lost, so it's only believed of a snapshot that has
+// no regular files.
+pub fn read_record(backups: io.Folder, date: Str, has_files: Bool) -> Record {
   claim if succeeds {
     any io.Folder.read(_, name) returned bytes {
-      name == "{date}.sums" and identical(records.decode(bytes), result)
+      name == "{date}.sums"
+        and identical(records.decode(bytes), result)
+        and (records.is_sealed(bytes) or not bytes.starts_with("unleak-record "))
+        and not (bytes.is_empty() and has_files)
     }
   }
 
-  records.decode(backups.read(record_name(date)))
+  bytes = backups.read(record_name(date))
+  if bytes.is_empty() and has_files { fail records.Damaged {} }
+  records.decode(bytes)
 }
 
 // This date's record was read, and has these contents for the path, or none if it isn't listed.

@@ -21,7 +21,9 @@ test "record lists a snapshot's regular files" with scenarios {
     expect run_command("record backups jan/") == CommandResult { stdout: "jan: recorded 2 files\n" }
 
     abc = fingerprint.of_bytes("abc").hex()
-    expect text_of("backups/jan.sums") == "{abc} 3 book/one.txt\n{abc} 3 copy.txt\n"
+    file_lines = "{abc} 3 book/one.txt\n{abc} 3 copy.txt\n"
+    expect text_of("backups/jan.sums")
+      == "unleak-record {fingerprint.of_bytes(file_lines).hex()}\n{file_lines}"
   })
 }
 
@@ -579,5 +581,87 @@ test "a date whose record was emptied or cut short isn't called sound" with scen
     write("backups/d1/two", "true story")
     expect run_command("{each("check", "repair")} backups --work work")
       == printed(1, ["d1: can't be checked: its record is damaged"])
+  })
+}
+
+const dark_night = "It was a dark night.\n"
+const duke = "The duke arrived.\n"
+const header = "unleak-record 924a5c9caf7da04f0de8a8f2931b3c65880d90ad21168921b0b39c5abe8870f8\n"
+const line_one = "3d07b758d68811ecf14e1d887abdd6108943b79f17267565647a68bf3277f5d7 21 one.txt\n"
+const line_two = "558c1f4355ef2b1097844486da5bca1a6f396c43211e47d66d952be75217922a 18 two.txt\n"
+
+fn write_chapters(folder: Str, one: Str = dark_night, two: Str = duke) {
+  write("{folder}/one.txt", one)
+  write("{folder}/two.txt", two)
+}
+
+test "an empty record is damaged, and one with no header still works" with scenarios {
+  with_tool(() => {
+    write_chapters("work")
+    write_chapters("backups/2026-03-01", one: "{dark_night}And stormy.\n")
+    write("backups/2026-03-01.sums", "")
+    write_chapters("backups/2026-03-02")
+    write("backups/2026-03-02.sums", "{line_one}{line_two}")
+    expect run_check()
+      == printed(1, ["2026-03-01: can't be checked: its record is damaged", "2026-03-02: sound"])
+  })
+}
+
+test "an empty record is good for a snapshot with no regular files" with scenarios {
+  with_tool(() => {
+    for path in ["work", "backups/d1/book"] { make_folder(path) }
+    symlink("book", "backups/d1/shortcut")
+    write("backups/d1.sums", "")
+    expect run_check() == printed(0, ["d1: sound"])
+  })
+}
+
+test "a file that a good record doesn't list is reported, and does no harm" with scenarios {
+  with_tool(() => {
+    write_chapters("work")
+    write_chapters("backups/2026-03-01", one: "It was a bright day.\n")
+    write("backups/2026-03-01/one.txt~", "leftover\n")
+    write("backups/2026-03-01.sums", "{header}{line_one}{line_two}")
+    expect run_check() == printed(1, [
+      "one.txt, 2026-03-01: edited",
+      "  can be restored from work/one.txt",
+      "one.txt~, 2026-03-01: not in the record",
+      "2026-03-01: can be repaired",
+    ])
+  })
+}
+
+test "a record of no files isn't taken for an emptied one" with scenarios {
+  with_tool(() => {
+    for path in ["work", "backups/d1"] { make_folder(path) }
+    helpers.record(["d1"])
+    write("backups/d1/one.txt~", "leftover")
+    expect run_check() == printed(0, ["one.txt~, d1: not in the record", "d1: sound"])
+  })
+}
+
+test "a date with a damaged record is searched, but not changed" with scenarios {
+  with_tool(() => {
+    write("work/two.txt", duke)
+    write_chapters("backups/2026-03-01", two: "The duke left.\n")
+    write("backups/2026-03-01.sums", "{header}{line_one}")
+    write("backups/2026-03-02/two.txt", duke)
+    write("backups/2026-03-02.sums", "{header}{line_one}{line_two}")
+    expect run_repair() == printed(1, [
+      "one.txt, 2026-03-02: missing",
+      "  restored from backups/2026-03-01/one.txt",
+      "2026-03-01: can't be checked: its record is damaged",
+      "2026-03-02: repaired",
+    ])
+    expect text_of("backups/2026-03-01/two.txt") == "The duke left.\n"
+  })
+}
+
+test "a new record begins with the checksum of the rest, and is then sound" with scenarios {
+  with_tool(() => {
+    for folder in ["work", "backups/2026-03-01"] { write_chapters(folder) }
+    expect run_command("record backups 2026-03-01") == printed(0, ["2026-03-01: recorded 2 files"])
+    expect text_of("backups/2026-03-01.sums") == "{header}{line_one}{line_two}"
+    expect run_check() == printed(0, ["2026-03-01: sound"])
   })
 }

@@ -34,6 +34,7 @@ type Event =
   | link_work_into_backup(Name, Date)
   | lose_record(Date)
   | damage_record(Date, Damage)
+  | use_old_record(Date)
 
 type History = List<Event> where it.size <= 12
 
@@ -102,8 +103,16 @@ fn World.play(edit self, event: Event) {
     :damage_record(date, damage) => if not @unusable.has(@date_at(date)) {
       path = "backups/{@date_at(date)}.sums"
       lines = text_of(path) else panic("it has its record")
+      if not lines.starts_with("unleak-record ") and damage is not :emptied { return }
       write(path, lines.lines().map(line => damaged_line(line, damage)).join(""))
       @forget(date, if damage is :emptied { :emptied } else { :damaged })
+    }
+    :use_old_record(date) => if not @unusable.has(@date_at(date)) {
+      path = "backups/{@date_at(date)}.sums"
+      lines = text_of(path) else panic("it has its record")
+      if lines.cut('\n') is (first, some(rest)) and first.starts_with("unleak-record ") {
+        write(path, rest)
+      }
     }
   }
 }

@@ -1,10 +1,14 @@
-// The format of a snapshot's record, which has a line for each regular file:
+// The format of a snapshot's record, which has a header and then a line for each regular file:
 //
+//     unleak-record CHECKSUM
 //     CHECKSUM SIZE PATH
+//
+// The header's checksum is that of all the bytes after its line. Older records have no header.
 //
 // The path is relative to the snapshot. A backslash, a line feed or a carriage return in it is
 // written as \\, \n or \r, and every other byte stands for itself.
 import codec
+import sha256
 import system
 import ./fingerprint { Fingerprint }
 
@@ -22,6 +26,19 @@ pub table Flaw | message: Str {
 
 pub data BadLine { line_number: Int, flaw: Flaw }
 
+// The record isn't as it was written, so none of its lines can be trusted.
+pub data Damaged {}
+
+const header_start = "unleak-record "
+
+fn header_for(file_lines: [u8]) -> Text { "{header_start}{fingerprint.of_bytes(file_lines).hex()}" }
+
+// The first line is a header, and has the checksum of all the bytes after it.
+pub spec fn is_sealed(input: [u8]) -> Bool {
+  input.cut('\n') is (first, some(rest))
+    and first == "unleak-record ".bytes + codec.hex(sha256.sha256(rest)).bytes
+}
+
 pub fn encode(record: Record) -> List<u8> {
   var output = List<u8>()
   for path, contents in record {
@@ -38,11 +55,21 @@ pub fn encode(record: Record) -> List<u8> {
     output.push('\n')
   }
 
-  output
+  concat([header_for(output), "\n", output])
 }
 
 pub fn decode(input: [u8]) -> Record {
+  // A wrong header is reported before any other flaw, and nothing else is taken for one.
+  claim (fails Damaged) == (input.starts_with("unleak-record ") and not is_sealed(input))
+
   var record = Record(), rest = input, line_number = 0
+  if input.starts_with(header_start) {
+    (header, some(file_lines)) = input.cut('\n') else fail Damaged {}
+    if header != header_for(file_lines).bytes { fail Damaged {} }
+    rest = file_lines
+    line_number = 1
+  }
+
   while not rest.is_empty() {
     line_number += 1
     (line, some(after)) = rest.cut('\n') else fail BadLine { line_number, flaw: :unfinished }

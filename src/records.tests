@@ -1,11 +1,17 @@
 const abc = "ba7816bf8f01cfea414140de5dae2223b00361a396177a9cb410ff61f20015ad"
 
-test "a record has a line for each file" {
+fn checksum_of(text: Str) -> Text { fingerprint.of_bytes(text).hex() }
+
+fn sealed(file_lines: Str) -> Text { "unleak-record {checksum_of(file_lines)}\n{file_lines}" }
+
+test "a record has a header and a line for each file, and an old one is read without the header" {
   var record = Record()
   record["book/chapter one.txt"] = fingerprint.of_bytes("abc")
   record["odd\\\n\r"] = fingerprint.of_bytes("abc")
-  expect encode(record) == "{abc} 3 book/chapter one.txt\n{abc} 3 odd\\\\\\n\\r\n".bytes
+  file_lines = "{abc} 3 book/chapter one.txt\n{abc} 3 odd\\\\\\n\\r\n"
+  expect encode(record) == sealed(file_lines).bytes
   expect decode(encode(record)) == record
+  expect decode(file_lines) == record
 }
 
 test "any file's name reads back" (files: List<(List<u8>, Fingerprint)>) {
@@ -34,6 +40,18 @@ expect decode("{abc} 3 a") fails BadLine { line_number: 1, flaw: :unfinished }
 expect decode("{abc} 3 a\n\n") fails BadLine { line_number: 2, flaw: :bad_fields }
 expect decode("{abc}00 3 a\n") fails BadLine { line_number: 1, flaw: :bad_checksum }
 expect decode("{abc} 3 a\n{abc} 3 a\n") fails BadLine { line_number: 2, flaw: :repeated }
+
+expect decode(sealed("")).is_empty()
+expect decode(sealed("{abc} 3 a\n\n")) fails BadLine { line_number: 3, flaw: :bad_fields }
+expect decode("unleak-record\n") fails BadLine { line_number: 1, flaw: :bad_fields }
+
+test "the whole header has to be right, whatever is wrong with another line" {
+  file_lines = each("", "{abc} 3 a\n", "nonsense")
+  hex = checksum_of(file_lines)
+  rest =
+    each("", "\n", hex, "{hex.upper_ascii()}\n", "{hex}\r\n", "{hex} \n", " {hex}\n", "{abc}\n")
+  expect decode("unleak-record {rest}{file_lines}") fails Damaged {}
+}
 
 test "a damaged record is refused or read, without a panic" (position: u8, new_byte: u8?) {
   var input = copy "{abc} 3 a/b\\n\n{abc} 30 c\n".bytes

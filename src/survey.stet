@@ -123,6 +123,7 @@ pub fn run(folders: Folders) -> Survey {
     reading = inspector.read_snapshot(folders.backups, date) catch e {
       reason = match e {
         io.Error(failure) => failure.unquoted()
+        records.Damaged(_) => "its record is damaged"
         records.BadLine(bad) => "line {bad.line_number} of its record: {bad.flaw.message}"
       }
 
@@ -173,6 +174,11 @@ fn Inspector.read_snapshot(edit self, backups_folder: io.Folder, date: Str) -> R
     }
   }
 
+  claim before backups.read_record(_, _, has_files) {
+    last io.Folder.walk returned entries
+      and has_files == any entry in entries { entry.stat.kind is :file }
+  }
+
   snapshot = backups_folder.subfolder(date)
   var states = Map<Text, State>()
   entries = snapshot.walk(
@@ -188,7 +194,7 @@ fn Inspector.read_snapshot(edit self, backups_folder: io.Folder, date: Str) -> R
     }
   }
 
-  record = backups.read_record(backups_folder, date)
+  record = backups.read_record(backups_folder, date, has_files: not files.is_empty())
   for file in files {
     states[file.name] = State.file(@read(snapshot, file)) catch e { blocked_by(e) }
   }

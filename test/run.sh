@@ -23,6 +23,8 @@ for date in 2026-03-01 2026-03-02; do
   expect_exit 0 record backups "$date"
 done
 expect_equal "$(head -n 1 backups/2026-03-01.sums)" \
+  "unleak-record $(tail -n +2 backups/2026-03-01.sums | sha256sum | cut -c1-64)"
+expect_equal "$(sed -n 2p backups/2026-03-01.sums)" \
   "$(sha256sum < work/book/one.txt | cut -c1-64) 21 book/one.txt"
 
 echo 'And stormy.' >> backups/2026-03-01/book/one.txt
