@@ -1,6 +1,8 @@
 // Runs the real main on working folders that have symbolic links in them.
-import server/scenarios { CommandResult, run_command }
-import ./helpers { all_files, back_up, draft_texts, remove, symlink, text_of, write }
+import io
+import system
+import server/scenarios { CommandResult, main_host, run_command }
+import ./helpers { all_files, back_up, draft_texts, make_folder, remove, symlink, text_of, write }
 import ./main as program
 
 // Two recorded dates share one.txt, and the working folder has its own copy.
@@ -36,5 +38,110 @@ test "a shortcut into a snapshot stops a run until it's replaced with a copy" wi
     expect repair.exit_code == 0
     expect repair.stdout.ends_with("2026-03-01: repaired\n2026-03-02: repaired\n")
     expect draft_texts() == ["true story"] and text_of("work/one.txt") == "true story"
+  })
+}
+
+type Area = working | backed_up | elsewhere
+
+// Where a link can end. Nothing has the names that end in "gone".
+table End       | path: Str                      | area: Area {
+  chapter       | "work/one.txt"                 | :working
+  work          | "work"                         | :working
+  work_gone     | "work/gone"                    | :working
+  old_chapter   | "backups/2026-03-01/one.txt"   | :backed_up
+  snapshot      | "backups/2026-03-02"           | :backed_up
+  record        | "backups/2026-03-01.sums"      | :backed_up
+  snapshot_gone | "backups/2026-03-01/gone"      | :backed_up
+  date_gone     | "backups/2026-03-03/book/gone" | :backed_up
+  backups       | "backups"                      | :elsewhere
+  like_backups  | "backups-old/gone"             | :elsewhere
+  like_work     | "work-old"                     | :elsewhere
+  above         | "."                            | :elsewhere
+}
+
+// Where a link can be, in order of path.
+table Link    | path: Str                 | to_top: Str {
+  in_backups  | "backups/latest"          | ".."
+  in_snapshot | "backups/2026-03-02/link" | "../.."
+  in_spare    | "work-old/link"           | ".."
+  beside_book | "work/book.txt"           | ".."
+  in_book     | "work/book/link"          | "../.."
+  last        | "work/last"               | ".."
+}
+
+type Target = end(End) | link(Link)
+type Spelling = relative | absolute | roundabout
+
+fn spell(link: Link, target: Target, spelling: Spelling) -> Text {
+  path = match target {
+    :end(end) => end.path
+    :link(next) => next.path
+  }
+
+  match spelling {
+    :relative => "{link.to_top}/{path}"
+    :absolute => "/here/{path}"
+    :roundabout => "{link.to_top}/door/../..//{path}"  // The door leads two folders down.
+  }
+}
+
+type Layout = Map<Link, Target>
+
+// Returns none for a loop.
+fn area_of(start: Link, layout: Layout) -> Area? {
+  var link = start
+  for _ in 0..=layout.size {
+    match layout.get(link) {
+      some(:end(end)) => return end.area
+      some(:link(next)) => link = next
+      none if link.path.starts_with("work/") => return :working
+      none => return if link.path.starts_with("backups/") { :backed_up } else { :elsewhere }
+    }
+  }
+
+  none
+}
+
+// Saves as her editor does, following any links. It's no matter if the system refuses.
+fn write_through(path: Str) {
+  main_host().run_function(() => io.open_to_write(system.any_path(path)).add("edit") catch _ {})
+}
+
+test "a run is refused just if a shortcut leads into the backups, by whatever way" (
+  links: List<(Link, Target, Spelling)>,
+) with scenarios {
+  with_novel(() => {
+    for path in ["work/book", "work-old/hall"] { make_folder(path) }
+    symlink("work-old/hall", "door")
+    var layout = Layout()
+    for (link, target, spelling) in links {
+      if layout.has(link) { continue }
+      layout[link] = target
+      symlink(spell(link, target, spelling), link.path)
+    }
+
+    hers = Link.all.filter(link => layout.has(link) and link.path.starts_with("work/"))
+    refused = hers.filter(link => area_of(link, layout) == :backed_up).map(link => link.path)
+    expected = if refused.is_empty() {
+      helpers.printed(0, ["2026-03-01: sound", "2026-03-02: sound"])
+    } else {
+      refusal(refused)
+    }
+
+    before = all_files()
+    for command in ["check", "repair"] {
+      expect run_command("{command} backups --work work --spare work-old") == expected
+    }
+
+    expect all_files() == before
+
+    // Whatever the model says, no save through a link that was let by can reach the backups.
+    for link in hers {
+      if not refused.has(link.path) { write_through(link.path) }
+    }
+
+    for path, file in all_files() {
+      if path.starts_with("backups/") { expect before.get(path) == file }
+    }
   })
 }
