@@ -2,11 +2,9 @@
 
 ## Open questions about the spec
 
-- **Does a symbolic link count as sharing a file?** Only hard links to regular files do. Symbolic
-  links are never followed, recorded or replaced. So a date is called sound even if she can still
-  edit it through a shortcut in the working folder, whether that leads into the snapshot or to a
-  folder elsewhere that has hard links to it. The alternative is to follow such shortcuts, which
-  means reading outside the folders that she named, and to name the dates that they reach.
+- **Does a shortcut count if it's in a spare that's also in the working folder?** Links in a spare
+  don't count, but one anywhere in the working folder does. It counts, since she can edit a snapshot
+  through it, and a spare may well hold the whole working folder.
 
 ## Rules that must always hold
 
@@ -16,7 +14,8 @@
    that match that date's recorded size and checksum.
 3. **I'm told about every date that's still wrong.** No date is called sound or repaired unless all
    its recorded files match.
-4. **Writing to my working files can't change a repaired snapshot.** They share no hard link.
+4. **Writing to my working files can't change a repaired snapshot.** They share no hard link, and no
+   date is called sound or repaired while a shortcut in my working folder leads into a snapshot.
 5. **Nothing else of mine is touched.** The working folder only gains drafts, spare drives and
    records are only read, and a check changes nothing.
 6. **An interrupted repair does no harm,** and running it again finishes the job.
@@ -59,6 +58,10 @@
   made it. A copy for a missing file belongs to its folder's owner too, unless that's root, and then
   to its source's.
 - The backups may be inside the working folder, but not the other way round.
+- Symbolic links are never recorded or replaced. A shortcut is judged by where its chain ends, so one
+  that passes through the backups and out again doesn't stop a run. A name that nothing has is taken
+  for an empty folder. A chain that reaches a locked part of the backups is taken to end there.
+- A shortcut into the backups that's made during a repair stops it before any date's line.
 - `recovered-drafts` may be a symbolic link, but a run stops if it leads out of the working folder.
 - A run stops if a spare is missing, or if part of the working folder can't be listed. It reports
   what it can't read in a spare, and goes on. It still uses what comes before a bad sector.

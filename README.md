@@ -36,6 +36,18 @@ True contents may be under any name in a snapshot, the working folder or a spare
 beginning of any longer file there. A date that can't be repaired is named, and you can try again
 with another spare. It's also safe to run a repair again after it was interrupted.
 
+## Shortcuts
+
+`check` and `repair` refuse to start if a symbolic link in the working folder leads to anything
+inside the backups, through any chain of links, and even if nothing has that name now. They name each
+such link on standard error:
+
+    unleak: novel/one.txt is a shortcut into the backups: remove it, or replace it with a copy
+
+Links in the backups, such as `backups/latest`, or in a spare outside the working folder, don't
+count. The program may look anywhere to learn where a link leads, but it searches only the folders
+that you name.
+
 ## Records
 
 The record of `BACKUPS/DATE` is `BACKUPS/DATE.sums`, so rename or remove the two together. Its first

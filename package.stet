@@ -2,5 +2,7 @@ stet 55 sha384:26ddffcae810c9e652173bd82c143449b901fbec22662ef3d37be99e9c436ea6b
 
 // All that this program may access. If its code needs more, stet check says what to add.
 limits src/main.stet
-  may read $--work, each $--spare
+  // A shortcut may lead anywhere. Only src/destinations looks outside the folders that are named.
+  may read anything
   may edit $1, $--work/recovered-drafts
+  only src/destinations may use system.any_path

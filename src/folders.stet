@@ -1,7 +1,13 @@
 // The folders that a check or a repair works with, and the files in them.
 import io
 
-pub data Folders { backups: io.Folder, work: io.Folder, spares: List<io.Folder> }
+// `work_real_path` is absolute, and has no links in it.
+pub data Folders {
+  backups: io.Folder,
+  work: io.Folder,
+  work_real_path: Text,
+  spares: List<io.Folder>,
+}
 
 pub type Root = backups | work | spare(Size)
 
@@ -25,12 +31,15 @@ pub fn Folders.open(self, place: Place) -> io.File { @at(place.root).open(place.
 
 pub fn Folders.name_of(self, place: Place) -> Text { @at(place.root).name_of(place.path) }
 
-// Lists the regular files below `root`, apart from the backups if they're kept there.
-pub fn Folders.list_files<E>(
+// The regular files below a folder, and the paths of its symbolic links.
+pub data Listing { files: List<ListedFile>, links: List<Text> }
+
+// Lists what's below `root`, apart from the backups if they're kept there.
+pub fn Folders.list<E>(
   self,
   root: Root,
   on_failure: fn(Str, io.Error) fails E | io.Error,
-) -> List<ListedFile> {
+) -> Listing {
   folder = @at(root)
   backups_stat = @backups.stat() else fail @backups.error("", :missing)
   entries = folder.walk(
@@ -38,7 +47,9 @@ pub fn Folders.list_files<E>(
     on_failure: on_failure,
   )
 
-  entries
+  files = entries
     .filter(entry => entry.stat.kind is :file)
     .map(entry => ListedFile { place: Place { root, path: entry.name }, stat: entry.stat })
+  links = entries.filter(entry => entry.stat.kind is :link).map(entry => entry.name)
+  Listing { files, links }
 }

@@ -31,12 +31,12 @@ pub fn run(folders: Folders, damage: Survey) -> Hunt {
 
   for index in 0..folders.spares.size {
     if hunt.wanted.is_empty() { break }
-    files = folders.list_files(:spare(index), (_, failure) => hunt.skip(failure)) catch e {
+    listing = folders.list(:spare(index), (_, failure) => hunt.skip(failure)) catch e {
       hunt.skip(e)
       continue
     }
 
-    hunt.search(folders, files)
+    hunt.search(folders, listing.files)
   }
 
   hunt

@@ -10,6 +10,7 @@ import ./hunt { Hunt }
 import ./plan
 import ./repair
 import ./report
+import ./shortcuts
 import ./staging
 import ./survey
 import ./verdicts { DateVerdict }
@@ -120,6 +121,9 @@ fn repair_all(backups_path: Path, options: Options) -> u8 {
   folders = open_folders(io.Folder.open_to_edit(backups_path), backups_path, options)
   work = options.work.path()
   _lock = folders.backups.lock()
+
+  // Each survey does this too, but the first comes after an interrupted repair has been cleared up.
+  shortcuts.vet(folders, folders.list(:work, io.fail_walk).links)
   print(report.of_late_drafts(staging.clear(folders.backups, work)))
 
   damage = survey.run(folders)
@@ -162,6 +166,7 @@ fn open_folders(take backups_folder: io.Folder, backups_path: Path, options: Opt
   Folders {
     backups: backups_folder,
     work: io.Folder.open_to_read(options.work.path()),
+    work_real_path: io.real_path(options.work.path()),
     spares: options.spare.map(spare => io.Folder.open_to_read(spare.path())),
   }
 }
@@ -192,11 +197,13 @@ fn main() -> u8 {
 
   command = cli.read<Command>("unleak") catch e { return cli.report(e) }
   run(command) catch e {
-    message = match e {
-      Refusal(refusal) => refusal.message
-      io.Error(failure) => failure.unquoted()
+    messages: List<Text> = match e {
+      Refusal(refusal) => [refusal.message]
+      shortcuts.IntoBackups(found) => found.links.map(report.of_shortcut_into_backups)
+      io.Error(failure) => [failure.unquoted()]
     }
 
-    io.report(2, "unleak: {system.unquoted_line(message)}")
+    for message in messages { Log.line("unleak: {system.unquoted_line(message)}") }
+    2
   }
 }

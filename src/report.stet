@@ -96,6 +96,10 @@ pub fn of_hunt(search: Hunt) -> List<Text> {
   search.unsearched.map(failure => "couldn't search {failure}")
 }
 
+pub fn of_shortcut_into_backups(link: Str) -> Text {
+  "{link} is a shortcut into the backups: remove it, or replace it with a copy"
+}
+
 pub fn of_date(each: DateVerdict) -> Text {
   claim result.starts_with("{each.date}: ")
   claim (result == "{each.date}: sound" or result == "{each.date}: repaired")

@@ -41,6 +41,67 @@ test "a shortcut into a snapshot stops a run until it's replaced with a copy" wi
   })
 }
 
+test "each shortcut is named, through a chain and even if its file is gone" with scenarios {
+  with_novel(() => {
+    symlink("2026-03-02", "backups/latest")
+    symlink("../backups/latest", "work/old")
+    make_folder("work/notes")
+    symlink("../../backups/2026-03-01/gone.txt", "work/notes/gone.txt")
+    expect run("check") == refusal(["work/notes/gone.txt", "work/old"])
+  })
+}
+
+test "a refused repair doesn't even clear up after an interrupted one" with scenarios {
+  with_novel(() => {
+    write("backups/.unleak/old-0", "an edit")
+    symlink("../backups/2026-03-01", "work/old")
+    before = all_files()
+    expect run("repair") == refusal(["work/old"])
+    expect all_files() == before
+  })
+}
+
+test "the other refusals come first" with scenarios {
+  with_novel(() => {
+    symlink("../backups/2026-03-01", "work/a")
+    command = each("check", "repair")
+    expect run_command("{command} backups --work work --spare unplugged").stderr
+      == "unleak: unplugged: no such file or folder\n"
+
+    make_folder("work/locked")
+    helpers.chmod("work/locked", 0)
+    expect run(command).stderr == "unleak: work/locked: access is denied\n"
+
+    symlink("../backups/2026-03-01", "work/recovered-drafts")
+    expect run(command).stderr == "unleak: the folder for drafts has to be apart from the backups\n"
+  })
+}
+
+test "a shortcut is refused if it leads into a part of a snapshot that's locked" with scenarios {
+  with_novel(() => {
+    helpers.chmod("backups/2026-03-01", 0)
+    symlink("../backups/2026-03-01/book/one.txt", "work/old")
+    expect run("check") == refusal(["work/old"])
+  })
+}
+
+test "a shortcut is refused even if it spells the backups' name differently" with scenarios {
+  with_novel(() => {
+    main_host().edit_disk(disk => { disk.ignores_case = true })
+    symlink("../BACKUPS/2026-03-01", "work/old")
+    expect run("check") == refusal(["work/old"])
+  })
+}
+
+test "a spare that's in the working folder doesn't excuse a shortcut" with scenarios {
+  with_novel(() => {
+    make_folder("work/stick")
+    symlink("../../backups/2026-03-01", "work/stick/old")
+    expect run_command("check backups --work work --spare {each("work/stick", "work", ".")}")
+      == refusal(["work/stick/old"])
+  })
+}
+
 type Area = working | backed_up | elsewhere
 
 // Where a link can end. Nothing has the names that end in "gone".

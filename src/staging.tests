@@ -30,7 +30,12 @@ const grown_file = plan.Origin.copied(:beginning(Place { root: :work, path: "gro
 
 fn stage_for(finding: Finding, origin: plan.Origin = grown_file) -> Staged {
   stage(
-    Folders { backups: backups(), work: io.Folder.open_to_read("work"), spares: [] },
+    Folders {
+      backups: backups(),
+      work: io.Folder.open_to_read("work"),
+      work_real_path: io.real_path("work"),
+      spares: [],
+    },
     Span { finding, dates: ["d1"] },
     Replacement { contents: true_text, number: 1, origin },
   )

@@ -6,6 +6,7 @@ import ./findings { Access, FileId, Found, Intact, Span, SpanBuilder, State }
 import ./fingerprint
 import ./folders { Folders, ListedFile, in_snapshot }
 import ./records { Record }
+import ./shortcuts
 
 // `wrong` has the paths that differ from the record, or that the working folder links to.
 pub type Health = checked(wrong: List<Text>) | unchecked(reason: Text)
@@ -65,7 +66,8 @@ spec fn sharing_was_read_from(work_files: [ListedFile]) -> Bool {
   }
 }
 
-// Fails if part of the working folder can't be listed, since any file might be linked from there.
+// Fails if part of the working folder can't be listed, since any file might be linked from there,
+// or if it has a shortcut into the backups.
 pub fn run(folders: Folders) -> Survey {
   // No date is left out.
   claim if succeeds {
@@ -99,14 +101,17 @@ pub fn run(folders: Folders) -> Survey {
 
   // A file counts as shared just if the working folder lists it, and then no repair links to it.
   claim if succeeds {
-    any Folders.list_files(root: root) returned work_files {
+    any Folders.list(root: root) returned listing {
       root is :work
-        and sharing_was_read_from(work_files)
-        and every file in result.intact { not is_linked_from(work_files, file.found.stat) }
+        and sharing_was_read_from(listing.files)
+        and every file in result.intact { not is_linked_from(listing.files, file.found.stat) }
     }
   }
 
-  work_files = folders.list_files(:work, io.fail_walk)
+  work = folders.list(:work, io.fail_walk)
+  shortcuts.vet(folders, work.links)
+
+  work_files = work.files
   var inspector = Inspector { work_ids: Set.of(work_files.map(file => findings.id_of(file.stat))) }
   var snapshots = List<Snapshot>(), spans = SpanBuilder.new()
 
