@@ -48,6 +48,11 @@ Links in the backups, such as `backups/latest`, or in a spare outside the workin
 count. The program may look anywhere to learn where a link leads, but it searches only the folders
 that you name.
 
+No other link is followed, stops a run or changes a verdict, not even one to the backups folder
+itself. If it leads out of the working folder, or can't be resolved, it gets a line such as
+`didn't follow novel/book2`, just before the dates' lines. Hard links behind such a shortcut go
+unnoticed, and so do further shortcuts in the folder that it leads to.
+
 ## Records
 
 The record of `BACKUPS/DATE` is `BACKUPS/DATE.sums`, so rename or remove the two together. Its first

@@ -84,7 +84,7 @@ fn record(backups_path: Path, date: Str) -> u8 {
 // them were sound.
 spec fn told_of_last_survey(exit_code: u8) -> Bool {
   last survey.run returned latest
-    and (any conclude(_, dates) returned _ { verdicts.covers(dates, latest.snapshots) })
+    and (any conclude(_, _, dates) returned _ { verdicts.covers(dates, latest.snapshots) })
     and exit_code == if latest.snapshots.all(each => survey.is_sound(each)) { 0 } else { 1 }
 }
 
@@ -98,7 +98,7 @@ fn check(backups_path: Path, options: Options) -> u8 {
   search = hunt.run(folders, damage)
   steps = plan.make(damage.spans, damage.intact, search.sources)
   print(report.of_check(folders, steps))
-  conclude(search, verdicts.before_repair(damage.snapshots, steps))
+  conclude(search, damage.unfollowed, verdicts.before_repair(damage.snapshots, steps))
 }
 
 fn repair_all(backups_path: Path, options: Options) -> u8 {
@@ -123,7 +123,7 @@ fn repair_all(backups_path: Path, options: Options) -> u8 {
   _lock = folders.backups.lock()
 
   // Each survey does this too, but the first comes after an interrupted repair has been cleared up.
-  shortcuts.vet(folders, folders.list(:work, io.fail_walk).links)
+  _ = shortcuts.vet(folders, folders.list(:work, io.fail_walk).links)
   print(report.of_late_drafts(staging.clear(folders.backups, work)))
 
   damage = survey.run(folders)
@@ -132,15 +132,17 @@ fn repair_all(backups_path: Path, options: Options) -> u8 {
   print(report.of_repair(folders, steps, repair.run(folders, work, steps)))
   print(report.of_late_drafts(staging.clear(folders.backups, work)))
 
-  conclude(search, verdicts.after_repair(damage.snapshots, survey.run(folders).snapshots))
+  later = survey.run(folders)
+  conclude(search, later.unfollowed, verdicts.after_repair(damage.snapshots, later.snapshots))
 }
 
-fn conclude(search: Hunt, dates: [DateVerdict]) -> u8 {
+fn conclude(search: Hunt, unfollowed: [Text], dates: [DateVerdict]) -> u8 {
   claim every each in dates {
     Console.print(printf.replace_control_chars(report.of_date(each))) called
   }
 
   print(report.of_hunt(search))
+  print(report.of_unfollowed(unfollowed))
   print(dates.map(report.of_date))
   verdicts.exit_code(dates)
 }

@@ -96,6 +96,8 @@ pub fn of_hunt(search: Hunt) -> List<Text> {
   search.unsearched.map(failure => "couldn't search {failure}")
 }
 
+pub fn of_unfollowed(links: [Text]) -> List<Text> { links.map(link => "didn't follow {link}") }
+
 pub fn of_shortcut_into_backups(link: Str) -> Text {
   "{link} is a shortcut into the backups: remove it, or replace it with a copy"
 }

@@ -22,6 +22,11 @@ fn refusal(links: [Str]) -> CommandResult {
   CommandResult { exit_code: 2, stderr: links.map(link => "unleak: {link} {advice}\n").join("") }
 }
 
+fn all_sound(unfollowed: [Str]) -> CommandResult {
+  lines = unfollowed.map(link => "didn't follow {link}\n").join("")
+  CommandResult { stdout: "{lines}2026-03-01: sound\n2026-03-02: sound\n" }
+}
+
 test "a shortcut into a snapshot stops a run until it's replaced with a copy" with scenarios {
   with_novel(() => {
     remove("work/one.txt")
@@ -99,6 +104,41 @@ test "a spare that's in the working folder doesn't excuse a shortcut" with scena
     symlink("../../backups/2026-03-01", "work/stick/old")
     expect run_command("check backups --work work --spare {each("work/stick", "work", ".")}")
       == refusal(["work/stick/old"])
+  })
+}
+
+test "a loop and a shortcut out of the working folder are named, and change no verdict"
+    with scenarios {
+  with_novel(() => {
+    main_host().run_function(() => io.rename("backups", "work/backups"))
+    symlink("2026-03-02", "work/backups/latest")
+    symlink("backups", "work/all")
+    symlink("one.txt", "work/current")
+    symlink("loop", "work/loop")
+    helpers.link("work/backups/2026-03-01/one.txt", "elsewhere/one.txt")
+    symlink("../elsewhere", "work/book2")
+    expect run_command("{each("check", "repair")} work/backups --work {each("work", "work/")}")
+      == all_sound(["work/book2", "work/loop"])
+  })
+}
+
+test "nothing behind a shortcut is searched, and its line comes just before the dates'"
+    with scenarios {
+  with_novel(() => {
+    for path in ["backups/2026-03-01/one.txt", "work/one.txt"] { write(path, "edit") }
+    for path in ["elsewhere/one.txt", "stick/locked/one.txt"] { write(path, "true") }
+    helpers.chmod("stick/locked", 0)
+    symlink("../elsewhere", "work/book2")
+    symlink("../stick/locked/one.txt", "work/locked")
+    command = each("check", "repair")
+    expect run_command("{command} backups --work work --spare stick").stdout.lines().last_items(5)
+      == [
+        "couldn't search stick/locked: access is denied",
+        "didn't follow work/book2",
+        "didn't follow work/locked",
+        "2026-03-01: can't be repaired: one.txt",
+        "2026-03-02: can't be repaired: one.txt",
+      ]
   })
 }
 
@@ -183,11 +223,8 @@ test "a run is refused just if a shortcut leads into the backups, by whatever wa
 
     hers = Link.all.filter(link => layout.has(link) and link.path.starts_with("work/"))
     refused = hers.filter(link => area_of(link, layout) == :backed_up).map(link => link.path)
-    expected = if refused.is_empty() {
-      helpers.printed(0, ["2026-03-01: sound", "2026-03-02: sound"])
-    } else {
-      refusal(refused)
-    }
+    unfollowed = hers.filter(link => area_of(link, layout) != :working).map(link => link.path)
+    expected = if refused.is_empty() { all_sound(unfollowed) } else { refusal(refused) }
 
     before = all_files()
     for command in ["check", "repair"] {

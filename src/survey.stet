@@ -21,12 +21,14 @@ pub spec fn is_sound(snapshot: Snapshot) -> Bool {
 data Reading { record: Record, states: Map<Text, State> }
 
 // `files` has one name for each distinct file in the snapshots and the working folder, and
-// `intact` has one date for each path of each sound file.
+// `intact` has one date for each path of each sound file. `unfollowed` names the shortcuts behind
+// which there may be more of her files.
 pub data Survey {
   snapshots: List<Snapshot>,
   spans: List<Span>,
   files: List<ListedFile>,
   intact: List<Intact>,
+  unfollowed: List<Text>,
 }
 
 // Remembers each file that it has read, so that one with many links is read only once.
@@ -109,7 +111,7 @@ pub fn run(folders: Folders) -> Survey {
   }
 
   work = folders.list(:work, io.fail_walk)
-  shortcuts.vet(folders, work.links)
+  unfollowed = shortcuts.vet(folders, work.links)
 
   work_files = work.files
   var inspector = Inspector { work_ids: Set.of(work_files.map(file => findings.id_of(file.stat))) }
@@ -154,6 +156,7 @@ pub fn run(folders: Folders) -> Survey {
     spans: spans.finish(),
     files: inspector.listed.values(),
     intact: inspector.intact.values(),
+    unfollowed,
   }
 }
 
