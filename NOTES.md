@@ -62,7 +62,7 @@
   that passes through the backups and out again doesn't stop a run. A name that nothing has is taken
   for an empty folder. A chain that reaches a locked part of the backups is taken to end there.
 - A shortcut to a missing name in the working folder gets no line. One that meets a locked folder or
-  a disk error outside the backups can't be resolved, so it gets `didn't follow`.
+  a disk error outside the backups, or a link in /proc, can't be resolved, so it gets `didn't follow`.
 - A shortcut into the backups that's made during a repair stops it before any date's line.
 - `recovered-drafts` may be a symbolic link, but a run stops if it leads out of the working folder.
 - A run stops if a spare is missing, or if part of the working folder can't be listed. It reports

@@ -114,3 +114,20 @@ test "an edit that's made at any moment of a repair isn't lost" with scenarios {
     expect draft_texts().has("Once upon a dream")
   })
 }
+
+test "no date is called repaired if a shortcut to it was made during the repair" with scenarios {
+  operation = each(1, 100, 200, 300)
+  with_leak(() => {
+    (run, was_made) = sim.pause_at_file_operation(
+      operation,
+      1m,
+      () => run_command(repair),
+      _ => helpers.symlink("../backups/d1/one", "work/old"),
+    )
+
+    expect was_made is not none and run.exit_code == 2
+    expect run.stderr.starts_with("unleak: work/old is a shortcut into the backups")
+    expect not run.stdout.contains(": repaired")
+    expect_no_harm()
+  })
+}

@@ -72,3 +72,11 @@ if [ "$(id -u)" = 0 ]; then chown 1234 backups/d1/book/one.txt; fi
 rm backups/d2/book/one.txt
 expect_exit 0 repair backups --work work
 diff -r truth backups/d2
+
+# A shortcut is followed through a folder that she may enter but not list, as /home often is.
+mkdir home
+ln -s ../backups/d1 home/old
+chmod 111 home
+ln -s ../home/old/two.txt work/old
+expect_exit 2 check backups --work work
+expect_line 'unleak: work/old is a shortcut into the backups: remove it, or replace it with a copy'
