@@ -5,6 +5,9 @@
 - **Does a shortcut count if it's in a spare that's also in the working folder?** Links in a spare
   don't count, but one anywhere in the working folder does. It counts, since she can edit a snapshot
   through it, and a spare may well hold the whole working folder.
+- **Should a new record that looks just like an old one be trusted?** That's so if it has lost its
+  first line too, or was emptied along with its whole snapshot. It's read as an old record, since
+  those have to work, so rule 7 can't hold of it.
 
 ## Rules that must always hold
 
@@ -30,8 +33,8 @@
 - A snapshot whose record is missing, unreadable or damaged is named and searched, but never
   changed. A record with no snapshot is named too. Either makes the exit code 1.
 - `record` never replaces a record.
-- A recorded file that's missing is restored. If a folder or a symbolic link has its name, that stays,
-  and the date can't be repaired.
+- A recorded file that's missing is restored. If a folder or a symbolic link has its name, that
+  stays, and the date can't be repaired.
 - A file or a folder that can't be read keeps its own date from being sound, and stops no other.
 - A file that isn't in the record is reported and kept, and doesn't keep its date from being sound.
 - A date that's undamaged, or that can't be repaired, is still separated from the working folder. A
@@ -58,11 +61,13 @@
   made it. A copy for a missing file belongs to its folder's owner too, unless that's root, and then
   to its source's.
 - The backups may be inside the working folder, but not the other way round.
-- Symbolic links are never recorded or replaced. A shortcut is judged by where its chain ends, so one
-  that passes through the backups and out again doesn't stop a run. A name that nothing has is taken
-  for an empty folder. A chain that reaches a locked part of the backups is taken to end there.
+- Symbolic links are never recorded or replaced. A shortcut is judged by where its chain ends, so
+  one that passes through the backups and out again doesn't stop a run. A name that nothing has is
+  taken for an empty folder. A chain that reaches a locked part of the backups is taken to end
+  there.
 - A shortcut to a missing name in the working folder gets no line. One that meets a locked folder or
-  a disk error outside the backups, or a link in /proc, can't be resolved, so it gets `didn't follow`.
+  a disk error outside the backups, or a link in /proc, can't be resolved, so it gets
+  `didn't follow`.
 - A shortcut into the backups that's made during a repair stops it before any date's line.
 - `recovered-drafts` may be a symbolic link, but a run stops if it leads out of the working folder.
 - A run stops if a spare is missing, or if part of the working folder can't be listed. It reports

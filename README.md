@@ -1,8 +1,9 @@
 # unleak
 
 Dated backups often share their unchanged files through hard links, so an edit inside one changes
-many dates at once. `unleak` compares every snapshot with its recorded sizes and checksums, saves the
-stray edits as new drafts, finds each date's true contents and separates the links. It's for Linux.
+many dates at once. `unleak` compares every snapshot with its recorded sizes and checksums, saves
+the stray edits as new drafts, finds each date's true contents and separates the links. It's for
+Linux.
 
 Build it with `stet release -o out/unleak`, and put out/ on your PATH.
 
@@ -32,6 +33,9 @@ The last command prints:
     2026-03-01: repaired
     2026-03-02: repaired
 
+When `check` says "can be repaired", it means that the true contents were found. A folder that you
+may not write to, or one on another disk, can still stop the repair.
+
 True contents may be under any name in a snapshot, the working folder or a spare, or at the
 beginning of any longer file there. A date that can't be repaired is named, and you can try again
 with another spare. It's also safe to run a repair again after it was interrupted.
@@ -39,8 +43,8 @@ with another spare. It's also safe to run a repair again after it was interrupte
 ## Shortcuts
 
 `check` and `repair` refuse to start if a symbolic link in the working folder leads to anything
-inside the backups, through any chain of links, and even if nothing has that name now. They name each
-such link on standard error:
+inside the backups, through any chain of links, and even if nothing has that name now. They name
+each such link on standard error:
 
     unleak: novel/one.txt is a shortcut into the backups: remove it, or replace it with a copy
 
@@ -88,32 +92,43 @@ line. The numbers are those of the rules in NOTES.md.
    every line does. A repair goes by a second reading, which it makes after its replacements.
 4. A file counts as shared just if the listing of the working folder has the same file. Every shared
    file that was found, at a date whose record could be read, gets a planned replacement, which is a
-   new file or one that wasn't shared. That's put in place at each of its dates, or else a failure is
-   noted for it.
-5. `check` only reads files and takes a lock. `record` only creates `DATE.sums`, and replaces nothing.
-   A repair writes bytes only to files that it has just created. It creates, replaces or removes
-   names only in `BACKUPS/.unleak`, in `recovered-drafts`, where it replaces no draft, and in
-   snapshots whose records it has read, where it removes none. So it never changes a record.
+   new file or one that wasn't shared. That's put in place at each of its dates, or else a failure
+   is noted for it. Each reading of the snapshots also works out where every symbolic link in that
+   listing leads. If one is found to lead into the backups, the reading fails, and a run that fails
+   exits with 2. A run prints nothing on standard output, and a repair neither clears up nor begins,
+   until the links have passed once. Working out where a link leads is only tested, though it's
+   proved to read no file's contents.
+5. `check` only reads files and takes a lock. `record` only creates `DATE.sums`, and replaces
+   nothing. A repair writes bytes only to files that it has just created. It creates, replaces or
+   removes names only in `BACKUPS/.unleak`, in `recovered-drafts`, where it replaces no draft, and
+   in snapshots whose records it has read, where it removes none. So it never changes a record.
 
-**Checked on every run:** each draft and each new file is read back and checksummed before it's used,
-and the second reading shows whether the repair worked. The runtime refuses any write outside the
-backups and `recovered-drafts`.
+For rule 7, it's proved that `record` saves the right first line. A record that begins with
+`unleak-record ` is read only if that whole line is right, and an empty one only if no regular file
+was listed in its snapshot. By 3 and 5, any other such date is never called sound or repaired, and
+never changed.
+
+**Checked on every run:** each draft and each new file is read back and checksummed before it's
+used, and the second reading shows whether the repair worked. The runtime refuses any write outside
+the backups and `recovered-drafts`.
 
 **Only tested:**
 
-- Reading: listing folders, parsing a record, computing checksums, matching each name with the file
-  that was read for it, and naming a date that has only its record left.
+- Reading: listing folders, parsing a record's file lines, computing checksums, matching each name
+  with the file that was read for it, and naming a date that has only its record left.
 - That a date is repaired whenever its true contents can be found. That takes in the hunt, which
   dates end up sharing a file, and what `check` says can be repaired.
 - Rule 6, that an interrupted repair does no harm and can be finished.
+- Rule 8, that old records still work.
+- Where a shortcut leads, and which ones get `didn't follow`.
 - Permissions, owners and times, and all the printed text but "sound" and "repaired".
 
-Whole runs are compared with a model on generated histories. On a simulated disk, a repair is tried
-against kills, power cuts, a failing disk, a second run, and an edit at each of its file operations.
-It's also tried against bad sectors and refused links. On a real disk, scripts in test/ kill it at
-each call that makes a folder, writes, syncs, links, renames, removes or changes an owner, and run
-it with an ordinary user's rights to files. The first needs `strace`. Under root, the second drops
-root's capabilities, and doesn't become another user.
+Whole runs are compared with models, on generated histories and on generated chains of shortcuts. On
+a simulated disk, a repair is tried against kills, power cuts, a failing disk, a second run, and an
+edit at each of its file operations. It's also tried against bad sectors and refused links. On a
+real disk, scripts in test/ kill it at each call that makes a folder, writes, syncs, links, renames,
+removes or changes an owner, and run it with an ordinary user's rights to files. The first needs
+`strace`. Under root, the second drops root's capabilities, and doesn't become another user.
 
 On a disk that can't swap two names in one step, such as NFS, an edit can be lost if an editor saves
 it as a new file under that name in the instant before it's replaced. One that's written in place

@@ -70,6 +70,7 @@ pub fn known_dates(backups: io.Folder) -> List<Text> {
 pub fn record(backups: io.Folder, date: Str) -> Int {
   claim never uses files except [files.read, io.Folder.save_new]
   claim before io.Folder.save_new(_, saved) { saved == "{date}.sums" }
+  claim before io.Folder.save_new(_, _, bytes) { records.is_sealed(bytes) }
 
   name = record_name(date)
   if backups.exists(name) { fail backups.error(name, :exists) }

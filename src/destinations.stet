@@ -42,6 +42,14 @@ fn id_of(metadata: unix.Metadata) -> FileId {
 
 // `link` is a path below the working folder.
 pub fn Resolver.destination(edit self, link: Str) -> Destination {
+  claim never uses files except [
+    file_details.metadata,
+    file_details.metadata_in,
+    file_details.link_target,
+    file_details.link_target_in,
+    io.Folder.open_to_read,
+  ]
+
   match @resolve("{@work_path}/{link}") {
     // What can't be looked at in the backups is taken to stay there.
     :reached(path) | :stuck(path) if is_below(path, @backups_paths) => :backups

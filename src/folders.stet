@@ -40,6 +40,14 @@ pub fn Folders.list<E>(
   root: Root,
   on_failure: fn(Str, io.Error) fails E | io.Error,
 ) -> Listing {
+  claim if succeeds {
+    any io.Folder.walk returned entries {
+      every entry in entries {
+        if entry.stat.kind is :link { result.links.has(entry.name) }
+      }
+    }
+  }
+
   folder = @at(root)
   backups_stat = @backups.stat() else fail @backups.error("", :missing)
   entries = folder.walk(

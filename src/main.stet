@@ -91,6 +91,7 @@ spec fn told_of_last_survey(exit_code: u8) -> Bool {
 fn check(backups_path: Path, options: Options) -> u8 {
   claim never uses files except [files.read, io.Folder.lock]
   claim if succeeds { told_of_last_survey(result) }
+  claim before Console.print(_) { shortcuts.were_vetted() }
 
   folders = open_folders(io.Folder.open_to_read(backups_path), backups_path, options)
   _lock = folders.backups.lock(shared: true)
@@ -104,6 +105,11 @@ fn check(backups_path: Path, options: Options) -> u8 {
 fn repair_all(backups_path: Path, options: Options) -> u8 {
   claim never uses backups.record
   claim if succeeds { told_of_last_survey(result) }
+
+  // Nothing is printed or changed before the shortcuts have been looked at.
+  claim before Console.print(_) { shortcuts.were_vetted() }
+  claim before staging.clear(_) { shortcuts.were_vetted() }
+  claim before repair.run(_) { shortcuts.were_vetted() }
 
   // The repair is run, and has a step for every span that was found.
   claim if succeeds { repair.run returned _ }
@@ -133,7 +139,10 @@ fn repair_all(backups_path: Path, options: Options) -> u8 {
   print(report.of_late_drafts(staging.clear(folders.backups, work)))
 
   later = survey.run(folders)
-  conclude(search, later.unfollowed, verdicts.after_repair(damage.snapshots, later.snapshots))
+  dates = verdicts.after_repair(damage.snapshots, later.snapshots)
+  prove dates.all(each => each.verdict is :sound | :repaired)
+    == later.snapshots.all(each => survey.is_sound(each))
+  conclude(search, later.unfollowed, dates)
 }
 
 fn conclude(search: Hunt, unfollowed: [Text], dates: [DateVerdict]) -> u8 {

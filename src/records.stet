@@ -40,6 +40,8 @@ pub spec fn is_sealed(input: [u8]) -> Bool {
 }
 
 pub fn encode(record: Record) -> List<u8> {
+  claim is_sealed(result)
+
   var output = List<u8>()
   for path, contents in record {
     output.extend("{contents.hex()} {contents.size} ")

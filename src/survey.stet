@@ -71,6 +71,8 @@ spec fn sharing_was_read_from(work_files: [ListedFile]) -> Bool {
 // Fails if part of the working folder can't be listed, since any file might be linked from there,
 // or if it has a shortcut into the backups.
 pub fn run(folders: Folders) -> Survey {
+  claim if succeeds { shortcuts.were_vetted() }
+
   // No date is left out.
   claim if succeeds {
     any backups.known_dates returned dates { result.snapshots.map(each => each.date) == dates }
@@ -182,8 +184,10 @@ fn Inspector.read_snapshot(edit self, backups_folder: io.Folder, date: Str) -> R
     }
   }
 
-  claim before backups.read_record(_, _, has_files) {
-    last io.Folder.walk returned entries
+  // An empty record is judged by what the walk found.
+  claim before backups.read_record(folder, _, has_files) {
+    identical(folder, backups_folder)
+      and last io.Folder.walk returned entries
       and has_files == any entry in entries { entry.stat.kind is :file }
   }
 
