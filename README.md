@@ -105,8 +105,8 @@ line. The numbers are those of the rules in NOTES.md.
 
 For rule 7, it's proved that `record` saves the right first line. A record that begins with
 `unleak-record ` is read only if that whole line is right, and an empty one only if no regular file
-was listed in its snapshot. By 3 and 5, any other such date is never called sound or repaired, and
-never changed.
+was listed in its snapshot. By 3 and 5, a date whose record fails either test is never changed, or
+called sound or repaired.
 
 **Checked on every run:** each draft and each new file is read back and checksummed before it's
 used, and the second reading shows whether the repair worked. The runtime refuses any write outside
