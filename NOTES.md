@@ -2,12 +2,12 @@
 
 ## Open questions about the spec
 
-- **Does a shortcut count if it's in a spare that's also in the working folder?** Links in a spare
-  don't count, but one anywhere in the working folder does. It counts, since she can edit a snapshot
-  through it, and a spare may well hold the whole working folder.
-- **Should a new record that looks just like an old one be trusted?** That's so if it has lost its
-  first line too, or was emptied along with its whole snapshot. It's read as an old record, since
-  those have to work, so rule 7 can't hold of it.
+- **Is a record a source of versions if its own file can't be read, or its snapshot is gone?**
+  Nothing is restored there, so the hunt never looked for those contents. It is, since the record is
+  readable. They're now looked for wherever true contents are, but only to serve as versions.
+- **Is a draft a version of its own path?** That matters if the drafts are backed up too. It's a
+  file in the working folder, but it's also a stray edit. It isn't one until she changes it, since a
+  draft that one repair saves could otherwise let a second find more.
 
 ## Rules that must always hold
 
@@ -23,8 +23,15 @@
    records are only read, and a check changes nothing.
 6. **An interrupted repair does no harm,** and running it again finishes the job.
 7. **A damaged record is never trusted.** A date whose new record has lost or changed any of its
-   file lines is never changed, or called sound or repaired.
+   file lines is never changed, or called sound or repaired. The limit is a new record that looks
+   just like an old one, because it has lost its first line too, or was emptied along with its whole
+   snapshot. That's read as an old one.
 8. **My existing records still work.**
+9. **A pieced text is held to rules 1 and 2.** It goes into a snapshot only if it has that date's
+   recorded size and checksum, and only after my edit there is saved as a draft.
+10. **One repair restores all that the hunt and piecing can,** whatever the order of the dates. A
+    second finds nothing more, and an interrupted one loses no chance.
+11. **A check finds just what a repair would.**
 
 ## Other rules
 
@@ -50,8 +57,11 @@
   that link, as it may for another user's file, the name gets a copy. If a file runs out of links
   partway, the next run gives the remaining names a copy.
 - A copy has the permissions of the file that it replaces, or of its source if that's missing, and
-  its source's modification time. A folder gets the time of the repair if a name in it changes, and
-  the usual permissions if it has to be made again.
+  its source's modification time. A pieced copy has the time of the repair, and its source is the
+  edited file that it was pieced from. A folder gets the time of the repair if a name in it changes,
+  and the usual permissions if it has to be made again.
+- An edited text is only pieced into contents that were recorded for a name that now has that text.
+- An edited file or a version that can't be read for piecing gets a `couldn't search` line.
 - A copy is never set-user-ID or set-group-ID. Without root, a copy of another user's file is hers,
   and has narrower permissions if she can't keep its group.
 - A file can't be replaced if it's on another disk than `BACKUPS` itself, or has other links and is
@@ -65,6 +75,7 @@
   one that passes through the backups and out again doesn't stop a run. A name that nothing has is
   taken for an empty folder. A chain that reaches a locked part of the backups is taken to end
   there.
+- A shortcut counts if it's in a spare that's inside the working folder.
 - A shortcut to a missing name in the working folder gets no line. One that meets a locked folder or
   a disk error outside the backups, or a link in /proc, can't be resolved, so it gets
   `didn't follow`.
