@@ -5,8 +5,13 @@ import ./fingerprint { Fingerprint }
 import ./folders { Folders, ListedFile, Place }
 import ./survey { Survey }
 
-// Where some contents can be copied from. An empty file takes `nothing`.
-pub type Source = whole(Place) | beginning(Place) | nothing
+// Where some contents can be copied from. An empty file takes `nothing`. Pieced contents are all of
+// `text` or its beginning, and `edited` is the file that it was pieced from.
+pub type Source =
+  | whole(Place)
+  | beginning(Place)
+  | nothing
+  | pieced(text: Frozen<List<u8>>, edited: Place)
 
 // `unsearched` has the files and folders that couldn't be read.
 pub type Hunt {
@@ -59,7 +64,11 @@ fn Hunt.search(edit self, folders: Folders, names: [ListedFile]) {
   }
 }
 
-fn Hunt.wanted_sizes(self) -> List<Size> { Set.of(@wanted.map(each => each.size)).keys().sorted() }
+pub fn Hunt.wants(self, contents: Fingerprint) -> Bool { @wanted.has(contents) }
+
+pub fn Hunt.wanted_sizes(self) -> List<Size> {
+  Set.of(@wanted.map(each => each.size)).keys().sorted()
+}
 
 fn Hunt.search_file(edit self, folders: Folders, file: ListedFile, sizes: [Size]) {
   if sizes.is_empty() { return }
@@ -72,12 +81,12 @@ fn Hunt.search_file(edit self, folders: Folders, file: ListedFile, sizes: [Size]
   }
 }
 
-fn Hunt.note(edit self, contents: Fingerprint, take source: Source) {
+pub fn Hunt.note(edit self, contents: Fingerprint, take source: Source) {
   @sources[contents] = source
   _ = @wanted.swap_remove(contents)
 }
 
-fn Hunt.skip(edit self, failure: io.Error) { @unsearched.add(failure.unquoted()) }
+pub fn Hunt.skip(edit self, failure: io.Error) { @unsearched.add(failure.unquoted()) }
 
 // The fingerprints of one file's beginnings, and the hash of all that's been read of it.
 type Beginnings { found: List<Fingerprint> = [], hash: Sha256 = Sha256.new() }
@@ -93,15 +102,24 @@ fn Beginnings.read(edit self, file: io.File, sizes: [Size]) {
 
 fn Beginnings.read_on(edit self, file: io.File, sizes: [Size]) {
   end = sizes.last() else return
-  file.read_with(at: @hash.size(), max_bytes: end - @hash.size(), chunk => {
-    var rest = chunk
-    while sizes.get(@found.size) is some(size) and size - @hash.size() <= rest.size {
-      count = size - @hash.size()
-      @hash.add(rest[..count])
-      rest = rest[count..]
-      @found.push(Fingerprint { size, checksum: @hash.digest() })
-    }
+  file.read_with(at: @hash.size(), max_bytes: end - @hash.size(), chunk => @add(chunk, sizes))
+}
 
-    @hash.add(rest)
-  })
+fn Beginnings.add(edit self, chunk: [u8], sizes: [Size]) {
+  var rest = chunk
+  while sizes.get(@found.size) is some(size) and size - @hash.size() <= rest.size {
+    count = size - @hash.size()
+    @hash.add(rest[..count])
+    rest = rest[count..]
+    @found.push(Fingerprint { size, checksum: @hash.digest() })
+  }
+
+  @hash.add(rest)
+}
+
+// The fingerprints of a text's beginnings that have these sizes, which are in rising order.
+pub fn beginnings_of(text: [u8], sizes: [Size]) -> List<Fingerprint> {
+  var beginnings = Beginnings {}
+  beginnings.add(text, sizes)
+  beginnings.found
 }

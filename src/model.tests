@@ -132,8 +132,26 @@ fn damaged_line(line: Str, damage: Damage) -> Text {
   }
 }
 
-fn can_be_found(truth: Str, files: Map<Text, FileState>) -> Bool {
-  files.any((path, file) => not path.ends_with(".sums") and file.text.starts_with(truth))
+fn has_insertion(edited: Str, truth: Str) -> Bool {
+  edited.size > truth.size
+    and List
+      .filled_by(truth.size + 1, at => at)
+      .any(at => edited.starts_with(truth[..at]) and edited.ends_with(truth[at..]))
+}
+
+// The texts of all the files, and all that can be pieced together from the edited ones.
+fn World.known_texts(self, files: Map<Text, FileState>) -> List<Text> {
+  var known =
+    files.filter_map((path, file) => if path.ends_with(".sums") { none } else { copy file.text })
+  for path, truth in @truths {
+    if files.get(path) is some(file) and has_insertion(file.text, truth) { known.push(truth) }
+  }
+
+  known
+}
+
+fn World.can_be_found(self, truth: Str, files: Map<Text, FileState>) -> Bool {
+  @known_texts(files).any(text => text.starts_with(truth))
 }
 
 fn is_linked_to_work(path: Str, files: Map<Text, FileState>) -> Bool {
@@ -155,7 +173,7 @@ fn World.expected_line(self, date: Str, files: Map<Text, FileState>, mended: Str
     path = "backups/{date}/{name}"
     truth = @truths.get(path) else panic("every date has both files")
     if files.get(path)?.text != truth or is_linked_to_work(path, files) { is_sound = false }
-    if not can_be_found(truth, files) { lost.push(name) }
+    if not @can_be_found(truth, files) { lost.push(name) }
   }
 
   if not lost.is_empty() { return "{date}: can't be repaired: {lost.join(", ")}" }
@@ -176,7 +194,7 @@ fn World.expect_repaired(self, before: Map<Text, FileState>, after: Map<Text, Fi
   for path, truth in @truths {
     had = before.get(path)?.text
     if had is some(text) and text != truth { edits.add((path["backups/d00/".size..], text)) }
-    expect after.get(path)?.text == if can_be_found(truth, before) { some(truth) } else { had }
+    expect after.get(path)?.text == if @can_be_found(truth, before) { some(truth) } else { had }
     expect not is_linked_to_work(path, after)
     if had == truth and not is_linked_to_work(path, before) {
       expect after.get(path) == before.get(path)

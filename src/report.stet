@@ -64,6 +64,7 @@ fn origin(folders: Folders, from: Origin) -> Text {
     :copied(:whole(place)) => "from {folders.name_of(place)}"
     :copied(:beginning(place)) => "from the beginning of {folders.name_of(place)}"
     :copied(:nothing) => "as an empty file"
+    :copied(:pieced(..)) => "by piecing it together"
   }
 }
 

@@ -55,6 +55,7 @@ pub fn stage(folders: Folders, span: Span, replacement: Replacement) -> Staged {
     io.Folder.create_new,
     file_details.make_hard_link_in,
     io.Folder.sync,
+    io.File.add,
     io.File.sync,
     copies.fill,
     copies.give_to_owner,
@@ -71,6 +72,7 @@ pub fn stage(folders: Folders, span: Span, replacement: Replacement) -> Staged {
     is_hidden(above, at, folders.backups)
   }
 
+  claim before io.File.add(file) { copies.is_new(file) }
   claim before copies.fill(file) { copies.is_new(file) }
   claim before copies.give_to_owner<io.File>(file) { copies.is_new(file) }
   claim before file_details.copy_permissions<io.File, io.File>(_, file) { copies.is_new(file) }
@@ -93,6 +95,11 @@ pub fn stage(folders: Folders, span: Span, replacement: Replacement) -> Staged {
       :copied(:whole(place) | :beginning(place)) =>
         copy_from(folders, place, name, span, replacement.contents)
       :copied(:nothing) => create(backups, name, span, none).sync()
+      :copied(:pieced(text, edited)) => {
+        file = create(backups, name, span, folders.open(edited))
+        file.add(text.value[..replacement.contents.size])
+        file.sync()
+      }
     }
 
     // If a power cut left a slot as this file's only name, it would be taken for an edit.
