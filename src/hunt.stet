@@ -21,9 +21,13 @@ pub type Hunt {
   pub readonly unsearched: Set<Text> = Set(),
 }
 
-// Searches the snapshots and the working folder, and then each spare, until nothing is wanted.
 pub fn run(folders: Folders, damage: Survey) -> Hunt {
-  var hunt = Hunt { wanted: Set.of(damage.spans.filter_map(span => span.finding.wanted())) }
+  look_for(folders, damage, damage.spans.filter_map(span => span.finding.wanted()))
+}
+
+// Searches the snapshots and the working folder, and then each spare, until nothing is wanted.
+pub fn look_for(folders: Folders, damage: Survey, wanted: [Fingerprint]) -> Hunt {
+  var hunt = Hunt { wanted: Set.of(wanted) }
   hunt.note(fingerprint.of_bytes(""), :nothing)
 
   // A file that merely grew is the likeliest place, so the edited files go first.

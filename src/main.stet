@@ -97,7 +97,7 @@ fn check(backups_path: Path, options: Options) -> u8 {
   folders = open_folders(io.Folder.open_to_read(backups_path), backups_path, options)
   _lock = folders.backups.lock(shared: true)
   damage = survey.run(folders)
-  search = piecing.run(folders, damage.spans, hunt.run(folders, damage))
+  search = piecing.run(folders, damage, hunt.run(folders, damage))
   steps = plan.make(damage.spans, damage.intact, search.sources)
   print(report.of_check(folders, steps))
   conclude(search, damage.unfollowed, verdicts.before_repair(damage.snapshots, steps))
@@ -134,7 +134,7 @@ fn repair_all(backups_path: Path, options: Options) -> u8 {
   print(report.of_late_drafts(staging.clear(folders.backups, work)))
 
   damage = survey.run(folders)
-  search = piecing.run(folders, damage.spans, hunt.run(folders, damage))
+  search = piecing.run(folders, damage, hunt.run(folders, damage))
   steps = plan.make(damage.spans, damage.intact, search.sources)
   print(report.of_repair(folders, steps, repair.run(folders, work, steps)))
   print(report.of_late_drafts(staging.clear(folders.backups, work)))

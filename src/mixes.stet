@@ -34,6 +34,8 @@ pub fn compare(edited: [u8], version: [u8]) -> Comparison? {
   comparison
 }
 
+pub fn Comparison.place_count(self) -> Size { @places.size }
+
 fn is_matched(row: diff.Row) -> Bool { row.kind is :same | :collapsed }
 
 fn size_without(rows: [diff.Row], kind: diff.ChangeKind) -> Int {

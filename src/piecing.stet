@@ -2,37 +2,49 @@
 import ./findings { Span }
 import ./fingerprint { Fingerprint }
 import ./folders { Folders, Place, in_snapshot }
-import ./hunt { Hunt }
+import ./hunt { Hunt, Source }
 import ./insertions
-
-// A longer text takes no part in piecing.
-const max_text_bytes = 100_000
+import ./mixes
+import ./survey { Survey }
+import ./versions { Versions, max_text_bytes }
 
 // An edited text at one path, and the lost contents that dates with that text recorded there.
 data Puzzle { place: Place, size: Size, wanted: Set<Fingerprint> = Set() }
 
+type Puzzles = Map<Text, List<Puzzle>>
+
 type Piecing {
   search: Hunt,
-  puzzles: Map<Text, List<Puzzle>>,
+  versions: Versions,
 
   // The sizes of all that a pieced text might begin with, in rising order.
   sizes: List<Size>,
+
+  // The versions that have been found, and not yet mixed with their path's edited texts.
+  unmixed: Map<Text, List<Fingerprint>> = Map(),
 }
 
-// Returns the hunt with a source for all that could be pieced together.
-pub fn run(folders: Folders, spans: [Span], take search: Hunt) -> Hunt {
-  puzzles = puzzles_by_path(spans, search)
+// Returns the hunt with a source for all that could be pieced together. Each version is mixed
+// whenever it turns up, so the order of the dates makes no difference to what's found.
+pub fn run(folders: Folders, damage: Survey, take search: Hunt) -> Hunt {
+  puzzles = puzzles_by_path(damage.spans, search)
   if puzzles.is_empty() { return search }
 
-  var piecing = Piecing { sizes: search.wanted_sizes(), search, puzzles }
+  known = versions.find(folders, damage, Set.of(puzzles.keys()), search)
+  sizes = Set.of(search.wanted_sizes() + known.paths.map((contents, _) => contents.size))
+  var piecing = Piecing { search, versions: known, sizes: sizes.keys().sorted() }
+  for contents in piecing.versions.sources.keys() { piecing.offer(contents) }
+
+  // Mixing is nearly always the quicker, so it goes first.
+  piecing.mix_all(folders, puzzles)
   for _, at_path in puzzles {
-    for puzzle in at_path { piecing.take_out_insertions(folders, puzzle) }
+    for puzzle in at_path { piecing.take_out_insertions(folders, puzzle, puzzles) }
   }
 
   piecing.search
 }
 
-fn puzzles_by_path(spans: [Span], search: Hunt) -> Map<Text, List<Puzzle>> {
+fn puzzles_by_path(spans: [Span], search: Hunt) -> Puzzles {
   var by_text = Map<(Text, Fingerprint), Puzzle>()
   for span in spans {
     edited = span.finding.stray_edit() else continue
@@ -44,7 +56,7 @@ fn puzzles_by_path(spans: [Span], search: Hunt) -> Map<Text, List<Puzzle>> {
     by_text.get_or_insert((path, edited), puzzle).wanted.add(wanted)
   }
 
-  var by_path = Map<Text, List<Puzzle>>()
+  var by_path = Puzzles()
   for (path, _), puzzle in by_text { by_path.get_or_insert(path, []).push(puzzle) }
   by_path
 }
@@ -54,7 +66,7 @@ fn Piecing.still_wanted(self, puzzle: Puzzle) -> List<Fingerprint> {
 }
 
 // The longest contents go first, since the others may be their beginnings.
-fn Piecing.take_out_insertions(edit self, folders: Folders, puzzle: Puzzle) {
+fn Piecing.take_out_insertions(edit self, folders: Folders, puzzle: Puzzle, puzzles: Puzzles) {
   wanted = @still_wanted(puzzle).sorted_by(contents => -contents.size)
   if wanted.is_empty() { return }
 
@@ -62,16 +74,57 @@ fn Piecing.take_out_insertions(edit self, folders: Folders, puzzle: Puzzle) {
   for contents in wanted {
     if @search.wants(contents) and insertions.take_out(edited, contents) is some(text) {
       @note(text, puzzle.place)
+      @mix_all(folders, puzzles)
     }
+  }
+}
+
+fn Piecing.mix_all(edit self, folders: Folders, puzzles: Puzzles) {
+  while not @unmixed.is_empty() {
+    for path, offered in replace(edit @unmixed, Map()) {
+      at_path = puzzles.get(path) else panic("only a puzzle's path has versions")
+      unsolved = at_path.filter(puzzle => not @still_wanted(puzzle).is_empty())
+      if unsolved.is_empty() { continue }
+
+      texts = offered.filter_map(contents => @read_version(folders, contents))
+      for puzzle in unsolved { @mix(folders, puzzle, texts) }
+    }
+  }
+}
+
+// Each place doubles the number of mixes, so the closest versions go first.
+fn Piecing.mix(edit self, folders: Folders, puzzle: Puzzle, texts: [List<u8>]) {
+  edited = @read(folders, puzzle.place, puzzle.size) else return
+  comparisons = texts.filter_map(text => mixes.compare(edited, text))
+  for comparison in comparisons.sorted_by(each => each.place_count()) {
+    for text in comparison.mix(@still_wanted(puzzle)) { @note(text, puzzle.place) }
   }
 }
 
 // A pieced text counts as found, and so does each of its beginnings.
 fn Piecing.note(edit self, take text: List<u8>, edited: Place) {
   beginnings = hunt.beginnings_of(text, @sizes)
-  source = hunt.Source.pieced(Frozen.of(text), edited)
+  source = Source.pieced(Frozen.of(text), edited)
   for contents in beginnings {
     if @search.wants(contents) { @search.note(contents, source) }
+    if @versions.paths.has(contents) and not @versions.sources.has(contents) {
+      @versions.sources[contents] = source
+      @offer(contents)
+    }
+  }
+}
+
+fn Piecing.offer(edit self, version: Fingerprint) {
+  paths = @versions.paths.get(version) else panic("it's a version of some path")
+  for path in paths { @unmixed.get_or_insert(path, []).push(version) }
+}
+
+fn Piecing.read_version(edit self, folders: Folders, contents: Fingerprint) -> List<u8>? {
+  source = @versions.sources.get(contents) else panic("only a version that's found is offered")
+  match source {
+    :whole(place) | :beginning(place) => @read(folders, place, contents.size)
+    :pieced(text, _) => copy text.value[..contents.size]
+    :nothing => []
   }
 }
 
