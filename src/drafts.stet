@@ -134,6 +134,10 @@ fn draft_name(path: Str, contents: Fingerprint, attempt: Int) -> Text {
   }
 
   number = if attempt == 1 { "" } else { " {attempt}" }
-  label = "stray edit {contents.hex().first_bytes(8)}{number}"
-  "{parent}{stem.first_bytes(max_stem_bytes)} ({label}){extension}"
+  "{parent}{stem.first_bytes(max_stem_bytes)} ({label(contents)}{number}){extension}"
 }
+
+fn label(contents: Fingerprint) -> Text { "stray edit {contents.hex().first_bytes(8)}" }
+
+// A file with this name and these contents is a draft that she hasn't changed.
+pub fn is_draft(name: Str, contents: Fingerprint) -> Bool { name.contains(" ({label(contents)}") }

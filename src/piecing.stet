@@ -30,7 +30,7 @@ pub fn run(folders: Folders, damage: Survey, take search: Hunt) -> Hunt {
   puzzles = puzzles_by_path(damage.spans, search)
   if puzzles.is_empty() { return search }
 
-  known = versions.find(folders, damage, Set.of(puzzles.keys()), search)
+  known = versions.find(folders, damage, Set.of(puzzles.keys()), edit search)
   sizes = Set.of(search.wanted_sizes() + known.paths.map((contents, _) => contents.size))
   var piecing = Piecing { search, versions: known, sizes: sizes.keys().sorted() }
   for contents in piecing.versions.sources.keys() { piecing.offer(contents) }

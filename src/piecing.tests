@@ -248,3 +248,147 @@ test "a recorded version counts wherever it's found, whatever became of its own 
     expect run_check().stdout.lines().has("d1: can be repaired")
   })
 }
+
+test "the file in the working folder is a version" with scenarios {
+  with_tool(() => {
+    edited = ball_with([("dark night", "bright day"), ("The band played on.\n", "")])
+    write("novel/one.txt", "{ball_with([("fan", "glove")])}The end.")
+    leak("2026-03-01", ball, edited)
+
+    before = all_files()
+    expect run_repair() == printed(0, [
+      "one.txt, 2026-03-01: edited",
+      "  the edit is saved as {draft_of("8adb3fde")}",
+      "  restored by piecing it together",
+      "2026-03-01: repaired",
+    ])
+
+    expect_changes(before, [("backups/2026-03-01/one.txt", ball), (draft_of("8adb3fde"), edited)])
+    expect run_check() == printed(0, ["2026-03-01: sound"])
+  })
+}
+
+test "the file in a snapshot that can't be checked is a version" with scenarios {
+  with_tool(() => {
+    write("novel/two.txt", "The end.\n")
+    write("backups/2026-03-01/one.txt", ball_with([("Nobody", "Everybody")]))
+    write("backups/2026-03-01.sums", "")
+    leak("2026-03-02", ball, ball_with([("The duke arrived.\n", "")]))
+    expect run_check() == printed(1, [
+      "one.txt, 2026-03-02: edited",
+      "  can be restored by piecing it together",
+      "2026-03-01: can't be checked: its record is damaged",
+      "2026-03-02: can be repaired",
+    ])
+  })
+}
+
+// Every other line is as `even_line` gives it.
+fn numbered(word: Str, count: Int, even_line: fn(Int) -> Text) -> Text {
+  List.filled_by(count, n => if n % 2 == 0 { "{even_line(n)}\n" } else { "{word} {n}.\n" }).join("")
+}
+
+test "a version is mixed if it differs in 16 places, but not in 17" with scenarios {
+  with_tool(() => {
+    chapters = [("sixteen.txt", "Scene", 32), ("seventeen.txt", "Letter", 34)]
+    for (path, word, count) in chapters {
+      write("backups/2026-03-01/{path}", numbered(word, count, n => "{word} {n}."))
+    }
+
+    helpers.record(["2026-03-01"])
+    for (path, word, count) in chapters {
+      write("novel/{path}", numbered(word, count, n => if n % 4 == 2 {
+        "{word} {n}, revised."
+      } else {
+        "{word} {n}."
+      }))
+
+      write("backups/2026-03-01/{path}", numbered(word, count, n => if n % 4 == 0 {
+        "Stray {n}{"!".repeat(n / 2)}"
+      } else {
+        "{word} {n}."
+      }))
+    }
+
+    expect run_check() == printed(1, [
+      "seventeen.txt, 2026-03-01: edited",
+      "  its true contents weren't found",
+      "sixteen.txt, 2026-03-01: edited",
+      "  can be restored by piecing it together",
+      "2026-03-01: can't be repaired: seventeen.txt",
+    ])
+  })
+}
+
+table Home       | path: Str            | is_version: Bool {
+  working_folder | "novel/one.txt"      | true
+  no_record      | "backups/d3/one.txt" | true
+  another_path   | "novel/old/one.txt"  | false
+  spare          | "spare/one.txt"      | false
+  not_in_record  | "backups/d2/one.txt" | false
+}
+
+test "a file is a version by its path, even if it has other names" with scenarios {
+  with_tool(() => {
+    leak("d1", ball, ball_with([("duke", "earl")]))
+    write("backups/d2/a link", ball_with([("Nobody", "Everybody")]))
+    helpers.record(["d2"])
+    helpers.make_folder("spare")
+    home = each(Home.all)
+    link("backups/d2/a link", home.path)
+    lines = run_command("check backups --work novel --spare spare").stdout.lines()
+    expect lines.has("d1: can be repaired") == home.is_version
+  })
+}
+
+test "a version that can't be read is named and passed over" with scenarios {
+  with_tool(() => {
+    leak("d1", ball, ball_with([("duke", "earl")]))
+    write("novel/one.txt", each("short", "{ball}and longer"))
+    chmod("novel/one.txt", 0)
+    write("backups/d2/one.txt", ball_with([("Nobody", "Everybody")]))
+    expect run_check().stdout.lines()[1..4] == [
+      "  can be restored by piecing it together",
+      "couldn't search novel/one.txt: access is denied",
+      "d1: can be repaired",
+    ]
+  })
+}
+
+type Role = edited | working_version | recorded_version | truth
+
+test "no text of over 100,000 bytes takes part in a mix" with scenarios {
+  with_tool(() => {
+    (role, size) = (each(Role.all), each(100_000, 100_001))
+    (first, last) = match role {
+      :edited => (("a", "!".repeat(size - 5)), ("c", "C"))
+      :working_version | :recorded_version => (("a", "A"), ("c", "!".repeat(size - 5)))
+      :truth => (("a".repeat(50_000), "A"), ("c".repeat(size - 50_004), "C"))
+    }
+
+    leak("d1", "{first.0}\nb\n{last.0}\n", "{first.1}\nb\n{last.0}\n")
+    version = "{first.0}\nb\n{last.1}\n"
+    if role is :recorded_version {
+      leak("d2", version, version)
+    } else {
+      write("novel/one.txt", version)
+    }
+
+    expect run_check().stdout.lines().has("d1: can be repaired") == (size == 100_000)
+  })
+}
+
+test "a draft that one repair saves doesn't let the next find more" with scenarios {
+  with_tool(() => {
+    // She once revised this draft, backed it up and removed it.
+    stray = ball_with([("dropped", "kept")])
+    backed_up = draft_of("83cb9213").replace("novel/", "backups/d1/")
+    write(backed_up, ball)
+    leak("d1", "lost", stray)
+    write(backed_up, ball_with([("Dawn", "Dusk")]))
+
+    first = run_repair()
+    expect text_of(draft_of("83cb9213")) == stray
+    expect run_repair() == first
+  })
+}

@@ -1,7 +1,9 @@
 // Finds the other versions of a path, which an edited text can be mixed with.
+import io
 import ./backups
+import ./drafts
 import ./fingerprint { Fingerprint }
-import ./folders { Folders }
+import ./folders { Folders, ListedFile, in_snapshot }
 import ./hunt { Hunt, Source }
 import ./survey { Survey }
 
@@ -14,7 +16,7 @@ pub data Versions {
   sources: Map<Fingerprint, Source> = Map(),
 }
 
-pub fn find(folders: Folders, damage: Survey, paths: Set<Text>, search: Hunt) -> Versions {
+pub fn find(folders: Folders, damage: Survey, paths: Set<Text>, edit search: Hunt) -> Versions {
   var versions = Versions {}
   for snapshot in damage.snapshots { versions.add_recorded(folders, snapshot.date, paths) }
 
@@ -28,6 +30,10 @@ pub fn find(folders: Folders, damage: Survey, paths: Set<Text>, search: Hunt) ->
     }
   }
 
+  for (path, _), file in unrecorded_files(folders, damage, paths) {
+    versions.add_file(folders, path, file) catch e { search.skip(e) }
+  }
+
   versions
 }
 
@@ -39,4 +45,47 @@ fn Versions.add_recorded(edit self, folders: Folders, date: Str, paths: Set<Text
       @paths.get_or_insert(contents, Set()).add(path)
     }
   }
+}
+
+// The files at these paths in the working folder and in the snapshots that can't be checked. One
+// that several dates share is listed once.
+fn unrecorded_files(
+  folders: Folders,
+  damage: Survey,
+  paths: Set<Text>,
+) -> Map<(Text, io.Stat), ListedFile> {
+  var files = Map<(Text, io.Stat), ListedFile>()
+  for file in folders.list(:work, io.fail_walk).files {
+    if paths.has(file.place.path) { files[(file.place.path, file.stat)] = file }
+  }
+
+  for snapshot in damage.snapshots {
+    if snapshot.health is :checked(_) { continue }
+    entries = folders.backups.walk(
+      snapshot.date,
+      enter: _ => true,
+      on_failure: (_, _) => {},
+    ) catch _ {
+      continue
+    }
+
+    for entry in entries {
+      if entry.stat.kind is :file and paths.has(entry.name) {
+        file = ListedFile { place: in_snapshot(snapshot.date, entry.name), stat: entry.stat }
+        _ = files.get_or_insert((entry.name, entry.stat), file)
+      }
+    }
+  }
+
+  files
+}
+
+fn Versions.add_file(edit self, folders: Folders, path: Str, file: ListedFile) {
+  if file.stat.size > max_text_bytes { return }
+  contents = fingerprint.of_file(folders.open(file.place))
+
+  // A draft is a stray edit. As a version, it could let the next repair find more than this one.
+  if drafts.is_draft(path, contents) { return }
+  @paths.get_or_insert(contents, Set()).add(path)
+  @sources[contents] = :whole(file.place)
 }
