@@ -139,20 +139,59 @@ fn has_insertion(edited: Str, truth: Str) -> Bool {
       .any(at => edited.starts_with(truth[..at]) and edited.ends_with(truth[at..]))
 }
 
-// The texts of all the files, and all that can be pieced together from the edited ones.
-fn World.known_texts(self, files: Map<Text, FileState>) -> List<Text> {
-  var known =
-    files.filter_map((path, file) => if path.ends_with(".sums") { none } else { copy file.text })
+// Every way of taking each place from one text or the other. No text here repeats or moves a line,
+// so there's only one way to match them up.
+fn mixes(edited: [Str], version: [Str]) -> List<Text> {
+  at = edited.find_where(line => version.has(line)) else return [edited.join(""), version.join("")]
+  version_at = version.find(edited[at]) else panic("it's in both")
+  endings = mixes(edited[at + 1..], version[version_at + 1..])
+  [edited[..at + 1].join(""), version[..version_at + 1].join("")].flat_map(
+    start => endings.map(ending => start + ending)
+  )
+}
+
+fn lines_of(text: Str) -> List<Str> {
+  at = text.find('\n') else return if text.is_empty() { [] } else { [text] }
+  [text[..at + 1]] + lines_of(text[at + 1..])
+}
+
+fn name_in_snapshot(path: Str) -> Str { path["backups/d00/".size..] }
+
+fn World.versions(self, name: Str, files: Map<Text, FileState>, known: Set<Text>) -> List<Text> {
+  var versions = List<Text>()
   for path, truth in @truths {
-    if files.get(path) is some(file) and has_insertion(file.text, truth) { known.push(truth) }
+    if name_in_snapshot(path) == name and can_be_found(truth, known) { versions.push(truth) }
   }
 
-  known
+  for folder in @unusable.keys().map(date => "backups/{date}") + ["work"] {
+    if files.get("{folder}/{name}") is some(file) { versions.push(file.text) }
+  }
+
+  versions
 }
 
-fn World.can_be_found(self, truth: Str, files: Map<Text, FileState>) -> Bool {
-  @known_texts(files).any(text => text.starts_with(truth))
+// The texts of all the files, and all that can be pieced together from the edited ones.
+fn World.known_texts(self, files: Map<Text, FileState>) -> Set<Text> {
+  var known = Set<Text>()
+  for path, file in files {
+    if not path.ends_with(".sums") { known.add(file.text) }
+  }
+
+  loop {
+    count = known.size
+    for path, truth in @truths {
+      edited = files.get(path)?.text else continue
+      if can_be_found(truth, known) { continue }
+      is_mix = @versions(name_in_snapshot(path), files, known)
+        .any(version => mixes(lines_of(edited), lines_of(version)).has(truth))
+      if is_mix or has_insertion(edited, truth) { known.add(truth) }
+    }
+
+    if known.size == count { return known }
+  }
 }
+
+fn can_be_found(truth: Str, known: Set<Text>) -> Bool { known.any(text => text.starts_with(truth)) }
 
 fn is_linked_to_work(path: Str, files: Map<Text, FileState>) -> Bool {
   files.any((other, file) => other.starts_with("work/") and file.inode == files.get(path)?.inode)
@@ -168,12 +207,13 @@ fn World.expected_line(self, date: Str, files: Map<Text, FileState>, mended: Str
     }
   }
 
+  known = @known_texts(files)
   var lost = List<Str>(), is_sound = not is_linked_to_work(extra_path(date), files)
   for name in ["book/two.txt", "one.txt"] {
     path = "backups/{date}/{name}"
     truth = @truths.get(path) else panic("every date has both files")
     if files.get(path)?.text != truth or is_linked_to_work(path, files) { is_sound = false }
-    if not @can_be_found(truth, files) { lost.push(name) }
+    if not can_be_found(truth, known) { lost.push(name) }
   }
 
   if not lost.is_empty() { return "{date}: can't be repaired: {lost.join(", ")}" }
@@ -190,11 +230,12 @@ fn World.expect_run(self, command: Str, files: Map<Text, FileState>, mended: Str
 }
 
 fn World.expect_repaired(self, before: Map<Text, FileState>, after: Map<Text, FileState>) {
+  known = @known_texts(before)
   var edits = Set<(Text, Text)>()
   for path, truth in @truths {
     had = before.get(path)?.text
-    if had is some(text) and text != truth { edits.add((path["backups/d00/".size..], text)) }
-    expect after.get(path)?.text == if @can_be_found(truth, before) { some(truth) } else { had }
+    if had is some(text) and text != truth { edits.add((name_in_snapshot(path), text)) }
+    expect after.get(path)?.text == if can_be_found(truth, known) { some(truth) } else { had }
     expect not is_linked_to_work(path, after)
     if had == truth and not is_linked_to_work(path, before) {
       expect after.get(path) == before.get(path)
@@ -235,6 +276,19 @@ fn World.other_files(self, files: Map<Text, FileState>) -> Map<Text, FileState> 
   others
 }
 
+fn World.expect_as_modeled(self) {
+  before = all_files()
+  @expect_run("check", before, "can be repaired")
+  expect all_files() == before
+
+  @expect_run("repair", before, "repaired")
+  after = all_files()
+  @expect_repaired(before, after)
+
+  @expect_run("repair", after, "repaired")
+  expect all_files() == after
+}
+
 test "a repair does what the spec says, after any history" (
   first: (Wording, Wording),
   history: History,
@@ -248,15 +302,80 @@ test "a repair does what the spec says, after any history" (
     for _ in 0..2 { world.back_up(links_to_work: false) }
     for event in history { world.play(event) }
 
-    before = all_files()
-    world.expect_run("check", before, "can be repaired")
-    expect all_files() == before
-
-    world.expect_run("repair", before, "repaired")
-    after = all_files()
-    world.expect_repaired(before, after)
-
-    world.expect_run("repair", after, "repaired")
-    expect all_files() == after
+    world.expect_as_modeled()
   })
+}
+
+// A chapter has four scenes, each under a heading that never changes.
+type Scene = Int where 0 <= it <= 3
+type Change = rewrite(Scene) | rewrite_again(Scene) | cut(Scene) | add_word(Scene) | cut_ending
+type Changes = List<Change> where it.size <= 2
+
+fn changed(text: Str, changes: [Change], mark: Str) -> Text {
+  var scenes = text.split('#').map(scene => Text(scene))
+  for change in changes {
+    match change {
+      :rewrite(at) if at + 1 < scenes.size => scenes[at + 1] = "{at}\n{mark} scene {at}\n"
+      :rewrite_again(at) if at + 1 < scenes.size => scenes[at + 1] = "{at}\n{mark} Scene {at}\n"
+      :cut(at) if at + 1 < scenes.size => scenes[at + 1] = "{at}\n"
+      :add_word(at) if at + 1 < scenes.size => scenes[at + 1] = scenes[at + 1].replace(" ", " new ")
+      :cut_ending if scenes.size > 2 => _ = scenes.pop()
+      else => {}
+    }
+  }
+
+  scenes.join("#")
+}
+
+type Mishap = stray_edit(Changes) | another_stray_edit(Change) | deleted | no_record | spared
+
+// Each day she changes the chapter, and may copy it to the other name. The mishaps come later.
+data Day { changes: Changes, is_copied: Bool, mishap: Mishap? }
+type Days = List<Day> where it.size <= 5
+
+test "a repair pieces together all that the spec says, after any stray edits" (
+  first: Day,
+  later: Days,
+  unsaved: Changes,
+) with scenarios {
+  set_time_limit(120s)
+  scenarios.run(program.main, autostart: false, () => {
+    var world = World {}, text = List.filled_by(4, at => "#{at}\nFirst scene {at}\n").join("")
+    make_folder("spare")
+    write("work/{Name.two.path}", "")
+    days = [first] + later
+    for day in days {
+      text = changed(text, day.changes, "Later")
+      write("work/{Name.one.path}", text)
+      if day.is_copied { write("work/{Name.two.path}", text) }
+      world.back_up(links_to_work: false)
+    }
+
+    write("work/{Name.one.path}", changed(text, unsaved, "Today's"))
+    write("work/{Name.two.path}", "")
+    for index, day in days { world.suffer(world.dates[index], day.mishap) }
+    world.expect_as_modeled()
+  })
+}
+
+fn World.suffer(edit self, date: Str, mishap: Mishap?) {
+  for name in Name.all {
+    path = "backups/{date}/{name.path}"
+    text = text_of(path) else panic("each date has one mishap")
+    match mishap {
+      some(:stray_edit(changes)) => write(path, changed(text, changes, "Stray"))
+      some(:another_stray_edit(change)) => write(path, changed(text, [change], "Wrong"))
+      some(:deleted) => remove(path)
+      some(:no_record) => {
+        remove("backups/{date}.sums")
+        @unusable[date] = :lost
+        _ = @truths.swap_remove(path)
+      }
+      some(:spared) => {
+        write("spare/{date}/{name.path}", text)
+        write(path, "Gone")
+      }
+      none => {}
+    }
+  }
 }
