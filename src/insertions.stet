@@ -1,4 +1,5 @@
 // Takes an insertion out of an edited text. Nothing here touches the disk.
+import parallel
 import sha256 { Sha256 }
 import ./fingerprint { Fingerprint }
 
@@ -7,12 +8,17 @@ pub fn take_out(edited: [u8], wanted: Fingerprint) -> List<u8>? {
   length = edited.size - wanted.size
   if length <= 0 { return none }
 
-  var before = Sha256.new()
+  // Each try goes on from the hash of the text before the stretch, but has to hash all that
+  // follows.
+  var beginnings = List<Sha256>(), hash = Sha256.new()
   for at in 0..=wanted.size {
-    after = edited[at + length..]
-    if before.digest_with(after) == wanted.checksum { return concat([edited[..at], after]) }
-    before.add(edited[at..at + 1])
+    beginnings.push(hash)
+    hash.add(edited[at..at + 1])
   }
 
-  none
+  start = try parallel.find_where(
+    beginnings,
+    before => before.digest_with(edited[before.size() + length..]) == wanted.checksum,
+  )
+  concat([edited[..start], edited[start + length..]])
 }

@@ -1,4 +1,5 @@
 // Pieces together the true contents that the hunt didn't find, from the edited files' own text.
+import parallel
 import ./findings { Span }
 import ./fingerprint { Fingerprint }
 import ./folders { Folders, Place, in_snapshot }
@@ -7,6 +8,9 @@ import ./insertions
 import ./mixes
 import ./survey { Survey }
 import ./versions { Versions, max_text_bytes }
+
+// This many versions are mixed side by side. It's fixed, so that no result depends on the machine.
+const versions_at_once = 8
 
 // An edited text at one path, and the lost contents that dates with that text recorded there.
 data Puzzle { place: Place, size: Size, wanted: Set<Fingerprint> = Set() }
@@ -95,9 +99,15 @@ fn Piecing.mix_all(edit self, folders: Folders, puzzles: Puzzles) {
 // Each place doubles the number of mixes, so the closest versions go first.
 fn Piecing.mix(edit self, folders: Folders, puzzle: Puzzle, texts: [List<u8>]) {
   edited = @read(folders, puzzle.place, puzzle.size) else return
-  comparisons = texts.filter_map(text => mixes.compare(edited, text))
-  for comparison in comparisons.sorted_by(each => each.place_count()) {
-    for text in comparison.mix(@still_wanted(puzzle)) { @note(text, puzzle.place) }
+  comparisons = parallel
+    .map(texts, text => mixes.compare(edited, text))
+    .filter_map(each => each)
+    .sorted_by(each => each.place_count())
+  for batch in comparisons.chunks(versions_at_once) {
+    wanted = @still_wanted(puzzle)
+    for found in parallel.map(batch, comparison => comparison.mix(wanted)) {
+      for text in found { @note(text, puzzle.place) }
+    }
   }
 }
 
