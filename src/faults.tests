@@ -131,3 +131,36 @@ test "no date is called repaired if a shortcut to it was made during the repair"
     expect_no_harm()
   })
 }
+
+// Each of these can only be restored once the one above it has been.
+table Chained | path: Str          | truth: Str     | leaked: Str? {
+  insertion   | "backups/d2/one"   | "a\nb\nc\nD\n" | "a\nb\nc, too\nD\n"
+  mix         | "backups/d1/one"   | "a\nb\nc\nd\n" | "X\nb\nc\nd\n"
+  beginning   | "backups/d1/start" | "a\nb\nc\nd"   | none
+  last_mix    | "backups/d2/start" | "A\nb\nc\nd"   | "A\nb\nc\nY"
+}
+
+test "whatever fails, another run pieces together all that the first could have" with scenarios {
+  set_time_limit(120s)
+  scenarios.run(program.main, autostart: false, () => {
+    helpers.make_folder("work")
+    for name in Chained.all { write(name.path, name.truth) }
+    helpers.record(["d1", "d2"])
+    for name in Chained.all {
+      if name.leaked is some(text) { write(name.path, text) } else { remove(name.path) }
+    }
+
+    exit_code = simulate(() => run_command(repair).exit_code)
+    for name in Chained.all {
+      if text_of(name.path) == name.leaked { continue }
+      expect text_of(name.path) == name.truth
+      if name.leaked is some(text) { expect draft_texts().has(text) }
+    }
+
+    if exit_code != 0 { expect run_command(repair).exit_code == 0 }
+    power_loss()
+    for name in Chained.all { expect text_of(name.path) == name.truth }
+    expect draft_texts()
+      == Chained.all.filter_map(name => name.leaked.map(text => Text(text))).sorted()
+  })
+}
