@@ -34,10 +34,7 @@ pub fn take_out(edited: [u8], wanted: Fingerprint) -> List<u8>? {
     }
 
     beginnings.push((at, hash))
-    spec before = hash
     hash.add(edited[at..at + 1])
-    proof hash.add_appends_input(before, edited[..at], edited[at..at + 1])
-    prove edited[..at] + edited[at..at + 1] == edited[..at + 1]
   }
 
   prove every at in 0..=wanted.size {
