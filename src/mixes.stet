@@ -1,9 +1,13 @@
 // Mixes an edited text with another version, line by line. Nothing here touches the disk.
 import diff
+import parallel
 import sha256 { Sha256 }
 import ./fingerprint { Fingerprint }
 
 const max_places = 16
+
+// The mixes of this many places are too few to share out among the cores.
+const places_for_one_core = 10
 
 // A place where the two texts differ, and the matched lines from there to the next one.
 data Difference { edited: [u8], version: [u8], matched: [u8] }
@@ -44,9 +48,8 @@ fn size_without(rows: [diff.Row], kind: diff.ChangeKind) -> Int {
 
 // Returns each of the wanted texts that takes every place whole from one side or the other.
 pub fn Comparison.mix(self, wanted: [Fingerprint]) -> List<List<u8>> {
-  var search = Search { wanted: Set.of(wanted), useful_sizes: @useful_sizes(wanted) }
-  search.extend(self, 0, Sha256.new(), [], @opening)
-  search.found
+  search = Search { comparison: self, wanted: Set.of(wanted), useful_sizes: @useful_sizes(wanted) }
+  search.endings(Sha256.new(), [], @opening, 0).values()
 }
 
 // For each place, and for the end, the sizes that a mix can have there and still reach a wanted
@@ -64,38 +67,37 @@ fn Comparison.useful_sizes(self, wanted: [Fingerprint]) -> List<Set<Int>> {
   sizes
 }
 
-// `text` is the mix that's being tried.
-type Search {
-  wanted: Set<Fingerprint>,
-  useful_sizes: List<Set<Int>>,
-  text: List<u8> = [],
-  found: List<List<u8>> = [],
-}
+type Search { comparison: Comparison, wanted: Set<Fingerprint>, useful_sizes: List<Set<Int>> }
 
-// Adds `taken` and `matched` to the text that `before` has hashed, and then tries every way on from
-// the place `next`. Mixes that begin alike share the work of hashing that beginning.
-fn Search.extend(
-  edit self,
-  comparison: Comparison,
-  next: Size,
-  before: Sha256,
-  taken: [u8],
-  matched: [u8],
-) {
+// What has to follow a text to make it each of these contents.
+type Endings = Map<Fingerprint, List<u8>>
+
+// Finds the endings of the text that `before` has hashed. They begin with `taken` and `matched`,
+// and go on from the place `next`. Mixes that begin alike share the work of hashing that beginning.
+fn Search.endings(self, before: Sha256, taken: [u8], matched: [u8], next: Size) -> Endings {
+  var found = Endings()
   size = before.size() + taken.size + matched.size
-  if @wanted.is_empty() or not @useful_sizes[next].has(size) { return }
+  if not @useful_sizes[next].has(size) { return found }
 
   var hash = before
-  @text.truncate(before.size())
-  for part in [taken, matched] {
-    hash.add(part)
-    @text.extend(part)
+  hash.add(taken)
+  hash.add(matched)
+  place = @comparison.places.get(next) else {
+    contents = Fingerprint { size, checksum: hash.digest() }
+    if @wanted.has(contents) { found[contents] = taken + matched }
+    return found
   }
 
-  if comparison.places.get(next) is some(place) {
-    @extend(comparison, next + 1, hash, place.edited, place.matched)
-    @extend(comparison, next + 1, hash, place.version, place.matched)
-  } else if @wanted.swap_remove(Fingerprint { size, checksum: hash.digest() }) {
-    @found.push(@text)
+  sides = [place.edited, place.version]
+  by_side = if @comparison.places.size - next > places_for_one_core {
+    parallel.map(sides, side => @endings(hash, side, place.matched, next + 1))
+  } else {
+    sides.map(side => @endings(hash, side, place.matched, next + 1))
   }
+
+  for endings in by_side {
+    for contents, ending in endings { found[contents] = concat([taken, matched, ending]) }
+  }
+
+  found
 }
