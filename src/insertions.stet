@@ -24,8 +24,7 @@ pub fn take_out(edited: [u8], wanted: Fingerprint) -> List<u8>? {
   length = edited.size - wanted.size
   if length <= 0 { return none }
 
-  // Each try goes on from the hash of the text before the stretch, but has to hash all that
-  // follows.
+  // Each try goes on from the hash of the text before the stretch, and adds all that follows.
   var beginnings = List<(Size, Sha256)>(), hash = Sha256.new()
   for at in 0..wanted.size + 1 {
     invariant beginnings.size == at and hash.has_input(edited[..at])

@@ -39,7 +39,7 @@ pub fn run(folders: Folders, damage: Survey, take search: Hunt) -> Hunt {
   var piecing = Piecing { search, versions: known, sizes: sizes.keys().sorted() }
   for contents in piecing.versions.sources.keys() { piecing.offer(contents) }
 
-  // Mixing is nearly always the quicker, so it goes first.
+  // Mixing is nearly always quicker than looking for an insertion, so it goes first.
   piecing.mix_all(folders, puzzles)
   for _, at_path in puzzles {
     for puzzle in at_path { piecing.take_out_insertions(folders, puzzle, puzzles) }

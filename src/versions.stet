@@ -20,7 +20,8 @@ pub fn find(folders: Folders, damage: Survey, paths: Set<Text>, edit search: Hun
   var versions = Versions {}
   for snapshot in damage.snapshots { versions.add_recorded(folders, snapshot.date, paths) }
 
-  // The first hunt was only for what's lost. It has named whatever keeps that from being found.
+  // The first hunt was only for what's lost, and it has already named the files that it couldn't
+  // search for that. So what the second can't read isn't reported.
   unsought =
     versions.paths.keys().filter(each => not search.wants(each) and not search.sources.has(each))
   second_search = hunt.look_for(folders, damage, unsought)
