@@ -8,6 +8,10 @@
 - **Is a draft a version of its own path?** That matters if the drafts are backed up too. It's a
   file in the working folder, but it's also a stray edit. It isn't one until she changes it, since a
   draft that one repair saves could otherwise let a second find more.
+- **Should a check search an edit that an interrupted repair left in `BACKUPS/.unleak`?** One is
+  only there if it was made in the instant that its file was replaced. The next repair saves it as a
+  draft and then searches that, so rule 11 can fail if it holds some lost contents. A check still
+  doesn't look there, since the hunt is to stay as it is.
 
 ## Rules that must always hold
 
@@ -61,7 +65,8 @@
   edited file that it was pieced from. A folder gets the time of the repair if a name in it changes,
   and the usual permissions if it has to be made again.
 - An edited text is only pieced into contents that were recorded for a name that now has that text.
-- An edited file or a version that can't be read for piecing gets a `couldn't search` line.
+- An edited file or a version that can't be read for piecing gets a `couldn't search` line, even if
+  it's too short for the hunt to have opened it.
 - A copy is never set-user-ID or set-group-ID. Without root, a copy of another user's file is hers,
   and has narrower permissions if she can't keep its group.
 - A file can't be replaced if it's on another disk than `BACKUPS` itself, or has other links and is

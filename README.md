@@ -40,6 +40,53 @@ True contents may be under any name in a snapshot, the working folder or a spare
 beginning of any longer file there. A date that can't be repaired is named, and you can try again
 with another spare. It's also safe to run a repair again after it was interrupted.
 
+## Piecing a lost file together
+
+If an edited file's true contents aren't anywhere, `check` and `repair` try to piece them together
+from its edited text, in two ways:
+
+1. **Take out an insertion,** which is any one stretch of bytes, even in the middle of a line.
+2. **Mix it with one other version.** The identical lines of the two texts are matched up, in order.
+   A *place* is where they differ between those lines, or at either end. Every way of taking each
+   place whole from one text or the other is tried.
+
+Here a stray edit spoils the first line, and the last has been revised since the backup:
+
+    mkdir novel backups
+    printf 'It was a dark night.\nThe duke arrived.\nDawn came.\n' > novel/one.txt
+    cp -a novel backups/2026-03-01
+    unleak record backups 2026-03-01
+    sed -i 's/Dawn came/Dusk fell/' novel/one.txt
+    sed -i 's/dark night/bright day/' backups/2026-03-01/one.txt
+    unleak repair backups --work novel
+
+The first line from the working file and the last from the edited one give the recorded checksum:
+
+    one.txt, 2026-03-01: edited
+      the edit is saved as novel/recovered-drafts/one (stray edit 7730143f).txt
+      restored by piecing it together
+    2026-03-01: repaired
+
+The other versions of a path are whatever any date's readable record lists for it, once that's been
+found or pieced together, and the file at that path in the working folder or in a snapshot that
+can't be checked. Another stray edit isn't one. A pieced text counts as found in the same run, so
+any name that recorded it, or a beginning of it, gets it too. The copy has the time of the repair.
+
+Piecing has these limits:
+
+- A text of over 100,000 bytes takes no part, whether it's the edited one, the other version or the
+  true one.
+- A version isn't used if it differs from the edited text in more than 16 places.
+- The two ways aren't combined, and a mix takes from only one version. So a line that was rewritten
+  or deleted stays lost unless some version still has it.
+- Changes on neighboring lines are one place, so a stray edit right next to a real revision can't be
+  told from it. Repeated or moved lines are matched up in only one way.
+- It seldom helps with compressed files such as .docx, where a small edit changes most of the bytes.
+- It takes time, and uses every core. On one fast core, looking for an insertion takes up to a
+  quarter of a second in 30,000 bytes, and 3 s in 100,000. That's for each lost text, at every run,
+  so it adds up if one file stood for hundreds of different days' texts. A version that differs in
+  16 places can take up to a second in 30,000 bytes, though it's usually far less.
+
 ## Shortcuts
 
 `check` and `repair` refuse to start if a symbolic link in the working folder leads to anything
@@ -68,8 +115,8 @@ the truth, so it can't help with an edit that came before it.
 If that first line is wrong, the date is named as `can't be checked: its record is damaged`, and
 it's searched but never changed. Older records have no such line. They still work, and are never
 rewritten. An empty one is damaged if its snapshot holds a regular file, but otherwise lines that
-are lost from such a record go unnoticed. A new record that has lost its first line is read as an
-old one.
+are lost from such a record go unnoticed. A new record that has lost its first line, or was emptied
+along with its whole snapshot, looks just like an old one and is read as one.
 
 ## How sure it is
 
@@ -108,6 +155,10 @@ For rule 7, it's proved that `record` saves the right first line. A record that 
 was listed in its snapshot. By 3 and 5, a date whose record fails either test is never changed, or
 called sound or repaired.
 
+Rule 9 follows from 1 and 2, which cover a pieced copy like any other. It's also proved that the
+search for an insertion overlooks none: given an edited text, it finds a text with the wanted size
+and checksum whenever removing one stretch gives one.
+
 **Checked on every run:** each draft and each new file is read back and checksummed before it's
 used, and the second reading shows whether the repair worked. The runtime refuses any write outside
 the backups and `recovered-drafts`.
@@ -118,12 +169,14 @@ the backups and `recovered-drafts`.
   with the file that was read for it, and naming a date that has only its record left.
 - That a date is repaired whenever its true contents can be found. That takes in the hunt, which
   dates end up sharing a file, and what `check` says can be repaired.
+- The rest of piecing: mixing, finding the versions, choosing which texts to try, and rules 10 and
+  11, that one run finds all that it can and a check finds the same.
 - Rule 6, that an interrupted repair does no harm and can be finished.
 - Rule 8, that old records still work.
 - Where a shortcut leads, and which ones get `didn't follow`.
 - Permissions, owners and times, and all the printed text but "sound" and "repaired".
 
-Whole runs are compared with models, on generated histories and on generated chains of shortcuts. On
+Whole runs are compared with models, on generated histories, stray edits and chains of shortcuts. On
 a simulated disk, a repair is tried against kills, power cuts, a failing disk, a second run, and an
 edit at each of its file operations. It's also tried against bad sectors and refused links. On a
 real disk, scripts in test/ kill it at each call that makes a folder, writes, syncs, links, renames,
