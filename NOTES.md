@@ -2,16 +2,12 @@
 
 ## Open questions about the spec
 
-- **Is a record a source of versions if its own file can't be read, or its snapshot is gone?**
-  Nothing is restored there, so the hunt never looked for those contents. It is, since the record is
-  readable. They're now looked for wherever true contents are, but only to serve as versions.
-- **Is a draft a version of its own path?** That matters if the drafts are backed up too. It's a
-  file in the working folder, but it's also a stray edit. It isn't one until she changes it, since a
-  draft that one repair saves could otherwise let a second find more.
-- **Should a check search an edit that an interrupted repair left in `BACKUPS/.unleak`?** One is
-  only there if it was made in the instant that its file was replaced. The next repair saves it as a
-  draft and then searches that, so rule 11 can fail if it holds some lost contents. A check still
-  doesn't look there, since the hunt is to stay as it is.
+- **Should `--protect` change a file that also has a name outside the snapshots that can be
+  checked?** All of a file's names have the same permissions, so that would change the working
+  folder, a spare, a record, a date that can't be checked or something else of hers, against rules 5
+  and 7. It doesn't: the file stays writable, and gets a `couldn't protect` line. So one date with
+  no usable record holds up every file that it shares. The snapshots could get a copy of their own
+  instead, but that takes room, and without root it can change the file's owner.
 
 ## Rules that must always hold
 
@@ -35,7 +31,13 @@
    recorded size and checksum, and only after my edit there is saved as a draft.
 10. **One repair restores all that the hunt and piecing can,** whatever the order of the dates. A
     second finds nothing more, and an interrupted one loses no chance.
-11. **A check finds just what a repair would.**
+11. **A check finds just what a repair would.** The limit is an edit that an interrupted repair left
+    in `BACKUPS/.unleak`. The next repair saves it as a draft and searches that, but a check doesn't
+    look there.
+12. **After `repair --protect`, every regular file in a snapshot that can be checked is read-only,
+    or I'm told that it isn't.**
+13. **Protecting changes no file's contents,** and never separates two protected names that share a
+    file.
 
 ## Other rules
 
@@ -65,6 +67,9 @@
   edited file that it was pieced from. A folder gets the time of the repair if a name in it changes,
   and the usual permissions if it has to be made again.
 - An edited text is only pieced into contents that were recorded for a name that now has that text.
+- A readable record supplies versions even if its own file can't be read or its snapshot is gone.
+  Those contents are looked for wherever true contents are, but only to serve as versions.
+- A draft isn't a version of its own path until she changes it.
 - An edited file or a version that can't be read for piecing gets a `couldn't search` line, even if
   it's too short for the hunt to have opened it.
 - A copy is never set-user-ID or set-group-ID. Without root, a copy of another user's file is hers,
@@ -90,3 +95,9 @@
   what it can't read in a spare, and goes on. It still uses what comes before a bad sector.
 - A repair or a `record` waits for other runs on the same backups. A repair keeps its new files in
   `BACKUPS/.unleak`, and needs room for all of them at once.
+- For `--protect`, a file is writable if its owner, its group or others have write permission. One
+  that's already read-only is neither counted nor reported, whatever it's shared with.
+- A folder that can't be listed gets one `couldn't protect` line for all that's in it. Its files'
+  names at other dates get lines too, since not all of their links can be found.
+- The `couldn't protect` lines are in order of date, and then of path.
+- A repair that stops with exit code 2 may have protected some files or none, and gives no count.
