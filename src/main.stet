@@ -9,29 +9,36 @@ import ./folders { Folders }
 import ./hunt { Hunt }
 import ./piecing
 import ./plan
+import ./protection
 import ./repair
 import ./report
 import ./shortcuts
 import ./staging
-import ./survey
+import ./survey { Snapshot }
 import ./verdicts { DateVerdict }
 
 // Repairs hard-linked snapshots that were changed by writing through a shared file.
 type Command =
   | record(backups: cli.File, date: Text)  // record the sizes and checksums of a new snapshot
   | check(backups: cli.File, Options)      // say what's wrong, and change nothing
-  | repair(backups: cli.File, Options)     // save stray edits as drafts, and restore each date
+  // save stray edits as drafts, and restore each date
+  | repair(backups: cli.File, Options, RepairOptions)
 
 data Options {
   work: cli.File,         // the working folder
   spare: List<cli.File>,  // another folder or drive to search
 }
 
+data RepairOptions {
+  protect: Bool,  // then make the snapshots' files read-only
+}
+
 Command is cli.Cli
+RepairOptions is cli.Cli
 Options is cli.Cli { work as "--work FOLDER", spare as "--spare FOLDER" }
 
 // These are all the ways in which the program changes files, and each has claims about what it may
-// change. Only `staging.put` changes a snapshot, and only `repair.run` calls that.
+// change. Only `staging.put` changes a snapshot's names, and only `repair.run` calls that.
 claim never uses files except [
   files.read,
   io.Folder.open_to_edit,
@@ -42,6 +49,7 @@ claim never uses files except [
   staging.put,
   staging.release,
   staging.clear,
+  protection.run,
 ]
 
 claim never uses staging.put except [repair.run]
@@ -103,7 +111,7 @@ fn check(backups_path: Path, options: Options) -> u8 {
   conclude(search, damage.unfollowed, verdicts.before_repair(damage.snapshots, steps))
 }
 
-fn repair_all(backups_path: Path, options: Options) -> u8 {
+fn repair_all(backups_path: Path, options: Options, protects: Bool) -> u8 {
   claim never uses backups.record
   claim if succeeds { told_of_last_survey(result) }
 
@@ -143,7 +151,14 @@ fn repair_all(backups_path: Path, options: Options) -> u8 {
   dates = verdicts.after_repair(damage.snapshots, later.snapshots)
   prove dates.all(each => each.verdict is :sound | :repaired)
     == later.snapshots.all(each => survey.is_sound(each))
-  conclude(search, later.unfollowed, dates)
+  exit_code = conclude(search, later.unfollowed, dates)
+  if protects { max(exit_code, protect(folders.backups, later.snapshots)) } else { exit_code }
+}
+
+fn protect(backups_folder: io.Folder, snapshots: [Snapshot]) -> u8 {
+  outcome = protection.run(backups_folder, snapshots)
+  print(report.of_protection(backups_folder, outcome))
+  if outcome.failures.is_empty() { 0 } else { 1 }
 }
 
 fn conclude(search: Hunt, unfollowed: [Text], dates: [DateVerdict]) -> u8 {
@@ -197,7 +212,7 @@ fn run(command: Command) -> u8 {
   match command {
     :record(folder, date) => record(folder.path(), date.trim_suffix("/"))
     :check(folder, options) => check(folder.path(), options)
-    :repair(folder, options) => repair_all(folder.path(), options)
+    :repair(folder, options, extra) => repair_all(folder.path(), options, extra.protect)
   }
 }
 

@@ -1,9 +1,11 @@
 // The lines that a check or a repair prints.
+import io
 import ./findings { Finding, Span }
 import ./fingerprint { Fingerprint }
 import ./folders { Folders, in_snapshot }
 import ./hunt { Hunt }
 import ./plan { Origin, Step }
+import ./protection { Protection }
 import ./repair { Outcome }
 import ./verdicts { DateVerdict }
 
@@ -115,6 +117,11 @@ pub fn of_date(each: DateVerdict) -> Text {
     :unrepairable(paths) => "{each.date}: can't be repaired: {first_paths(paths)}"
     :unchecked(reason) => "{each.date}: can't be checked: {reason}"
   }
+}
+
+pub fn of_protection(backups: io.Folder, protection: Protection) -> List<Text> {
+  protection.failures.map(each => "couldn't protect {backups.name_of(each.path)}: {each.reason}")
+    + ["protected {protection.count.with_noun("file", "files")}"]
 }
 
 fn first_paths(paths: [Text]) -> Text {

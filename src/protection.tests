@@ -1,0 +1,174 @@
+// These tests run the real main on a simulated machine.
+import system { FileTime }
+import server/scenarios { CommandResult, main_host, run_command }
+import ./helpers { all_files, back_up, chmod, link, mode_of, printed, remove, text_of, write }
+import ./main as program
+
+fn with_tool(scene: fn()) { scenarios.run(program.main, autostart: false, scene) }
+
+fn run_protect() -> CommandResult { run_command("repair backups --work work --protect") }
+
+const dark_night = "It was a dark night.\n"
+const bright_day = "It was a bright day.\n"
+const duke = "The duke arrived.\n"
+const dawn = "Dawn came.\n"
+
+test "only --protect protects, and a second run has nothing to count" with scenarios {
+  with_tool(() => {
+    for folder in ["novel", "backups/2026-03-01"] { write("{folder}/one.txt", dark_night) }
+    helpers.record(["2026-03-01"])
+    expect run_command("repair backups --work novel") == printed(0, ["2026-03-01: sound"])
+    expect mode_of("backups/2026-03-01/one.txt") == 0o644
+
+    for last_line in ["protected 1 file", "protected 0 files"] {
+      expect run_command("repair backups --work novel --protect")
+        == printed(0, ["2026-03-01: sound", last_line])
+      expect mode_of("backups/2026-03-01/one.txt") == 0o444
+    }
+  })
+}
+
+test "restored files are protected, and are then sound" with scenarios {
+  with_tool(() => {
+    for date in ["2026-03-01", "2026-03-02"] { write("backups/{date}/one.txt", dark_night) }
+    for folder in ["novel", "backups/2026-03-02"] { write("{folder}/part/three.txt", duke) }
+    write("backups/2026-03-02/two.txt", dawn)
+    helpers.record(["2026-03-01", "2026-03-02"])
+    write("backups/2026-03-02/one.txt", bright_day)
+    write("backups/2026-03-02/two.txt", "Dawn never came.\n")
+    remove("backups/2026-03-02/part")
+
+    expect run_command("repair backups --work novel --protect") == printed(0, [
+      "one.txt, 2026-03-02: edited",
+      "  the edit is saved as novel/recovered-drafts/one (stray edit a6d166d7).txt",
+      "  restored by linking to backups/2026-03-01/one.txt",
+      "part/three.txt, 2026-03-02: missing",
+      "  restored from novel/part/three.txt",
+      "two.txt, 2026-03-02: edited",
+      "  the edit is saved as novel/recovered-drafts/two (stray edit 55f55d27).txt",
+      "  restored by piecing it together",
+      "2026-03-01: sound",
+      "2026-03-02: repaired",
+      "protected 4 files",
+    ])
+
+    for path, _ in all_files() {
+      is_in_snapshot = path.starts_with("backups/") and not path.ends_with(".sums")
+      expect mode_of(path) == if is_in_snapshot { 0o444 } else { 0o644 }
+    }
+
+    expect run_command("check backups --work novel")
+      == printed(0, ["2026-03-01: sound", "2026-03-02: sound"])
+  })
+}
+
+test "lost and unrecorded files are protected, but not a date that can't be checked"
+    with scenarios {
+  with_tool(() => {
+    write("novel/four.txt", "The end.\n")
+    write("backups/2026-03-01/one.txt", dark_night)
+    write("backups/2026-03-01/two.txt", dawn)
+    write("backups/2026-03-01/three.txt", duke)
+    helpers.record(["2026-03-01"])
+    write("backups/2026-03-01/one.txt", bright_day)
+    remove("backups/2026-03-01/three.txt")
+    write("backups/2026-03-01/new.txt", "A new idea.\n")
+    write("backups/2026-03-02/four.txt", "The end, at last.\n")
+
+    expect run_command("repair backups --work novel --protect") == printed(1, [
+      "new.txt, 2026-03-01: not in the record",
+      "one.txt, 2026-03-01: edited",
+      "  the edit is saved as novel/recovered-drafts/one (stray edit a6d166d7).txt",
+      "  its true contents weren't found",
+      "three.txt, 2026-03-01: missing",
+      "  its true contents weren't found",
+      "2026-03-01: can't be repaired: one.txt, three.txt",
+      "2026-03-02: can't be checked: backups/2026-03-02.sums: no such file or folder",
+      "protected 3 files",
+    ])
+
+    for name in ["new", "one", "two"] { expect mode_of("backups/2026-03-01/{name}.txt") == 0o444 }
+    expect mode_of("backups/2026-03-02/four.txt") == 0o644
+  })
+}
+
+test "check and record refuse --protect" with scenarios {
+  with_tool(() => {
+    back_up("one", "true", ["d1"])
+    run = run_command("{each("check backups --work work", "record backups d1")} --protect")
+    expect run.exit_code == 2 and run.stdout.is_empty() and run.stderr.contains("--protect")
+    expect mode_of("backups/d1/one") == 0o644 and text_of("backups/d1.sums") is none
+  })
+}
+
+test "a file loses its write permissions and nothing else, and each name counts" with scenarios {
+  (before, after) = each((0o750, 0o550), (0o666, 0o444), (0o460, 0o440), (0o6402, 0o6400))
+  with_tool(() => {
+    back_up("book/one", "true", ["d1", "d2"])
+    link("backups/d1/book/one", "backups/d1/twin")
+    write("work/two", "mine")
+    helpers.symlink("../../work/two", "backups/d1/shortcut")
+    helpers.record(["d1", "d2"])
+    helpers.chown("backups", helpers.novelist)
+    chmod("backups/d1/twin", before)
+    helpers.set_modified_time("backups/d1/twin", FileTime.from_seconds(1000))
+
+    files = all_files()
+    expect run_protect() == printed(0, ["d1: sound", "d2: sound", "protected 3 files"])
+    expect all_files() == files and helpers.not_owned_by(helpers.novelist, "backups") == []
+    expect mode_of("backups/d2/book/one") == after and mode_of("work/two") == 0o644
+    expect helpers.modified_time_of("backups/d2/book/one") == FileTime.from_seconds(1000)
+    for folder in ["backups", "backups/d1", "backups/d1/book"] { expect mode_of(folder) == 0o755 }
+  })
+}
+
+test "a file that can't be read is protected, and a folder that can't be listed is named"
+    with scenarios {
+  with_tool(() => {
+    for path in ["book/one", "diary", "two"] { back_up(path, path, ["d1"]) }
+    helpers.record(["d1"])
+    chmod("backups/d1/book", 0)
+    chmod("backups/d1/diary", 0o200)
+    expect run_protect().stdout.lines().last_items(3) == [
+      "d1: can't be repaired: book/one, diary, book",
+      "couldn't protect backups/d1/book: access is denied",
+      "protected 2 files",
+    ]
+    expect mode_of("backups/d1/diary") == 0 and mode_of("backups/d1/two") == 0o444
+  })
+}
+
+test "a disk that ignores permissions isn't said to have protected anything" with scenarios {
+  with_tool(() => {
+    main_host().edit_disk(disk => { disk.fixed_mode = 0o755 })
+    back_up("one", "true", ["d1"])
+    helpers.record(["d1"])
+    expect run_protect() == printed(1, [
+      "d1: sound",
+      "couldn't protect backups/d1/one: it's still writable",
+      "protected 0 files",
+    ])
+  })
+}
+
+test "a protected snapshot is repaired as before, and its drafts are writable" with scenarios {
+  with_tool(() => {
+    main_host().edit_disk(disk => { disk.supports_swaps = each(true, false) })
+    for path in ["one", "two"] { back_up(path, path, ["d1", "d2"]) }
+    helpers.record(["d1", "d2"])
+    expect run_protect().exit_code == 0
+
+    main_host().edit_disk(disk => { disk.ignores_modes = true })
+    write("backups/d1/one", "one, as root")
+    main_host().edit_disk(disk => { disk.ignores_modes = false })
+    remove("backups/d2/two")
+
+    expect run_command("repair backups --work work").exit_code == 0
+    for path in ["one", "two"] {
+      expect text_of("backups/d2/{path}") == path and mode_of("backups/d2/{path}") == 0o444
+      expect helpers.inode_of("backups/d1/{path}") == helpers.inode_of("backups/d2/{path}")
+    }
+
+    expect all_files().keys().filter(path => path.starts_with("work/")).map(mode_of) == [0o644]
+  })
+}
