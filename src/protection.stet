@@ -17,6 +17,9 @@ pub data Protection { count: Int = 0, failures: List<Failure> = [] }
 // What a look at one name showed. It's unseen if that failed, as for a folder that can't be listed.
 type Sighting = read_only | writable(FileId) | unseen(reason: Text)
 
+// The file may have a name in the working folder, on a spare or anywhere else of hers.
+type LinkedElsewhere {}
+
 // Protects the snapshots that could be checked. The result goes by a second look at them, since
 // some disks accept a change of permissions and ignore it.
 pub fn run(backups: io.Folder, snapshots: [Snapshot]) -> Protection {
@@ -27,7 +30,12 @@ pub fn run(backups: io.Folder, snapshots: [Snapshot]) -> Protection {
   for id, paths in writable_files(backups, dates) {
     were_writable.add_all(paths)
     for path in paths {
-      make_read_only(backups, path, id) catch e { reasons[path] = "{e.reason}" }
+      make_read_only(backups, path, id, paths) catch e {
+        reasons[path] = match e {
+          io.Error(failure) => "{failure.reason}"
+          LinkedElsewhere(_) => "it has a hard link that wasn't found in a checked snapshot"
+        }
+      }
     }
   }
 
@@ -93,10 +101,12 @@ fn metadata_of(backups: io.Folder, path: Str) -> Metadata {
   file
 }
 
-// Goes by the name, since a file that she may not open can still be protected.
-fn make_read_only(backups: io.Folder, path: Str, id: FileId) {
+// All of a file's names share its permissions, so it's only changed if `paths` has them all. It
+// isn't opened, since one that she may not read can still be protected.
+fn make_read_only(backups: io.Folder, path: Str, id: FileId, paths: Set<Text>) {
   file = metadata_of(backups, path)
   :writable(found) = sight(file) else return
   if found != id { fail backups.error(path, :changed) }
+  if file.links > paths.size { fail LinkedElsewhere {} }
   file_details.set_metadata(backups, path, mode: file.mode & ~write_bits)
 }

@@ -172,3 +172,65 @@ test "a protected snapshot is repaired as before, and its drafts are writable" w
     expect all_files().keys().filter(path => path.starts_with("work/")).map(mode_of) == [0o644]
   })
 }
+
+fn linked_elsewhere(path: Str) -> Text {
+  "couldn't protect {path}: it has a hard link that wasn't found in a checked snapshot"
+}
+
+table Bystander   | path: Str {
+  spare           | "stick/one"
+  record          | "backups/d1.sums"
+  unrecorded_date | "backups/d3/one"
+  damaged_date    | "backups/d4/one"
+  hidden_folder   | "backups/.trash/one"
+  unnamed_folder  | "documents/one"
+}
+
+test "nothing else of hers becomes read-only through a hard link" with scenarios {
+  bystander = each(Bystander.all)
+  with_tool(() => {
+    helpers.make_folder("stick")
+    back_up("two", "true", ["d1", "d2"])
+    helpers.record(["d1", "d2"])
+    if bystander is not :record { write(bystander.path, "mine") }
+    if bystander is :damaged_date { write("backups/d4.sums", "unleak-record 0\n") }
+    for date in ["d1", "d2"] { link(bystander.path, "backups/{date}/one") }
+
+    files = all_files()
+    run = run_command("repair backups --work work --spare stick --protect")
+    expect run.exit_code == 1
+      and run.stdout.lines().last_items(3).map(line => Text(line)) == [
+        linked_elsewhere("backups/d1/one"),
+        linked_elsewhere("backups/d2/one"),
+        "protected 2 files",
+      ]
+    expect mode_of(bystander.path) == 0o644 and mode_of("backups/d2/two") == 0o444
+    expect all_files() == files
+
+    // Once it's read-only there's nothing to tell her.
+    chmod(bystander.path, 0o444)
+    expect run_protect().stdout.lines().filter(line => line.contains("protect"))
+      == ["protected 0 files"]
+  })
+}
+
+test "a working file stays writable, even if a snapshot couldn't be separated from it"
+    with scenarios {
+  with_tool(() => {
+    back_up("one", "true", ["d1", "d2"])
+    link("backups/d1/one", "work/one")
+    helpers.record(["d1", "d2"])
+    chmod("backups/d1", 0o555)
+    expect run_protect().stdout.lines().last_items(4).map(line => Text(line)) == [
+      "d1: can't be repaired: one",
+      "d2: repaired",
+      linked_elsewhere("backups/d1/one"),
+      "protected 1 file",
+    ]
+    expect mode_of("work/one") == 0o644 and mode_of("backups/d2/one") == 0o444
+
+    chmod("backups/d1", 0o755)
+    expect run_protect().exit_code == 0
+    expect mode_of("work/one") == 0o644 and mode_of("backups/d1/one") == 0o444
+  })
+}
