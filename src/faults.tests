@@ -82,8 +82,70 @@ test "whatever fails, no text is lost, and another run finishes the repair" with
 
 test "two commands at once act as if one ran after the other" with scenarios {
   set_time_limit(120s)
-  second = each(repair, "check backups --work work")
+  second = each(repair, protect, "check backups --work work")
   with_leak(() => check_concurrent(repair, second))
+}
+
+const protect = "{repair} --protect"
+
+fn writable_names() -> List<Str> {
+  Name.all.map(name => name.path).filter(path => helpers.mode_of(path) != 0o444)
+}
+
+test "whatever fails, a file is protected or she's told, and another run finishes" with scenarios {
+  set_time_limit(120s)
+  with_leak(() => {
+    expect run_command(repair).exit_code == 0
+    before = all_files()
+    run = simulate(() => run_command(protect))
+    expect all_files() == before
+
+    if run.exit_code is 0 | 1 {
+      for path in writable_names() { expect was_named(path, run.stdout) }
+    }
+
+    if run.exit_code == 0 {
+      expect run.stdout.lines().last() == "protected 6 files"
+    } else {
+      expect run_command(protect).exit_code == 0
+    }
+
+    power_loss()
+    expect writable_names() == [] and all_files() == before
+    expect helpers.mode_of("work/notes") == 0o644
+  })
+}
+
+// A line names this file or a folder above it, or says that its date can't be checked.
+fn was_named(path: Str, output: Str) -> Bool {
+  date = path.split('/').get(1) else panic("it's in a snapshot")
+  output.lines().any(line => {
+    line.starts_with("{date}: can't be checked")
+      or (line.strip_prefix("couldn't protect ") is some(rest)
+        and "{path}/".starts_with("{rest.cut(':').0}/"))
+  })
+}
+
+const more_operations_than_protecting_has = 400
+
+test "a working file that's linked into a snapshot at any moment stays writable" with scenarios {
+  set_time_limit(120s)
+  operation = each(1..=more_operations_than_protecting_has)
+  with_leak(() => {
+    expect run_command(repair).exit_code == 0
+    (_, was_made) = sim.pause_at_file_operation(
+      operation,
+      1m,
+      () => run_command(protect),
+      _ => {
+        remove(Name.first.path)
+        link("work/notes", Name.first.path)
+      },
+    )
+
+    if operation == more_operations_than_protecting_has { expect was_made is none }
+    expect helpers.mode_of("work/notes") == 0o644
+  })
 }
 
 const more_operations_than_a_repair_has = 700

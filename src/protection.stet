@@ -4,6 +4,7 @@ import io
 import unix { Metadata }
 import ./findings { FileId }
 import ./folders { in_snapshot }
+import ./staging
 import ./survey { Snapshot }
 
 const write_bits = 0o222
@@ -17,8 +18,10 @@ pub data Protection { count: Int = 0, failures: List<Failure> = [] }
 // What a look at one name showed. It's unseen if that failed, as for a folder that can't be listed.
 type Sighting = read_only | writable(FileId) | unseen(reason: Text)
 
-// The file may have a name in the working folder, on a spare or anywhere else of hers.
-type LinkedElsewhere {}
+table Obstacle     | reason: Str {
+  replaced         | "another file has taken its name"
+  linked_elsewhere | "it has a hard link that wasn't found in a checked snapshot"
+}
 
 // Protects the snapshots that could be checked. The result goes by a second look at them, since
 // some disks accept a change of permissions and ignore it.
@@ -29,15 +32,24 @@ pub fn run(backups: io.Folder, snapshots: [Snapshot]) -> Protection {
   var were_writable = Set<Text>(), reasons = Map<Text, Text>()
   for id, paths in writable_files(backups, dates) {
     were_writable.add_all(paths)
+
+    // Any one name will do.
     for path in paths {
       make_read_only(backups, path, id, paths) catch e {
         reasons[path] = match e {
           io.Error(failure) => "{failure.reason}"
-          LinkedElsewhere(_) => "it has a hard link that wasn't found in a checked snapshot"
+          Obstacle(obstacle) => Text(obstacle.reason)
         }
+
+        continue
       }
+
+      break
     }
   }
+
+  // This also covers the changes of a run that was stopped before it got here.
+  staging.sync_snapshots(backups)
 
   var protection = Protection {}
   for date in dates {
@@ -82,7 +94,7 @@ fn look_at(backups: io.Folder, date: Str) -> Map<Text, Sighting> {
   for entry in entries {
     if entry.stat.kind is not :file { continue }
     path = in_snapshot(date, entry.name).path
-    sightings[path] = sight(metadata_of(backups, path)) catch e { unseen(e) }
+    sightings[path] = sight(metadata_in(backups, path)) catch e { unseen(e) }
   }
 
   sightings
@@ -91,22 +103,32 @@ fn look_at(backups: io.Folder, date: Str) -> Map<Text, Sighting> {
 fn unseen(failure: io.Error) -> Sighting { :unseen("{failure.reason}") }
 
 fn sight(file: Metadata) -> Sighting {
-  if (file.mode & write_bits) == 0 { return :read_only }
-  :writable(FileId { device: file.device, inode: file.inode })
+  if (file.mode & write_bits) == 0 { :read_only } else { :writable(id_of(file)) }
 }
 
-fn metadata_of(backups: io.Folder, path: Str) -> Metadata {
+fn id_of(file: Metadata) -> FileId { FileId { device: file.device, inode: file.inode } }
+
+fn metadata_in(backups: io.Folder, path: Str) -> Metadata {
   file = file_details.metadata_in(backups, path) else fail backups.error(path, :missing)
   if file.kind is not :file { fail backups.error(path, :changed) }
   file
 }
 
-// All of a file's names share its permissions, so it's only changed if `paths` has them all. It
-// isn't opened, since one that she may not read can still be protected.
+// Changes the file through a handle, so that no other can take its name after it's been looked at.
+// One that she may not open can only be changed by name.
 fn make_read_only(backups: io.Folder, path: Str, id: FileId, paths: Set<Text>) {
-  file = metadata_of(backups, path)
-  :writable(found) = sight(file) else return
-  if found != id { fail backups.error(path, :changed) }
-  if file.links > paths.size { fail LinkedElsewhere {} }
-  file_details.set_metadata(backups, path, mode: file.mode & ~write_bits)
+  file = backups.open(path) catch io.Error { reason: :denied, .. } {
+    mode = protected_mode(metadata_in(backups, path), id, paths)
+    return file_details.set_metadata(backups, path, mode: mode)
+  }
+
+  file_details.set_metadata(file, mode: protected_mode(file_details.metadata_of(file), id, paths))
+}
+
+// All of a file's names share its permissions, so it's only changed if `paths` has them all. Any
+// other might be in the working folder, on a spare or anywhere else of hers.
+fn protected_mode(file: Metadata, id: FileId, paths: Set<Text>) -> Int {
+  if id_of(file) != id { fail Obstacle.replaced }
+  if file.links > paths.size { fail Obstacle.linked_elsewhere }
+  file.mode & ~write_bits
 }

@@ -359,7 +359,7 @@ pub fn clear(backups: io.Folder, work: Path) -> List<Text> {
     return []
   }
 
-  backups.sync_tree() catch io.Error { reason: :denied, .. } { sync_readable(backups) }
+  sync_snapshots(backups)
 
   var saved = List<Text>()
   names = backups.list_names(folder)
@@ -375,6 +375,10 @@ pub fn clear(backups: io.Folder, work: Path) -> List<Text> {
   backups.sync(folder)  // The slots have to go first, for the same reason as in `stage`.
   backups.remove_tree(folder)
   saved
+}
+
+pub fn sync_snapshots(backups: io.Folder) {
+  backups.sync_tree() catch io.Error { reason: :denied, .. } { sync_readable(backups) }
 }
 
 // On some disks `sync_tree` opens each file, and stops at one that belongs to someone else. A
