@@ -31,6 +31,7 @@ type Event =
   | delete_from_backup(Date, Name)
   | link_backup_into_work(Date, Name, to: Name)
   | copy_to_spare(Wording)
+  | link_backup_into_spare(Date, Name)
   | link_work_into_backup(Name, Date)
   | lose_record(Date)
   | damage_record(Date, Damage)
@@ -92,6 +93,10 @@ fn World.play(edit self, event: Event) {
       link(@path_of(date, name), "work/{to.path}")
     }
     :copy_to_spare(wording) => write("spare/{wording.name}", wording.text)
+    :link_backup_into_spare(date, name) => if text_of(@path_of(date, name)) is not none {
+      remove("spare/{name.path}")
+      link(@path_of(date, name), "spare/{name.path}")
+    }
     :link_work_into_backup(name, date) => {
       remove(extra_path(@date_at(date)))
       link("work/{name.path}", extra_path(@date_at(date)))
@@ -276,6 +281,36 @@ fn World.other_files(self, files: Map<Text, FileState>) -> Map<Text, FileState> 
   others
 }
 
+// Every file starts out with mode 644. One that also has a name anywhere but in a snapshot that can
+// be checked has to keep that.
+fn World.expect_protected(self, files: Map<Text, FileState>) {
+  date_lines = @dates.map(date => @expected_line(date, files, "repaired"))
+  checked = date_lines
+    .filter(line => not line.contains("can't be checked"))
+    .map(line => Text(line.cut(':').0))
+  paths = files.keys().filter(path => checked.any(date => path.starts_with("backups/{date}/")))
+  refused = paths.filter(
+    path => files.any((other, file) => file.inode == files[path].inode and not paths.has(other))
+  )
+
+  reason = "it has a hard link that wasn't found in a checked snapshot"
+  count = paths.size - refused.size
+  expected = date_lines
+    + refused.sorted().map(path => "couldn't protect {path}: {reason}")
+    + [if count == 1 { "protected 1 file" } else { "protected {count} files" }]
+
+  run = run_command("repair backups --work work --spare spare --protect")
+  expect run.stdout.lines().last_items(expected.size).map(line => Text(line)) == expected
+  is_well = refused.is_empty() and date_lines.all(line => line.ends_with(": sound"))
+  expect run.exit_code == if is_well { 0 } else { 1 }
+
+  expect all_files() == files
+  for path, _ in files {
+    is_protected = paths.has(path) and not refused.has(path)
+    expect helpers.mode_of(path) == if is_protected { 0o444 } else { 0o644 }
+  }
+}
+
 fn World.expect_as_modeled(self) {
   before = all_files()
   @expect_run("check", before, "can be repaired")
@@ -287,6 +322,9 @@ fn World.expect_as_modeled(self) {
 
   @expect_run("repair", after, "repaired")
   expect all_files() == after
+
+  @expect_protected(after)
+  @expect_run("check", after, "can be repaired")
 }
 
 test "a repair does what the spec says, after any history" (
