@@ -99,5 +99,5 @@
   that's already read-only is neither counted nor reported, whatever it's shared with.
 - A folder that can't be listed gets one `couldn't protect` line for all that's in it. Its files'
   names at other dates get lines too, since not all of their links can be found.
-- The `couldn't protect` lines are in order of date, and then of path.
+- The `couldn't protect` lines are in order of date, and then of path. The count has no commas.
 - A repair that stops with exit code 2 may have protected some files or none, and gives no count.

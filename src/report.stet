@@ -120,8 +120,9 @@ pub fn of_date(each: DateVerdict) -> Text {
 }
 
 pub fn of_protection(backups: io.Folder, protection: Protection) -> List<Text> {
+  noun = if protection.count == 1 { "file" } else { "files" }  // `with_noun` would add commas.
   protection.failures.map(each => "couldn't protect {backups.name_of(each.path)}: {each.reason}")
-    + ["protected {protection.count.with_noun("file", "files")}"]
+    + ["protected {protection.count} {noun}"]
 }
 
 fn first_paths(paths: [Text]) -> Text {

@@ -1,6 +1,6 @@
 #!/bin/sh
 # Repairs a hundred dates of 500 files that are all linked to the working folder, one date that
-# has lost every file, and a recording of 200 MB that grew.
+# has lost every file, and a recording of 200 MB that grew. Then it protects them all.
 set -eu
 
 mkdir -p work/book backups
@@ -24,3 +24,9 @@ for date in 100 150 199; do diff -r truth "backups/$date"; done
 test "$(find backups/*/ -type f -printf '%i\n' | sort -u | wc -l)" = 501
 test "$(find work -type f -links +1 | wc -l)" = 0
 test "$(find work/recovered-drafts -type f | wc -l)" = 21
+
+"$PROGRAM" repair backups --work work --protect > out
+test "$(tail -n 1 out)" = 'protected 50100 files'
+test "$(find backups/*/ -type f -perm /222 | wc -l)" = 0
+test "$(find backups/*/ -type f -printf '%i\n' | sort -u | wc -l)" = 501
+test "$(find work -type f ! -perm -u+w | wc -l)" = 0

@@ -80,3 +80,42 @@ chmod 111 home
 ln -s ../home/old/two.txt work/old
 expect_exit 2 check backups --work work
 expect_line 'unleak: work/old is a shortcut into the backups: remove it, or replace it with a copy'
+
+# Protecting changes only permissions, even if a file is unreadable or in a sticky folder.
+mkdir -p later/work/book later/backups
+cd later
+echo 'It was a dark night.' > work/book/one.txt
+echo 'He smouldered.' > work/two.txt
+chmod 750 work/two.txt
+cp -a work backups/d1
+chmod 1777 backups/d1/book
+cp -al backups/d1 backups/d2
+for date in d1 d2; do expect_exit 0 record backups "$date"; done
+echo 'Dear diary.' > backups/d2/diary
+chmod 200 backups/d2/diary
+
+details() { find backups/d? -printf '%p %i %s %U:%G %T@\n' -type d -printf '%m\n' | sort; }
+before=$(details)
+expect_exit 1 repair backups --work work --protect
+expect_equal "$(tail -n 2 out)" "d2: can't be repaired: diary
+protected 5 files"
+expect_equal "$(details)" "$before"
+expect_equal "$(stat -c %a backups/d2/two.txt backups/d2/diary | xargs)" '550 0'
+expect_equal "$(find backups/d?/ -type f -perm /222)" ''
+rm -f backups/d2/diary
+
+# An editor that replaces files can still save there, and that's repaired as usual.
+sed -i 's/smouldered/sulked/' backups/d2/two.txt
+expect_exit 0 repair backups --work work
+expect_line '  restored by linking to backups/d1/two.txt'
+expect_equal "$(find work/recovered-drafts -type f -perm -u+w | wc -l)" 1
+
+# Another user's file stops no other.
+if [ "$(id -u)" = 0 ]; then
+  touch backups/d1/his backups/d1/mine
+  chown 1234 backups/d1/his
+  expect_exit 1 repair backups --work work --protect
+  expect_equal "$(tail -n 3 out)" "d2: sound
+couldn't protect backups/d1/his: access is denied
+protected 1 file"
+fi
