@@ -9,7 +9,7 @@ import ./folders { Folders }
 import ./hunt { Hunt }
 import ./piecing
 import ./plan
-import ./protection
+import ./protection { Protection }
 import ./repair
 import ./report
 import ./shortcuts
@@ -53,6 +53,7 @@ claim never uses files except [
 ]
 
 claim never uses staging.put except [repair.run]
+claim never uses protection.run except [protect]
 
 // A name in a snapshot gets the contents that its own date's record lists, or keeps those that it
 // has. Either way, that date has a record.
@@ -69,6 +70,7 @@ claim before staging.stage(folders) { is_backups(folders.backups) }
 claim before staging.put(folder) { is_backups(folder) }
 claim before staging.release(folder) { is_backups(folder) }
 claim before staging.clear(folder) { is_backups(folder) }
+claim before protection.run(folder) { is_backups(folder) }
 
 spec fn is_backups(folder: io.Folder) -> Bool {
   any open_folders returned opened { identical(opened.backups, folder) }
@@ -90,11 +92,17 @@ fn record(backups_path: Path, date: Str) -> u8 {
 }
 
 // Every date of the latest survey was given its verdict, and the exit code is 0 just if all of
-// them were sound.
+// them were sound, and any protecting had no failures.
 spec fn told_of_last_survey(exit_code: u8) -> Bool {
   last survey.run returned latest
     and (any conclude(_, _, dates) returned _ { verdicts.covers(dates, latest.snapshots) })
-    and exit_code == if latest.snapshots.all(each => survey.is_sound(each)) { 0 } else { 1 }
+    and exit_code <= 1
+    and (exit_code == 0)
+      == (latest.snapshots.all(each => survey.is_sound(each)) and not left_writable())
+}
+
+spec fn left_writable() -> Bool {
+  any protection.run returned outcome { not outcome.failures.is_empty() }
 }
 
 fn check(backups_path: Path, options: Options) -> u8 {
@@ -133,6 +141,13 @@ fn repair_all(backups_path: Path, options: Options, protects: Bool) -> u8 {
     if succeeds { survey.run returned _ }
   }
 
+  // Protecting is done just if she asks for it, to the dates that the repair left checked.
+  claim if not protects { protection.run never called }
+  claim if succeeds and protects { protect returned _ }
+  claim before protect(_, snapshots) {
+    repair.run returned _ and last survey.run returned latest and snapshots == latest.snapshots
+  }
+
   folders = open_folders(io.Folder.open_to_edit(backups_path), backups_path, options)
   work = options.work.path()
   _lock = folders.backups.lock()
@@ -152,12 +167,36 @@ fn repair_all(backups_path: Path, options: Options, protects: Bool) -> u8 {
   prove dates.all(each => each.verdict is :sound | :repaired)
     == later.snapshots.all(each => survey.is_sound(each))
   exit_code = conclude(search, later.unfollowed, dates)
+  prove exit_code == if later.snapshots.all(each => survey.is_sound(each)) { 0 } else { 1 }
   if protects { max(exit_code, protect(folders.backups, later.snapshots)) } else { exit_code }
 }
 
 fn protect(backups_folder: io.Folder, snapshots: [Snapshot]) -> u8 {
-  outcome = protection.run(backups_folder, snapshots)
-  print(report.of_protection(backups_folder, outcome))
+  claim before protection.run(_, dates) {
+    every date: Text {
+      dates.has(date) == any each in snapshots { each.date == date and each.health is :checked(_) }
+    }
+  }
+
+  claim if succeeds {
+    any protection.run returned outcome { conclude_protection(outcome: outcome) returned _ }
+  }
+
+  claim if succeeds {
+    result == if left_writable() { 1 } else { 0 }
+  }
+
+  checked = snapshots.filter(each => each.health is :checked(_)).map(each => each.date)
+  conclude_protection(backups_folder, protection.run(backups_folder, checked))
+}
+
+fn conclude_protection(backups_folder: io.Folder, outcome: Protection) -> u8 {
+  claim every each in outcome.failures {
+    Console.print(printf.replace_control_chars(report.of_unprotected(backups_folder, each))) called
+  }
+
+  print(outcome.failures.map(each => report.of_unprotected(backups_folder, each)))
+  print([report.of_protected(outcome.count)])
   if outcome.failures.is_empty() { 0 } else { 1 }
 }
 
@@ -208,6 +247,9 @@ fn run(command: Command) -> u8 {
   claim if command is not :repair(..) { repair_all never called }
   claim if command is :check(..) { check called }
   claim if command is :repair(..) { repair_all called }
+  claim before repair_all(_, _, protects) {
+    command is :repair(_, _, extra) and protects == extra.protect
+  }
 
   match command {
     :record(folder, date) => record(folder.path(), date.trim_suffix("/"))

@@ -5,7 +5,7 @@ import ./fingerprint { Fingerprint }
 import ./folders { Folders, in_snapshot }
 import ./hunt { Hunt }
 import ./plan { Origin, Step }
-import ./protection { Protection }
+import ./protection { Failure }
 import ./repair { Outcome }
 import ./verdicts { DateVerdict }
 
@@ -119,10 +119,13 @@ pub fn of_date(each: DateVerdict) -> Text {
   }
 }
 
-pub fn of_protection(backups: io.Folder, protection: Protection) -> List<Text> {
-  noun = if protection.count == 1 { "file" } else { "files" }  // `with_noun` would add commas.
-  protection.failures.map(each => "couldn't protect {backups.name_of(each.path)}: {each.reason}")
-    + ["protected {protection.count} {noun}"]
+pub fn of_unprotected(backups: io.Folder, failure: Failure) -> Text {
+  "couldn't protect {backups.name_of(failure.path)}: {failure.reason}"
+}
+
+// `with_noun` would put commas in a large count.
+pub fn of_protected(count: Int) -> Text {
+  if count == 1 { "protected 1 file" } else { "protected {count} files" }
 }
 
 fn first_paths(paths: [Text]) -> Text {
