@@ -9,10 +9,11 @@ Build it with `stet release -o out/unleak`, and put out/ on your PATH.
 
     unleak record BACKUPS DATE                              # once, just after each backup
     unleak check BACKUPS --work FOLDER [--spare FOLDER]...  # changes nothing
-    unleak repair BACKUPS --work FOLDER [--spare FOLDER]...
+    unleak repair BACKUPS --work FOLDER [--spare FOLDER]... [--protect]
 
-It exits with 0 if every date is sound or repaired, with 1 if any isn't, and with 2 if it couldn't
-start or finish. A closed pipe ends it with 141, and other lost output with 101.
+It exits with 0 if every date is sound or repaired, with 1 if any isn't or a file couldn't be
+protected, and with 2 if it couldn't start or finish. A closed pipe ends it with 141, and other lost
+output with 101.
 
 ## An example
 
@@ -39,6 +40,36 @@ may not write to, or one on another disk, can still stop the repair.
 True contents may be under any name in a snapshot, the working folder or a spare, or at the
 beginning of any longer file there. A date that can't be repaired is named, and you can try again
 with another spare. It's also safe to run a repair again after it was interrupted.
+
+## Making the backups read-only
+
+`repair --protect` repairs as usual. Then it takes away write permission, for owner, group and
+others, from every regular file in every snapshot that can be checked, so 644 becomes 444. That
+includes restored files, files whose true contents are lost, and files that aren't in the record.
+Contents, owners, modification times and hard links stay as they are. Folders and records keep their
+permissions, and drafts stay writable. Run it again after each new backup has been recorded.
+
+After the dates' lines, it names each file that it couldn't protect, which makes the exit code 1.
+The last line counts each name, at each date, that was writable after the repair and now isn't:
+
+    2026-03-01: sound
+    2026-03-02: sound
+    couldn't protect backups/2026-03-02/his.txt: access is denied
+    protected 2 files
+
+A protected snapshot can be checked and repaired as before. Protecting has these limits:
+
+- Root can still save there, and so can an editor that replaces files, since the folders stay
+  writable. So can a program that already has the file open for writing.
+- A backup tool that compares permissions, such as `rsync -a --link-dest`, may make fresh copies
+  afterwards, where it would have linked to the last snapshot.
+- All of a file's hard links have the same permissions. So a file is left writable, with a
+  `couldn't protect` line, if it has one anywhere but in the snapshots that can be checked: in the
+  working folder, on a spare, in a date with no usable record or in a folder that can't be listed,
+  for example. `find FOLDER -samefile FILE` shows its names. Record that date, or replace the other
+  name with a copy, and run it again.
+- Without root, only your own files can be protected, and some disks, such as exFAT, may ignore
+  permissions. Those files get a line too.
 
 ## Piecing a lost file together
 
@@ -136,7 +167,8 @@ line. The numbers are those of the rules in NOTES.md.
 3. If a check or a repair finishes, it prints a line for every snapshot. The line says "sound" or
    "repaired" just if the snapshot and its record could be read, every recorded file was found to
    match, and no name was unreadable or shared with the working folder. The exit code is 0 just if
-   every line does. A repair goes by a second reading, which it makes after its replacements.
+   every line does, and protecting noted no failure. A repair goes by a second reading, which it
+   makes after its replacements.
 4. A file counts as shared just if the listing of the working folder has the same file. Every shared
    file that was found, at a date whose record could be read, gets a planned replacement, which is a
    new file or one that wasn't shared. That's put in place at each of its dates, or else a failure
@@ -148,7 +180,8 @@ line. The numbers are those of the rules in NOTES.md.
 5. `check` only reads files and takes a lock. `record` only creates `DATE.sums`, and replaces
    nothing. A repair writes bytes only to files that it has just created. It creates, replaces or
    removes names only in `BACKUPS/.unleak`, in `recovered-drafts`, where it replaces no draft, and
-   in snapshots whose records it has read, where it removes none. So it never changes a record.
+   in snapshots whose records it has read, where it removes none. So it never changes a record's
+   contents. What `--protect` may change is given below.
 
 For rule 7, it's proved that `record` saves the right first line. A record that begins with
 `unleak-record ` is read only if that whole line is right, and an empty one only if no regular file
@@ -159,9 +192,18 @@ Rule 9 follows from 1 and 2, which cover a pieced copy like any other. It's also
 search for an insertion overlooks none: given an edited text, it finds a text with the wanted size
 and checksum whenever removing one stretch gives one.
 
+For rule 12, it's proved that a repair protects just if it has `--protect`, and takes just the dates
+that its second reading could check. If it finishes, then each regular file that a listing of those
+dates met was seen to be read-only or gets a line, or else the whole date gets one.
+
+For rule 13, it's proved that protecting only reads, syncs, and sets a file's mode to what it was
+seen to be, less the write permissions. It sets no owner or time, and makes or removes no name. For
+rules 5 and 7, it changes a file only if that was seen to have no more hard links than the names
+that were found for it at those dates.
+
 **Checked on every run:** each draft and each new file is read back and checksummed before it's
-used, and the second reading shows whether the repair worked. The runtime refuses any write outside
-the backups and `recovered-drafts`.
+used, and the second reading shows whether the repair worked. A second listing shows whether
+protecting did. The runtime refuses any write outside the backups and `recovered-drafts`.
 
 **Only tested:**
 
@@ -170,11 +212,15 @@ the backups and `recovered-drafts`.
 - That a date is repaired whenever its true contents can be found. That takes in the hunt, which
   dates end up sharing a file, and what `check` says can be repaired.
 - The rest of piecing: mixing, finding the versions, choosing which texts to try, and rules 10 and
-  11, that one run finds all that it can and a check finds the same.
+  11, that one run finds all that it can and a check finds the same. The exception is an edit that
+  an interrupted repair left in `BACKUPS/.unleak`, which only the next repair searches.
 - Rule 6, that an interrupted repair does no harm and can be finished.
 - Rule 8, that old records still work.
 - Where a shortcut leads, and which ones get `didn't follow`.
-- Permissions, owners and times, and all the printed text but "sound" and "repaired".
+- That a file is protected whenever it can be, that this survives a power cut, the count, and naming
+  a folder inside a snapshot that protecting can't list.
+- The permissions, owners and times of new files and folders, and all the printed text but "sound"
+  and "repaired".
 
 Whole runs are compared with models, on generated histories, stray edits and chains of shortcuts. On
 a simulated disk, a repair is tried against kills, power cuts, a failing disk, a second run, and an
@@ -182,6 +228,10 @@ edit at each of its file operations. It's also tried against bad sectors and ref
 real disk, scripts in test/ kill it at each call that makes a folder, writes, syncs, links, renames,
 removes or changes an owner, and run it with an ordinary user's rights to files. The first needs
 `strace`. Under root, the second drops root's capabilities, and doesn't become another user.
+Protecting is tried in all these ways but bad sectors, refused links and kills on a real disk.
+
+A file that you may not read has to be protected by its name. If another file takes that name in the
+instant before, that one gets the permissions instead.
 
 On a disk that can't swap two names in one step, such as NFS, an edit can be lost if an editor saves
 it as a new file under that name in the instant before it's replaced. One that's written in place
