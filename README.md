@@ -151,64 +151,56 @@ along with its whole snapshot, looks just like an old one and is read as one.
 
 ## How sure it is
 
-The proofs start from what the disk answered, and end at the calls that change a file or print a
-line. The numbers are those of the rules in NOTES.md.
+The proofs cover what the program does with the files that it finds. **Finding and reading them is
+only tested,** so a file, a shortcut or a locked folder that it overlooked would escape every rule
+below. The rule numbers are those in NOTES.md.
 
 **Proved:**
 
-1. A link is replaced with different text only after a draft of the text that was found there has
-   been saved, read back and synced. A name is only replaced if, when it was looked at just before,
-   it had the same file, size and time as when it was read, and wasn't known to be open for writing.
-   A file that was swapped out and has no other name is only dropped once it's been checksummed
-   again, and has a draft if it changed.
-2. A name gets only a file that was verified against the size and checksum in that date's own
-   record, or against those that the name was found to have. That holds even if one file was shared
-   by dates whose records differ.
-3. If a check or a repair finishes, it prints a line for every snapshot. The line says "sound" or
-   "repaired" just if the snapshot and its record could be read, every recorded file was found to
-   match, and no name was unreadable or shared with the working folder. The exit code is 0 just if
-   every line does, and protecting noted no failure. A repair goes by a second reading, which it
-   makes after its replacements.
-4. A file counts as shared just if the listing of the working folder has the same file. Every shared
-   file that was found, at a date whose record could be read, gets a planned replacement, which is a
-   new file or one that wasn't shared. That's put in place at each of its dates, or else a failure
-   is noted for it. Each reading of the snapshots also works out where every symbolic link in that
-   listing leads. If one is found to lead into the backups, the reading fails, and a run that fails
-   exits with 2. A run prints nothing on standard output, and a repair neither clears up nor begins,
-   until the links have passed once. Working out where a link leads is only tested, though it's
-   proved to read no file's contents.
-5. `check` only reads files and takes a lock. `record` only creates `DATE.sums`, and replaces
-   nothing. A repair writes bytes only to files that it has just created. It creates, replaces or
-   removes names only in `BACKUPS/.unleak`, in `recovered-drafts`, where it replaces no draft, and
-   in snapshots whose records it has read, where it removes none. So it never changes a record's
-   contents. What `--protect` may change is given below.
-
-For rule 7, it's proved that `record` saves the right first line. A record that begins with
-`unleak-record ` is read only if that whole line is right, and an empty one only if no regular file
-was listed in its snapshot. By 3 and 5, a date whose record fails either test is never changed, or
-called sound or repaired.
-
-Rule 9 follows from 1 and 2, which cover a pieced copy like any other. It's also proved that the
-search for an insertion overlooks none: given an edited text, it finds a text with the wanted size
-and checksum whenever removing one stretch gives one.
-
-For rule 12, it's proved that a repair protects just if it has `--protect`, and takes just the dates
-that its second reading could check. If it finishes, then each regular file that a listing of those
-dates met was seen to be read-only or gets a line, or else the whole date gets one.
-
-For rule 13, it's proved that protecting only reads, syncs, and sets a file's mode to what it was
-seen to be, less the write permissions. It sets no owner or time, and makes or removes no name. For
-rules 5 and 7, it changes a file only if that was seen to have no more hard links than the names
-that were found for it at those dates.
+- **Your edit is saved first** (rules 1 and 9). An edited file only gets different text once a draft
+  of it has been saved, read back and synced to disk.
+- **So is an edit made during the repair** (rule 1). A file isn't replaced if a last look shows that
+  it has changed or is open for writing. Before a replaced file loses its last name, it's
+  checksummed again, and gets a draft if it has changed.
+- **No date gets the wrong text** (rules 2 and 9). A new file, pieced or not, has the size and
+  checksum in that date's own record, or else those of the file that it replaces. That holds even if
+  dates with different records shared one file.
+- **You're told about every date** (rule 3). A check or a repair that finishes prints a line for
+  each snapshot. It says "sound" or "repaired" exactly when the snapshot and its record could be
+  read, every recorded file matches, and no file is unreadable or shared with the working folder. A
+  repair reads the snapshots again at the end, and goes by that.
+- **The exit code agrees** (rule 3). A check or a repair exits with 0 exactly when every date is
+  sound or repaired and no file failed to be protected. One that can't finish exits with 2.
+- **Snapshots are separated from the working folder** (rule 4). At each date that can be checked, a
+  file that's shared with it is replaced by one that isn't, or else the failure is noted.
+- **A shortcut into the backups stops a check or a repair** (rule 4). They look for one before they
+  change anything or print a result, and again each time they read the snapshots. Following a
+  shortcut reads no file's contents.
+- **Nothing else is touched** (rule 5). `check` only reads and takes a lock. `record` only creates
+  `DATE.sums`, and replaces nothing. A repair writes only to files that it has just created. It
+  changes names only in `BACKUPS/.unleak`, in `recovered-drafts` and in snapshots whose records it
+  has read. It replaces no draft, removes no name from a snapshot, and changes no record's contents.
+- **A damaged record isn't trusted** (rule 7). `record` writes the right first line. A date is never
+  changed, or called sound or repaired, if its record begins with `unleak-record ` and that line is
+  wrong, or if its record is empty and its snapshot holds a regular file.
+- **No insertion is overlooked.** When piecing tries an edited text, it finds one with the recorded
+  size and checksum whenever removing one stretch gives that.
+- **A file is protected, or you're told** (rule 12). A repair protects only with `--protect`, and
+  only at the dates that can be checked. If it finishes, each regular file there was seen to be
+  read-only, or else it or its whole date gets a line.
+- **Protecting only takes away write permission** (rule 13). It changes no contents, owner,
+  modification time or name. It leaves a file alone unless all of its hard links were found at those
+  dates (rules 5 and 7).
 
 **Checked on every run:** each draft and each new file is read back and checksummed before it's
-used, and the second reading shows whether the repair worked. A second listing shows whether
+used. The snapshots are read again to see whether the repair worked, and listed again to see whether
 protecting did. The runtime refuses any write outside the backups and `recovered-drafts`.
 
 **Only tested:**
 
-- Reading: listing folders, parsing a record's file lines, computing checksums, matching each name
-  with the file that was read for it, and naming a date that has only its record left.
+- Finding and reading: listing the snapshots and the working folder, noticing a folder that can't be
+  listed, parsing a record's file lines, computing checksums, matching each name with the file that
+  was read for it, and naming a date that has only its record left.
 - That a date is repaired whenever its true contents can be found. That takes in the hunt, which
   dates end up sharing a file, and what `check` says can be repaired.
 - The rest of piecing: mixing, finding the versions, choosing which texts to try, and rules 10 and
@@ -217,8 +209,7 @@ protecting did. The runtime refuses any write outside the backups and `recovered
 - Rule 6, that an interrupted repair does no harm and can be finished.
 - Rule 8, that old records still work.
 - Where a shortcut leads, and which ones get `didn't follow`.
-- That a file is protected whenever it can be, that this survives a power cut, the count, and naming
-  a folder inside a snapshot that protecting can't list.
+- That a file is protected whenever it can be, that this survives a power cut, and the count.
 - The permissions, owners and times of new files and folders, and all the printed text but "sound"
   and "repaired".
 
