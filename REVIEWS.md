@@ -80,3 +80,96 @@ the owner's tickets accept several of them.
 - **Private text can become readable by others.** A missing folder of mode 700 comes back as 755. A
   draft of a 600 file is 644, which shows if she made `recovered-drafts` herself.
 - **`check` says `can be repaired` of a snapshot with read-only folders,** and `repair` then can't.
+
+## 2027-01-09, a second review, at 25e4415
+
+Two more bugs. Neither loses an edit, or calls a wrong date sound or repaired, but the first can
+destroy the last copy of a date's true contents. The code hasn't changed since the review above.
+
+**Tried,** with the built program on ext4 and tmpfs, as root with and without its capabilities:
+
+- 3,000 random long histories, with 25,000 repairs among later backups, protecting, renames, drafts
+  that get backed up, and names that change between file, folder and link. No edit was lost, `check`
+  agreed with `repair`, no shared file was split needlessly, and a second repair changed nothing.
+- A locked, read-only or sticky folder at the first date of a span, and at a later one.
+- Ctrl-C and other signals, a change between an interrupted repair and the next, a killed `record`,
+  an editor's files coming and going, leases, extended attributes and immutable files.
+- Odd spellings and orders of arguments, spares that overlap the other folders, and output that's
+  closed, full or sent to a file that a snapshot shares.
+- Forty file descriptors, one core, a limit on file size, a file of over 4 GiB, a year with every
+  file deleted (4 s), and 1,825,000 names (28 s and 255 MB to repair and protect).
+
+Still not tried: NFS, exFAT, a full disk and real power cuts. Nor was `rsync`.
+
+### Bugs
+
+**1. After an interrupted repair, the next one can delete the only copy of the true contents,** and
+then say that they weren't found. This needs their source to have changed or gone in between, as
+when she goes on writing.
+
+    mkdir novel backups
+    echo 'It was a dark night.' > novel/one.txt
+    cp -a novel backups/d1
+    unleak record backups d1
+    echo 'It was a bright day.' > backups/d1/one.txt
+    strace -f -o /dev/null -e inject=linkat:signal=INT:when=1 unleak repair backups --work novel
+    echo 'Night fell.' > novel/one.txt
+    unleak repair backups --work novel
+
+The `strace` line stands for Ctrl-C, and a kill does the same. The last command should print
+`d1: repaired`, since running it again finishes the job, and an interrupted repair loses no chance
+(rules 6 and 10). Just before it, `grep -rl 'dark night' .` finds the whole text in
+`backups/.unleak`. Afterwards it finds nothing, and the repair has exited with 1:
+
+    one.txt, d1: edited
+      the edit is saved as novel/recovered-drafts/one (stray edit a6d166d7).txt
+      its true contents weren't found
+    d1: can't be repaired: one.txt
+
+With `--spare backups` it breaks rule 11 too. After a kill, `check` says `d1: can be repaired`, from
+`backups/.unleak/new-1`, and `repair` still deletes that file and fails.
+
+**2. A folder at one date can stop the repair of the dates after it.** Without root:
+
+    mkdir -p novel/book backups
+    echo 'It was a dark night.' > novel/book/one.txt
+    for d in d1 d2; do cp -a novel backups/$d; unleak record backups $d; done
+    rm backups/*/book/one.txt
+    chmod 311 backups/d1/book
+    unleak repair backups --work novel
+
+It should print `d2: repaired`. NOTES.md says that a folder that can't be read "keeps its own date
+from being sound, and stops no other", and `check` says `d2: can be repaired`. Instead, every run
+prints this, as it does if d1/book is another user's, with mode 711:
+
+    book, d1: can't be read: access is denied
+    book/one.txt, d1 to d2 (2 dates): missing
+      couldn't make a verified copy: backups/d1/book/one.txt: access is denied
+    d1: can't be repaired: book/one.txt, book
+    d2: can't be repaired: book/one.txt
+
+A sticky folder does the same, even under root. Make both dates with `cp -al`, remove nothing, and
+`chmod 1777 backups/d1/book`. NOTES.md lets d1 fail, but d2 fails too, and stays linked to the
+working folder. With that mode on d2/book instead, both dates are repaired.
+
+### For the owner to decide
+
+Each of these was seen, and none is in the list above.
+
+- **Using `--protect` after each backup, as README.md advises, can multiply the room that they
+  take.** Thirty daily `cp -al novel backups/DATE` of sixty unchanged chapters, each followed by
+  `record` and `repair`, took 2.3 MB. With `--protect` they took 57 MB, a full copy for each day.
+  That follows from the rule that dates only share a file if their permissions agree. README.md
+  warns only of backup tools that compare permissions, and `cp -al` doesn't. Should 644 and 444
+  count as agreeing here?
+- **A repair can link a date to a file that she can still write to from elsewhere.** If d1 had a
+  file of its own, and d2's has another hard link outside or is open for writing, d1 is `restored by
+  linking to` d2's. The next write there spoils both. With the outside link, `--protect` then fails
+  for d1 as well. Should d1 get a copy?
+- **Rotating the snapshots without their records makes a repair undo a good backup.** After
+  `mv daily.0 daily.1` and a new daily.0, `record` refuses. `repair` then puts yesterday's text in
+  daily.0, saves today's as a draft, and says `daily.0: repaired`. README.md does say to rename the
+  two together, but a tool that rotates them won't.
+- **A symbolic link in a snapshot can lead to the working folder,** as a backed-up absolute link
+  does. backups/d3/current.txt then shows whatever she writes today, and d3 is `sound`.
+- **Anything that she puts in `backups/.unleak` is deleted** by the next repair, without a word.
