@@ -1,5 +1,7 @@
 // These tests run the real main on a simulated machine, after a repair that was interrupted.
-import server/scenarios { CommandResult, run_command }
+import sim
+import server/scenarios { CommandResult, main_host, power_loss, run_command }
+import ./fingerprint
 import ./helpers { all_files, chmod, inode_of, printed, remove, text_of, write }
 import ./main as program
 
@@ -98,5 +100,118 @@ test "the only copy outlasts repairs that fail, and doesn't multiply" with scena
     run = run_repair()
     expect run.exit_code == 0 and run.stdout.lines().last() == "2026-03-01: repaired"
     expect text_of(one) == dark_night and inode_of("backups/.unleak") is none
+  })
+}
+
+// Each of these is a name that the next repair has a use for.
+fn leftover_paths() -> List<Text> {
+  ["new-1", "new-link", "new-incoming", "old-{fingerprint.of_bytes(bright_day).hex()}"].map(
+    name => "backups/.unleak/{name}"
+  )
+}
+
+fn expect_one_more_run_to_finish() {
+  expect run_repair().exit_code == 0
+  expect text_of(one) == dark_night and inode_of("backups/.unleak") is none
+}
+
+test "a check and a repair give the name that a leftover had, after the spares" with scenarios {
+  with_tool(() => {
+    path = each(leftover_paths())
+    leave_only_copy(path)
+    write("stick/book", "{dark_night}And stormy.")
+    (spare, origin) = each(
+      ("novel", "from {path}"),
+      ("backups", "from {path}"),
+      ("stick", "from the beginning of stick/book"),
+    )
+
+    arguments = "backups --work novel --spare {spare}"
+    expect run_command("check {arguments}").stdout.lines().has("  can be restored {origin}")
+    run = run_command("repair {arguments}")
+    expect run.exit_code == 0 and run.stdout.lines().has("  restored {origin}")
+    expect run.stdout.count("interrupted repair") == if path.contains("/old-") { 1 } else { 0 }
+  })
+}
+
+type Obstacle = read_only_date | locked_date | locked_file | no_drafts | locked_leftover | full_disk
+
+test "whatever stops a repair, the only copy is there for the next" with scenarios {
+  with_tool(() => {
+    path = each(leftover_paths())
+    leave_only_copy(path)
+    match each(Obstacle.all) {
+      :read_only_date => chmod("backups/2026-03-01", 0o555)
+      :locked_date => chmod("backups/2026-03-01", 0)
+      :locked_file => chmod(one, 0)
+      :no_drafts => chmod("novel", 0o555)
+      :locked_leftover => chmod(path, 0)
+      :full_disk => main_host().edit_disk(disk => { disk.free_bytes = 0 })
+    }
+
+    spare = each("", " --spare backups", " --spare backups/.unleak")
+    expect run_command("repair backups --work novel{spare}").exit_code != 0
+
+    main_host().edit_disk(disk => { disk.free_bytes = 1_000_000 })
+    for folder in ["novel", "backups/2026-03-01"] { chmod(folder, 0o755) }
+    for file in [one, path] {
+      if inode_of(file) is not none { chmod(file, 0o644) }
+    }
+
+    expect_one_more_run_to_finish()
+  })
+}
+
+test "whatever fails, the only copy is there for the next repair" with scenarios {
+  set_time_limit(120s)
+  (path, can_swap) = (each(leftover_paths()), each(true, false))
+  with_tool(() => {
+    main_host().edit_disk(disk => { disk.supports_swaps = can_swap })
+    leave_only_copy(path)
+    _ = simulate(() => run_repair())
+    expect_one_more_run_to_finish()
+    power_loss()
+    expect text_of(one) == dark_night and text_of(draft) == bright_day
+  })
+}
+
+const more_operations_than_a_repair_has = 400
+
+test "once a copy has been made, she may go on writing" with scenarios {
+  set_time_limit(120s)
+  operation = each(1..=more_operations_than_a_repair_has)
+  was_left = each(false, true)
+  with_tool(() => {
+    leave_only_copy("novel/one.txt")
+    if was_left { write("backups/.unleak/new-1", dark_night) }
+    (_, had_copy) = sim.pause_at_file_operation(
+      operation,
+      1m,
+      () => run_repair(),
+      process => {
+        sim.kill(process)
+        was_left or text_of("backups/.unleak/new-1") == dark_night
+      },
+    )
+
+    if operation == more_operations_than_a_repair_has { expect had_copy is none }
+    if had_copy == true { write("novel/one.txt", "Night fell.\n") }
+    expect_one_more_run_to_finish()
+  })
+}
+
+test "a repair that fails keeps its own copy just if there's no other" with scenarios {
+  with_tool(() => {
+    leave_only_copy("novel/one.txt")
+    is_pieced = each(false, true)
+    if is_pieced {
+      remove("novel/one.txt")
+      write(one, "It was a very dark night.\n")
+    }
+
+    chmod("backups/2026-03-01", 0o555)
+    expect run_repair().exit_code == 1
+    expect (inode_of("backups/.unleak") is not none) == is_pieced
+    expect all_files().count((_, file) => file.text == dark_night) == 1
   })
 }

@@ -1,5 +1,7 @@
 // Plays a generated history of backups and accidents, and compares a repair with what the spec's
 // words say should come of it. The model compares texts, and calls none of the program's code.
+import codec
+import sha256
 import server/scenarios { run_command }
 import ./helpers { FileState, all_files, draft_texts, link, make_folder, remove, text_of, write }
 import ./main as program
@@ -22,6 +24,25 @@ type Date = Int where 0 <= it <= 3
 
 type Damage = emptied | lost_line(Name) | changed_size(Name) | changed_path(Name)
 
+// The names that an interrupted repair can leave. A displaced file's has the checksum of the text
+// that was found in it, and any other text there is an edit that came later.
+type Leftover = first_copy | second_copy | link | trial | incoming | displaced(Wording)
+
+fn leftover_path(leftover: Leftover) -> Text {
+  match leftover {
+    :first_copy => "backups/.unleak/new-1"
+    :second_copy => "backups/.unleak/new-2"
+    :link => "backups/.unleak/new-link"
+    :trial => "backups/.unleak/new-trial"
+    :incoming => "backups/.unleak/new-incoming"
+    :displaced(found) => displaced_path(found.text)
+  }
+}
+
+fn displaced_path(text: Str) -> Text { "backups/.unleak/old-{codec.hex(sha256.sha256(text))}" }
+
+fn is_leftover(path: Str) -> Bool { path.starts_with("backups/.unleak/") }
+
 type Event =
   | write_in_place(Name, Wording)
   | save_as_new_file(Name, Wording)
@@ -36,6 +57,8 @@ type Event =
   | lose_record(Date)
   | damage_record(Date, Damage)
   | use_old_record(Date)
+  | leave(Leftover, Wording)
+  | leave_and_overwrite(Leftover, Date, Name, Wording)
 
 type History = List<Event> where it.size <= 12
 
@@ -118,6 +141,11 @@ fn World.play(edit self, event: Event) {
       if lines.cut('\n') is (first, some(rest)) and first.starts_with("unleak-record ") {
         write(path, rest)
       }
+    }
+    :leave(leftover, wording) => write(leftover_path(leftover), wording.text)
+    :leave_and_overwrite(leftover, date, name, wording) => {
+      write(leftover_path(leftover), @truths.get(@path_of(date, name)) else return)
+      for path in [@path_of(date, name), "work/{name.path}"] { write(path, wording.text) }
     }
   }
 }
@@ -262,6 +290,13 @@ fn World.expect_repaired(self, before: Map<Text, FileState>, after: Map<Text, Fi
     if not is_linked_to_work(path, before) { expect after.get(path) == before.get(path) }
   }
 
+  for path, file in before {
+    if path.starts_with("backups/.unleak/old-") and path != displaced_path(file.text) {
+      edits.add(("interrupted repair", file.text))
+    }
+  }
+
+  expect not after.any((path, _) => is_leftover(path))
   expect draft_texts() == edits.map(((_, text)) => text).sorted()
   expect @other_files(after) == @other_files(before)
 }
@@ -277,6 +312,7 @@ fn World.other_files(self, files: Map<Text, FileState>) -> Map<Text, FileState> 
     (path, _) => not @truths.has(path)
       and not @extra_paths().has(path)
       and not path.starts_with("work/recovered-drafts/")
+      and not is_leftover(path)
   )
   others
 }
