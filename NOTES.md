@@ -21,7 +21,7 @@
    date is called sound or repaired while a shortcut in my working folder leads into a snapshot.
 5. **Nothing else of mine is touched.** The working folder only gains drafts, spare drives and
    records are only read, and a check changes nothing.
-6. **An interrupted repair does no harm,** and running it again finishes the job.
+6. **An interrupted repair does no harm,** and one more run finishes the job.
 7. **A damaged record is never trusted.** A date whose new record has lost or changed any of its
    file lines is never changed, or called sound or repaired. The limit is a new record that looks
    just like an old one, because it has lost its first line too, or was emptied along with its whole
@@ -31,13 +31,12 @@
    recorded size and checksum, and only after my edit there is saved as a draft.
 10. **One repair restores all that the hunt and piecing can,** whatever the order of the dates. A
     second finds nothing more, and an interrupted one loses no chance.
-11. **A check finds just what a repair would.** The limit is an edit that an interrupted repair left
-    in `BACKUPS/.unleak`. The next repair saves it as a draft and searches that, but a check doesn't
-    look there.
+11. **A check finds just what a repair would.**
 12. **After `repair --protect`, every regular file in a snapshot that can be checked is read-only,
     or I'm told that it isn't.**
 13. **Protecting changes no file's contents,** and never separates two protected names that share a
     file.
+14. **No repair deletes the last copy of true contents that a checked date still needs.**
 
 ## Other rules
 
@@ -94,7 +93,13 @@
 - A run stops if a spare is missing, or if part of the working folder can't be listed. It reports
   what it can't read in a spare, and goes on. It still uses what comes before a bad sector.
 - A repair or a `record` waits for other runs on the same backups. A repair keeps its new files in
-  `BACKUPS/.unleak`, and needs room for all of them at once.
+  `BACKUPS/.unleak`, and needs room for all of them at once. Until it ends, it also keeps one copy
+  of each lost text that an interrupted repair left.
+- A leftover file is searched after the spares, even if a spare is the folder that it's in.
+- A leftover file outlasts a repair if it's the only copy of what a readable record lists for a name
+  that doesn't have it, even one that can't be read or whose snapshot is gone. That includes a
+  pieced text that couldn't be put in place. While a record can't be read, any file might be such a
+  copy, and so might a file that can't be read itself. A missing or damaged record keeps nothing.
 - For `--protect`, a file is writable if its owner, its group or others have write permission. One
   that's already read-only is neither counted nor reported, whatever it's shared with.
 - A folder that can't be listed gets one `couldn't protect` line for all that's in it. Its files'

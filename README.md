@@ -39,7 +39,12 @@ may not write to, or one on another disk, can still stop the repair.
 
 True contents may be under any name in a snapshot, the working folder or a spare, or at the
 beginning of any longer file there. A date that can't be repaired is named, and you can try again
-with another spare. It's also safe to run a repair again after it was interrupted.
+with another spare.
+
+It's also safe to run a repair again after it was interrupted. What that one left in
+`BACKUPS/.unleak` is searched after the spares, so a text that it had already copied isn't lost if
+you've changed the original since. The folder stays for as long as it has the only copy of something
+that a date needs.
 
 ## Making the backups read-only
 
@@ -204,9 +209,9 @@ protecting did. The runtime refuses any write outside the backups and `recovered
 - That a date is repaired whenever its true contents can be found. That takes in the hunt, which
   dates end up sharing a file, and what `check` says can be repaired.
 - The rest of piecing: mixing, finding the versions, choosing which texts to try, and rules 10 and
-  11, that one run finds all that it can and a check finds the same. The exception is an edit that
-  an interrupted repair left in `BACKUPS/.unleak`, which only the next repair searches.
+  11, that one run finds all that it can and a check finds the same.
 - Rule 6, that an interrupted repair does no harm and can be finished.
+- Rule 14, that the last copy of true contents is kept.
 - Rule 8, that old records still work.
 - Where a shortcut leads, and which ones get `didn't follow`.
 - That a file is protected whenever it can be, that this survives a power cut, and the count.

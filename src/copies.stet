@@ -9,6 +9,22 @@ pub spec fn is_new(file: io.File) -> Bool {
   any io.Folder.create_new returned created { identical(created, file) }
 }
 
+// Adds a number to this name if it's taken, as it may be by a file that an earlier run left.
+pub fn free_name(folder: io.Folder, wanted: Str) -> Text {
+  claim if succeeds { result.starts_with(wanted) and was_free(result) }
+
+  var name = Text(wanted), number = 1
+  while folder.exists(name) {
+    number += 1
+    name = "{wanted}-{number}"
+  }
+
+  name
+}
+
+// Nothing had this name, so whatever has it now was put there by the function that makes the claim.
+pub spec fn was_free(name: Str) -> Bool { io.Folder.exists(path: name) returned false }
+
 // Copies the beginning of `from` that should be `contents`, and syncs it.
 pub fn fill(to: io.File, from: io.File, contents: Fingerprint) {
   claim never uses files except [files.read, io.File.add, io.File.sync]

@@ -2,7 +2,7 @@
 import io
 import sha256 { Sha256 }
 import ./fingerprint { Fingerprint }
-import ./folders { Folders, ListedFile, Place }
+import ./folders { Folders, ListedFile, Place, hidden_folder, in_hidden_folder }
 import ./survey { Survey }
 
 // Where some contents can be copied from. An empty file takes `nothing`. Pieced contents are all of
@@ -13,22 +13,62 @@ pub type Source =
   | nothing
   | pieced(text: Frozen<List<u8>>, edited: Place)
 
-// `unsearched` has the files and folders that couldn't be read.
+// `unsearched` says why files and folders couldn't be read, and `unread` has the files among them.
 pub type Hunt {
   wanted: Set<Fingerprint>,
   searched: Set<io.Stat> = Set(),
   pub readonly sources: Map<Fingerprint, Source> = Map(),
   pub readonly unsearched: Set<Text> = Set(),
+  pub readonly unread: Set<Place> = Set(),
+}
+
+fn Hunt.new(wanted: [Fingerprint]) -> Hunt {
+  var hunt = Hunt { wanted: Set.of(wanted) }
+  hunt.note(fingerprint.of_bytes(""), :nothing)
+  hunt
 }
 
 pub fn run(folders: Folders, damage: Survey) -> Hunt {
   look_for(folders, damage, damage.spans.filter_map(span => span.finding.wanted()))
 }
 
-// Searches the snapshots and the working folder, and then each spare, until nothing is wanted.
+// Searches all her files, and then those that a repair has left behind.
 pub fn look_for(folders: Folders, damage: Survey, wanted: [Fingerprint]) -> Hunt {
-  var hunt = Hunt { wanted: Set.of(wanted) }
-  hunt.note(fingerprint.of_bytes(""), :nothing)
+  left = leftovers(folders) catch e {
+    var hunt = look_apart_from([], folders, damage, wanted)
+    if not hunt.wanted.is_empty() { hunt.skip(e) }
+    return hunt
+  }
+
+  var hunt = look_apart_from(left, folders, damage, wanted)
+  hunt.search(folders, left)
+  hunt
+}
+
+// The files that a repair has left behind.
+pub fn leftovers(folders: Folders) -> List<ListedFile> {
+  if not folders.backups.exists(hidden_folder) { return [] }
+  folders.backups
+    .walk(hidden_folder, enter: _ => true)
+    .filter(entry => entry.stat.kind is :file)
+    .map(entry => ListedFile { place: in_hidden_folder(entry.name), stat: entry.stat })
+}
+
+pub fn look_in(folders: Folders, files: [ListedFile], wanted: [Fingerprint]) -> Hunt {
+  var hunt = Hunt.new(wanted)
+  hunt.search(folders, files)
+  hunt
+}
+
+// Searches the snapshots and the working folder, and then each spare, until nothing is wanted. It
+// passes over the files in `left`, even if a spare is the very folder that they're in.
+pub fn look_apart_from(
+  left: [ListedFile],
+  folders: Folders,
+  damage: Survey,
+  wanted: [Fingerprint],
+) -> Hunt {
+  var hunt = Hunt.new(wanted)
 
   // A file that merely grew is the likeliest place, so the edited files go first.
   edited = Set.of(
@@ -38,6 +78,7 @@ pub fn look_for(folders: Folders, damage: Survey, wanted: [Fingerprint]) -> Hunt
   )
   hunt.search(folders, damage.files.sorted_by(file => not edited.has(file.stat)))
 
+  left_stats = Set.of(left.map(file => file.stat))
   for index in 0..folders.spares.size {
     if hunt.wanted.is_empty() { break }
     listing = folders.list(:spare(index), (_, failure) => hunt.skip(failure)) catch e {
@@ -45,7 +86,7 @@ pub fn look_for(folders: Folders, damage: Survey, wanted: [Fingerprint]) -> Hunt
       continue
     }
 
-    hunt.search(folders, listing.files)
+    hunt.search(folders, listing.files.filter(file => not left_stats.has(file.stat)))
   }
 
   hunt
@@ -77,7 +118,11 @@ pub fn Hunt.wanted_sizes(self) -> List<Size> {
 fn Hunt.search_file(edit self, folders: Folders, file: ListedFile, sizes: [Size]) {
   if sizes.is_empty() { return }
   var beginnings = Beginnings {}
-  beginnings.read(folders.open(file.place), sizes) catch e { @skip(e) }
+  beginnings.read(folders.open(file.place), sizes) catch e {
+    @skip(e)
+    @unread.add(file.place)
+  }
+
   for contents in beginnings.found {
     if not @wanted.has(contents) { continue }
     is_whole = contents.size == file.stat.size

@@ -134,7 +134,14 @@ test "a check and a repair give the name that a leftover had, after the spares" 
   })
 }
 
-type Obstacle = read_only_date | locked_date | locked_file | no_drafts | locked_leftover | full_disk
+type Obstacle =
+  | read_only_date
+  | locked_date
+  | locked_record
+  | locked_file
+  | no_drafts
+  | locked_leftover
+  | full_disk
 
 test "whatever stops a repair, the only copy is there for the next" with scenarios {
   with_tool(() => {
@@ -143,6 +150,7 @@ test "whatever stops a repair, the only copy is there for the next" with scenari
     match each(Obstacle.all) {
       :read_only_date => chmod("backups/2026-03-01", 0o555)
       :locked_date => chmod("backups/2026-03-01", 0)
+      :locked_record => chmod("backups/2026-03-01.sums", 0)
       :locked_file => chmod(one, 0)
       :no_drafts => chmod("novel", 0o555)
       :locked_leftover => chmod(path, 0)
@@ -154,7 +162,7 @@ test "whatever stops a repair, the only copy is there for the next" with scenari
 
     main_host().edit_disk(disk => { disk.free_bytes = 1_000_000 })
     for folder in ["novel", "backups/2026-03-01"] { chmod(folder, 0o755) }
-    for file in [one, path] {
+    for file in [one, path, "backups/2026-03-01.sums"] {
       if inode_of(file) is not none { chmod(file, 0o644) }
     }
 

@@ -7,6 +7,7 @@ import ./backups
 import ./drafts
 import ./folders { Folders }
 import ./hunt { Hunt }
+import ./leftovers
 import ./piecing
 import ./plan
 import ./protection { Protection }
@@ -152,17 +153,18 @@ fn repair_all(backups_path: Path, options: Options, protects: Bool) -> u8 {
   work = options.work.path()
   _lock = folders.backups.lock()
 
-  // Each survey does this too, but the first comes after an interrupted repair has been cleared up.
-  _ = shortcuts.vet(folders, folders.list(:work, io.fail_walk).links)
-  print(report.of_late_drafts(staging.clear(folders.backups, work)))
-
+  // Nothing is cleared up until the plan is made, so it sees just the files that a check would.
   damage = survey.run(folders)
   search = piecing.run(folders, damage, hunt.run(folders, damage))
   steps = plan.make(damage.spans, damage.intact, search.sources)
+  first_drafts = staging.clear(folders.backups, work, leftovers.of_use(folders, damage))
+  print(report.of_late_drafts(first_drafts))
   print(report.of_repair(folders, steps, repair.run(folders, work, steps)))
-  print(report.of_late_drafts(staging.clear(folders.backups, work)))
 
   later = survey.run(folders)
+  last_drafts = staging.clear(folders.backups, work, leftovers.last_copies(folders, later))
+  print(report.of_late_drafts(last_drafts.filter(name => not first_drafts.has(name))))
+
   dates = verdicts.after_repair(damage.snapshots, later.snapshots)
   prove dates.all(each => each.verdict is :sound | :repaired)
     == later.snapshots.all(each => survey.is_sound(each))

@@ -166,9 +166,10 @@ fn relink(
 ) {
   claim if succeeds { staging.put(date: date, finding: finding) returned _ }
 
+  slot = staging.slot_for(backups, finding)
   var failure: io.Error? = none
-  staging.put(backups, file, date, finding) catch e { failure = e }
-  if staging.release(backups, work, finding) is some(draft) { late_drafts.push(draft) }
+  staging.put(backups, file, date, finding, slot) catch e { failure = e }
+  if staging.release(backups, work, finding, slot) is some(draft) { late_drafts.push(draft) }
   if failure is some(e) { fail e }
 }
 

@@ -6,11 +6,8 @@ import ./copies
 import ./drafts
 import ./findings { Finding, Intact, Span }
 import ./fingerprint { Fingerprint }
-import ./folders { Folders, Place, in_snapshot }
+import ./folders { Folders, Place, hidden_folder, in_snapshot }
 import ./plan { Origin, Replacement }
-
-const folder = ".unleak"
-const incoming = ".unleak/new-incoming"
 
 // A file that was read back, and had these contents and this Stat. `origin` is the planned one,
 // unless a link was refused and this is a copy.
@@ -64,7 +61,9 @@ pub fn stage(folders: Folders, span: Span, replacement: Replacement) -> Staged {
   ]
   claim before io.Folder.make_folders(above, path) { is_hidden(above, path, folders.backups) }
   claim before io.Folder.remove(above, path) {
-    is_hidden(above, path, folders.backups) and path.starts_with(".unleak/new-")
+    is_hidden(above, path, folders.backups)
+      and path.starts_with(".unleak/new-")
+      and copies.was_free(path)
   }
 
   claim before io.Folder.create_new(above, path) { is_hidden(above, path, folders.backups) }
@@ -80,10 +79,9 @@ pub fn stage(folders: Folders, span: Span, replacement: Replacement) -> Staged {
   claim file_details.set_metadata<io.Folder> never called
 
   backups = folders.backups
-  if not backups.exists(folder) { backups.make_folders(folder, mode: 0o700) }
+  if not backups.exists(hidden_folder) { backups.make_folders(hidden_folder, mode: 0o700) }
 
-  name = "{folder}/new-{replacement.number}"
-  backups.remove(name, durable: false)
+  name = copies.free_name(backups, "{hidden_folder}/new-{replacement.number}")
   {
     var origin = replacement.origin
     if replacement.origin is :sound_file(file) and not try_link(backups, file, name) {
@@ -103,7 +101,7 @@ pub fn stage(folders: Folders, span: Span, replacement: Replacement) -> Staged {
     }
 
     // If a power cut left a slot as this file's only name, it would be taken for an edit.
-    backups.sync(folder)
+    backups.sync(hidden_folder)
     stat = copies.verify(backups, name, replacement.contents)
     if origin is :sound_file(file) and stat != file.found.stat {
       fail backups.error(name, :changed)
@@ -120,7 +118,7 @@ pub fn stage(folders: Folders, span: Span, replacement: Replacement) -> Staged {
 // has too many links. The trial link makes sure that there's then room for one in a snapshot.
 fn try_link(backups: io.Folder, file: Intact, name: Str) -> Bool {
   from = in_snapshot(file.date, file.path).path
-  trial = "{folder}/new-trial"
+  trial = copies.free_name(backups, "{hidden_folder}/new-trial")
   is_linked = {
     file_details.make_hard_link_in(backups, from, trial)
     file_details.make_hard_link_in(backups, from, name)
@@ -160,21 +158,25 @@ fn create(backups: io.Folder, name: Str, span: Span, source: read io.File?) -> i
 
 spec fn may_move(
   above: io.Folder,
-  from: Str,
   to: Str,
   backups: io.Folder,
   date: Str,
   finding: Finding,
 ) -> Bool {
-  above.name == backups.name and from == slot_for(finding) and is_target(to, date, finding)
+  above.name == backups.name and is_target(to, date, finding)
+}
+
+// On a disk that can't swap, this is where the new file waits once it has left its slot.
+spec fn is_incoming(path: Str) -> Bool {
+  path.starts_with(".unleak/new-incoming") and copies.was_free(path)
 }
 
 spec fn had_stat(name: Str, stat: io.Stat) -> Bool {
   io.Folder.stat(path: name) returned some(stat)
 }
 
-spec fn is_in_slot(staged: Staged, finding: Finding) -> Bool {
-  file_details.make_hard_link_in(from: staged.name, at: slot_for(finding)) returned _
+spec fn is_in_slot(staged: Staged, slot: Slot) -> Bool {
+  file_details.make_hard_link_in(from: staged.name, at: slot.name) returned _
 }
 
 spec fn may_displace(name: Str, finding: Finding) -> Bool {
@@ -187,7 +189,7 @@ spec fn may_displace(name: Str, finding: Finding) -> Bool {
 
 // Gives a staged file the finding's name at this date, unless that name has changed since it was
 // read. Call `release` afterward, even after a failure. The change is durable after `clear`.
-pub fn put(backups: io.Folder, staged: Staged, date: Str, finding: Finding) {
+pub fn put(backups: io.Folder, staged: Staged, date: Str, finding: Finding, slot: Slot) {
   // Outside the hidden folder it changes only that name, and makes any folders above it.
   claim never uses files except [
     files.read,
@@ -199,7 +201,7 @@ pub fn put(backups: io.Folder, staged: Staged, date: Str, finding: Finding) {
     io.Folder.remove,
   ]
   claim before file_details.make_hard_link_in(above, _, at) {
-    at == slot_for(finding) and is_hidden(above, at, backups)
+    at == slot.name and is_hidden(above, at, backups)
   }
 
   claim before copies.make_parents(above, path) {
@@ -207,22 +209,27 @@ pub fn put(backups: io.Folder, staged: Staged, date: Str, finding: Finding) {
   }
 
   claim before io.Folder.rename_new(above, from, to) {
-    may_move(above, from, to, backups, date, finding)
-      or (from == slot_for(finding) and to == incoming and is_hidden(above, to, backups))
+    from == slot.name
+      and (may_move(above, to, backups, date, finding)
+        or (is_incoming(to) and is_hidden(above, to, backups)))
   }
 
-  claim before io.Folder.swap(above, from, to) { may_move(above, from, to, backups, date, finding) }
+  claim before io.Folder.swap(above, from, to) {
+    from == slot.name and may_move(above, to, backups, date, finding)
+  }
+
   claim before io.Folder.rename(above, from, to) {
-    above.name == backups.name and from == incoming and is_target(to, date, finding)
+    is_incoming(from) and may_move(above, to, backups, date, finding)
   }
 
-  claim before io.Folder.remove(above, path) { above.name == backups.name and path == incoming }
+  claim before io.Folder.remove(above, path) { above.name == backups.name and is_incoming(path) }
 
   // It links to the file that was verified, or else keeps the old one once the new one has left the
   // slot. It displaces only the file that was read.
   claim before file_details.make_hard_link_in(_, from) {
     (from == staged.name and had_stat(from, staged.stat))
-      or (is_target(from, date, finding) and io.Folder.rename_new(to: incoming) returned _)
+      or (is_target(from, date, finding)
+        and any io.Folder.rename_new(_, _, to) returned _ { is_incoming(to) })
   }
 
   claim before io.Folder.swap(_, _, to) { may_displace(to, finding) }
@@ -232,11 +239,11 @@ pub fn put(backups: io.Folder, staged: Staged, date: Str, finding: Finding) {
 
   // What the name gets is the link that this call made, and never a file that was left in the slot.
   claim before io.Folder.rename_new(_) {
-    is_in_slot(staged, finding) and io.Folder.swap never returned true
+    is_in_slot(staged, slot) and io.Folder.swap never returned true
   }
 
-  claim before io.Folder.swap(_) { is_in_slot(staged, finding) and io.Folder.swap never called }
-  claim before io.Folder.rename(_) { io.Folder.rename_new(to: incoming) returned _ }
+  claim before io.Folder.swap(_) { is_in_slot(staged, slot) and io.Folder.swap never called }
+  claim before io.Folder.rename(_, from) { io.Folder.rename_new(to: from) returned _ }
 
   // It doesn't succeed without giving the name that link.
   claim if succeeds {
@@ -247,52 +254,69 @@ pub fn put(backups: io.Folder, staged: Staged, date: Str, finding: Finding) {
 
   // A swap keeps the displaced file in its slot, and a rename has to have put it there already.
   claim before io.Folder.rename(_, _, to) {
-    file_details.make_hard_link_in(from: to, at: slot_for(finding)) returned _
+    file_details.make_hard_link_in(from: to, at: slot.name) returned _
   }
 
   name = in_snapshot(date, finding.path).path
-  slot = slot_for(finding)
   expect_unchanged(backups, staged.name, staged.stat)
-  file_details.make_hard_link_in(backups, staged.name, slot)
+  file_details.make_hard_link_in(backups, staged.name, slot.name)
 
   found = finding.found() else {
     copies.make_parents(backups, name)
-    return backups.rename_new(slot, name, durable: false)
+    return backups.rename_new(slot.name, name, durable: false)
   }
 
   // A swap leaves the old file in the slot, so even an edit that comes after this check survives.
   expect_unchanged(backups, name, found.stat)
   if backups.is_open_for_writing(name) == true { fail backups.error(name, :busy) }
-  if not backups.swap(slot, name, durable: false) { swap_in_steps(backups, slot, name) }
+  if not backups.swap(slot.name, name, durable: false) { swap_in_steps(backups, slot.name, name) }
 }
 
 // Stands in for a swap on a disk that has none. `name` has one file or the other throughout.
 fn swap_in_steps(backups: io.Folder, slot: Str, name: Str) {
-  backups.remove(incoming, durable: false)
+  incoming = copies.free_name(backups, "{hidden_folder}/new-incoming")
   backups.rename_new(slot, incoming, durable: false)
-  file_details.make_hard_link_in(backups, name, slot)
-  backups.rename(incoming, name, durable: false)
+  {
+    file_details.make_hard_link_in(backups, name, slot)
+    backups.rename(incoming, name, durable: false)
+  } catch e {
+    backups.remove(incoming, durable: false)
+    fail e
+  }
 }
 
 fn expect_unchanged(backups: io.Folder, name: Str, stat: io.Stat) {
   if backups.stat(name) != stat { fail backups.error(name, :changed) }
 }
 
+// A name in the hidden folder that was free, where `put` can leave the file that it displaces.
+pub type Slot { name: Text }
+  claim @name.starts_with(".unleak/")
+
 // A slot is named for the contents that are safe to drop from it, so a later run knows them too.
-fn slot_of(contents: Fingerprint) -> Text { "{folder}/old-{contents.hex()}" }
+fn slot_of(contents: Fingerprint) -> Text { "{hidden_folder}/old-{contents.hex()}" }
 
-fn slot_for(finding: Finding) -> Text {
-  claim if finding.state is :file(found) { result == ".unleak/old-{found.contents.hex()}" }
+pub fn slot_for(backups: io.Folder, finding: Finding) -> Slot {
+  claim if succeeds { copies.was_free(result.name) }
+  claim if succeeds and finding.state is :file(found) {
+    result.name.starts_with(".unleak/old-{found.contents.hex()}")
+  }
 
-  if finding.found() is some(found) { slot_of(found.contents) } else { "{folder}/new-link" }
+  name = if finding.found() is some(found) {
+    slot_of(found.contents)
+  } else {
+    "{hidden_folder}/new-link"
+  }
+
+  Slot { name: copies.free_name(backups, name) }
 }
 
 // Drops the file that `put` displaced. Returns the name of a draft, if it had been edited again.
-pub fn release(backups: io.Folder, work: Path, finding: Finding) -> Text? {
+pub fn release(backups: io.Folder, work: Path, finding: Finding, slot: Slot) -> Text? {
   claim never uses files except [files.read, empty_slot]
-  claim before empty_slot(above, _, slot) { is_hidden(above, slot, backups) }
+  claim before empty_slot(above, _, name) { name == slot.name and is_hidden(above, name, backups) }
 
-  empty_slot(backups, work, slot_for(finding), finding.path)
+  empty_slot(backups, work, slot.name, finding.path)
 }
 
 // A displaced file only loses its last name if it has the text that was found, or is in a draft.
@@ -304,15 +328,17 @@ spec fn is_safe_to_drop(slot: Str) -> Bool {
   has_other_names
     or (any fingerprint.of_file returned contents {
       fingerprint.was_read(slot, contents)
-        and (slot == slot_of(contents) or drafts.save(contents: contents) returned _)
+        and (slot.starts_with(slot_of(contents)) or drafts.save(contents: contents) returned _)
     })
 }
 
-fn empty_slot(backups: io.Folder, work: Path, slot: Str, path: Str) -> Text? {
+// Saves a draft of the slot's file if it has been edited again, and then drops it unless it
+// `stays`.
+fn empty_slot(backups: io.Folder, work: Path, slot: Str, path: Str, stays: Bool = false) -> Text? {
   claim never uses files except [files.read, drafts.save, io.Folder.remove]
   claim before io.Folder.remove(above, name) {
     drafts.is_unfinished(above, name)
-      or (above.name == backups.name and name == slot and is_safe_to_drop(slot))
+      or (above.name == backups.name and name == slot and not stays and is_safe_to_drop(slot))
   }
 
   metadata = try file_details.metadata_in(backups, slot)
@@ -321,24 +347,24 @@ fn empty_slot(backups: io.Folder, work: Path, slot: Str, path: Str) -> Text? {
     if backups.is_open_for_writing(slot) == true { fail backups.error(slot, :busy) }
     file = backups.open(slot)
     contents = fingerprint.of_file(file)
-    if slot_of(contents) != slot { draft = drafts.save(work, path, file, contents) }
+    if not slot.starts_with(slot_of(contents)) { draft = drafts.save(work, path, file, contents) }
   }
 
-  backups.remove(slot, durable: false)
+  if not stays { backups.remove(slot, durable: false) }
   draft
 }
 
 spec fn were_emptied(names: [Text]) -> Bool {
   every name in names {
     if name.starts_with("old-") {
-      any empty_slot(slot: slot) returned _ { slot == "{folder}/{name}" }
+      any empty_slot(slot: slot) returned _ { slot == "{hidden_folder}/{name}" }
     }
   }
 }
 
-// Makes the changes of this run or an interrupted one durable, and removes the hidden folder.
-// Returns the names of any drafts that it had to save first.
-pub fn clear(backups: io.Folder, work: Path) -> List<Text> {
+// Makes the changes of this run or an interrupted one durable, and removes the hidden folder, or
+// all of it that isn't `needed`. Returns the names of any drafts that it had to save first.
+pub fn clear(backups: io.Folder, work: Path, needed: Set<Place>) -> List<Text> {
   claim never uses files except [
     files.read,
     empty_slot,
@@ -351,29 +377,44 @@ pub fn clear(backups: io.Folder, work: Path) -> List<Text> {
 
   // No displaced file goes with the hidden folder.
   claim before io.Folder.remove_tree(_) {
-    any io.Folder.list_names(_, path) returned listed { path == folder and were_emptied(listed) }
+    any io.Folder.list_names(_, path) returned listed {
+      path == hidden_folder and were_emptied(listed)
+    }
   }
 
-  if not backups.exists(folder) {
+  if not backups.exists(hidden_folder) {
     backups.sync()  // The run that removed it may have stopped before that was durable.
     return []
   }
 
   sync_snapshots(backups)
 
+  kept = Set.of(needed.filter_map(place => place.path.split('/').get(1).map(name => Text(name))))
   var saved = List<Text>()
-  names = backups.list_names(folder)
+  names = backups.list_names(hidden_folder)
   for at, name in names {
     invariant were_emptied(names[..at])
 
     if not name.starts_with("old-") { continue }
-    if empty_slot(backups, work, "{folder}/{name}", "interrupted repair") is some(draft) {
+    slot = "{hidden_folder}/{name}"
+    if empty_slot(backups, work, slot, "interrupted repair", stays: kept.has(name)) is some(draft) {
       saved.push(draft)
     }
   }
 
-  backups.sync(folder)  // The slots have to go first, for the same reason as in `stage`.
-  backups.remove_tree(folder)
+  backups.sync(hidden_folder)  // The slots have to go first, for the same reason as in `stage`.
+  if kept.is_empty() {
+    backups.remove_tree(hidden_folder)
+  } else {
+    for name in names {
+      if not kept.has(name) {
+        backups.remove_tree("{hidden_folder}/{name}", durable: false)
+      }
+    }
+
+    backups.sync(hidden_folder)
+  }
+
   saved
 }
 

@@ -45,9 +45,10 @@ test "a name gets the new file with its old permissions, whether or not the disk
   Fs.supports_swaps = each(true, false)
   file_details.chmod("backups/d1/one", 0o440)
   finding = read_finding()
-  put(backups(), stage_for(finding), "d1", finding)
-  expect release(backups(), "work", finding) is none
-  expect clear(backups(), "work").is_empty()
+  slot = slot_for(backups(), finding)
+  put(backups(), stage_for(finding), "d1", finding, slot)
+  expect release(backups(), "work", finding, slot) is none
+  expect clear(backups(), "work", Set()).is_empty()
 
   expect io.read_text("backups/d1/one") == "true"
   expect file_details.metadata_in(backups(), "d1/one")
@@ -62,29 +63,35 @@ test "a source that has changed since the hunt is refused" {
 
 test "a name that has changed since it was read is left alone" {
   finding = read_finding()
+  slot = slot_for(backups(), finding)
   staged = stage_for(finding)
   io.open_to_write("backups/d1/one").add(" again")
-  expect put(backups(), staged, "d1", finding) fails io.Error { reason: :changed, .. }
-  expect release(backups(), "work", finding) is none
+  expect put(backups(), staged, "d1", finding, slot) fails io.Error { reason: :changed, .. }
+  expect release(backups(), "work", finding, slot) is none
   expect io.read_text("backups/d1/one") == "edit again"
 }
 
 test "a file that an editor has open is left alone" {
   finding = read_finding()
+  slot = slot_for(backups(), finding)
   _editor = io.open_to_write("backups/d1/one")
-  expect put(backups(), stage_for(finding), "d1", finding) fails io.Error { reason: :busy, .. }
+  expect put(backups(), stage_for(finding), "d1", finding, slot) fails io.Error {
+    reason: :busy,
+    ..,
+  }
 }
 
 test "a last-moment edit becomes a draft, even if the run is then killed" {
   finding = read_finding()
-  put(backups(), stage_for(finding), "d1", finding)
-  backups().open_to_write(slot_for(finding)).add(" again")
+  slot = slot_for(backups(), finding)
+  put(backups(), stage_for(finding), "d1", finding, slot)
+  backups().open_to_write(slot.name).add(" again")
 
   is_killed = each(false, true)
   draft = if is_killed {
-    clear(backups(), "work")[0]
+    clear(backups(), "work", Set())[0]
   } else {
-    release(backups(), "work", finding) else ""
+    release(backups(), "work", finding, slot) else ""
   }
 
   expect io.Folder.open_to_read(".").read_text(draft) == "edit again"
@@ -98,8 +105,9 @@ test "a file that she may not read doesn't keep a repair from being durable" {
   io.sync_tree(".")
   Fs.denied = ["backups/d1/private/diary"]
   finding = read_finding()
-  put(backups(), stage_for(finding), "d1", finding)
-  expect clear(backups(), "work").is_empty()
+  slot = slot_for(backups(), finding)
+  put(backups(), stage_for(finding), "d1", finding, slot)
+  expect clear(backups(), "work", Set()).is_empty()
 
   Disk.restart(each(0..10))
   expect io.read_text("backups/d1/one") == "true"
@@ -120,24 +128,27 @@ test "a sound file isn't linked to if another file has taken its name since the 
 
 test "a displaced file is kept for as long as an editor has it open" {
   finding = read_finding()
-  put(backups(), stage_for(finding), "d1", finding)
-  editor = backups().open_to_write(slot_for(finding))
-  expect release(backups(), "work", finding) fails io.Error { reason: :busy, .. }
-  expect clear(backups(), "work") fails io.Error { reason: :busy, .. }
+  slot = slot_for(backups(), finding)
+  put(backups(), stage_for(finding), "d1", finding, slot)
+  editor = backups().open_to_write(slot.name)
+  expect release(backups(), "work", finding, slot) fails io.Error { reason: :busy, .. }
+  expect clear(backups(), "work", Set()) fails io.Error { reason: :busy, .. }
 
   editor.add(" again")
   editor.close()
-  expect io.Folder.open_to_read(".").read_text(clear(backups(), "work")[0]) == "edit again"
+  expect io.Folder.open_to_read(".").read_text(clear(backups(), "work", Set())[0]) == "edit again"
 }
 
 test "a staged file that was edited through its first date isn't given to the next" {
   Fs.write_file("backups/d2/other", "")
   finding = read_finding()
+  slot = slot_for(backups(), finding)
   staged = stage_for(finding)
-  put(backups(), staged, "d1", finding)
+  put(backups(), staged, "d1", finding, slot)
   io.open_to_write("backups/d1/one").add(" again")
 
-  expect put(backups(), staged, "d2", Finding { ..finding, state: :missing }) fails io.Error {
+  missing = Finding { ..finding, state: :missing }
+  expect put(backups(), staged, "d2", missing, slot_for(backups(), missing)) fails io.Error {
     reason: :changed,
     ..,
   }
@@ -147,13 +158,19 @@ test "a staged file that was edited through its first date isn't given to the ne
 
 test "a missing file isn't restored over one that has appeared since" {
   finding = Finding { ..read_finding(), state: :missing }
-  expect put(backups(), stage_for(finding), "d1", finding) fails io.Error { reason: :exists, .. }
+  slot = slot_for(backups(), finding)
+  expect put(backups(), stage_for(finding), "d1", finding, slot) fails io.Error {
+    reason: :exists,
+    ..,
+  }
+
   expect io.read_text("backups/d1/one") == "edit"
 }
 
 test "on a disk that can't swap, an edit that the last look missed becomes a draft" {
   Fs.supports_swaps = false
   finding = read_finding()
+  slot = slot_for(backups(), finding)
   staged = stage_for(finding)
 
   // This edit leaves the size and the time as they were, so it's as if it came after the look.
@@ -163,7 +180,7 @@ test "on a disk that can't swap, an edit that the last look missed becomes a dra
   file_details.set_metadata(file, modified: modified)
   file.close()
 
-  put(backups(), staged, "d1", finding)
-  draft = release(backups(), "work", finding)
+  put(backups(), staged, "d1", finding, slot)
+  draft = release(backups(), "work", finding, slot)
   expect draft.map(name => io.Folder.open_to_read(".").read_text(name)) == "EDIT"
 }

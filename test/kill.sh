@@ -82,3 +82,37 @@ for call in $calls; do
   expect_equal "$status" 0
   [ "$count" -gt 1 ] || { echo "no repair was killed at $call"; exit 1; }
 done
+
+# After Ctrl-C she goes on writing, so the true text is only in the hidden folder. The next repair
+# is killed too.
+mkdir -p rewritten/work rewritten/backups
+cd rewritten
+echo 'It was a dark night.' > work/one
+cp -a work backups/d1
+expect_exit 0 record backups d1
+echo 'It was a bright day.' > backups/d1/one
+strace -f -o /dev/null -e inject=linkat:signal=INT:when=1 \
+  "$PROGRAM" repair backups --work work > out 2>&1 || true
+echo 'Night fell.' > work/one
+expect_exit 1 check backups --work work
+expect_line '  can be restored from backups/.unleak/new-1'
+cd ..
+
+for call in pwrite64 fsync linkat renameat2 unlinkat; do
+  for count in $(seq 1 200); do
+    echo "a second kill, at $call number $count"
+    rm -rf trial
+    cp -a rewritten trial
+    cd trial
+    status=0
+    strace -f -o /dev/null -e "trace=$call" -e "inject=$call:signal=KILL:when=$count" \
+      "$PROGRAM" repair backups --work work > out 2>&1 || status=$?
+    expect_exit 0 repair backups --work work
+    expect_equal "$(cat backups/d1/one)" 'It was a dark night.'
+    expect_equal "$(find . -name '.unleak*')" ''
+    cd ..
+    if [ "$status" = 0 ]; then break; fi
+  done
+
+  expect_equal "$status" 0
+done
