@@ -223,3 +223,24 @@ test "a repair that fails keeps its own copy just if there's no other" with scen
     expect all_files().count((_, file) => file.text == dark_night) == 1
   })
 }
+
+const unfinished_draft = "novel/recovered-drafts/.unleak-unfinished-draft"
+
+test "one run finishes a repair that was killed with just the true text in its draft"
+    with scenarios {
+  with_tool(() => {
+    leave_only_copy(unfinished_draft)
+    write(one, "{dark_night}And stormy.\n")
+    expect run_check().stdout.lines().last() == "2026-03-01: can be repaired"
+
+    stormy = "novel/recovered-drafts/one (stray edit 3b35b9ca).txt"
+    expect run_repair() == printed(0, [
+      "one.txt, 2026-03-01: edited",
+      "  the edit is saved as {stormy}",
+      "  restored from the beginning of {one}",
+      "2026-03-01: repaired",
+    ])
+    expect text_of(one) == dark_night and text_of(stormy) == "{dark_night}And stormy.\n"
+    expect inode_of(unfinished_draft) is none
+  })
+}

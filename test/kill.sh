@@ -116,3 +116,19 @@ for call in pwrite64 fsync linkat renameat2 unlinkat; do
 
   expect_equal "$status" 0
 done
+
+# A draft is written 65,536 bytes at a time, so this kill leaves one that has just the true text.
+mkdir -p halfway/work halfway/backups/d1
+cd halfway
+seq 100000 | head -c 65536 | tee truth > backups/d1/one
+expect_exit 0 record backups d1
+echo 'And stormy.' >> backups/d1/one
+cp backups/d1/one edited
+strace -f -o /dev/null -e inject=pwrite64:signal=KILL:when=2 \
+  "$PROGRAM" repair backups --work work > out 2>&1 || true
+cmp truth work/recovered-drafts/.unleak-unfinished-draft
+expect_exit 0 repair backups --work work
+expect_line 'd1: repaired'
+cmp truth backups/d1/one
+cmp edited work/recovered-drafts/one\ *
+expect_equal "$(find . -name '.unleak*')" ''
