@@ -18,6 +18,7 @@ const the_end = "The end.\n"
 
 const one = "backups/2026-03-01/one.txt"
 const draft = "novel/recovered-drafts/one (stray edit a6d166d7).txt"
+const unfinished_draft = "novel/recovered-drafts/.unleak-unfinished-draft"
 
 // The true text of one.txt is only at this path.
 fn leave_only_copy(path: Str = "backups/.unleak/new-1") {
@@ -105,14 +106,14 @@ test "the only copy outlasts repairs that fail, and doesn't multiply" with scena
 
 // Each of these is a name that the next repair has a use for.
 fn leftover_paths() -> List<Text> {
-  ["new-1", "new-link", "new-incoming", "old-{fingerprint.of_bytes(bright_day).hex()}"].map(
-    name => "backups/.unleak/{name}"
-  )
+  names = ["new-1", "new-link", "new-incoming", "old-{fingerprint.of_bytes(bright_day).hex()}"]
+  names.map(name => "backups/.unleak/{name}") + [unfinished_draft]
 }
 
 fn expect_one_more_run_to_finish() {
   expect run_repair().exit_code == 0
   expect text_of(one) == dark_night and inode_of("backups/.unleak") is none
+  expect all_files().keys().filter(path => path.contains("/.unleak")) == []
 }
 
 test "a check and a repair give the name that a leftover had, after the spares" with scenarios {
@@ -147,12 +148,13 @@ test "whatever stops a repair, the only copy is there for the next" with scenari
   with_tool(() => {
     path = each(leftover_paths())
     leave_only_copy(path)
+    for folder in ["novel/recovered-drafts", "backups/.unleak"] { helpers.make_folder(folder) }
     match each(Obstacle.all) {
       :read_only_date => chmod("backups/2026-03-01", 0o555)
       :locked_date => chmod("backups/2026-03-01", 0)
       :locked_record => chmod("backups/2026-03-01.sums", 0)
       :locked_file => chmod(one, 0)
-      :no_drafts => chmod("novel", 0o555)
+      :no_drafts => chmod("novel/recovered-drafts", 0o555)
       :locked_leftover => chmod(path, 0)
       :full_disk => main_host().edit_disk(disk => { disk.free_bytes = 0 })
     }
@@ -161,7 +163,7 @@ test "whatever stops a repair, the only copy is there for the next" with scenari
     expect run_command("repair backups --work novel{spare}").exit_code != 0
 
     main_host().edit_disk(disk => { disk.free_bytes = 1_000_000 })
-    for folder in ["novel", "backups/2026-03-01"] { chmod(folder, 0o755) }
+    for folder in ["novel/recovered-drafts", "backups/2026-03-01"] { chmod(folder, 0o755) }
     for file in [one, path, "backups/2026-03-01.sums"] {
       if inode_of(file) is not none { chmod(file, 0o644) }
     }
@@ -223,8 +225,6 @@ test "a repair that fails keeps its own copy just if there's no other" with scen
     expect all_files().count((_, file) => file.text == dark_night) == 1
   })
 }
-
-const unfinished_draft = "novel/recovered-drafts/.unleak-unfinished-draft"
 
 test "one run finishes a repair that was killed with just the true text in its draft"
     with scenarios {

@@ -26,7 +26,7 @@ type Damage = emptied | lost_line(Name) | changed_size(Name) | changed_path(Name
 
 // The names that an interrupted repair can leave. A displaced file's has the checksum of the text
 // that was found in it, and any other text there is an edit that came later.
-type Leftover = first_copy | second_copy | link | trial | incoming | displaced(Wording)
+type Leftover = first_copy | second_copy | link | trial | incoming | displaced(Wording) | draft
 
 fn leftover_path(leftover: Leftover) -> Text {
   match leftover {
@@ -36,12 +36,13 @@ fn leftover_path(leftover: Leftover) -> Text {
     :trial => "backups/.unleak/new-trial"
     :incoming => "backups/.unleak/new-incoming"
     :displaced(found) => displaced_path(found.text)
+    :draft => "work/recovered-drafts/.unleak-unfinished-draft"
   }
 }
 
 fn displaced_path(text: Str) -> Text { "backups/.unleak/old-{codec.hex(sha256.sha256(text))}" }
 
-fn is_leftover(path: Str) -> Bool { path.starts_with("backups/.unleak/") }
+fn is_leftover(path: Str) -> Bool { path.contains("/.unleak") }
 
 type Event =
   | write_in_place(Name, Wording)
