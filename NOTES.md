@@ -95,7 +95,8 @@
 - A repair or a `record` waits for other runs on the same backups. A repair keeps its new files in
   `BACKUPS/.unleak`, and needs room for all of them at once. Until it ends, it also keeps one copy
   of each lost text that an interrupted repair left.
-- A leftover file is searched after the spares, even if a spare is the folder that it's in.
+- A leftover file is one in `BACKUPS/.unleak`, or a draft that a repair didn't finish writing. It's
+  searched after the spares, even if a spare is the folder that it's in.
 - A leftover file outlasts a repair if it's the only copy of what a readable record lists for a name
   that doesn't have it, even one that can't be read or whose snapshot is gone. That includes a
   pieced text that couldn't be put in place. While a record can't be read, any file might be such a

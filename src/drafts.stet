@@ -7,9 +7,14 @@ import ./fingerprint { Fingerprint }
 const max_stem_bytes = 190
 const max_extension_bytes = 20
 
-// A draft has this name until it's whole. The drafts' folders are named after hers, so it has to be
-// one that she wouldn't choose.
+// A draft has this name until it's whole, with a number if that's taken. The drafts' folders are
+// named after hers, so it has to be one that she wouldn't choose.
 const unfinished = ".unleak-unfinished-draft"
+
+pub fn is_unfinished(path: Str) -> Bool {
+  rest = last_name(path).strip_prefix(unfinished) else return false
+  rest.is_empty() or (rest.strip_prefix("-") is some(number) and number.to_u64() is not none)
+}
 
 // The limits in package.stet have this name too, and allow no other change to the working folder.
 pub fn folder_path(work: Path) -> Path { "{work}/recovered-drafts" }
@@ -18,8 +23,9 @@ spec fn is_for_drafts(folder: io.Folder) -> Bool {
   any open returned drafts { drafts.name == folder.name }
 }
 
-pub spec fn is_unfinished(folder: io.Folder, name: Str) -> Bool {
-  is_for_drafts(folder) and name == unfinished
+// The function that makes the claim took this name for a draft that it's writing.
+pub spec fn is_in_progress(folder: io.Folder, name: Str) -> Bool {
+  is_for_drafts(folder) and name.starts_with(unfinished) and copies.was_free(name)
 }
 
 // Saves a copy of `edited`, which has to have these contents, as a draft of `path`, and returns the
@@ -51,9 +57,9 @@ pub fn save(work: Path, path: Str, edited: io.File, contents: Fingerprint) -> Te
     io.Folder.sync,
   ]
   claim before copies.make_parents(folder) { is_for_drafts(folder) }
-  claim before io.Folder.remove(folder, name) { is_unfinished(folder, name) }
-  claim before io.Folder.create_new(folder, name) { is_unfinished(folder, name) }
-  claim before io.Folder.rename_new(folder, from) { is_unfinished(folder, from) }
+  claim before io.Folder.remove(folder, name) { is_in_progress(folder, name) }
+  claim before io.Folder.create_new(folder, name) { is_in_progress(folder, name) }
+  claim before io.Folder.rename_new(folder, from) { is_in_progress(folder, from) }
   claim before copies.fill(file) { copies.is_new(file) }
   claim before copies.give_to_owner<io.File>(file) { copies.is_new(file) }
 
@@ -79,6 +85,26 @@ fn parent_of(name: Str) -> Str {
   if name.cut_last('/') is (parent, some(_)) { parent } else { "" }
 }
 
+fn last_name(path: Str) -> Str {
+  if path.cut_last('/') is (_, some(name)) { name } else { path }
+}
+
+// Removes an unfinished draft that an earlier run left, unless the working folder's file at this
+// path is some other one, or the folder for drafts can't be changed.
+pub fn discard(work: Path, path: Str, stat: io.Stat) {
+  claim never uses files except [files.read, open, io.Folder.lock, io.Folder.remove]
+  claim before io.Folder.remove(folder, name) {
+    is_for_drafts(folder) and name.starts_with(unfinished) and not name.contains(" (stray edit ")
+  }
+
+  if not is_unfinished(path) or io.stat(folder_path(work))?.kind != :folder { return }
+  {
+    drafts = open(work)
+    _lock = drafts.lock()
+    if drafts.stat(last_name(path)) == stat { drafts.remove(last_name(path)) }
+  } catch io.Error { reason: :denied | :read_only, .. } {}
+}
+
 // The folder is private, since an edit may come from a folder that was.
 fn open(work: Path) -> io.Folder {
   claim never uses files except [
@@ -99,15 +125,15 @@ fn open(work: Path) -> io.Folder {
 }
 
 fn write(drafts: io.Folder, name: Str, edited: io.File, contents: Fingerprint) {
-  drafts.remove(unfinished, durable: false)
-  draft = drafts.create_new(unfinished, replacing: none)
+  partial = copies.free_name(drafts, unfinished)
+  draft = drafts.create_new(partial, replacing: none)
   {
     copies.give_to_owner(draft, drafts)
     copies.fill(draft, edited, contents)
-    _ = copies.verify(drafts, unfinished, contents)
-    drafts.rename_new(unfinished, name)
+    _ = copies.verify(drafts, partial, contents)
+    drafts.rename_new(partial, name)
   } catch e {
-    drafts.remove(unfinished, durable: false)
+    drafts.remove(partial, durable: false)
     fail e
   }
 }

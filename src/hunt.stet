@@ -1,6 +1,7 @@
 // Looks for lost contents under any name, and at the beginning of any longer file.
 import io
 import sha256 { Sha256 }
+import ./drafts
 import ./fingerprint { Fingerprint }
 import ./folders { Folders, ListedFile, Place, hidden_folder, in_hidden_folder }
 import ./survey { Survey }
@@ -34,7 +35,7 @@ pub fn run(folders: Folders, damage: Survey) -> Hunt {
 
 // Searches all her files, and then those that a repair has left behind.
 pub fn look_for(folders: Folders, damage: Survey, wanted: [Fingerprint]) -> Hunt {
-  left = leftovers(folders) catch e {
+  left = leftovers(folders, damage) catch e {
     var hunt = look_apart_from([], folders, damage, wanted)
     if not hunt.wanted.is_empty() { hunt.skip(e) }
     return hunt
@@ -45,13 +46,17 @@ pub fn look_for(folders: Folders, damage: Survey, wanted: [Fingerprint]) -> Hunt
   hunt
 }
 
-// The files that a repair has left behind.
-pub fn leftovers(folders: Folders) -> List<ListedFile> {
-  if not folders.backups.exists(hidden_folder) { return [] }
-  folders.backups
+// The files that a repair has left behind, in its hidden folder or as unfinished drafts.
+pub fn leftovers(folders: Folders, damage: Survey) -> List<ListedFile> {
+  unfinished =
+    damage.files.filter(file => file.place.root is :work and drafts.is_unfinished(file.place.path))
+  if not folders.backups.exists(hidden_folder) { return unfinished }
+
+  hidden = folders.backups
     .walk(hidden_folder, enter: _ => true)
     .filter(entry => entry.stat.kind is :file)
     .map(entry => ListedFile { place: in_hidden_folder(entry.name), stat: entry.stat })
+  hidden + unfinished
 }
 
 pub fn look_in(folders: Folders, files: [ListedFile], wanted: [Fingerprint]) -> Hunt {
@@ -76,7 +81,9 @@ pub fn look_apart_from(
       .filter(span => span.finding.stray_edit() is not none)
       .filter_map(span => span.finding.found()?.stat)
   )
-  hunt.search(folders, damage.files.sorted_by(file => not edited.has(file.stat)))
+  left_places = Set.of(left.map(file => file.place))
+  hers = damage.files.filter(file => not left_places.has(file.place))
+  hunt.search(folders, hers.sorted_by(file => not edited.has(file.stat)))
 
   left_stats = Set.of(left.map(file => file.stat))
   for index in 0..folders.spares.size {

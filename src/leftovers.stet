@@ -1,25 +1,44 @@
-// Decides which of the files that a repair leaves behind have to stay.
+// Clears away the files that a repair leaves behind, apart from those that are still needed. Each
+// way returns the names of any drafts that it had to save first.
 import io
 import ./backups
+import ./drafts
 import ./fingerprint { Fingerprint }
 import ./folders { Folders, ListedFile, Place }
 import ./hunt { Hunt }
+import ./staging
 import ./survey { Survey }
 
-// Before a repair, it keeps a copy of all that a date lacks, even if she has another. She might
-// change that one before the repair has used it.
-pub fn of_use(folders: Folders, damage: Survey) -> Set<Place> {
-  left = hunt.leftovers(folders)
+// Keeps a copy of all that a date lacks, even if she has another. She might change that one before
+// the repair has used it.
+pub fn clear_before_repair(folders: Folders, work: Path, damage: Survey) -> List<Text> {
+  left = hunt.leftovers(folders, damage)
   held = hunt.look_in(folders, left, lacking(folders, damage, left))
-  holders(held, held.sources.keys())
+  clear(folders, work, left, holders(held, held.sources.keys()))
 }
 
-// After a repair, it keeps only what can't be found anywhere else.
-pub fn last_copies(folders: Folders, damage: Survey) -> Set<Place> {
-  left = hunt.leftovers(folders)
+// Keeps only what a date lacks and can't be found anywhere else.
+pub fn clear_after_repair(folders: Folders, work: Path, damage: Survey) -> List<Text> {
+  left = hunt.leftovers(folders, damage)
   held = hunt.look_in(folders, left, lacking(folders, damage, left))
   elsewhere = hunt.look_apart_from(left, folders, damage, held.sources.keys())
-  holders(held, held.sources.keys().filter(contents => elsewhere.wants(contents)))
+  clear(
+    folders,
+    work,
+    left,
+    holders(held, held.sources.keys().filter(each => elsewhere.wants(each))),
+  )
+}
+
+fn clear(folders: Folders, work: Path, left: [ListedFile], needed: Set<Place>) -> List<Text> {
+  saved = staging.clear(folders.backups, work, needed)
+  for file in left {
+    if file.place.root is :work and not needed.has(file.place) {
+      drafts.discard(work, file.place.path, file.stat)
+    }
+  }
+
+  saved
 }
 
 // A file that couldn't be read may hold anything.

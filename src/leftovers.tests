@@ -179,9 +179,13 @@ test "whatever fails, the only copy is there for the next repair" with scenarios
     main_host().edit_disk(disk => { disk.supports_swaps = can_swap })
     leave_only_copy(path)
     _ = simulate(() => run_repair())
-    expect_one_more_run_to_finish()
+    expect run_repair().exit_code == 0
     power_loss()
     expect text_of(one) == dark_night and text_of(draft) == bright_day
+    expect inode_of("backups/.unleak") is none
+
+    // If the first run removed an unfinished draft and couldn't sync that, it may be back now.
+    expect_one_more_run_to_finish()
   })
 }
 

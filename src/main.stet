@@ -46,6 +46,7 @@ claim never uses files except [
   io.Folder.lock,
   backups.record,
   drafts.save,
+  drafts.discard,
   staging.stage,
   staging.put,
   staging.release,
@@ -127,6 +128,7 @@ fn repair_all(backups_path: Path, options: Options, protects: Bool) -> u8 {
   // Nothing is printed or changed before the shortcuts have been looked at.
   claim before Console.print(_) { shortcuts.were_vetted() }
   claim before staging.clear(_) { shortcuts.were_vetted() }
+  claim before drafts.discard(_) { shortcuts.were_vetted() }
   claim before repair.run(_) { shortcuts.were_vetted() }
 
   // The repair is run, and has a step for every span that was found.
@@ -157,12 +159,12 @@ fn repair_all(backups_path: Path, options: Options, protects: Bool) -> u8 {
   damage = survey.run(folders)
   search = piecing.run(folders, damage, hunt.run(folders, damage))
   steps = plan.make(damage.spans, damage.intact, search.sources)
-  first_drafts = staging.clear(folders.backups, work, leftovers.of_use(folders, damage))
+  first_drafts = leftovers.clear_before_repair(folders, work, damage)
   print(report.of_late_drafts(first_drafts))
   print(report.of_repair(folders, steps, repair.run(folders, work, steps)))
 
   later = survey.run(folders)
-  last_drafts = staging.clear(folders.backups, work, leftovers.last_copies(folders, later))
+  last_drafts = leftovers.clear_after_repair(folders, work, later)
   print(report.of_late_drafts(last_drafts.filter(name => not first_drafts.has(name))))
 
   dates = verdicts.after_repair(damage.snapshots, later.snapshots)

@@ -337,7 +337,7 @@ spec fn is_safe_to_drop(slot: Str) -> Bool {
 fn empty_slot(backups: io.Folder, work: Path, slot: Str, path: Str, stays: Bool = false) -> Text? {
   claim never uses files except [files.read, drafts.save, io.Folder.remove]
   claim before io.Folder.remove(above, name) {
-    drafts.is_unfinished(above, name)
+    drafts.is_in_progress(above, name)
       or (above.name == backups.name and name == slot and not stays and is_safe_to_drop(slot))
   }
 
@@ -389,7 +389,7 @@ pub fn clear(backups: io.Folder, work: Path, needed: Set<Place>) -> List<Text> {
 
   sync_snapshots(backups)
 
-  kept = Set.of(needed.filter_map(place => place.path.split('/').get(1).map(name => Text(name))))
+  kept = Set.of(needed.filter_map(name_in_hidden_folder))
   var saved = List<Text>()
   names = backups.list_names(hidden_folder)
   for at, name in names {
@@ -416,6 +416,12 @@ pub fn clear(backups: io.Folder, work: Path, needed: Set<Place>) -> List<Text> {
   }
 
   saved
+}
+
+// The name in the hidden folder that this file has, or is below.
+fn name_in_hidden_folder(place: Place) -> Text? {
+  if place.root is not :backups { return none }
+  Text((try place.path.strip_prefix("{hidden_folder}/")).cut('/').0)
 }
 
 pub fn sync_snapshots(backups: io.Folder) {
