@@ -665,3 +665,27 @@ test "a new record begins with the checksum of the rest, and is then sound" with
     expect run_check() == printed(0, ["2026-03-01: sound"])
   })
 }
+
+test "--work is refused if it's given twice, and --spare adds up" with scenarios {
+  with_tool(() => {
+    write("novel/four.txt", "The end.\n")
+    write("other/old.txt", dark_night)
+    write("drive/old.txt", duke)
+    write("backups/2026-03-01/one.txt", "It was a bright day.\n")
+    write("backups/2026-03-01.sums", "{header}{line_one}{line_two}")
+
+    before = helpers.all_files()
+    options = each("--work novel --work other", "--work=novel --work novel")
+    run = run_command("{each("check", "repair")} backups {options}")
+    expect run.exit_code == 2 and run.stdout.is_empty() and run.stderr.contains("--work")
+
+    expect run_command("check backups --spare other --work novel --spare drive") == printed(1, [
+      "one.txt, 2026-03-01: edited",
+      "  can be restored from other/old.txt",
+      "two.txt, 2026-03-01: missing",
+      "  can be restored from drive/old.txt",
+      "2026-03-01: can be repaired",
+    ])
+    expect helpers.all_files() == before
+  })
+}
