@@ -11,6 +11,8 @@ Build it with `stet release -o out/unleak`, and put out/ on your PATH.
     unleak check BACKUPS --work FOLDER [--spare FOLDER]...  # changes nothing
     unleak repair BACKUPS --work FOLDER [--spare FOLDER]... [--protect]
 
+There's one working folder, so a second `--work` is refused.
+
 It exits with 0 if every date is sound or repaired, with 1 if any isn't or a file couldn't be
 protected, and with 2 if it couldn't start or finish. A closed pipe ends it with 141, and other lost
 output with 101.

@@ -268,7 +268,7 @@ fn main() -> u8 {
   claim every repair_all returned exit_code { result == exit_code }
   claim if check failed _ or repair_all failed _ { result == 2 }
 
-  command = cli.read<Command>("unleak") catch e { return cli.report(e) }
+  command = cli.read<Command>("unleak", reject_repeats: true) catch e { return cli.report(e) }
   run(command) catch e {
     messages: List<Text> = match e {
       Refusal(refusal) => [refusal.message]

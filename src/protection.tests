@@ -101,6 +101,15 @@ test "check and record refuse --protect" with scenarios {
   })
 }
 
+test "--protect may be given twice" with scenarios {
+  with_tool(() => {
+    back_up("one", "true", ["d1"])
+    helpers.record(["d1"])
+    expect run_command("repair backups --protect --work work --protect")
+      == printed(0, ["d1: sound", "protected 1 file"])
+  })
+}
+
 test "a file loses its write permissions and nothing else, and each name counts" with scenarios {
   (before, after) = each((0o750, 0o550), (0o666, 0o444), (0o460, 0o440), (0o6402, 0o6400))
   with_tool(() => {
