@@ -243,3 +243,50 @@ test "a working file stays writable, even if a snapshot couldn't be separated fr
     expect mode_of("work/one") == 0o644 and mode_of("backups/d1/one") == 0o444
   })
 }
+
+// Backs up the novel as `cp -al` does.
+fn link_and_record(date: Str) {
+  for name in ["one.txt", "two.txt"] { link("novel/{name}", "backups/{date}/{name}") }
+  helpers.record([date])
+}
+
+test "a protected backup shares its unchanged files with the day before" with scenarios {
+  (mode, option, last_lines, new_mode) = each(
+    (0o644, " --protect", "protected 1 file\n", 0o444),
+    (0o600, " --protect", "protected 2 files\n", 0o400),
+    (0o644, "", "", 0o644),
+  )
+
+  with_tool(() => {
+    write("novel/one.txt", dark_night)
+    write("novel/two.txt", duke)
+    link_and_record("d1")
+    expect run_command("repair backups --work novel --protect").exit_code == 0
+
+    remove("novel/two.txt")
+    write("novel/two.txt", dawn)
+    chmod("novel/one.txt", mode)
+    link_and_record("d2")
+    lines = printed(0, [
+      "one.txt, d2: shared with the working folder",
+      "  separated from the working folder",
+      "two.txt, d2: shared with the working folder",
+      "  separated from the working folder",
+      "d1: sound",
+      "d2: repaired",
+    ])
+    expect run_command("repair backups --work novel{option}")
+      == CommandResult { stdout: lines.stdout + last_lines }
+
+    is_joined = helpers.inode_of("backups/d1/one.txt") == helpers.inode_of("backups/d2/one.txt")
+    expect is_joined == (new_mode == 0o444) and mode_of("backups/d2/one.txt") == new_mode
+    expect mode_of("backups/d2/two.txt") == if option.is_empty() { 0o644 } else { 0o444 }
+    expect mode_of("novel/one.txt") == mode and mode_of("novel/two.txt") == 0o644
+
+    files = all_files()
+    for name in ["one.txt", "two.txt"] {
+      expect mode_of("backups/d1/{name}") == 0o444
+      expect files.count((_, file) => file.inode == files["novel/{name}"].inode) == 1
+    }
+  })
+}
