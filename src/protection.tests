@@ -290,3 +290,53 @@ test "a protected backup shares its unchanged files with the day before" with sc
     }
   })
 }
+
+table Mode  | bits: Int | protected: Int {
+  usual     | 0o644     | 0o444
+  for_group | 0o664     | 0o444
+  read_only | 0o444     | 0o444
+  private   | 0o600     | 0o400
+  runnable  | 0o755     | 0o555
+}
+
+// What her chapter is like on one day, and whether she leaves that day's repair until later.
+data Day { is_revised: Bool, mode: Mode, is_roots: Bool, skips_repair: Bool }
+type Days = List<Day> where it.size <= 6
+
+fn Day.text(self) -> Str {
+  if @is_revised { bright_day } else { dark_night }
+}
+
+fn Day.looks(self) -> (Bool, Int, Bool) { (@is_revised, @mode.protected, @is_roots) }
+
+test "each day's file is as it was that day, and joins any protected one that's just like it" (
+  days: Days,
+) with scenarios {
+  set_time_limit(120s)
+  with_tool(() => {
+    var protected_count = 0
+    for today, day in days {
+      working = "work/{today}"
+      write(working, day.text())
+      if not day.is_roots { helpers.chown(working, helpers.novelist) }
+      chmod(working, day.mode.bits)
+      link(working, "backups/d{today}/one")
+      helpers.record(["d{today}"])
+      if day.skips_repair { continue }
+
+      expect run_protect().exit_code == 0 and mode_of(working) == day.mode.bits
+      for at in protected_count..=today {
+        path = "backups/d{at}/one"
+        expect text_of(path) == days[at].text() and mode_of(path) == days[at].mode.protected
+        expect helpers.not_owned_by(helpers.novelist, path).is_empty() != days[at].is_roots
+
+        alike =
+          List.filled_by(protected_count, n => n).filter(n => days[n].looks() == days[at].looks())
+        expect alike.is_empty()
+          or alike.any(n => helpers.inode_of("backups/d{n}/one") == helpers.inode_of(path))
+      }
+
+      protected_count = today + 1
+    }
+  })
+}
