@@ -2,12 +2,7 @@
 
 ## Open questions about the spec
 
-- **Should `--protect` change a file that also has a name outside the snapshots that can be
-  checked?** All of a file's names have the same permissions, so that would change the working
-  folder, a spare, a record, a date that can't be checked or something else of hers, against rules 5
-  and 7. It doesn't: the file stays writable, and gets a `couldn't protect` line. So one date with
-  no usable record holds up every file that it shares. The snapshots could get a copy of their own
-  instead, but that takes room, and without root it can change the file's owner.
+None.
 
 ## Rules that must always hold
 
@@ -61,6 +56,8 @@
   a sound file at the same path in another date, if their permissions agree. If the system refuses
   that link, as it may for another user's file, the name gets a copy. If a file runs out of links
   partway, the next run gives the remaining names a copy.
+- With `--protect`, a name that would otherwise get a copy joins such a file if that has its owner,
+  its group and just the permissions that protecting would give it. It isn't counted as protected.
 - A copy has the permissions of the file that it replaces, or of its source if that's missing, and
   its source's modification time. A pieced copy has the time of the repair, and its source is the
   edited file that it was pieced from. A folder gets the time of the repair if a name in it changes,
@@ -103,6 +100,8 @@
   copy, and so might a file that can't be read itself. A missing or damaged record keeps nothing.
 - For `--protect`, a file is writable if its owner, its group or others have write permission. One
   that's already read-only is neither counted nor reported, whatever it's shared with.
+- A file that also has a name outside the snapshots that can be checked stays writable, is named,
+  and gets no copy. So one date with no usable record holds up every file that it shares.
 - A folder that can't be listed gets one `couldn't protect` line for all that's in it. Its files'
   names at other dates get lines too, since not all of their links can be found.
 - The `couldn't protect` lines are in order of date, and then of path. The count has no commas.

@@ -56,6 +56,10 @@ includes restored files, files whose true contents are lost, and files that aren
 Contents, owners, modification times and hard links stay as they are. Folders and records keep their
 permissions, and drafts stay writable. Run it again after each new backup has been recorded.
 
+Protected backups still share their unchanged files. Where the repair would give a name a copy, it
+links to a sound file with the same path and contents at another date, if that has the same owner
+and group, and just the permissions that protecting would give. So 644 joins 444, but 600 doesn't.
+
 After the dates' lines, it names each file that it couldn't protect, which makes the exit code 1.
 The last line counts each name, at each date, that was writable after the repair and now isn't:
 

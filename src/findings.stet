@@ -10,6 +10,10 @@ pub fn id_of(stat: io.Stat) -> FileId { FileId { device: stat.device, inode: sta
 
 pub data Access { mode: Int, user: Int, group: Int }
 
+pub const write_bits = 0o222
+
+pub fn Access.protected(self) -> Access { Access { ..self, mode: @mode & ~write_bits } }
+
 // A regular file as it was when it was read. `is_shared` says that the working folder links to it.
 pub data Found { stat: io.Stat, contents: Fingerprint, access: Access, is_shared: Bool }
 

@@ -116,7 +116,7 @@ fn check(backups_path: Path, options: Options) -> u8 {
   _lock = folders.backups.lock(shared: true)
   damage = survey.run(folders)
   search = piecing.run(folders, damage, hunt.run(folders, damage))
-  steps = plan.make(damage.spans, damage.intact, search.sources)
+  steps = plan.make(damage.spans, damage.intact, search.sources, protects: false)
   print(report.of_check(folders, steps))
   conclude(search, damage.unfollowed, verdicts.before_repair(damage.snapshots, steps))
 }
@@ -158,7 +158,7 @@ fn repair_all(backups_path: Path, options: Options, protects: Bool) -> u8 {
   // Nothing is cleared up until the plan is made, so it sees just the files that a check would.
   damage = survey.run(folders)
   search = piecing.run(folders, damage, hunt.run(folders, damage))
-  steps = plan.make(damage.spans, damage.intact, search.sources)
+  steps = plan.make(damage.spans, damage.intact, search.sources, protects)
   first_drafts = leftovers.clear_before_repair(folders, work, damage)
   print(report.of_late_drafts(first_drafts))
   print(report.of_repair(folders, steps, repair.run(folders, work, steps)))

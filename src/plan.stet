@@ -21,14 +21,20 @@ pub spec fn may_hold(finding: Finding, contents: Fingerprint) -> Bool {
     or (finding.state is :file(found) and found.contents == contents)
 }
 
-pub fn make(spans: [Span], intact: [Intact], sources: Map<Fingerprint, Source>) -> List<Step> {
+// `protects` says that the snapshots' files will be made read-only afterward.
+pub fn make(
+  spans: [Span],
+  intact: [Intact],
+  sources: Map<Fingerprint, Source>,
+  protects: Bool,
+) -> List<Step> {
   claim every span in spans {
     any step in result { step.span == span }
   }
 
   claim every step in result { spans.has(step.span) }
 
-  var links = Links.new(spans, intact), steps = List<Step>()
+  var links = Links.new(spans, intact, protects), steps = List<Step>()
 
   // A missing file has no permissions of its own, so it goes last, and joins one that has.
   for span in spans.sorted_by(span => span.finding.state is :missing) {
@@ -61,13 +67,14 @@ fn new_contents(span: Span, sources: Map<Fingerprint, Source>) -> (Fingerprint, 
 data Candidate { number: Size, origin: Origin, access: Access? }
 
 type Links {
+  protects: Bool,
   by_path: Map<(Text, Fingerprint), List<Candidate>> = Map(),
   by_old_file: Map<(FileId, Fingerprint), Candidate> = Map(),
   count: Size = 0,
 }
 
-fn Links.new(spans: [Span], intact: [Intact]) -> Links {
-  var links = Links {}
+fn Links.new(spans: [Span], intact: [Intact], protects: Bool) -> Links {
+  var links = Links { protects }
   paths = Set.of(spans.map(span => span.finding.path))
   for file in intact {
     if not paths.has(file.path) { continue }
@@ -99,7 +106,15 @@ fn Links.existing(self, finding: Finding, contents: Fingerprint) -> Candidate? {
   same_path = @by_path.get((finding.path, contents))
   found = finding.found() else return (try same_path).first()
   if @by_old_file.get((findings.id_of(found.stat), contents)) is some(earlier) { return earlier }
-  (try same_path).first_where(candidate => candidate.access == found.access)
+
+  candidates = try same_path
+  alike = candidates.first_where(candidate => candidate.access == found.access)
+  if not @protects or alike?.origin is some(:sound_file(_)) { return alike }
+
+  // A name that's about to be protected takes a sound file that already is, rather than a copy.
+  protected = found.access.protected()
+  candidates.first_where(each => each.origin is :sound_file(_) and each.access == protected)
+    else alike
 }
 
 fn Links.new_candidate(edit self, take origin: Origin, access: Access?) -> Candidate {

@@ -19,10 +19,10 @@ fn span(date: Str, path: Str, recorded: Str?, state: State) -> Span {
 }
 
 // Describes each step by its date, its new text and its file. Only "old" and "new" can be found.
-fn outline(spans: [Span], intact: [Intact] = []) -> List<Text> {
+fn outline(spans: [Span], intact: [Intact] = [], protects: Bool = false) -> List<Text> {
   spare = Source.whole(Place { root: :spare(0), path: "copy" })
   sources = Map.of(["old", "new"], text => (fingerprint.of_bytes(text), spare))
-  make(spans, intact, sources).map(step => {
+  make(spans, intact, sources, protects).map(step => {
     date = step.span.dates[0]
     replacement = step.replacement else return "{date} left"
     text =
@@ -57,6 +57,24 @@ test "a span rejoins a sound date only under the same path and permissions" {
 
   expect outline(spans, intact)
     == ["1 old link 1", "2 old link 1", "3 old copy 2", "4 old copy 3", "5 old copy 3"]
+}
+
+fn sound(inode: Int, mode: Int) -> Intact {
+  file = found(inode, "old", mode: mode)
+  Intact.of("0", "a", file.contents, file) else panic("it's intact")
+}
+
+test "with --protect, a protected file stands in for a copy, and for nothing else" {
+  spans = [
+    span("1", "a", "old", :file(found(1, "edit"))),
+    span("2", "a", "old", :file(found(2, "edit", mode: 0o600))),
+    span("3", "b", "old", :file(found(3, "edit"))),
+  ]
+
+  expect outline(spans, [sound(8, 0o444)], protects: true)
+    == ["1 old link 1", "2 old copy 2", "3 old copy 3"]
+  expect outline(spans, [sound(8, 0o444)]) == ["1 old copy 2", "2 old copy 3", "3 old copy 4"]
+  expect outline(spans, [sound(8, 0o444), sound(9, 0o644)], protects: true)[0] == "1 old link 2"
 }
 
 test "what can't be restored is left, unless the working folder shares it" {

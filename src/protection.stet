@@ -2,11 +2,9 @@
 import file_details
 import io
 import unix { Metadata }
-import ./findings { FileId }
+import ./findings { FileId, write_bits }
 import ./folders { in_snapshot }
 import ./staging
-
-const write_bits = 0o222
 
 // A file that may still be writable, or a folder that may hold one, by its path in the backups.
 pub data Failure { path: Text, reason: Text }

@@ -110,6 +110,16 @@ expect_exit 0 repair backups --work work
 expect_line '  restored by linking to backups/d1/two.txt'
 expect_equal "$(find work/recovered-drafts -type f -perm -u+w | wc -l)" 1
 
+# A daily backup shares its unchanged files with the protected ones before it.
+mkdir -p daily/backups
+for date in d1 d2 d3; do
+  cp -al work/book "daily/backups/$date"
+  expect_exit 0 record daily/backups "$date"
+  expect_exit 0 repair daily/backups --work work --protect
+done
+expect_line 'protected 0 files'
+expect_equal "$(stat -c '%h %a' daily/backups/d3/one.txt work/book/one.txt | xargs)" '3 444 1 644'
+
 # Another user's file stops no other.
 if [ "$(id -u)" = 0 ]; then
   touch backups/d1/his backups/d1/mine
