@@ -299,6 +299,37 @@ test "a date that can't be changed doesn't stop the others" with scenarios {
   })
 }
 
+test "a folder that can't be listed doesn't stop the dates after it" with scenarios {
+  with_tool(() => {
+    back_up("book/one.txt", "true", ["d1", "d2"])
+    helpers.record(["d1", "d2"])
+    write("work/book/one.txt", "true")
+    for date in ["d1", "d2"] { remove("backups/{date}/book/one.txt") }
+    chmod("backups/d1/book", 0o311)
+    expect run_check().stdout.lines().last() == "d2: can be repaired"
+
+    run = run_repair()
+    expect run.exit_code == 1
+      and run.stdout.lines().last_items(2)
+        == ["d1: can't be repaired: book/one.txt, book", "d2: repaired"]
+  })
+}
+
+test "a sticky folder doesn't stop the dates after it" with scenarios {
+  with_tool(() => {
+    back_up("book/one.txt", "true", ["d1", "d2"])
+    helpers.record(["d1", "d2"])
+    link("backups/d1/book/one.txt", "work/book/one.txt")
+    chmod("backups/d1/book", 0o1777)
+
+    run = run_repair()
+    expect run.exit_code == 1
+      and run.stdout.lines().last_items(2)
+        == ["d1: can't be repaired: book/one.txt", "d2: repaired"]
+    expect inode_of("backups/d2/book/one.txt") != inode_of("work/book/one.txt")
+  })
+}
+
 test "drafts never go into the backups" with scenarios {
   with_tool(() => {
     back_up("one", "true", ["d1"])

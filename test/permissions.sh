@@ -17,7 +17,8 @@ forbid() {
   if [ "$(id -u)" = 0 ]; then chmod go= "$@" && chown 1234 "$@"; else chmod 0 "$@"; fi
 }
 
-trap 'chmod -R u+rwX .' EXIT
+top=$PWD
+trap 'chmod -R u+rwX "$top"' EXIT
 mkdir -p work/book backups/lost+found stick/private
 echo 'It was a dark night.' > work/book/one.txt
 echo 'He smouldered.' > work/two.txt
@@ -129,3 +130,25 @@ if [ "$(id -u)" = 0 ]; then
 couldn't protect backups/d1/his: access is denied
 protected 1 file"
 fi
+
+# A folder that can't be listed, or a sticky one, costs only its own date, wherever that comes.
+for mode in 311 1777; do
+  for dates in 'd1 d2' 'd2 d1'; do
+    bad=${dates% *} good=${dates#* }
+    mkdir -p "../$mode-$bad/novel/book" "../$mode-$bad/backups"
+    cd "../$mode-$bad"
+    echo 'It was a dark night.' > novel/book/one.txt
+    for date in d1 d2; do
+      cp -al novel "backups/$date"
+      expect_exit 0 record backups "$date"
+    done
+
+    if [ "$mode" = 311 ]; then rm backups/d?/book/one.txt; fi
+    chmod "$mode" "backups/$bad/book"
+    expect_exit 1 repair backups --work novel
+    expect_line "$good: repaired"
+    grep -q "^$bad: can't be repaired: book/one.txt" out
+    cmp novel/book/one.txt "backups/$good/book/one.txt"
+    expect_equal "$(stat -c %h "backups/$good/book/one.txt")" 1
+  done
+done
