@@ -720,3 +720,62 @@ test "--work is refused if it's given twice, and --spare adds up" with scenarios
     expect helpers.all_files() == before
   })
 }
+
+table FolderMode | bits: Int {
+  locked         | 0
+  only_entered   | 0o111
+  unlistable     | 0o311
+  only_listed    | 0o444
+  read_only      | 0o555
+  sticky         | 0o1777
+}
+
+data BadFolder { is_snapshot: Bool, mode: FolderMode }
+
+type Harm = deleted | edited | shared | edited_and_shared
+
+fn bad_path(date: Str, folder: BadFolder) -> Text {
+  if folder.is_snapshot { "backups/{date}" } else { "backups/{date}/book" }
+}
+
+test "whatever is wrong with some dates' folders, one run repairs all the others" (
+  harm: Harm,
+  troubles: (BadFolder?, BadFolder?, BadFolder?),
+  has_sound_date: Bool,
+  can_swap: Bool,
+) with scenarios {
+  set_time_limit(120s)
+  with_tool(() => {
+    main_host().edit_disk(disk => { disk.supports_swaps = can_swap })
+    dates = [("d1", troubles.0), ("d2", troubles.1), ("d3", troubles.2)]
+    if has_sound_date { back_up("book/one", "true", ["d1"]) }
+    harmed = if has_sound_date { ["d2", "d3"][..] } else { ["d1", "d2", "d3"][..] }
+    back_up("book/one", "true", harmed)
+    helpers.record(["d1", "d2", "d3"])
+    write("work/old", "true")
+
+    if harm is :shared | :edited_and_shared { link("backups/d3/book/one", "work/one") }
+    if harm is :edited | :edited_and_shared { write("backups/d3/book/one", "edit") }
+    for date in harmed {
+      if harm is :deleted { remove("backups/{date}/book/one") }
+    }
+
+    for (date, trouble) in dates {
+      if trouble is some(folder) { chmod(bad_path(date, folder), folder.mode.bits) }
+    }
+
+    lines = run_repair().stdout.lines().last_items(3).map(line => Text(line))
+    for at, (date, trouble) in dates {
+      if trouble is some(folder) {
+        is_stuck =
+          harmed.has(date) and not folder.is_snapshot and harm is :shared | :edited_and_shared
+        if is_stuck { expect lines[at].starts_with("{date}: can't be repaired: ") }
+        continue
+      }
+
+      expect lines[at] == if harmed.has(date) { "{date}: repaired" } else { "{date}: sound" }
+      expect text_of("backups/{date}/book/one") == "true"
+      expect inode_of("backups/{date}/book/one") != inode_of("work/one")
+    }
+  })
+}
