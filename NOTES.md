@@ -2,7 +2,10 @@
 
 ## Open questions about the spec
 
-None.
+- **Should a file with other links be replaced in a sticky folder that everyone can write to?** It
+  isn't: its date is named and the exit code is 1, as the ticket asks, wherever that date comes in
+  its span. The system would allow it whenever another date gives a copy or a link, and that would
+  leave fewer dates linked to the working folder.
 
 ## Rules that must always hold
 
@@ -32,6 +35,9 @@ None.
 13. **Protecting changes no file's contents,** and never separates two protected names that share a
     file.
 14. **No repair deletes the last copy of true contents that a checked date still needs.**
+15. **A folder that can't be read or changed at one date stops the repair of no other date,** and
+    nor does a file that can't be read.
+16. **Protected backups still share their unchanged files.**
 
 ## Other rules
 
@@ -42,7 +48,7 @@ None.
 - `record` never replaces a record.
 - A recorded file that's missing is restored. If a folder or a symbolic link has its name, that
   stays, and the date can't be repaired.
-- A file or a folder that can't be read keeps its own date from being sound, and stops no other.
+- A file or a folder that can't be read keeps its own date from being sound.
 - A file that isn't in the record is reported and kept, and doesn't keep its date from being sound.
 - A date that's undamaged, or that can't be repaired, is still separated from the working folder. A
   file whose true contents are lost or unrecorded keeps its bytes when it's separated.

@@ -37,7 +37,7 @@ The last command prints:
     2026-03-02: repaired
 
 When `check` says "can be repaired", it means that the true contents were found. A folder that you
-may not write to, or one on another disk, can still stop the repair.
+may not write to, or one on another disk, can still stop the repair of its own date.
 
 True contents may be under any name in a snapshot, the working folder or a spare, or at the
 beginning of any longer file there. A date that can't be repaired is named, and you can try again
@@ -217,7 +217,8 @@ protecting did. The runtime refuses any write outside the backups and `recovered
 - The rest of piecing: mixing, finding the versions, choosing which texts to try, and rules 10 and
   11, that one run finds all that it can and a check finds the same.
 - Rule 6, that an interrupted repair does no harm and can be finished.
-- Rule 14, that the last copy of true contents is kept.
+- Rules 14 to 16, that the last copy of true contents is kept, that one date's folder stops no other
+  date, and that protected backups share their files.
 - Rule 8, that old records still work.
 - Where a shortcut leads, and which ones get `didn't follow`.
 - That a file is protected whenever it can be, that this survives a power cut, and the count.

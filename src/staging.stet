@@ -140,20 +140,37 @@ fn copy_from(folders: Folders, place: Place, name: Str, span: Span, contents: Fi
   file_details.set_metadata(file, modified: source.stat().modified)
 }
 
+// One new file serves the whole span, so it takes after the first date whose folder allows that.
 fn create(backups: io.Folder, name: Str, span: Span, source: read io.File?) -> io.File {
-  target = in_snapshot(span.dates[0], span.finding.path).path
-  if span.finding.state is not :missing { return backups.create_new(name, replacing: target) }
+  create_for(backups, name, span.dates[0], span.finding, source) catch e {
+    for date in span.dates[1..] {
+      return create_for(backups, name, date, span.finding, source) catch _ { continue }
+    }
 
-  // If the source's group can't be kept, the narrower permissions are right.
-  file = backups.create_new(name, replacing: none)
-  if source is some(from) { _ = file_details.copy_permissions(from, file) }
+    fail e
+  }
+}
 
-  // Under sudo that gave it the source's owner, which is the best guess only in a folder of root's.
+fn create_for(
+  backups: io.Folder,
+  name: Str,
+  date: Str,
+  finding: Finding,
+  source: read io.File?,
+) -> io.File {
+  target = in_snapshot(date, finding.path).path
+  if finding.state is not :missing { return backups.create_new(name, replacing: target) }
+
   backups.with_parent(copies.first_new_part(backups, target), (above, _) => {
-    if file_details.metadata_of(above).user != 0 { copies.give_to_owner(file, above) }
-  })
+    // If the source's group can't be kept, the narrower permissions are right.
+    file = backups.create_new(name, replacing: none)
+    if source is some(from) { _ = file_details.copy_permissions(from, file) }
 
-  file
+    // Under sudo that gave it the source's owner, which is the best guess only in a folder of
+    // root's.
+    if file_details.metadata_of(above).user != 0 { copies.give_to_owner(file, above) }
+    file
+  })
 }
 
 spec fn may_move(
@@ -266,10 +283,23 @@ pub fn put(backups: io.Folder, staged: Staged, date: Str, finding: Finding, slot
     return backups.rename_new(slot.name, name, durable: false)
   }
 
+  if may_be_planted(backups, name) { fail backups.error(name, :denied) }
+
   // A swap leaves the old file in the slot, so even an edit that comes after this check survives.
   expect_unchanged(backups, name, found.stat)
   if backups.is_open_for_writing(name) == true { fail backups.error(name, :busy) }
   if not backups.swap(slot.name, name, durable: false) { swap_in_steps(backups, slot.name, name) }
+}
+
+const sticky_and_public = 0o1002
+
+// In a folder like /tmp, anyone could have put another link to a file under this name. `create_new`
+// won't take after such a file, but that only comes up at one date of a span.
+fn may_be_planted(backups: io.Folder, name: Str) -> Bool {
+  folder = file_details.metadata_in(backups, name.cut_last('/').0) else return false
+  (folder.mode & sticky_and_public) == sticky_and_public
+    and file_details.metadata_in(backups, name) is some(file)
+    and file.links > 1
 }
 
 // Stands in for a swap on a disk that has none. `name` has one file or the other throughout.

@@ -149,6 +149,6 @@ for mode in 311 1777; do
     expect_line "$good: repaired"
     grep -q "^$bad: can't be repaired: book/one.txt" out
     cmp novel/book/one.txt "backups/$good/book/one.txt"
-    expect_equal "$(stat -c %h "backups/$good/book/one.txt")" 1
+    expect_equal "$(find "backups/$good" -samefile novel/book/one.txt)" ''
   done
 done
