@@ -22,12 +22,8 @@ pub fn clear_after_repair(folders: Folders, work: Path, damage: Survey) -> List<
   left = hunt.leftovers(folders, damage)
   held = hunt.look_in(folders, left, lacking(folders, damage, left))
   elsewhere = hunt.look_apart_from(left, folders, damage, held.sources.keys())
-  clear(
-    folders,
-    work,
-    left,
-    holders(held, held.sources.keys().filter(each => elsewhere.wants(each))),
-  )
+  only_here = held.sources.keys().filter(contents => elsewhere.wants(contents))
+  clear(folders, work, left, holders(held, only_here))
 }
 
 fn clear(folders: Folders, work: Path, left: [ListedFile], needed: Set<Place>) -> List<Text> {

@@ -86,6 +86,27 @@ test "leftovers are searched last, and go by their contents and not their names"
   })
 }
 
+test "a leftover in a folder of its own is found and kept like any other" with scenarios {
+  with_tool(() => {
+    leave_only_copy("backups/.unleak/mine/one.txt")
+    chmod("backups/2026-03-01", 0o555)
+    expect run_repair().exit_code == 1
+    chmod("backups/2026-03-01", 0o755)
+    expect_one_more_run_to_finish()
+  })
+}
+
+test "a hidden folder that can't be listed is named just if something is lost" with scenarios {
+  with_tool(() => {
+    leave_only_copy()
+    chmod("backups/.unleak", 0)
+    line = "couldn't search backups/.unleak: access is denied"
+    expect run_check().stdout.lines().has(line)
+    write("novel/one.txt", dark_night)
+    expect not run_check().stdout.lines().has(line)
+  })
+}
+
 test "the only copy outlasts repairs that fail, and doesn't multiply" with scenarios {
   with_tool(() => {
     leave_only_copy()

@@ -46,6 +46,11 @@ pub fn run(folders: Folders, work: Path, steps: [Step]) -> Outcome {
 
   claim before staging.put(_, file, _, finding) { plan.may_hold(finding, file.contents) }
 
+  // The file that it displaces goes to a slot that's named for that file's contents.
+  claim before staging.put(_, _, _, finding, slot) {
+    staging.slot_for(finding: finding) returned slot
+  }
+
   // Text that's about to be replaced by other text is in a draft.
   claim before staging.put(_, file, _, finding) {
     if finding.state is :file(found) and found.contents != file.contents {

@@ -412,6 +412,13 @@ pub fn clear(backups: io.Folder, work: Path, needed: Set<Place>) -> List<Text> {
     }
   }
 
+  // Nor does one that was meant to stay.
+  claim before io.Folder.remove_tree(_, path) {
+    every empty_slot(slot: slot, stays: stays) returned _ {
+      if stays { path != hidden_folder and path != slot }
+    }
+  }
+
   if not backups.exists(hidden_folder) {
     backups.sync()  // The run that removed it may have stopped before that was durable.
     return []
@@ -419,15 +426,16 @@ pub fn clear(backups: io.Folder, work: Path, needed: Set<Place>) -> List<Text> {
 
   sync_snapshots(backups)
 
-  kept = Set.of(needed.filter_map(name_in_hidden_folder))
+  kept = Set.of(needed.filter_map(top_in_hidden_folder))
   var saved = List<Text>()
   names = backups.list_names(hidden_folder)
   for at, name in names {
     invariant were_emptied(names[..at])
+    invariant every empty_slot(slot: slot, stays: stays) returned _ { stays == kept.has(slot) }
 
     if not name.starts_with("old-") { continue }
     slot = "{hidden_folder}/{name}"
-    if empty_slot(backups, work, slot, "interrupted repair", stays: kept.has(name)) is some(draft) {
+    if empty_slot(backups, work, slot, "interrupted repair", stays: kept.has(slot)) is some(draft) {
       saved.push(draft)
     }
   }
@@ -437,9 +445,8 @@ pub fn clear(backups: io.Folder, work: Path, needed: Set<Place>) -> List<Text> {
     backups.remove_tree(hidden_folder)
   } else {
     for name in names {
-      if not kept.has(name) {
-        backups.remove_tree("{hidden_folder}/{name}", durable: false)
-      }
+      path = "{hidden_folder}/{name}"
+      if not kept.has(path) { backups.remove_tree(path, durable: false) }
     }
 
     backups.sync(hidden_folder)
@@ -448,10 +455,11 @@ pub fn clear(backups: io.Folder, work: Path, needed: Set<Place>) -> List<Text> {
   saved
 }
 
-// The name in the hidden folder that this file has, or is below.
-fn name_in_hidden_folder(place: Place) -> Text? {
+// The path of what's directly in the hidden folder, and is this file or has it below.
+fn top_in_hidden_folder(place: Place) -> Text? {
   if place.root is not :backups { return none }
-  Text((try place.path.strip_prefix("{hidden_folder}/")).cut('/').0)
+  below = try place.path.strip_prefix("{hidden_folder}/")
+  "{hidden_folder}/{below.cut('/').0}"
 }
 
 pub fn sync_snapshots(backups: io.Folder) {
