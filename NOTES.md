@@ -1,43 +1,33 @@
 # Notes
 
-## Open questions about the spec
-
-- **Should a file with other links be replaced in a sticky folder that everyone can write to?** It
-  isn't: its date is named and the exit code is 1, as the ticket asks, wherever that date comes in
-  its span. The system would allow it whenever another date gives a copy or a link, and that would
-  leave fewer dates linked to the working folder.
-
 ## Rules that must always hold
 
 1. **My edits are never lost.** The edited text is saved as a draft before any of its links is
-   replaced.
+   replaced, whether the true contents were found or pieced together.
 2. **A date never gets the wrong text.** A file in a snapshot either keeps its bytes, or gets bytes
-   that match that date's recorded size and checksum.
+   that match that date's recorded size and checksum. That goes for a pieced text too.
 3. **I'm told about every date that's still wrong.** No date is called sound or repaired unless all
    its recorded files match.
 4. **Writing to my working files can't change a repaired snapshot.** They share no hard link, and no
    date is called sound or repaired while a shortcut in my working folder leads into a snapshot.
 5. **Nothing else of mine is touched.** The working folder only gains drafts, spare drives and
    records are only read, and a check changes nothing.
-6. **An interrupted repair does no harm,** and one more run finishes the job.
+6. **One repair finishes the job, even after another was interrupted.** It restores all that the
+   hunt and piecing can, whatever the order of the dates, so a second finds nothing more. An
+   interrupted repair does no harm and loses no chance, and no repair deletes the last copy of true
+   contents that a checked date still needs.
 7. **A damaged record is never trusted.** A date whose new record has lost or changed any of its
    file lines is never changed, or called sound or repaired. The limit is a new record that looks
    just like an old one, because it has lost its first line too, or was emptied along with its whole
    snapshot. That's read as an old one.
-8. **My existing records still work.**
-9. **A pieced text is held to rules 1 and 2.** It goes into a snapshot only if it has that date's
-   recorded size and checksum, and only after my edit there is saved as a draft.
-10. **One repair restores all that the hunt and piecing can,** whatever the order of the dates. A
-    second finds nothing more, and an interrupted one loses no chance.
-11. **A check finds just what a repair would.**
-12. **After `repair --protect`, every regular file in a snapshot that can be checked is read-only,
-    or I'm told that it isn't.**
-13. **Protecting changes no file's contents,** and never separates two protected names that share a
-    file.
-14. **No repair deletes the last copy of true contents that a checked date still needs.**
-15. **A folder that can't be read or changed at one date stops the repair of no other date,** and
+8. **My older records work,** though they have no checksum in their first line.
+9. **A check finds just what a repair would.**
+10. **A folder that can't be read or changed at one date stops the repair of no other date,** and
     nor does a file that can't be read.
-16. **Protected backups still share their unchanged files.**
+11. **After `repair --protect`, every regular file in a snapshot that can be checked is read-only,
+    or I'm told that it isn't.**
+12. **Protecting changes no file's contents, and protected backups share their unchanged files.** It
+    never separates two protected names that share a file.
 
 ## Other rules
 
@@ -77,7 +67,7 @@
 - A copy is never set-user-ID or set-group-ID. Without root, a copy of another user's file is hers,
   and has narrower permissions if she can't keep its group.
 - A file can't be replaced if it's on another disk than `BACKUPS` itself, or has other links and is
-  in a sticky folder that everyone can write to. Its date is named.
+  in a sticky folder that everyone can write to. Its date is named, wherever that comes in its span.
 - Under root, drafts and new folders belong to the owner of the folder that they're in. An empty
   folder of root's counts as new when a file is put in it, since an interrupted repair may have
   made it. A copy for a missing file belongs to its folder's owner too, unless that's root, and then

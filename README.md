@@ -168,12 +168,12 @@ below. The rule numbers are those in NOTES.md.
 
 **Proved:**
 
-- **Your edit is saved first** (rules 1 and 9). An edited file only gets different text once a draft
+- **Your edit is saved first** (rule 1). An edited file only gets different text once a draft
   of it has been saved, read back and synced to disk.
 - **So is an edit made during the repair** (rule 1). A file isn't replaced if a last look shows that
   it has changed or is open for writing. Before a replaced file loses its last name, it's
   checksummed again, and gets a draft if it has changed.
-- **No date gets the wrong text** (rules 2 and 9). A new file, pieced or not, has the size and
+- **No date gets the wrong text** (rule 2). A new file, pieced or not, has the size and
   checksum in that date's own record, or else those of the file that it replaces. That holds even if
   dates with different records shared one file.
 - **You're told about every date** (rule 3). A check or a repair that finishes prints a line for
@@ -196,10 +196,10 @@ below. The rule numbers are those in NOTES.md.
   wrong, or if its record is empty and its snapshot holds a regular file.
 - **No insertion is overlooked.** When piecing tries an edited text, it finds one with the recorded
   size and checksum whenever removing one stretch gives that.
-- **A file is protected, or you're told** (rule 12). A repair protects only with `--protect`, and
+- **A file is protected, or you're told** (rule 11). A repair protects only with `--protect`, and
   only at the dates that can be checked. If it finishes, each regular file there was seen to be
   read-only, or else it or its whole date gets a line.
-- **Protecting only takes away write permission** (rule 13). It changes no contents, owner,
+- **Protecting only takes away write permission** (rule 12). It changes no contents, owner,
   modification time or name. It leaves a file alone unless all of its hard links were found at those
   dates (rules 5 and 7).
 
@@ -214,11 +214,12 @@ protecting did. The runtime refuses any write outside the backups and `recovered
   was read for it, and naming a date that has only its record left.
 - That a date is repaired whenever its true contents can be found. That takes in the hunt, which
   dates end up sharing a file, and what `check` says can be repaired.
-- The rest of piecing: mixing, finding the versions, choosing which texts to try, and rules 10 and
-  11, that one run finds all that it can and a check finds the same.
-- Rule 6, that an interrupted repair does no harm and can be finished.
-- Rules 14 to 16, that the last copy of true contents is kept, that one date's folder stops no other
-  date, and that protected backups share their files.
+- The rest of piecing: mixing, finding the versions, choosing which texts to try, and rules 6 and
+  9, that one run finds all that it can and a check finds the same.
+- The rest of rule 6, that an interrupted repair does no harm and can be finished, and that the last
+  copy of true contents is kept.
+- Rule 10, that one date's folder stops no other date.
+- The part of rule 12 that protected backups share their files.
 - Rule 8, that old records still work.
 - Where a shortcut leads, and which ones get `didn't follow`.
 - That a file is protected whenever it can be, that this survives a power cut, and the count.
