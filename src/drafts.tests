@@ -7,14 +7,14 @@ const abc = fingerprint.of_bytes("abc")
 fn disk_with_edit() -> FakeDisk {
   var disk = FakeDisk.new()
   disk.write_file("backups/edited", "abc")
-  disk.write_file("work/one.txt", "")
+  disk.write_file("novel/one.txt", "")
   disk
 }
 
 with Fs, Disk, FileInfo, FileControl = disk_with_edit(), Process = FakeProcess.new()
 
 fn save_edit(contents: Fingerprint = abc) -> Text {
-  save("work", "book/one.txt", io.open("backups/edited"), contents)
+  save("novel", "book/one.txt", io.open("backups/edited"), contents)
 }
 
 expect draft_name("a.b/one.tar.gz", abc, 1) == "a.b/one.tar (stray edit ba7816bf).gz"
@@ -27,10 +27,10 @@ test "a draft's name fits on a disk" {
 
 test "a draft is a writable file of its own, and is saved only once" {
   file_details.chmod("backups/edited", 0o440)
-  name = "work/recovered-drafts/book/one (stray edit ba7816bf).txt"
+  name = "novel/recovered-drafts/book/one (stray edit ba7816bf).txt"
   expect save_edit() == name
   expect save_edit() == name
-  expect io.list_names("work/recovered-drafts/book").size == 1
+  expect io.list_names("novel/recovered-drafts/book").size == 1
 
   draft = io.Folder.open_to_read(".").open(name)
   expect draft.read_all() == "abc".bytes
@@ -40,14 +40,14 @@ test "a draft is a writable file of its own, and is saved only once" {
 test "a draft that she has worked on isn't replaced" {
   first = save_edit()
   io.Folder.open_to_edit(".").save(first, "abd")
-  expect save_edit() == "work/recovered-drafts/book/one (stray edit ba7816bf 2).txt"
+  expect save_edit() == "novel/recovered-drafts/book/one (stray edit ba7816bf 2).txt"
   expect Fs.files[first] == "abd".bytes
 }
 
 test "a file that has changed again isn't taken for the edit" {
   expect save_edit(fingerprint.of_bytes("abd")) fails io.Error { reason: :changed, .. }
-  expect io.list_names("work/recovered-drafts") == ["book"]
-  expect io.list_names("work/recovered-drafts/book").is_empty()
+  expect io.list_names("novel/recovered-drafts") == ["book"]
+  expect io.list_names("novel/recovered-drafts/book").is_empty()
 }
 
 test "only an unfinished draft is discarded, and only the one that was seen" {
@@ -58,10 +58,10 @@ test "only an unfinished draft is discarded, and only the one that was seen" {
     ("old drafts/.unleak-unfinished-draft", false),
   )
 
-  Fs.write_file("work/recovered-drafts/.unleak-unfinished-draft", "a")
-  Fs.write_file("work/{path}", "ab")
+  Fs.write_file("novel/recovered-drafts/.unleak-unfinished-draft", "a")
+  Fs.write_file("novel/{path}", "ab")
   count = Fs.files.size
-  discard("work", path, io.Folder.open_to_read("work").open(path).stat())
-  expect Fs.files.has("work/{path}") != is_discarded
+  discard("novel", path, io.Folder.open_to_read("novel").open(path).stat())
+  expect Fs.files.has("novel/{path}") != is_discarded
   expect Fs.files.size == if is_discarded { count - 1 } else { count }
 }

@@ -4,7 +4,7 @@ import server/scenarios { check_concurrent, main_host, power_loss, run_command }
 import ./helpers { FileState, all_files, back_up, draft_texts, link, remove, text_of, write }
 import ./main as program
 
-const repair = "repair backups --work work"
+const repair = "repair backups --work novel"
 
 // `leaked` is what the name holds before the repair.
 table Name | path: Str             | truth: Str  | leaked: Str? {
@@ -20,7 +20,7 @@ fn with_leak(scene: fn()) {
   scenarios.run(program.main, autostart: false, () => {
     back_up("one", "Once", ["d1"])
     back_up("notes", "plot", ["d1"])
-    link("backups/d1/notes", "work/notes")
+    link("backups/d1/notes", "novel/notes")
     helpers.record(["d1"])
 
     write("backups/d1/one", "Once upon")
@@ -30,7 +30,7 @@ fn with_leak(scene: fn()) {
 
     write("backups/d1/one", "Once upon a time")
     remove("backups/d3/book")
-    for top in ["backups", "work"] { helpers.chown(top, helpers.novelist) }
+    for top in ["backups", "novel"] { helpers.chown(top, helpers.novelist) }
     scene()
   })
 }
@@ -38,7 +38,7 @@ fn with_leak(scene: fn()) {
 // The files that a repair has no business with, which are the records and her working files.
 fn bystanders() -> Map<Text, FileState> {
   var files = all_files()
-  files.retain((path, _) => path.ends_with(".sums") or path == "work/notes")
+  files.retain((path, _) => path.ends_with(".sums") or path == "novel/notes")
   files
 }
 
@@ -58,9 +58,9 @@ fn expect_repaired() {
 
   files = all_files()
   expect files.get(Name.second.path) == files.get(Name.third.path)
-  expect files.get(Name.shared.path) != files.get("work/notes")
+  expect files.get(Name.shared.path) != files.get("novel/notes")
   expect not files.any((path, _) => path.contains("/."))
-  for top in ["backups", "work"] { expect helpers.not_owned_by(helpers.novelist, top) == [] }
+  for top in ["backups", "novel"] { expect helpers.not_owned_by(helpers.novelist, top) == [] }
 }
 
 test "whatever fails, no text is lost, and another run finishes the repair" with scenarios {
@@ -82,7 +82,7 @@ test "whatever fails, no text is lost, and another run finishes the repair" with
 
 test "two commands at once act as if one ran after the other" with scenarios {
   set_time_limit(120s)
-  second = each(repair, protect, "check backups --work work")
+  second = each(repair, protect, "check backups --work novel")
   with_leak(() => check_concurrent(repair, second))
 }
 
@@ -112,7 +112,7 @@ test "whatever fails, a file is protected or she's told, and another run finishe
 
     power_loss()
     expect writable_names() == [] and all_files() == before
-    expect helpers.mode_of("work/notes") == 0o644
+    expect helpers.mode_of("novel/notes") == 0o644
   })
 }
 
@@ -139,12 +139,12 @@ test "a working file that's linked into a snapshot at any moment stays writable"
       () => run_command(protect),
       _ => {
         remove(Name.first.path)
-        link("work/notes", Name.first.path)
+        link("novel/notes", Name.first.path)
       },
     )
 
     if operation == more_operations_than_protecting_has { expect was_made is none }
-    expect helpers.mode_of("work/notes") == 0o644
+    expect helpers.mode_of("novel/notes") == 0o644
   })
 }
 
@@ -184,11 +184,11 @@ test "no date is called repaired if a shortcut to it was made during the repair"
       operation,
       1m,
       () => run_command(repair),
-      _ => helpers.symlink("../backups/d1/one", "work/old"),
+      _ => helpers.symlink("../backups/d1/one", "novel/old"),
     )
 
     expect was_made is not none and run.exit_code == 2
-    expect run.stderr.starts_with("unleak: work/old is a shortcut into the backups")
+    expect run.stderr.starts_with("unleak: novel/old is a shortcut into the backups")
     expect not run.stdout.contains(": repaired")
     expect_no_harm()
   })
@@ -205,7 +205,7 @@ table Chained | path: Str          | truth: Str     | leaked: Str? {
 test "whatever fails, another run pieces together all that the first could have" with scenarios {
   set_time_limit(120s)
   scenarios.run(program.main, autostart: false, () => {
-    helpers.make_folder("work")
+    helpers.make_folder("novel")
     for name in Chained.all { write(name.path, name.truth) }
     helpers.record(["d1", "d2"])
     for name in Chained.all {

@@ -51,8 +51,8 @@ pub fn inode_of(path: Str) -> Int? { main_host().run_function(() => here().stat(
 // The texts of all the drafts, in order.
 pub fn draft_texts() -> List<Text> {
   main_host().run_function(() => {
-    if not here().exists("work/recovered-drafts") { return [] }
-    drafts = here().subfolder("work/recovered-drafts")
+    if not here().exists("novel/recovered-drafts") { return [] }
+    drafts = here().subfolder("novel/recovered-drafts")
     drafts
       .walk(enter: _ => true)
       .filter(entry => entry.stat.kind is :file and not entry.name.starts_with(".unleak"))
@@ -67,7 +67,7 @@ pub fn record(dates: [Str]) {
 
 // Makes snapshots that share one file with this text, and a working folder that doesn't.
 pub fn back_up(path: Str, text: Str, dates: [Str]) {
-  make_folder("work")
+  make_folder("novel")
   write("backups/{dates[0]}/{path}", text)
   for date in dates[1..] { link("backups/{dates[0]}/{path}", "backups/{date}/{path}") }
 }

@@ -47,7 +47,7 @@ test "record takes only a snapshot" with scenarios {
   })
 }
 
-fn run_check() -> CommandResult { run_command("check backups --work work") }
+fn run_check() -> CommandResult { run_command("check backups --work novel") }
 
 test "check finds the dates that an edit leaked into" with scenarios {
   with_tool(() => {
@@ -74,7 +74,7 @@ test "check tells missing, blocked, unrecorded and shared files apart" with scen
     for path in ["a", "b", "c"] { remove("backups/d1/{path}") }
     symlink("d", "backups/d1/b")
     write("backups/d1/c", "a file in place of a folder")
-    link("backups/d1/d", "work/renamed")
+    link("backups/d1/d", "novel/renamed")
     chmod("backups/d1/e", 0)
     chmod("backups/d1/f", 0)
     expect run_check() == printed(1, [
@@ -118,22 +118,22 @@ test "the backups may be inside the working folder, but not the other way round"
 test "check refuses to guess about what it can't see" with scenarios {
   with_tool(() => {
     make_folder("backups")
-    write("work/locked/one.txt", "first")
+    write("novel/locked/one.txt", "first")
     expect run_check() == refusal("backups has no snapshots")
 
     back_up("one.txt", "first", ["d1"])
-    chmod("work/locked", 0)
-    expect run_check() == refusal("work/locked: access is denied")
+    chmod("novel/locked", 0)
+    expect run_check() == refusal("novel/locked: access is denied")
   })
 }
 
 table Hideout       | path: Str             | text: Str      | origin: Str {
   another_name      | "backups/d2/renamed"  | "true"         | "from"
   unrecorded_date   | "backups/d3/one.txt"  | "true"         | "from"
-  working_folder    | "work/old/one.txt"    | "true"         | "from"
+  working_folder    | "novel/old/one.txt"   | "true"         | "from"
   second_spare      | "stick/deep/down.bak" | "true"         | "from"
   the_file_itself   | "backups/d1/one.txt"  | "true, more"   | "from the beginning of"
-  longer_work_file  | "work/one.txt"        | "true story"   | "from the beginning of"
+  longer_work_file  | "novel/one.txt"       | "true story"   | "from the beginning of"
   longer_spare_file | "drive/whole book"    | "true, and so" | "from the beginning of"
 }
 
@@ -148,7 +148,7 @@ test "true contents are found wherever they are, and near misses aren't taken" w
 
     hideout = each(Hideout.all)
     write(hideout.path, hideout.text)
-    lines = run_command("check backups --work work --spare drive --spare stick").stdout.lines()
+    lines = run_command("check backups --work novel --spare drive --spare stick").stdout.lines()
     expect lines[1] == "  can be restored {hideout.origin} {hideout.path}"
   })
 }
@@ -161,19 +161,19 @@ test "the search goes on past what it can't read, and says so" with scenarios {
     for name in ["a/a", "b", "c"] { write("drive/{name}", "true") }
     chmod("drive/a", 0)
     chmod("drive/b", 0)
-    expect run_command("check backups --work work --spare drive") == printed(1, [
+    expect run_command("check backups --work novel --spare drive") == printed(1, [
       "one.txt, d1: edited",
       "  can be restored from drive/c",
       "couldn't search drive/a: access is denied",
       "couldn't search drive/b: access is denied",
       "d1: can be repaired",
     ])
-    expect run_command("check backups --work work --spare unplugged")
+    expect run_command("check backups --work novel --spare unplugged")
       == refusal("unplugged: no such file or folder")
   })
 }
 
-fn run_repair() -> CommandResult { run_command("repair backups --work work") }
+fn run_repair() -> CommandResult { run_command("repair backups --work novel") }
 
 fn label(text: Str) -> Text { "(stray edit {fingerprint.of_bytes(text).hex()[..8]})" }
 
@@ -186,7 +186,7 @@ test "a file that grew between dates is split into a file for each span" with sc
     helpers.record(["d3", "d4"])
     write("backups/d1/one.txt", "Once upon a time")
 
-    draft = "work/recovered-drafts/one {label("Once upon a time")}.txt"
+    draft = "novel/recovered-drafts/one {label("Once upon a time")}.txt"
     expect run_repair() == printed(0, [
       "one.txt, d1 to d2 (2 dates): edited",
       "  the edit is saved as {draft}",
@@ -244,14 +244,14 @@ test "a lost date is named, its edit is saved, and it stops following the workin
   with_tool(() => {
     back_up("one", "lost", ["d1"])
     helpers.record(["d1"])
-    for to in ["work/one", "backups/d2/one"] { link("backups/d1/one", to) }
-    write("work/one", "edit")
+    for to in ["novel/one", "backups/d2/one"] { link("backups/d1/one", to) }
+    write("novel/one", "edit")
     helpers.record(["d2"])
-    work_inode = inode_of("work/one")
+    work_inode = inode_of("novel/one")
 
     expect run_repair() == printed(1, [
       "one, d1: edited, and shared with the working folder",
-      "  the edit is saved as work/recovered-drafts/one {label("edit")}",
+      "  the edit is saved as novel/recovered-drafts/one {label("edit")}",
       "  its true contents weren't found",
       "  separated from the working folder",
       "one, d2: shared with the working folder",
@@ -260,8 +260,8 @@ test "a lost date is named, its edit is saved, and it stops following the workin
       "d2: repaired",
     ])
 
-    expect inode_of("work/one") == work_inode
-    write("work/one", "a later edit")
+    expect inode_of("novel/one") == work_inode
+    write("novel/one", "a later edit")
     expect text_of("backups/d1/one") == "edit" and text_of("backups/d2/one") == "edit"
     expect run_repair().exit_code == 1
     expect draft_texts() == ["edit"]
@@ -273,10 +273,10 @@ test "no link is replaced if its edit can't be saved" with scenarios {
     back_up("one", "true", ["d1"])
     helpers.record(["d1"])
     write("backups/d1/one", "true story")
-    chmod("work", 0o555)
+    chmod("novel", 0o555)
     expect run_repair() == printed(1, [
       "one, d1: edited",
-      "  couldn't save the edit: work/recovered-drafts: access is denied",
+      "  couldn't save the edit: novel/recovered-drafts: access is denied",
       "d1: can't be repaired: one",
     ])
     expect text_of("backups/d1/one") == "true story"
@@ -303,7 +303,7 @@ test "a folder that can't be listed doesn't stop the dates after it" with scenar
   with_tool(() => {
     back_up("book/one.txt", "true", ["d1", "d2"])
     helpers.record(["d1", "d2"])
-    write("work/book/one.txt", "true")
+    write("novel/book/one.txt", "true")
     for date in ["d1", "d2"] { remove("backups/{date}/book/one.txt") }
     chmod("backups/d1/book", 0o311)
     expect run_check().stdout.lines().last() == "d2: can be repaired"
@@ -319,21 +319,21 @@ test "a sticky folder doesn't stop the dates after it" with scenarios {
   with_tool(() => {
     back_up("book/one.txt", "true", ["d1", "d2"])
     helpers.record(["d1", "d2"])
-    link("backups/d1/book/one.txt", "work/book/one.txt")
+    link("backups/d1/book/one.txt", "novel/book/one.txt")
     chmod("backups/d1/book", 0o1777)
 
     run = run_repair()
     expect run.exit_code == 1
       and run.stdout.lines().last_items(2)
         == ["d1: can't be repaired: book/one.txt", "d2: repaired"]
-    expect inode_of("backups/d2/book/one.txt") != inode_of("work/book/one.txt")
+    expect inode_of("backups/d2/book/one.txt") != inode_of("novel/book/one.txt")
   })
 }
 
 test "drafts never go into the backups" with scenarios {
   with_tool(() => {
     back_up("one", "true", ["d1"])
-    symlink("../backups/d1", "work/recovered-drafts")
+    symlink("../backups/d1", "novel/recovered-drafts")
     expect run_repair() == refusal("the folder for drafts has to be apart from the backups")
   })
 }
@@ -343,8 +343,8 @@ test "a slash after a folder's name makes no difference" with scenarios {
     back_up("one", "true", ["d1"])
     helpers.record(["d1"])
     write("backups/d1/one", "true story")
-    expect run_command("repair backups/ --work work/").stdout.lines()[1..3] == [
-      "  the edit is saved as work/recovered-drafts/one {label("true story")}",
+    expect run_command("repair backups/ --work novel/").stdout.lines()[1..3] == [
+      "  the edit is saved as novel/recovered-drafts/one {label("true story")}",
       "  restored from the beginning of backups/d1/one",
     ]
   })
@@ -401,11 +401,11 @@ test "a date is never restored by linking to a file that the working folder shar
   with_tool(() => {
     back_up("one", "true", ["d1", "d2"])
     helpers.record(["d1", "d2"])
-    link("backups/d1/one", "work/one")
+    link("backups/d1/one", "novel/one")
     remove("backups/d2/one")
     expect run_repair().exit_code == 0
 
-    write("work/one", "a later edit")
+    write("novel/one", "a later edit")
     expect text_of("backups/d1/one") == "true" and text_of("backups/d2/one") == "true"
   })
 }
@@ -416,9 +416,9 @@ test "a copy has its source's time, and its source's permissions only if the fil
     for path in ["edited", "missing"] {
       back_up(path, path, ["d1"])
       chmod("backups/d1/{path}", 0o640)
-      write("work/{path}", path)
-      chmod("work/{path}", 0o600)
-      helpers.set_modified_time("work/{path}", FileTime.from_seconds(1000))
+      write("novel/{path}", path)
+      chmod("novel/{path}", 0o600)
+      helpers.set_modified_time("novel/{path}", FileTime.from_seconds(1000))
     }
 
     helpers.record(["d1"])
@@ -454,7 +454,7 @@ test "an edit that an interrupted repair displaced is saved and named, though no
     expect run_check() == printed(0, ["d1: sound"])
     expect helpers.all_files() == before
 
-    draft = "work/recovered-drafts/interrupted repair {label("edit again")}"
+    draft = "novel/recovered-drafts/interrupted repair {label("edit again")}"
     expect run_repair()
       == printed(0, ["an edit that was made during a repair is saved as {draft}", "d1: sound"])
     expect text_of(draft) == "edit again"
@@ -467,9 +467,9 @@ test "a folder or a symbolic link that has a recorded file's name is kept" with 
     helpers.record(["d1", "d2"])
     for path in ["a", "b", "c"] { remove("backups/d2/{path}") }
     write("backups/d2/a/inside", "mine")
-    write("work/b", "true story")
-    symlink("../../work/b", "backups/d2/b")
-    symlink("../../work", "backups/d2/c")
+    write("novel/b", "true story")
+    symlink("../../novel/b", "backups/d2/b")
+    symlink("../../novel", "backups/d2/c")
 
     before = helpers.all_files()
     expect run_repair().stdout.lines().last() == "d2: can't be repaired: a, b, c/c"
@@ -498,7 +498,7 @@ test "under sudo, a missing file isn't given to the owner of the spare" with sce
     write("stick/one", "true")
     chmod("stick/one", 0o600)
     helpers.chown("stick", 501)
-    expect run_command("repair backups --work work --spare stick").exit_code == 0
+    expect run_command("repair backups --work novel --spare stick").exit_code == 0
     expect helpers.not_owned_by(helpers.novelist, "backups") == []
   })
 }
@@ -521,7 +521,7 @@ test "under sudo, her files come back as hers, whoever has the source" with scen
     write("stick/one", "{text}{each("", " story")}")
     helpers.chown("stick", each(0, 501, helpers.novelist))
 
-    expect run_command("repair backups --work work --spare stick").exit_code == 0
+    expect run_command("repair backups --work novel --spare stick").exit_code == 0
     expect helpers.not_owned_by(helpers.novelist, "backups/d1/home") == []
   })
 }
@@ -531,8 +531,8 @@ test "in a folder of root's, a missing file has its source's owner" with scenari
     back_up("one", "true", ["d1"])
     helpers.record(["d1"])
     remove("backups/d1/one")
-    write("work/one", "true")
-    helpers.chown("work", helpers.novelist)
+    write("novel/one", "true")
+    helpers.chown("novel", helpers.novelist)
     expect run_repair().exit_code == 0
     expect helpers.not_owned_by(helpers.novelist, "backups/d1") == ["backups/d1"]
   })
@@ -544,8 +544,8 @@ test "a link named recovered-drafts doesn't send drafts to a spare" with scenari
     helpers.record(["d1"])
     write("backups/d1/one", "true story")
     make_folder("stick")
-    symlink("../stick", "work/recovered-drafts")
-    _ = run_command("repair backups --work work --spare stick")
+    symlink("../stick", "novel/recovered-drafts")
+    _ = run_command("repair backups --work novel --spare stick")
     expect helpers.all_files().keys().filter(path => path.starts_with("stick/")) == []
   })
 }
@@ -555,27 +555,27 @@ test "wherever a link leads, a repair adds files only where the next one will lo
     back_up("one", "true", ["d1"])
     helpers.record(["d1"])
     write("backups/d1/one", "true story")
-    for path in ["stick/old", "away", "work-old", "work/book", "backups/.hidden"] {
+    for path in ["stick/old", "away", "novel-old", "novel/book", "backups/.hidden"] {
       make_folder(path)
     }
 
     target = each(
       "../stick/old",
       "../away",
-      "../work-old",
+      "../novel-old",
       "..",
       "../backups/.hidden",
       "../nothing",
       "book",
-      "../work/book",
+      "../novel/book",
     )
-    symlink(target, "work/recovered-drafts")
+    symlink(target, "novel/recovered-drafts")
 
     before = helpers.all_files()
-    run = run_command("repair backups --work work --spare stick")
+    run = run_command("repair backups --work novel --spare stick")
     added = helpers.all_files().keys().filter(path => not before.has(path))
     expect added
-      == if target.ends_with("book") { ["work/book/one {label("true story")}"] } else { [] }
+      == if target.ends_with("book") { ["novel/book/one {label("true story")}"] } else { [] }
     expect (run.exit_code == 0) == not added.is_empty()
   })
 }
@@ -610,7 +610,7 @@ test "a date whose record was emptied or cut short isn't called sound" with scen
     lines = whole.lines()
     write("backups/d1.sums", each("", "{lines[..lines.size - 1].join("\n")}\n"))
     write("backups/d1/two", "true story")
-    expect run_command("{each("check", "repair")} backups --work work")
+    expect run_command("{each("check", "repair")} backups --work novel")
       == printed(1, ["d1: can't be checked: its record is damaged"])
   })
 }
@@ -628,7 +628,7 @@ fn write_chapters(folder: Str, one: Str = dark_night, two: Str = duke) {
 
 test "an empty record is damaged, and one with no header still works" with scenarios {
   with_tool(() => {
-    write_chapters("work")
+    write_chapters("novel")
     write_chapters("backups/2026-03-01", one: "{dark_night}And stormy.\n")
     write("backups/2026-03-01.sums", "")
     write_chapters("backups/2026-03-02")
@@ -640,7 +640,7 @@ test "an empty record is damaged, and one with no header still works" with scena
 
 test "an empty record is good for a snapshot with no regular files" with scenarios {
   with_tool(() => {
-    for path in ["work", "backups/d1/book"] { make_folder(path) }
+    for path in ["novel", "backups/d1/book"] { make_folder(path) }
     symlink("book", "backups/d1/shortcut")
     write("backups/d1.sums", "")
     expect run_check() == printed(0, ["d1: sound"])
@@ -649,13 +649,13 @@ test "an empty record is good for a snapshot with no regular files" with scenari
 
 test "a file that a good record doesn't list is reported, and does no harm" with scenarios {
   with_tool(() => {
-    write_chapters("work")
+    write_chapters("novel")
     write_chapters("backups/2026-03-01", one: "It was a bright day.\n")
     write("backups/2026-03-01/one.txt~", "leftover\n")
     write("backups/2026-03-01.sums", "{header}{line_one}{line_two}")
     expect run_check() == printed(1, [
       "one.txt, 2026-03-01: edited",
-      "  can be restored from work/one.txt",
+      "  can be restored from novel/one.txt",
       "one.txt~, 2026-03-01: not in the record",
       "2026-03-01: can be repaired",
     ])
@@ -664,7 +664,7 @@ test "a file that a good record doesn't list is reported, and does no harm" with
 
 test "a record of no files isn't taken for an emptied one" with scenarios {
   with_tool(() => {
-    for path in ["work", "backups/d1"] { make_folder(path) }
+    for path in ["novel", "backups/d1"] { make_folder(path) }
     helpers.record(["d1"])
     write("backups/d1/one.txt~", "leftover")
     expect run_check() == printed(0, ["one.txt~, d1: not in the record", "d1: sound"])
@@ -673,7 +673,7 @@ test "a record of no files isn't taken for an emptied one" with scenarios {
 
 test "a date with a damaged record is searched, but not changed" with scenarios {
   with_tool(() => {
-    write("work/two.txt", duke)
+    write("novel/two.txt", duke)
     write_chapters("backups/2026-03-01", two: "The duke left.\n")
     write("backups/2026-03-01.sums", "{header}{line_one}")
     write("backups/2026-03-02/two.txt", duke)
@@ -690,7 +690,7 @@ test "a date with a damaged record is searched, but not changed" with scenarios 
 
 test "a new record begins with the checksum of the rest, and is then sound" with scenarios {
   with_tool(() => {
-    for folder in ["work", "backups/2026-03-01"] { write_chapters(folder) }
+    for folder in ["novel", "backups/2026-03-01"] { write_chapters(folder) }
     expect run_command("record backups 2026-03-01") == printed(0, ["2026-03-01: recorded 2 files"])
     expect text_of("backups/2026-03-01.sums") == "{header}{line_one}{line_two}"
     expect run_check() == printed(0, ["2026-03-01: sound"])
@@ -752,9 +752,9 @@ test "whatever is wrong with some dates' folders, one run repairs all the others
     harmed = if has_sound_date { ["d2", "d3"][..] } else { ["d1", "d2", "d3"][..] }
     back_up("book/one", "true", harmed)
     helpers.record(["d1", "d2", "d3"])
-    write("work/old", "true")
+    write("novel/old", "true")
 
-    if harm is :shared | :edited_and_shared { link("backups/d3/book/one", "work/one") }
+    if harm is :shared | :edited_and_shared { link("backups/d3/book/one", "novel/one") }
     if harm is :edited | :edited_and_shared { write("backups/d3/book/one", "edit") }
     for date in harmed {
       if harm is :deleted { remove("backups/{date}/book/one") }
@@ -775,7 +775,7 @@ test "whatever is wrong with some dates' folders, one run repairs all the others
 
       expect lines[at] == if harmed.has(date) { "{date}: repaired" } else { "{date}: sound" }
       expect text_of("backups/{date}/book/one") == "true"
-      expect inode_of("backups/{date}/book/one") != inode_of("work/one")
+      expect inode_of("backups/{date}/book/one") != inode_of("novel/one")
     }
   })
 }

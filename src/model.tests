@@ -36,7 +36,7 @@ fn leftover_path(leftover: Leftover) -> Text {
     :trial => "backups/.unleak/new-trial"
     :incoming => "backups/.unleak/new-incoming"
     :displaced(found) => displaced_path(found.text)
-    :draft => "work/recovered-drafts/.unleak-unfinished-draft"
+    :draft => "novel/recovered-drafts/.unleak-unfinished-draft"
   }
 }
 
@@ -83,7 +83,7 @@ fn World.path_of(self, date: Date, name: Name) -> Text { "backups/{@date_at(date
 fn World.back_up(edit self, links_to_work: Bool) {
   date = "d{@dates.size.zero_pad(2)}"
   for name in Name.all {
-    (from, to) = ("work/{name.path}", "backups/{date}/{name.path}")
+    (from, to) = ("novel/{name.path}", "backups/{date}/{name.path}")
     text = text_of(from) else panic("the working folder always has both files")
     last = "backups/{@dates.last() else "none"}/{name.path}"
     if links_to_work {
@@ -103,18 +103,18 @@ fn World.back_up(edit self, links_to_work: Bool) {
 
 fn World.play(edit self, event: Event) {
   match event {
-    :write_in_place(name, wording) => write("work/{name.path}", wording.text)
+    :write_in_place(name, wording) => write("novel/{name.path}", wording.text)
     :save_as_new_file(name, wording) => {
-      remove("work/{name.path}")
-      write("work/{name.path}", wording.text)
+      remove("novel/{name.path}")
+      write("novel/{name.path}", wording.text)
     }
     :back_up_linking_to_work => @back_up(true)
     :back_up_linking_to_last_date => @back_up(false)
     :edit_backup(date, name, wording) => write(@path_of(date, name), wording.text)
     :delete_from_backup(date, name) => remove(@path_of(date, name))
     :link_backup_into_work(date, name, to) => if text_of(@path_of(date, name)) is not none {
-      remove("work/{to.path}")
-      link(@path_of(date, name), "work/{to.path}")
+      remove("novel/{to.path}")
+      link(@path_of(date, name), "novel/{to.path}")
     }
     :copy_to_spare(wording) => write("spare/{wording.name}", wording.text)
     :link_backup_into_spare(date, name) => if text_of(@path_of(date, name)) is not none {
@@ -123,7 +123,7 @@ fn World.play(edit self, event: Event) {
     }
     :link_work_into_backup(name, date) => {
       remove(extra_path(@date_at(date)))
-      link("work/{name.path}", extra_path(@date_at(date)))
+      link("novel/{name.path}", extra_path(@date_at(date)))
     }
     :lose_record(date) => {
       remove("backups/{@date_at(date)}.sums")
@@ -146,7 +146,7 @@ fn World.play(edit self, event: Event) {
     :leave(leftover, wording) => write(leftover_path(leftover), wording.text)
     :leave_and_overwrite(leftover, date, name, wording) => {
       write(leftover_path(leftover), @truths.get(@path_of(date, name)) else return)
-      for path in [@path_of(date, name), "work/{name.path}"] { write(path, wording.text) }
+      for path in [@path_of(date, name), "novel/{name.path}"] { write(path, wording.text) }
     }
   }
 }
@@ -197,7 +197,7 @@ fn World.versions(self, name: Str, files: Map<Text, FileState>, known: Set<Text>
     if name_in_snapshot(path) == name and can_be_found(truth, known) { versions.push(truth) }
   }
 
-  for folder in @unusable.keys().map(date => "backups/{date}") + ["work"] {
+  for folder in @unusable.keys().map(date => "backups/{date}") + ["novel"] {
     if files.get("{folder}/{name}") is some(file) { versions.push(file.text) }
   }
 
@@ -228,7 +228,7 @@ fn World.known_texts(self, files: Map<Text, FileState>) -> Set<Text> {
 fn can_be_found(truth: Str, known: Set<Text>) -> Bool { known.any(text => text.starts_with(truth)) }
 
 fn is_linked_to_work(path: Str, files: Map<Text, FileState>) -> Bool {
-  files.any((other, file) => other.starts_with("work/") and file.inode == files.get(path)?.inode)
+  files.any((other, file) => other.starts_with("novel/") and file.inode == files.get(path)?.inode)
 }
 
 fn World.expected_line(self, date: Str, files: Map<Text, FileState>, mended: Str) -> Text {
@@ -256,7 +256,7 @@ fn World.expected_line(self, date: Str, files: Map<Text, FileState>, mended: Str
 
 fn World.expect_run(self, command: Str, files: Map<Text, FileState>, mended: Str) {
   expected = @dates.map(date => @expected_line(date, files, mended))
-  run = run_command("{command} backups --work work --spare spare")
+  run = run_command("{command} backups --work novel --spare spare")
   expect run.stdout.lines().last_items(@dates.size).map(line => Text(line)) == expected
 
   is_well = expected.all(line => line.ends_with(": sound") or line.ends_with(": repaired"))
@@ -312,7 +312,7 @@ fn World.other_files(self, files: Map<Text, FileState>) -> Map<Text, FileState> 
   others.retain(
     (path, _) => not @truths.has(path)
       and not @extra_paths().has(path)
-      and not path.starts_with("work/recovered-drafts/")
+      and not path.starts_with("novel/recovered-drafts/")
       and not is_leftover(path)
   )
   others
@@ -336,7 +336,7 @@ fn World.expect_protected(self, files: Map<Text, FileState>) {
     + refused.sorted().map(path => "couldn't protect {path}: {reason}")
     + [if count == 1 { "protected 1 file" } else { "protected {count} files" }]
 
-  run = run_command("repair backups --work work --spare spare --protect")
+  run = run_command("repair backups --work novel --spare spare --protect")
   expect run.stdout.lines().last_items(expected.size).map(line => Text(line)) == expected
   is_well = refused.is_empty() and date_lines.all(line => line.ends_with(": sound"))
   expect run.exit_code == if is_well { 0 } else { 1 }
@@ -372,8 +372,8 @@ test "a repair does what the spec says, after any history" (
   scenarios.run(program.main, autostart: false, () => {
     var world = World {}
     make_folder("spare")
-    write("work/{Name.one.path}", first.0.text)
-    write("work/{Name.two.path}", first.1.text)
+    write("novel/{Name.one.path}", first.0.text)
+    write("novel/{Name.two.path}", first.1.text)
     for _ in 0..2 { world.back_up(links_to_work: false) }
     for event in history { world.play(event) }
 
@@ -417,17 +417,17 @@ test "a repair pieces together all that the spec says, after any stray edits" (
   scenarios.run(program.main, autostart: false, () => {
     var world = World {}, text = List.filled_by(4, at => "#{at}\nFirst scene {at}\n").join("")
     make_folder("spare")
-    write("work/{Name.two.path}", "")
+    write("novel/{Name.two.path}", "")
     days = [first] + later
     for day in days {
       text = changed(text, day.changes, "Later")
-      write("work/{Name.one.path}", text)
-      if day.is_copied { write("work/{Name.two.path}", text) }
+      write("novel/{Name.one.path}", text)
+      if day.is_copied { write("novel/{Name.two.path}", text) }
       world.back_up(links_to_work: false)
     }
 
-    write("work/{Name.one.path}", changed(text, unsaved, "Today's"))
-    write("work/{Name.two.path}", "")
+    write("novel/{Name.one.path}", changed(text, unsaved, "Today's"))
+    write("novel/{Name.two.path}", "")
     for index, day in days { world.suffer(world.dates[index], day.mishap) }
     world.expect_as_modeled()
   })

@@ -48,16 +48,16 @@ test "any name gets a pieced text or its beginning, with the usual links and per
     back_up("start", "a dark ni", ["d1"])
     helpers.record(["d1", "d2"])
     for path in ["copy", "start"] { remove("backups/d1/{path}") }
-    link("backups/d1/one", "work/one")
-    write("work/one", "a very dark night")
-    chmod("work/one", 0o600)
-    helpers.set_modified_time("work/one", FileTime.from_seconds(1000))
+    link("backups/d1/one", "novel/one")
+    write("novel/one", "a very dark night")
+    chmod("novel/one", 0o600)
+    helpers.set_modified_time("novel/one", FileTime.from_seconds(1000))
 
-    expect run_command("repair backups --work work") == printed(0, [
+    expect run_command("repair backups --work novel") == printed(0, [
       "copy, d1: missing",
       "  restored by piecing it together",
       "one, d1 to d2 (2 dates): edited, and shared with the working folder",
-      "  the edit is saved as work/recovered-drafts/one (stray edit "
+      "  the edit is saved as novel/recovered-drafts/one (stray edit "
         + "{fingerprint.of_bytes("a very dark night").hex()[..8]})",
       "  restored by piecing it together",
       "start, d1: missing",
@@ -66,7 +66,7 @@ test "any name gets a pieced text or its beginning, with the usual links and per
       "d2: repaired",
     ])
 
-    expect draft_texts() == ["a very dark night"] and text_of("work/one") == "a very dark night"
+    expect draft_texts() == ["a very dark night"] and text_of("novel/one") == "a very dark night"
     expect inode_of("backups/d1/one") == inode_of("backups/d2/one")
     for (path, text) in [
       ("one", "a dark night"),

@@ -6,7 +6,7 @@ import ./main as program
 
 fn with_tool(scene: fn()) { scenarios.run(program.main, autostart: false, scene) }
 
-fn run_protect() -> CommandResult { run_command("repair backups --work work --protect") }
+fn run_protect() -> CommandResult { run_command("repair backups --work novel --protect") }
 
 const dark_night = "It was a dark night.\n"
 const bright_day = "It was a bright day.\n"
@@ -95,7 +95,7 @@ test "lost and unrecorded files are protected, but not a date that can't be chec
 test "check and record refuse --protect" with scenarios {
   with_tool(() => {
     back_up("one", "true", ["d1"])
-    run = run_command("{each("check backups --work work", "record backups d1")} --protect")
+    run = run_command("{each("check backups --work novel", "record backups d1")} --protect")
     expect run.exit_code == 2 and run.stdout.is_empty() and run.stderr.contains("--protect")
     expect mode_of("backups/d1/one") == 0o644 and text_of("backups/d1.sums") is none
   })
@@ -105,7 +105,7 @@ test "--protect may be given twice" with scenarios {
   with_tool(() => {
     back_up("one", "true", ["d1"])
     helpers.record(["d1"])
-    expect run_command("repair backups --protect --work work --protect")
+    expect run_command("repair backups --protect --work novel --protect")
       == printed(0, ["d1: sound", "protected 1 file"])
   })
 }
@@ -115,8 +115,8 @@ test "a file loses its write permissions and nothing else, and each name counts"
   with_tool(() => {
     back_up("book/one", "true", ["d1", "d2"])
     link("backups/d1/book/one", "backups/d1/twin")
-    write("work/two", "mine")
-    helpers.symlink("../../work/two", "backups/d1/shortcut")
+    write("novel/two", "mine")
+    helpers.symlink("../../novel/two", "backups/d1/shortcut")
     helpers.record(["d1", "d2"])
     helpers.chown("backups", helpers.novelist)
     chmod("backups/d1/twin", before)
@@ -125,7 +125,7 @@ test "a file loses its write permissions and nothing else, and each name counts"
     files = all_files()
     expect run_protect() == printed(0, ["d1: sound", "d2: sound", "protected 3 files"])
     expect all_files() == files and helpers.not_owned_by(helpers.novelist, "backups") == []
-    expect mode_of("backups/d2/book/one") == after and mode_of("work/two") == 0o644
+    expect mode_of("backups/d2/book/one") == after and mode_of("novel/two") == 0o644
     expect helpers.modified_time_of("backups/d2/book/one") == FileTime.from_seconds(1000)
     for folder in ["backups", "backups/d1", "backups/d1/book"] { expect mode_of(folder) == 0o755 }
   })
@@ -172,13 +172,13 @@ test "a protected snapshot is repaired as before, and its drafts are writable" w
     main_host().edit_disk(disk => { disk.ignores_modes = false })
     remove("backups/d2/two")
 
-    expect run_command("repair backups --work work").exit_code == 0
+    expect run_command("repair backups --work novel").exit_code == 0
     for path in ["one", "two"] {
       expect text_of("backups/d2/{path}") == path and mode_of("backups/d2/{path}") == 0o444
       expect helpers.inode_of("backups/d1/{path}") == helpers.inode_of("backups/d2/{path}")
     }
 
-    expect all_files().keys().filter(path => path.starts_with("work/")).map(mode_of) == [0o644]
+    expect all_files().keys().filter(path => path.starts_with("novel/")).map(mode_of) == [0o644]
   })
 }
 
@@ -206,7 +206,7 @@ test "nothing else of hers becomes read-only through a hard link" with scenarios
     for date in ["d1", "d2"] { link(bystander.path, "backups/{date}/one") }
 
     files = all_files()
-    run = run_command("repair backups --work work --spare stick --protect")
+    run = run_command("repair backups --work novel --spare stick --protect")
     expect run.exit_code == 1
       and run.stdout.lines().last_items(3).map(line => Text(line)) == [
         linked_elsewhere("backups/d1/one"),
@@ -227,7 +227,7 @@ test "a working file stays writable, even if a snapshot couldn't be separated fr
     with scenarios {
   with_tool(() => {
     back_up("one", "true", ["d1", "d2"])
-    link("backups/d1/one", "work/one")
+    link("backups/d1/one", "novel/one")
     helpers.record(["d1", "d2"])
     chmod("backups/d1", 0o555)
     expect run_protect().stdout.lines().last_items(4).map(line => Text(line)) == [
@@ -236,11 +236,11 @@ test "a working file stays writable, even if a snapshot couldn't be separated fr
       linked_elsewhere("backups/d1/one"),
       "protected 1 file",
     ]
-    expect mode_of("work/one") == 0o644 and mode_of("backups/d2/one") == 0o444
+    expect mode_of("novel/one") == 0o644 and mode_of("backups/d2/one") == 0o444
 
     chmod("backups/d1", 0o755)
     expect run_protect().exit_code == 0
-    expect mode_of("work/one") == 0o644 and mode_of("backups/d1/one") == 0o444
+    expect mode_of("novel/one") == 0o644 and mode_of("backups/d1/one") == 0o444
   })
 }
 
@@ -316,7 +316,7 @@ test "each day's file is as it was that day, and joins any protected one that's 
   with_tool(() => {
     var protected_count = 0
     for today, day in days {
-      working = "work/{today}"
+      working = "novel/{today}"
       write(working, day.text())
       if not day.is_roots { helpers.chown(working, helpers.novelist) }
       chmod(working, day.mode.bits)

@@ -7,7 +7,7 @@ import ./main as program
 
 fn repair_arguments() -> FakeEnv {
   FakeEnv {
-    arguments: ["repair", "backups", "--work", "work", "--spare", "stick"],
+    arguments: ["repair", "backups", "--work", "novel", "--spare", "stick"],
     trusts_arguments: true,
   }
 }
@@ -67,7 +67,7 @@ fn here() -> io.Folder { io.Folder.open_to_edit(".") }
 test "a date is repaired however few links the system allows a sound file" {
   damage = each(Damage.all)
   dates = ["d1", "d2", "d3"]
-  for folder in ["work", "stick"] { here().make_folders(folder) }
+  for folder in ["novel", "stick"] { here().make_folders(folder) }
   for date in dates {
     Fs.write_file("backups/{date}/one", "true")
     _ = backups.record(here().subfolder("backups"), date)
@@ -78,7 +78,7 @@ test "a date is repaired however few links the system allows a sound file" {
     match damage {
       :missing => here().remove(path)
       :edited => here().save(path, "edit")
-      :shared => file_details.make_hard_link_in(here(), path, "work/{date}")
+      :shared => file_details.make_hard_link_in(here(), path, "novel/{date}")
     }
   }
 
@@ -153,7 +153,7 @@ BadSector is Disk {
 // Loses files of these sizes, which were all beginnings of the one that's left, at stick/book.
 fn lose_beginnings(sizes: [Size]) {
   book = List.filled_by(300_000, i => u8(i % 251))
-  here().make_folders("work")
+  here().make_folders("novel")
   Fs.write_file("stick/book", book)
   for size in sizes { Fs.write_file("backups/d1/{size}", book[..size]) }
   _ = backups.record(here().subfolder("backups"), "d1")
@@ -200,7 +200,7 @@ test "a spare that's a copy of the backups isn't read once for each date" {
 
 table Root | path: Str {
   snapshot | "backups/d2"
-  work     | "work"
+  work     | "novel"
   spare    | "stick"
 }
 

@@ -10,12 +10,12 @@ fn with_novel(scene: fn()) {
   scenarios.run(program.main, autostart: false, () => {
     back_up("one.txt", "true", ["2026-03-01", "2026-03-02"])
     helpers.record(["2026-03-01", "2026-03-02"])
-    write("work/one.txt", "true")
+    write("novel/one.txt", "true")
     scene()
   })
 }
 
-fn run(command: Str) -> CommandResult { run_command("{command} backups --work work") }
+fn run(command: Str) -> CommandResult { run_command("{command} backups --work novel") }
 
 fn refusal(links: [Str]) -> CommandResult {
   advice = "is a shortcut into the backups: remove it, or replace it with a copy"
@@ -29,55 +29,55 @@ fn all_sound(unfollowed: [Str]) -> CommandResult {
 
 test "a shortcut into a snapshot stops a run until it's replaced with a copy" with scenarios {
   with_novel(() => {
-    remove("work/one.txt")
-    symlink("../backups/2026-03-01/one.txt", "work/one.txt")
+    remove("novel/one.txt")
+    symlink("../backups/2026-03-01/one.txt", "novel/one.txt")
     write("backups/2026-03-01/one.txt", "true story")
 
     before = all_files()
-    for command in ["repair", "check"] { expect run(command) == refusal(["work/one.txt"]) }
+    for command in ["repair", "check"] { expect run(command) == refusal(["novel/one.txt"]) }
     expect all_files() == before
 
-    remove("work/one.txt")
-    write("work/one.txt", "true story")
+    remove("novel/one.txt")
+    write("novel/one.txt", "true story")
     repair = run("repair")
     expect repair.exit_code == 0
     expect repair.stdout.ends_with("2026-03-01: repaired\n2026-03-02: repaired\n")
-    expect draft_texts() == ["true story"] and text_of("work/one.txt") == "true story"
+    expect draft_texts() == ["true story"] and text_of("novel/one.txt") == "true story"
   })
 }
 
 test "each shortcut is named, through a chain and even if its file is gone" with scenarios {
   with_novel(() => {
     symlink("2026-03-02", "backups/latest")
-    symlink("../backups/latest", "work/old")
-    make_folder("work/notes")
-    symlink("../../backups/2026-03-01/gone.txt", "work/notes/gone.txt")
-    expect run("check") == refusal(["work/notes/gone.txt", "work/old"])
+    symlink("../backups/latest", "novel/old")
+    make_folder("novel/notes")
+    symlink("../../backups/2026-03-01/gone.txt", "novel/notes/gone.txt")
+    expect run("check") == refusal(["novel/notes/gone.txt", "novel/old"])
   })
 }
 
 test "a refused repair doesn't even clear up after an interrupted one" with scenarios {
   with_novel(() => {
     write("backups/.unleak/old-0", "an edit")
-    symlink("../backups/2026-03-01", "work/old")
+    symlink("../backups/2026-03-01", "novel/old")
     before = all_files()
-    expect run("repair") == refusal(["work/old"])
+    expect run("repair") == refusal(["novel/old"])
     expect all_files() == before
   })
 }
 
 test "the other refusals come first" with scenarios {
   with_novel(() => {
-    symlink("../backups/2026-03-01", "work/a")
+    symlink("../backups/2026-03-01", "novel/a")
     command = each("check", "repair")
-    expect run_command("{command} backups --work work --spare unplugged").stderr
+    expect run_command("{command} backups --work novel --spare unplugged").stderr
       == "unleak: unplugged: no such file or folder\n"
 
-    make_folder("work/locked")
-    helpers.chmod("work/locked", 0)
-    expect run(command).stderr == "unleak: work/locked: access is denied\n"
+    make_folder("novel/locked")
+    helpers.chmod("novel/locked", 0)
+    expect run(command).stderr == "unleak: novel/locked: access is denied\n"
 
-    symlink("../backups/2026-03-01", "work/recovered-drafts")
+    symlink("../backups/2026-03-01", "novel/recovered-drafts")
     expect run(command).stderr == "unleak: the folder for drafts has to be apart from the backups\n"
   })
 }
@@ -85,57 +85,57 @@ test "the other refusals come first" with scenarios {
 test "a shortcut is refused if it leads into a part of a snapshot that's locked" with scenarios {
   with_novel(() => {
     helpers.chmod("backups/2026-03-01", 0)
-    symlink("../backups/2026-03-01/book/one.txt", "work/old")
-    expect run("check") == refusal(["work/old"])
+    symlink("../backups/2026-03-01/book/one.txt", "novel/old")
+    expect run("check") == refusal(["novel/old"])
   })
 }
 
 test "a shortcut is refused even if it spells the backups' name differently" with scenarios {
   with_novel(() => {
     main_host().edit_disk(disk => { disk.ignores_case = true })
-    symlink("../BACKUPS/2026-03-01", "work/old")
-    expect run("check") == refusal(["work/old"])
+    symlink("../BACKUPS/2026-03-01", "novel/old")
+    expect run("check") == refusal(["novel/old"])
   })
 }
 
 test "a spare that's in the working folder doesn't excuse a shortcut" with scenarios {
   with_novel(() => {
-    make_folder("work/stick")
-    symlink("../../backups/2026-03-01", "work/stick/old")
-    expect run_command("check backups --work work --spare {each("work/stick", "work", ".")}")
-      == refusal(["work/stick/old"])
+    make_folder("novel/stick")
+    symlink("../../backups/2026-03-01", "novel/stick/old")
+    expect run_command("check backups --work novel --spare {each("novel/stick", "novel", ".")}")
+      == refusal(["novel/stick/old"])
   })
 }
 
 test "a loop and a shortcut out of the working folder are named, and change no verdict"
     with scenarios {
   with_novel(() => {
-    main_host().run_function(() => io.rename("backups", "work/backups"))
-    symlink("2026-03-02", "work/backups/latest")
-    symlink("backups", "work/all")
-    symlink("one.txt", "work/current")
-    symlink("loop", "work/loop")
-    helpers.link("work/backups/2026-03-01/one.txt", "elsewhere/one.txt")
-    symlink("../elsewhere", "work/book2")
-    expect run_command("{each("check", "repair")} work/backups --work {each("work", "work/")}")
-      == all_sound(["work/book2", "work/loop"])
+    main_host().run_function(() => io.rename("backups", "novel/backups"))
+    symlink("2026-03-02", "novel/backups/latest")
+    symlink("backups", "novel/all")
+    symlink("one.txt", "novel/current")
+    symlink("loop", "novel/loop")
+    helpers.link("novel/backups/2026-03-01/one.txt", "elsewhere/one.txt")
+    symlink("../elsewhere", "novel/book2")
+    expect run_command("{each("check", "repair")} novel/backups --work {each("novel", "novel/")}")
+      == all_sound(["novel/book2", "novel/loop"])
   })
 }
 
 test "nothing behind a shortcut is searched, and its line comes just before the dates'"
     with scenarios {
   with_novel(() => {
-    for path in ["backups/2026-03-01/one.txt", "work/one.txt"] { write(path, "edit") }
+    for path in ["backups/2026-03-01/one.txt", "novel/one.txt"] { write(path, "edit") }
     for path in ["elsewhere/one.txt", "stick/locked/one.txt"] { write(path, "true") }
     helpers.chmod("stick/locked", 0)
-    symlink("../elsewhere", "work/book2")
-    symlink("../stick/locked/one.txt", "work/locked")
+    symlink("../elsewhere", "novel/book2")
+    symlink("../stick/locked/one.txt", "novel/locked")
     command = each("check", "repair")
-    expect run_command("{command} backups --work work --spare stick").stdout.lines().last_items(5)
+    expect run_command("{command} backups --work novel --spare stick").stdout.lines().last_items(5)
       == [
         "couldn't search stick/locked: access is denied",
-        "didn't follow work/book2",
-        "didn't follow work/locked",
+        "didn't follow novel/book2",
+        "didn't follow novel/locked",
         "2026-03-01: can't be repaired: one.txt",
         "2026-03-02: can't be repaired: one.txt",
       ]
@@ -146,9 +146,9 @@ type Area = working | backed_up | elsewhere
 
 // Where a link can end. Nothing has the names that end in "gone".
 table End       | path: Str                      | area: Area {
-  chapter       | "work/one.txt"                 | :working
-  work          | "work"                         | :working
-  work_gone     | "work/gone"                    | :working
+  chapter       | "novel/one.txt"                | :working
+  work          | "novel"                        | :working
+  work_gone     | "novel/gone"                   | :working
   old_chapter   | "backups/2026-03-01/one.txt"   | :backed_up
   snapshot      | "backups/2026-03-02"           | :backed_up
   record        | "backups/2026-03-01.sums"      | :backed_up
@@ -156,7 +156,7 @@ table End       | path: Str                      | area: Area {
   date_gone     | "backups/2026-03-03/book/gone" | :backed_up
   backups       | "backups"                      | :elsewhere
   like_backups  | "backups-old/gone"             | :elsewhere
-  like_work     | "work-old"                     | :elsewhere
+  like_work     | "novel-old"                    | :elsewhere
   above         | "."                            | :elsewhere
 }
 
@@ -164,10 +164,10 @@ table End       | path: Str                      | area: Area {
 table Link    | path: Str                 | to_top: Str {
   in_backups  | "backups/latest"          | ".."
   in_snapshot | "backups/2026-03-02/link" | "../.."
-  in_spare    | "work-old/link"           | ".."
-  beside_book | "work/book.txt"           | ".."
-  in_book     | "work/book/link"          | "../.."
-  last        | "work/last"               | ".."
+  in_spare    | "novel-old/link"          | ".."
+  beside_book | "novel/book.txt"          | ".."
+  in_book     | "novel/book/link"         | "../.."
+  last        | "novel/last"              | ".."
 }
 
 type Target = end(End) | link(Link)
@@ -195,7 +195,7 @@ fn area_of(start: Link, layout: Layout) -> Area? {
     match layout.get(link) {
       some(:end(end)) => return end.area
       some(:link(next)) => link = next
-      none if link.path.starts_with("work/") => return :working
+      none if link.path.starts_with("novel/") => return :working
       none => return if link.path.starts_with("backups/") { :backed_up } else { :elsewhere }
     }
   }
@@ -212,8 +212,8 @@ test "a run is refused just if a shortcut leads into the backups, by whatever wa
   links: List<(Link, Target, Spelling)>,
 ) with scenarios {
   with_novel(() => {
-    for path in ["work/book", "work-old/hall"] { make_folder(path) }
-    symlink("work-old/hall", "door")
+    for path in ["novel/book", "novel-old/hall"] { make_folder(path) }
+    symlink("novel-old/hall", "door")
     var layout = Layout()
     for (link, target, spelling) in links {
       if layout.has(link) { continue }
@@ -221,14 +221,14 @@ test "a run is refused just if a shortcut leads into the backups, by whatever wa
       symlink(spell(link, target, spelling), link.path)
     }
 
-    hers = Link.all.filter(link => layout.has(link) and link.path.starts_with("work/"))
+    hers = Link.all.filter(link => layout.has(link) and link.path.starts_with("novel/"))
     refused = hers.filter(link => area_of(link, layout) == :backed_up).map(link => link.path)
     unfollowed = hers.filter(link => area_of(link, layout) != :working).map(link => link.path)
     expected = if refused.is_empty() { all_sound(unfollowed) } else { refusal(refused) }
 
     before = all_files()
     for command in ["check", "repair"] {
-      expect run_command("{command} backups --work work --spare work-old") == expected
+      expect run_command("{command} backups --work novel --spare novel-old") == expected
     }
 
     expect all_files() == before

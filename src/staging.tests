@@ -7,7 +7,7 @@ const true_text = fingerprint.of_bytes("true")
 fn disk_with_edit() -> FakeDisk {
   var disk = FakeDisk.new()
   disk.write_file("backups/d1/one", "edit")
-  disk.write_file("work/grown", "true story")
+  disk.write_file("novel/grown", "true story")
   disk
 }
 
@@ -32,8 +32,8 @@ fn stage_for(finding: Finding, origin: plan.Origin = grown_file) -> Staged {
   stage(
     Folders {
       backups: backups(),
-      work: io.Folder.open_to_read("work"),
-      work_real_path: io.real_path("work"),
+      work: io.Folder.open_to_read("novel"),
+      work_real_path: io.real_path("novel"),
       spares: [],
     },
     Span { finding, dates: ["d1"] },
@@ -47,8 +47,8 @@ test "a name gets the new file with its old permissions, whether or not the disk
   finding = read_finding()
   slot = slot_for(backups(), finding)
   put(backups(), stage_for(finding), "d1", finding, slot)
-  expect release(backups(), "work", finding, slot) is none
-  expect clear(backups(), "work", Set()).is_empty()
+  expect release(backups(), "novel", finding, slot) is none
+  expect clear(backups(), "novel", Set()).is_empty()
 
   expect io.read_text("backups/d1/one") == "true"
   expect file_details.metadata_in(backups(), "d1/one")
@@ -57,7 +57,7 @@ test "a name gets the new file with its old permissions, whether or not the disk
 }
 
 test "a source that has changed since the hunt is refused" {
-  io.save("work/grown", each("tRue story", "tru"))
+  io.save("novel/grown", each("tRue story", "tru"))
   expect stage_for(read_finding()) fails io.Error { reason: :changed, .. }
 }
 
@@ -67,7 +67,7 @@ test "a name that has changed since it was read is left alone" {
   staged = stage_for(finding)
   io.open_to_write("backups/d1/one").add(" again")
   expect put(backups(), staged, "d1", finding, slot) fails io.Error { reason: :changed, .. }
-  expect release(backups(), "work", finding, slot) is none
+  expect release(backups(), "novel", finding, slot) is none
   expect io.read_text("backups/d1/one") == "edit again"
 }
 
@@ -89,9 +89,9 @@ test "a last-moment edit becomes a draft, even if the run is then killed" {
 
   is_killed = each(false, true)
   draft = if is_killed {
-    clear(backups(), "work", Set())[0]
+    clear(backups(), "novel", Set())[0]
   } else {
-    release(backups(), "work", finding, slot) else ""
+    release(backups(), "novel", finding, slot) else ""
   }
 
   expect io.Folder.open_to_read(".").read_text(draft) == "edit again"
@@ -107,7 +107,7 @@ test "a file that she may not read doesn't keep a repair from being durable" {
   finding = read_finding()
   slot = slot_for(backups(), finding)
   put(backups(), stage_for(finding), "d1", finding, slot)
-  expect clear(backups(), "work", Set()).is_empty()
+  expect clear(backups(), "novel", Set()).is_empty()
 
   Disk.restart(each(0..10))
   expect io.read_text("backups/d1/one") == "true"
@@ -120,9 +120,9 @@ test "a sound file isn't linked to if another file has taken its name since the 
   found = Found { ..edited, stat: backups().open("d1/sound").stat(), contents: true_text }
   intact = Intact.of("d1", "sound", true_text, found) else panic("it's intact")
 
-  io.save("work/twin", "true")
+  io.save("novel/twin", "true")
   io.remove("backups/d1/sound")
-  file_details.make_hard_link_in(io.Folder.open_to_edit("."), "work/twin", "backups/d1/sound")
+  file_details.make_hard_link_in(io.Folder.open_to_edit("."), "novel/twin", "backups/d1/sound")
   expect stage_for(read_finding(), :sound_file(intact)) fails io.Error { reason: :changed, .. }
 }
 
@@ -131,12 +131,12 @@ test "a displaced file is kept for as long as an editor has it open" {
   slot = slot_for(backups(), finding)
   put(backups(), stage_for(finding), "d1", finding, slot)
   editor = backups().open_to_write(slot.name)
-  expect release(backups(), "work", finding, slot) fails io.Error { reason: :busy, .. }
-  expect clear(backups(), "work", Set()) fails io.Error { reason: :busy, .. }
+  expect release(backups(), "novel", finding, slot) fails io.Error { reason: :busy, .. }
+  expect clear(backups(), "novel", Set()) fails io.Error { reason: :busy, .. }
 
   editor.add(" again")
   editor.close()
-  expect io.Folder.open_to_read(".").read_text(clear(backups(), "work", Set())[0]) == "edit again"
+  expect io.Folder.open_to_read(".").read_text(clear(backups(), "novel", Set())[0]) == "edit again"
 }
 
 test "a staged file that was edited through its first date isn't given to the next" {
@@ -181,6 +181,6 @@ test "on a disk that can't swap, an edit that the last look missed becomes a dra
   file.close()
 
   put(backups(), staged, "d1", finding, slot)
-  draft = release(backups(), "work", finding, slot)
+  draft = release(backups(), "novel", finding, slot)
   expect draft.map(name => io.Folder.open_to_read(".").read_text(name)) == "EDIT"
 }

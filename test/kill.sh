@@ -6,11 +6,11 @@ set -eu
 strace -o /dev/null true || { echo "needs strace, to time the kills" > "$SKIP_FILE"; exit 0; }
 
 # The edited file is the only source of two versions, and no name outside the snapshots keeps it.
-mkdir -p leaked/work leaked/backups/d1 leaked/backups/d2 leaked/backups/d3/book leaked/stick truth
+mkdir -p leaked/novel leaked/backups/d1 leaked/backups/d2 leaked/backups/d3/book leaked/stick truth
 cd leaked
 printf 'Once' > backups/d1/one
-printf 'plot' > work/notes
-ln work/notes backups/d1/notes
+printf 'plot' > novel/notes
+ln novel/notes backups/d1/notes
 "$PROGRAM" record backups d1 > /dev/null
 cp -a backups/d1 ../truth
 printf ' upon' >> backups/d1/one
@@ -31,7 +31,7 @@ if [ "$(id -u)" = 0 ]; then
   calls="$calls fchown"
 fi
 
-has_draft() { grep -qsxF 'Once upon a time' work/recovered-drafts/one\ *; }
+has_draft() { grep -qsxF 'Once upon a time' novel/recovered-drafts/one\ *; }
 
 expect_no_harm() {
   for name in d1/one d1/notes d2/one d3/one d3/book/two; do
@@ -43,7 +43,7 @@ expect_no_harm() {
     fi
   done
 
-  for name in work/notes stick/two backups/d1.sums backups/d2.sums backups/d3.sums; do
+  for name in novel/notes stick/two backups/d1.sums backups/d2.sums backups/d3.sums; do
     cmp "$name" "../leaked/$name"
   done
 }
@@ -51,10 +51,10 @@ expect_no_harm() {
 expect_repaired() {
   diff -r -x '*.sums' ../truth backups
   has_draft
-  expect_equal "$(find work -type f | wc -l)" 2
-  expect_equal "$(find work backups -printf '%U:%G\n' | sort -u | xargs)" "$(stat -c %u:%g work)"
+  expect_equal "$(find novel -type f | wc -l)" 2
+  expect_equal "$(find novel backups -printf '%U:%G\n' | sort -u | xargs)" "$(stat -c %u:%g novel)"
   expect_equal "$(inodes backups/d2/one)" "$(inodes backups/d3/one)"
-  expect_equal "$({ inodes backups; inodes work stick; } | sort | uniq -d)" ''
+  expect_equal "$({ inodes backups; inodes novel stick; } | sort | uniq -d)" ''
 }
 
 for call in $calls; do
@@ -65,11 +65,11 @@ for call in $calls; do
     cd trial
     status=0
     strace -f -o /dev/null -e "trace=$call" -e "inject=$call:signal=KILL:when=$count" \
-      "$PROGRAM" repair backups --work work --spare stick > out 2>&1 || status=$?
+      "$PROGRAM" repair backups --work novel --spare stick > out 2>&1 || status=$?
     expect_no_harm
     if [ "$status" != 0 ]; then
       expect_equal "$status" 137
-      expect_exit 0 repair backups --work work --spare stick
+      expect_exit 0 repair backups --work novel --spare stick
       expect_no_harm
     fi
 
@@ -85,16 +85,16 @@ done
 
 # After Ctrl-C she goes on writing, so the true text is only in the hidden folder. The next repair
 # is killed too.
-mkdir -p rewritten/work rewritten/backups
+mkdir -p rewritten/novel rewritten/backups
 cd rewritten
-echo 'It was a dark night.' > work/one
-cp -a work backups/d1
+echo 'It was a dark night.' > novel/one
+cp -a novel backups/d1
 expect_exit 0 record backups d1
 echo 'It was a bright day.' > backups/d1/one
 strace -f -o /dev/null -e inject=linkat:signal=INT:when=1 \
-  "$PROGRAM" repair backups --work work > out 2>&1 || true
-echo 'Night fell.' > work/one
-expect_exit 1 check backups --work work
+  "$PROGRAM" repair backups --work novel > out 2>&1 || true
+echo 'Night fell.' > novel/one
+expect_exit 1 check backups --work novel
 expect_line '  can be restored from backups/.unleak/new-1'
 cd ..
 
@@ -106,8 +106,8 @@ for call in pwrite64 fsync linkat renameat2 unlinkat; do
     cd trial
     status=0
     strace -f -o /dev/null -e "trace=$call" -e "inject=$call:signal=KILL:when=$count" \
-      "$PROGRAM" repair backups --work work > out 2>&1 || status=$?
-    expect_exit 0 repair backups --work work
+      "$PROGRAM" repair backups --work novel > out 2>&1 || status=$?
+    expect_exit 0 repair backups --work novel
     expect_equal "$(cat backups/d1/one)" 'It was a dark night.'
     expect_equal "$(find . -name '.unleak*')" ''
     cd ..
@@ -118,17 +118,17 @@ for call in pwrite64 fsync linkat renameat2 unlinkat; do
 done
 
 # A draft is written 65,536 bytes at a time, so this kill leaves one that has just the true text.
-mkdir -p halfway/work halfway/backups/d1
+mkdir -p halfway/novel halfway/backups/d1
 cd halfway
 seq 100000 | head -c 65536 | tee truth > backups/d1/one
 expect_exit 0 record backups d1
 echo 'And stormy.' >> backups/d1/one
 cp backups/d1/one edited
 strace -f -o /dev/null -e inject=pwrite64:signal=KILL:when=2 \
-  "$PROGRAM" repair backups --work work > out 2>&1 || true
-cmp truth work/recovered-drafts/.unleak-unfinished-draft
-expect_exit 0 repair backups --work work
+  "$PROGRAM" repair backups --work novel > out 2>&1 || true
+cmp truth novel/recovered-drafts/.unleak-unfinished-draft
+expect_exit 0 repair backups --work novel
 expect_line 'd1: repaired'
 cmp truth backups/d1/one
-cmp edited work/recovered-drafts/one\ *
+cmp edited novel/recovered-drafts/one\ *
 expect_equal "$(find . -name '.unleak*')" ''

@@ -5,19 +5,19 @@ set -eu
 . "$(dirname "$0")/helpers.sh"
 
 # Each day she revises one line in each of six chapters.
-mkdir work backups
+mkdir novel backups
 for chapter in $(seq 10 69); do
-  seq -f "Chapter $chapter, line %04g, in which the duke declines to dance." 500 > "work/$chapter"
+  seq -f "Chapter $chapter, line %04g, in which the duke declines to dance." 500 > "novel/$chapter"
 done
-expect_equal "$(wc -c < work/10)" 30000
+expect_equal "$(wc -c < novel/10)" 30000
 
 for day in $(seq 100 464); do
-  sed -i "$((day - 99))s/declines/promises/" work/?$((day % 10))
-  cp -al work "backups/$day"
+  sed -i "$((day - 99))s/declines/promises/" novel/?$((day % 10))
+  cp -al novel "backups/$day"
   "$PROGRAM" record backups "$day" > /dev/null
 done
-rm -r work
-cp -r backups/464 work
+rm -r novel
+cp -r backups/464 novel
 
 # A third of the edits are insertions, and a third can be undone by another day's version. The rest
 # spoil lines that no other version has together, so they cost the whole search.
@@ -35,20 +35,20 @@ for chapter in $(seq 10 69); do
 done
 
 started=$(date +%s)
-expect_exit 1 repair backups --work work
+expect_exit 1 repair backups --work novel
 seconds=$(($(date +%s) - started))
 [ "$seconds" -lt 60 ] || { echo "the repair took $seconds s"; exit 1; }
 expect_equal "$(grep -c '^  restored by piecing it together$' out)" 40
-expect_equal "$(find work/recovered-drafts -type f | wc -l)" 60
+expect_equal "$(find novel/recovered-drafts -type f | wc -l)" 60
 
-expect_exit 1 check backups --work work
+expect_exit 1 check backups --work novel
 expect_equal "$(grep -c ': edited$' out)" 20
 expect_equal "$(grep -c "^  its true contents weren't found$" out)" 20
 
-mkdir -p long/work long/backups/d1
+mkdir -p long/novel long/backups/d1
 seq 100000 | head -c 99999 > truth
 cp truth long/backups/d1/one
 "$PROGRAM" record long/backups d1 > /dev/null
 { head -c 99990 truth; printf '!'; tail -c 9 truth; } > long/backups/d1/one
-expect_exit 0 repair long/backups --work long/work
+expect_exit 0 repair long/backups --work long/novel
 cmp truth long/backups/d1/one
