@@ -1,10 +1,10 @@
 // Interrupts a repair, or races it, at each of its file operations.
 import sim
-import server/scenarios { check_concurrent, main_host, power_loss, run_command }
-import ./helpers { FileState, all_files, back_up, draft_texts, link, remove, text_of, write }
-import ./main as program
-
-const repair = "repair backups --work novel"
+import server/scenarios { check_concurrent, main_host, power_loss }
+import ./helpers {
+  FileState, all_files, back_up, check_command, draft_texts, link, protect_command, remove,
+  repair_command, run_protect, run_repair, text_of, with_tool, write,
+}
 
 // `leaked` is what the name holds before the repair.
 table Name | path: Str             | truth: Str  | leaked: Str? {
@@ -17,7 +17,7 @@ table Name | path: Str             | truth: Str  | leaked: Str? {
 
 // The edited file is the only source of two versions, and no name outside the snapshots keeps it.
 fn with_leak(scene: fn()) {
-  scenarios.run(program.main, autostart: false, () => {
+  with_tool(() => {
     back_up("one", "Once", ["d1"])
     back_up("notes", "plot", ["d1"])
     link("backups/d1/notes", "novel/notes")
@@ -69,11 +69,11 @@ test "whatever fails, no text is lost, and another run finishes the repair" with
   with_leak(() => {
     main_host().edit_disk(disk => { disk.supports_swaps = can_swap })
     before = bystanders()
-    exit_code = simulate(() => run_command(repair).exit_code)
+    exit_code = simulate(() => run_repair().exit_code)
     expect_no_harm()
     expect bystanders() == before
 
-    if exit_code != 0 { expect run_command(repair).exit_code == 0 }
+    if exit_code != 0 { expect run_repair().exit_code == 0 }
     power_loss()
     expect_repaired()
     expect bystanders() == before
@@ -82,11 +82,9 @@ test "whatever fails, no text is lost, and another run finishes the repair" with
 
 test "two commands at once act as if one ran after the other" with scenarios {
   set_time_limit(120s)
-  second = each(repair, protect, "check backups --work novel")
-  with_leak(() => check_concurrent(repair, second))
+  second = each(repair_command, protect_command, check_command)
+  with_leak(() => check_concurrent(repair_command, second))
 }
-
-const protect = "{repair} --protect"
 
 fn writable_names() -> List<Str> {
   Name.all.map(name => name.path).filter(path => helpers.mode_of(path) != 0o444)
@@ -95,9 +93,9 @@ fn writable_names() -> List<Str> {
 test "whatever fails, a file is protected or she's told, and another run finishes" with scenarios {
   set_time_limit(120s)
   with_leak(() => {
-    expect run_command(repair).exit_code == 0
+    expect run_repair().exit_code == 0
     before = all_files()
-    run = simulate(() => run_command(protect))
+    run = simulate(() => run_protect())
     expect all_files() == before
 
     if run.exit_code is 0 | 1 {
@@ -107,7 +105,7 @@ test "whatever fails, a file is protected or she's told, and another run finishe
     if run.exit_code == 0 {
       expect run.stdout.lines().last() == "protected 6 files"
     } else {
-      expect run_command(protect).exit_code == 0
+      expect run_protect().exit_code == 0
     }
 
     power_loss()
@@ -132,11 +130,11 @@ test "a working file that's linked into a snapshot at any moment stays writable"
   set_time_limit(120s)
   operation = each(1..=more_operations_than_protecting_has)
   with_leak(() => {
-    expect run_command(repair).exit_code == 0
+    expect run_repair().exit_code == 0
     (_, was_made) = sim.pause_at_file_operation(
       operation,
       1m,
-      () => run_command(protect),
+      () => run_protect(),
       _ => {
         remove(Name.first.path)
         link("novel/notes", Name.first.path)
@@ -161,7 +159,7 @@ test "an edit that's made at any moment of a repair isn't lost" with scenarios {
     (_, edit_made) = sim.pause_at_file_operation(
       operation,
       1m,
-      () => run_command(repair),
+      () => run_repair(),
       _ => {
         if replaces_file { remove(Name.third.path) }
         write(Name.third.path, "Once upon a dream")
@@ -171,7 +169,7 @@ test "an edit that's made at any moment of a repair isn't lost" with scenarios {
     if operation == more_operations_than_a_repair_has { expect edit_made is none }
     if edit_made is none { return }
 
-    expect run_command(repair).exit_code == 0
+    expect run_repair().exit_code == 0
     for name in Name.all { expect text_of(name.path) == name.truth }
     expect draft_texts().has("Once upon a dream")
   })
@@ -183,7 +181,7 @@ test "no date is called repaired if a shortcut to it was made during the repair"
     (run, was_made) = sim.pause_at_file_operation(
       operation,
       1m,
-      () => run_command(repair),
+      () => run_repair(),
       _ => helpers.symlink("../backups/d1/one", "novel/old"),
     )
 
@@ -204,7 +202,7 @@ table Chained | path: Str          | truth: Str     | leaked: Str? {
 
 test "whatever fails, another run pieces together all that the first could have" with scenarios {
   set_time_limit(120s)
-  scenarios.run(program.main, autostart: false, () => {
+  with_tool(() => {
     helpers.make_folder("novel")
     for name in Chained.all { write(name.path, name.truth) }
     helpers.record(["d1", "d2"])
@@ -212,14 +210,14 @@ test "whatever fails, another run pieces together all that the first could have"
       if name.leaked is some(text) { write(name.path, text) } else { remove(name.path) }
     }
 
-    exit_code = simulate(() => run_command(repair).exit_code)
+    exit_code = simulate(() => run_repair().exit_code)
     for name in Chained.all {
       if text_of(name.path) == name.leaked { continue }
       expect text_of(name.path) == name.truth
       if name.leaked is some(text) { expect draft_texts().has(text) }
     }
 
-    if exit_code != 0 { expect run_command(repair).exit_code == 0 }
+    if exit_code != 0 { expect run_repair().exit_code == 0 }
     power_loss()
     for name in Chained.all { expect text_of(name.path) == name.truth }
     expect draft_texts()

@@ -1,10 +1,32 @@
-// Sets up and inspects the files of a scenario's simulated machine.
+// What the tests share. They run the real main on a simulated machine, where the backups are in
+// "backups" and the working folder is "novel".
+import codec
 import file_details
 import io
+import sha256
 import system
 import server/scenarios { CommandResult, main_host, run_command }
+import ./main as program
 
-fn here() -> io.Folder { io.Folder.open_to_edit(".") }
+pub const dark_night = "It was a dark night.\n"
+pub const bright_day = "It was a bright day.\n"
+pub const duke = "The duke arrived.\n"
+pub const dawn = "Dawn came.\n"
+pub const the_end = "The end.\n"
+
+pub const check_command = "check backups --work novel"
+pub const repair_command = "repair backups --work novel"
+pub const protect_command = "{repair_command} --protect"
+
+pub fn with_tool(scene: fn()) { scenarios.run(program.main, autostart: false, scene) }
+
+pub fn run_check() -> CommandResult { run_command(check_command) }
+
+pub fn run_repair() -> CommandResult { run_command(repair_command) }
+
+pub fn run_protect() -> CommandResult { run_command(protect_command) }
+
+pub fn here() -> io.Folder { io.Folder.open_to_edit(".") }
 
 fn make_parent(path: Str) {
   if path.cut_last('/') is (parent, some(_)) { here().make_folders(parent) }
@@ -75,6 +97,13 @@ pub fn back_up(path: Str, text: Str, dates: [Str]) {
 pub fn printed(exit_code: Int, lines: [Str]) -> CommandResult {
   CommandResult { exit_code, stdout: "{lines.join("\n")}\n" }
 }
+
+pub fn refusal(message: Str) -> CommandResult {
+  CommandResult { exit_code: 2, stderr: "unleak: {message}\n" }
+}
+
+// What a draft of this text has in its name.
+pub fn label(text: Str) -> Text { "(stray edit {codec.hex(sha256.sha256(text))[..8]})" }
 
 pub data FileState { text: Text, inode: Int }
 

@@ -1,20 +1,11 @@
 // These tests run the real main on a simulated machine, after a repair that was interrupted.
 import sim
-import server/scenarios { CommandResult, main_host, power_loss, run_command }
+import server/scenarios { main_host, power_loss, run_command }
 import ./fingerprint
-import ./helpers { all_files, chmod, inode_of, printed, remove, text_of, write }
-import ./main as program
-
-fn with_tool(scene: fn()) { scenarios.run(program.main, autostart: false, scene) }
-
-fn run_check() -> CommandResult { run_command("check backups --work novel") }
-
-fn run_repair() -> CommandResult { run_command("repair backups --work novel") }
-
-const dark_night = "It was a dark night.\n"
-const bright_day = "It was a bright day.\n"
-const duke = "The duke arrived.\n"
-const the_end = "The end.\n"
+import ./helpers {
+  all_files, bright_day, chmod, dark_night, duke, inode_of, printed, remove, run_check, run_repair,
+  text_of, the_end, with_tool, write,
+}
 
 const one = "backups/2026-03-01/one.txt"
 const draft = "novel/recovered-drafts/one (stray edit a6d166d7).txt"

@@ -3,14 +3,8 @@ import system { FileTime }
 import server/scenarios { CommandResult, main_host, run_command }
 import ./fingerprint
 import ./helpers {
-  back_up, chmod, draft_texts, inode_of, link, make_folder, printed, remove, symlink, text_of,
-  write,
-}
-
-fn with_tool(scene: fn()) { scenarios.run(main, autostart: false, scene) }
-
-fn refusal(message: Str) -> CommandResult {
-  CommandResult { exit_code: 2, stderr: "unleak: {message}\n" }
+  back_up, chmod, dark_night, draft_texts, duke, inode_of, label, link, make_folder, printed,
+  refusal, remove, run_check, run_repair, symlink, text_of, with_tool, write,
 }
 
 test "record lists a snapshot's regular files" with scenarios {
@@ -46,8 +40,6 @@ test "record takes only a snapshot" with scenarios {
     expect run_command("record backups {name}") == refusal("backups/{name} isn't a snapshot")
   })
 }
-
-fn run_check() -> CommandResult { run_command("check backups --work novel") }
 
 test "check finds the dates that an edit leaked into" with scenarios {
   with_tool(() => {
@@ -172,10 +164,6 @@ test "the search goes on past what it can't read, and says so" with scenarios {
       == refusal("unplugged: no such file or folder")
   })
 }
-
-fn run_repair() -> CommandResult { run_command("repair backups --work novel") }
-
-fn label(text: Str) -> Text { "(stray edit {fingerprint.of_bytes(text).hex()[..8]})" }
 
 test "a file that grew between dates is split into a file for each span" with scenarios {
   with_tool(() => {
@@ -615,8 +603,6 @@ test "a date whose record was emptied or cut short isn't called sound" with scen
   })
 }
 
-const dark_night = "It was a dark night.\n"
-const duke = "The duke arrived.\n"
 const header = "unleak-record 924a5c9caf7da04f0de8a8f2931b3c65880d90ad21168921b0b39c5abe8870f8\n"
 const line_one = "3d07b758d68811ecf14e1d887abdd6108943b79f17267565647a68bf3277f5d7 21 one.txt\n"
 const line_two = "558c1f4355ef2b1097844486da5bca1a6f396c43211e47d66d952be75217922a 18 two.txt\n"

@@ -3,8 +3,9 @@
 import codec
 import sha256
 import server/scenarios { run_command }
-import ./helpers { FileState, all_files, draft_texts, link, make_folder, remove, text_of, write }
-import ./main as program
+import ./helpers {
+  FileState, all_files, draft_texts, link, make_folder, remove, text_of, with_tool, write,
+}
 
 table Name | path: Str {
   one      | "one.txt"
@@ -369,7 +370,7 @@ test "a repair does what the spec says, after any history" (
   history: History,
 ) with scenarios {
   set_time_limit(120s)
-  scenarios.run(program.main, autostart: false, () => {
+  with_tool(() => {
     var world = World {}
     make_folder("spare")
     write("novel/{Name.one.path}", first.0.text)
@@ -414,7 +415,7 @@ test "a repair pieces together all that the spec says, after any stray edits" (
   unsaved: Changes,
 ) with scenarios {
   set_time_limit(120s)
-  scenarios.run(program.main, autostart: false, () => {
+  with_tool(() => {
     var world = World {}, text = List.filled_by(4, at => "#{at}\nFirst scene {at}\n").join("")
     make_folder("spare")
     write("novel/{Name.two.path}", "")

@@ -1,17 +1,10 @@
 // These tests run the real main on a simulated machine.
 import system { FileTime }
-import server/scenarios { CommandResult, run_command }
-import ./fingerprint
+import server/scenarios { run_command }
 import ./helpers {
-  all_files, back_up, chmod, draft_texts, inode_of, link, printed, remove, text_of, write,
+  all_files, back_up, chmod, draft_texts, inode_of, label, link, printed, remove, run_check,
+  run_repair, text_of, with_tool, write,
 }
-import ./main as program
-
-fn with_tool(scene: fn()) { scenarios.run(program.main, autostart: false, scene) }
-
-fn run_check() -> CommandResult { run_command("check backups --work novel") }
-
-fn run_repair() -> CommandResult { run_command("repair backups --work novel") }
 
 // Records one.txt at this date, and then edits it.
 fn leak(date: Str, truth: Str, edited: Str) {
@@ -53,12 +46,11 @@ test "any name gets a pieced text or its beginning, with the usual links and per
     chmod("novel/one", 0o600)
     helpers.set_modified_time("novel/one", FileTime.from_seconds(1000))
 
-    expect run_command("repair backups --work novel") == printed(0, [
+    expect run_repair() == printed(0, [
       "copy, d1: missing",
       "  restored by piecing it together",
       "one, d1 to d2 (2 dates): edited, and shared with the working folder",
-      "  the edit is saved as novel/recovered-drafts/one (stray edit "
-        + "{fingerprint.of_bytes("a very dark night").hex()[..8]})",
+      "  the edit is saved as novel/recovered-drafts/one {label("a very dark night")}",
       "  restored by piecing it together",
       "start, d1: missing",
       "  restored by piecing it together",
@@ -116,7 +108,7 @@ fn ball_with(changes: [(Str, Str)]) -> Text {
   text
 }
 
-fn draft_of(label: Str) -> Text { "novel/recovered-drafts/one (stray edit {label}).txt" }
+fn draft_of(checksum: Str) -> Text { "novel/recovered-drafts/one (stray edit {checksum}).txt" }
 
 test "a pieced text is a version for an earlier date, and its beginning restores another"
     with scenarios {

@@ -1,28 +1,20 @@
 // These tests run the real main on a simulated machine.
 import system { FileTime }
 import server/scenarios { CommandResult, main_host, run_command }
-import ./helpers { all_files, back_up, chmod, link, mode_of, printed, remove, text_of, write }
-import ./main as program
-
-fn with_tool(scene: fn()) { scenarios.run(program.main, autostart: false, scene) }
-
-fn run_protect() -> CommandResult { run_command("repair backups --work novel --protect") }
-
-const dark_night = "It was a dark night.\n"
-const bright_day = "It was a bright day.\n"
-const duke = "The duke arrived.\n"
-const dawn = "Dawn came.\n"
+import ./helpers {
+  all_files, back_up, bright_day, chmod, dark_night, dawn, duke, link, mode_of, printed, remove,
+  run_check, run_protect, run_repair, text_of, with_tool, write,
+}
 
 test "only --protect protects, and a second run has nothing to count" with scenarios {
   with_tool(() => {
     for folder in ["novel", "backups/2026-03-01"] { write("{folder}/one.txt", dark_night) }
     helpers.record(["2026-03-01"])
-    expect run_command("repair backups --work novel") == printed(0, ["2026-03-01: sound"])
+    expect run_repair() == printed(0, ["2026-03-01: sound"])
     expect mode_of("backups/2026-03-01/one.txt") == 0o644
 
     for last_line in ["protected 1 file", "protected 0 files"] {
-      expect run_command("repair backups --work novel --protect")
-        == printed(0, ["2026-03-01: sound", last_line])
+      expect run_protect() == printed(0, ["2026-03-01: sound", last_line])
       expect mode_of("backups/2026-03-01/one.txt") == 0o444
     }
   })
@@ -38,7 +30,7 @@ test "restored files are protected, and are then sound" with scenarios {
     write("backups/2026-03-02/two.txt", "Dawn never came.\n")
     remove("backups/2026-03-02/part")
 
-    expect run_command("repair backups --work novel --protect") == printed(0, [
+    expect run_protect() == printed(0, [
       "one.txt, 2026-03-02: edited",
       "  the edit is saved as novel/recovered-drafts/one (stray edit a6d166d7).txt",
       "  restored by linking to backups/2026-03-01/one.txt",
@@ -57,8 +49,7 @@ test "restored files are protected, and are then sound" with scenarios {
       expect mode_of(path) == if is_in_snapshot { 0o444 } else { 0o644 }
     }
 
-    expect run_command("check backups --work novel")
-      == printed(0, ["2026-03-01: sound", "2026-03-02: sound"])
+    expect run_check() == printed(0, ["2026-03-01: sound", "2026-03-02: sound"])
   })
 }
 
@@ -75,7 +66,7 @@ test "lost and unrecorded files are protected, but not a date that can't be chec
     write("backups/2026-03-01/new.txt", "A new idea.\n")
     write("backups/2026-03-02/four.txt", "The end, at last.\n")
 
-    expect run_command("repair backups --work novel --protect") == printed(1, [
+    expect run_protect() == printed(1, [
       "new.txt, 2026-03-01: not in the record",
       "one.txt, 2026-03-01: edited",
       "  the edit is saved as novel/recovered-drafts/one (stray edit a6d166d7).txt",
@@ -172,7 +163,7 @@ test "a protected snapshot is repaired as before, and its drafts are writable" w
     main_host().edit_disk(disk => { disk.ignores_modes = false })
     remove("backups/d2/two")
 
-    expect run_command("repair backups --work novel").exit_code == 0
+    expect run_repair().exit_code == 0
     for path in ["one", "two"] {
       expect text_of("backups/d2/{path}") == path and mode_of("backups/d2/{path}") == 0o444
       expect helpers.inode_of("backups/d1/{path}") == helpers.inode_of("backups/d2/{path}")
@@ -261,7 +252,7 @@ test "a protected backup shares its unchanged files with the day before" with sc
     write("novel/one.txt", dark_night)
     write("novel/two.txt", duke)
     link_and_record("d1")
-    expect run_command("repair backups --work novel --protect").exit_code == 0
+    expect run_protect().exit_code == 0
 
     remove("novel/two.txt")
     write("novel/two.txt", dawn)

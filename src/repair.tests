@@ -3,6 +3,7 @@ import file_details
 import system { Disk, FakeDisk, FakeEnv, FakeStdout, FsError, OpenFile }
 import unix { FakeProcess, FileControl, FileInfo }
 import ./backups
+import ./helpers { here }
 import ./main as program
 
 fn repair_arguments() -> FakeEnv {
@@ -61,8 +62,6 @@ LinkLimit is FileControl {
 }
 
 type Damage = missing | edited | shared
-
-fn here() -> io.Folder { io.Folder.open_to_edit(".") }
 
 test "a date is repaired however few links the system allows a sound file" {
   damage = each(Damage.all)

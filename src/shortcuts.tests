@@ -2,12 +2,13 @@
 import io
 import system
 import server/scenarios { CommandResult, main_host, run_command }
-import ./helpers { all_files, back_up, draft_texts, make_folder, remove, symlink, text_of, write }
-import ./main as program
+import ./helpers {
+  all_files, back_up, draft_texts, make_folder, remove, symlink, text_of, with_tool, write,
+}
 
 // Two recorded dates share one.txt, and the working folder has its own copy.
 fn with_novel(scene: fn()) {
-  scenarios.run(program.main, autostart: false, () => {
+  with_tool(() => {
     back_up("one.txt", "true", ["2026-03-01", "2026-03-02"])
     helpers.record(["2026-03-01", "2026-03-02"])
     write("novel/one.txt", "true")
@@ -17,7 +18,7 @@ fn with_novel(scene: fn()) {
 
 fn run(command: Str) -> CommandResult { run_command("{command} backups --work novel") }
 
-fn refusal(links: [Str]) -> CommandResult {
+fn stopped_by(links: [Str]) -> CommandResult {
   advice = "is a shortcut into the backups: remove it, or replace it with a copy"
   CommandResult { exit_code: 2, stderr: links.map(link => "unleak: {link} {advice}\n").join("") }
 }
@@ -34,7 +35,7 @@ test "a shortcut into a snapshot stops a run until it's replaced with a copy" wi
     write("backups/2026-03-01/one.txt", "true story")
 
     before = all_files()
-    for command in ["repair", "check"] { expect run(command) == refusal(["novel/one.txt"]) }
+    for command in ["repair", "check"] { expect run(command) == stopped_by(["novel/one.txt"]) }
     expect all_files() == before
 
     remove("novel/one.txt")
@@ -52,7 +53,7 @@ test "each shortcut is named, through a chain and even if its file is gone" with
     symlink("../backups/latest", "novel/old")
     make_folder("novel/notes")
     symlink("../../backups/2026-03-01/gone.txt", "novel/notes/gone.txt")
-    expect run("check") == refusal(["novel/notes/gone.txt", "novel/old"])
+    expect run("check") == stopped_by(["novel/notes/gone.txt", "novel/old"])
   })
 }
 
@@ -61,7 +62,7 @@ test "a refused repair doesn't even clear up after an interrupted one" with scen
     write("backups/.unleak/old-0", "an edit")
     symlink("../backups/2026-03-01", "novel/old")
     before = all_files()
-    expect run("repair") == refusal(["novel/old"])
+    expect run("repair") == stopped_by(["novel/old"])
     expect all_files() == before
   })
 }
@@ -86,7 +87,7 @@ test "a shortcut is refused if it leads into a part of a snapshot that's locked"
   with_novel(() => {
     helpers.chmod("backups/2026-03-01", 0)
     symlink("../backups/2026-03-01/book/one.txt", "novel/old")
-    expect run("check") == refusal(["novel/old"])
+    expect run("check") == stopped_by(["novel/old"])
   })
 }
 
@@ -94,7 +95,7 @@ test "a shortcut is refused even if it spells the backups' name differently" wit
   with_novel(() => {
     main_host().edit_disk(disk => { disk.ignores_case = true })
     symlink("../BACKUPS/2026-03-01", "novel/old")
-    expect run("check") == refusal(["novel/old"])
+    expect run("check") == stopped_by(["novel/old"])
   })
 }
 
@@ -103,7 +104,7 @@ test "a spare that's in the working folder doesn't excuse a shortcut" with scena
     make_folder("novel/stick")
     symlink("../../backups/2026-03-01", "novel/stick/old")
     expect run_command("check backups --work novel --spare {each("novel/stick", "novel", ".")}")
-      == refusal(["novel/stick/old"])
+      == stopped_by(["novel/stick/old"])
   })
 }
 
@@ -224,7 +225,7 @@ test "a run is refused just if a shortcut leads into the backups, by whatever wa
     hers = Link.all.filter(link => layout.has(link) and link.path.starts_with("novel/"))
     refused = hers.filter(link => area_of(link, layout) == :backed_up).map(link => link.path)
     unfollowed = hers.filter(link => area_of(link, layout) != :working).map(link => link.path)
-    expected = if refused.is_empty() { all_sound(unfollowed) } else { refusal(refused) }
+    expected = if refused.is_empty() { all_sound(unfollowed) } else { stopped_by(refused) }
 
     before = all_files()
     for command in ["check", "repair"] {
