@@ -124,49 +124,31 @@ fn was_named(path: Str, output: Str) -> Bool {
   })
 }
 
-const more_operations_than_protecting_has = 400
-
 test "a working file that's linked into a snapshot at any moment stays writable" with scenarios {
   set_time_limit(120s)
-  operation = each(1..=more_operations_than_protecting_has)
   with_leak(() => {
     expect run_repair().exit_code == 0
-    (_, was_made) = sim.pause_at_file_operation(
-      operation,
-      1m,
-      () => run_protect(),
-      _ => {
-        remove(Name.first.path)
-        link("novel/notes", Name.first.path)
-      },
-    )
+    _ = helpers.pause_at_each_operation(protect_command, max_operations: 400, _ => {
+      remove(Name.first.path)
+      link("novel/notes", Name.first.path)
+    })
 
-    if operation == more_operations_than_protecting_has { expect was_made is none }
     expect helpers.mode_of("novel/notes") == 0o644
   })
 }
 
-const more_operations_than_a_repair_has = 700
-
 test "an edit that's made at any moment of a repair isn't lost" with scenarios {
   set_time_limit(120s)
-  operation = each(1..=more_operations_than_a_repair_has)
 
   // Without a swap, nothing can keep a new file that takes the name just before the repair does.
   (replaces_file, can_swap) = each((false, true), (true, true), (false, false))
   with_leak(() => {
     main_host().edit_disk(disk => { disk.supports_swaps = can_swap })
-    (_, edit_made) = sim.pause_at_file_operation(
-      operation,
-      1m,
-      () => run_repair(),
-      _ => {
-        if replaces_file { remove(Name.third.path) }
-        write(Name.third.path, "Once upon a dream")
-      },
-    )
+    edit_made = helpers.pause_at_each_operation(repair_command, max_operations: 700, _ => {
+      if replaces_file { remove(Name.third.path) }
+      write(Name.third.path, "Once upon a dream")
+    })
 
-    if operation == more_operations_than_a_repair_has { expect edit_made is none }
     if edit_made is none { return }
 
     expect run_repair().exit_code == 0

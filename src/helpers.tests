@@ -4,6 +4,7 @@ import codec
 import file_details
 import io
 import sha256
+import sim
 import system
 import server/scenarios { CommandResult, main_host, run_command }
 import ./main as program
@@ -25,6 +26,20 @@ pub fn run_check() -> CommandResult { run_command(check_command) }
 pub fn run_repair() -> CommandResult { run_command(repair_command) }
 
 pub fn run_protect() -> CommandResult { run_command(protect_command) }
+
+// Runs the test once for each of the command's file operations, and calls `meanwhile` with the
+// command's process just before that one. Returns none in the runs where the command ends first,
+// and `max_operations` has to be high enough that the last is one of those.
+pub fn pause_at_each_operation<T>(
+  command: Str,
+  max_operations: Int,
+  meanwhile: concurrent fn(Int) -> T,
+) -> T? {
+  operation = each(1..=max_operations)
+  (_, outcome) = sim.pause_at_file_operation(operation, 1m, () => run_command(command), meanwhile)
+  if operation == max_operations { expect outcome is none }
+  outcome
+}
 
 pub fn here() -> io.Folder { io.Folder.open_to_edit(".") }
 

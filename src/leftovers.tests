@@ -3,8 +3,8 @@ import sim
 import server/scenarios { main_host, power_loss, run_command }
 import ./fingerprint
 import ./helpers {
-  all_files, bright_day, chmod, dark_night, duke, inode_of, printed, remove, run_check, run_repair,
-  text_of, the_end, with_tool, write,
+  all_files, bright_day, chmod, dark_night, duke, inode_of, printed, remove, repair_command,
+  run_check, run_repair, text_of, the_end, with_tool, write,
 }
 
 const one = "backups/2026-03-01/one.txt"
@@ -201,26 +201,17 @@ test "whatever fails, the only copy is there for the next repair" with scenarios
   })
 }
 
-const more_operations_than_a_repair_has = 400
-
 test "once a copy has been made, she may go on writing" with scenarios {
   set_time_limit(120s)
-  operation = each(1..=more_operations_than_a_repair_has)
   was_left = each(false, true)
   with_tool(() => {
     leave_only_copy("novel/one.txt")
     if was_left { write("backups/.unleak/new-1", dark_night) }
-    (_, had_copy) = sim.pause_at_file_operation(
-      operation,
-      1m,
-      () => run_repair(),
-      process => {
-        sim.kill(process)
-        was_left or text_of("backups/.unleak/new-1") == dark_night
-      },
-    )
+    had_copy = helpers.pause_at_each_operation(repair_command, max_operations: 400, process => {
+      sim.kill(process)
+      was_left or text_of("backups/.unleak/new-1") == dark_night
+    })
 
-    if operation == more_operations_than_a_repair_has { expect had_copy is none }
     if had_copy == true { write("novel/one.txt", "Night fell.\n") }
     expect_one_more_run_to_finish()
   })

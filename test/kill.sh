@@ -5,6 +5,32 @@ set -eu
 
 strace -o /dev/null true || { echo "needs strace, to time the kills" > "$SKIP_FILE"; exit 0; }
 
+# Takes a folder, some system calls, a function and the options of a repair. It kills that repair at
+# each such call in turn, in a new copy of the folder, and then calls the function there. $status is
+# then the repair's exit code, which is 0 once it has no such call left to be killed at.
+kill_at_each_call() {
+  folder=$1 calls=$2 afterward=$3
+  shift 3
+  for call in $calls; do
+    for count in $(seq 1 200); do
+      echo "$folder: a kill at $call number $count"
+      rm -rf trial
+      cp -a "$folder" trial
+      cd trial
+      status=0
+      strace -f -o /dev/null -e "trace=$call" -e "inject=$call:signal=KILL:when=$count" \
+        "$PROGRAM" repair backups "$@" > out 2>&1 || status=$?
+      "$afterward"
+      cd ..
+      if [ "$status" = 0 ]; then break; fi
+      expect_equal "$status" 137
+    done
+
+    expect_equal "$status" 0
+    [ "$count" -gt 1 ] || { echo "no repair was killed at $call"; exit 1; }
+  done
+}
+
 # The edited file is the only source of two versions, and no name outside the snapshots keeps it.
 mkdir -p leaked/novel leaked/backups/d1 leaked/backups/d2 leaked/backups/d3/book leaked/stick truth
 cd leaked
@@ -25,10 +51,10 @@ rm -r backups/d3/book
 cd ..
 
 # Under sudo, the repair has to give her what it makes.
-calls='mkdirat pwrite64 fsync linkat renameat2 unlinkat'
+changes='mkdirat pwrite64 fsync linkat renameat2 unlinkat'
 if [ "$(id -u)" = 0 ]; then
   chown -R 1234:5678 leaked
-  calls="$calls fchown"
+  changes="$changes fchown"
 fi
 
 has_draft() { grep -qsxF 'Once upon a time' novel/recovered-drafts/one\ *; }
@@ -57,31 +83,17 @@ expect_repaired() {
   expect_equal "$({ inodes backups; inodes novel stick; } | sort | uniq -d)" ''
 }
 
-for call in $calls; do
-  for count in $(seq 1 200); do
-    echo "a kill at $call number $count"
-    rm -rf trial
-    cp -a leaked trial
-    cd trial
-    status=0
-    strace -f -o /dev/null -e "trace=$call" -e "inject=$call:signal=KILL:when=$count" \
-      "$PROGRAM" repair backups --work novel --spare stick > out 2>&1 || status=$?
+finish_leaked() {
+  expect_no_harm
+  if [ "$status" != 0 ]; then
+    expect_exit 0 repair backups --work novel --spare stick
     expect_no_harm
-    if [ "$status" != 0 ]; then
-      expect_equal "$status" 137
-      expect_exit 0 repair backups --work novel --spare stick
-      expect_no_harm
-    fi
+  fi
 
-    expect_repaired
-    cd ..
-    if [ "$status" = 0 ]; then break; fi
-  done
+  expect_repaired
+}
 
-  # The last run had no such call left to be killed at, and the first one did.
-  expect_equal "$status" 0
-  [ "$count" -gt 1 ] || { echo "no repair was killed at $call"; exit 1; }
-done
+kill_at_each_call leaked "$changes" finish_leaked --work novel --spare stick
 
 # After Ctrl-C she goes on writing, so the true text is only in the hidden folder. The next repair
 # is killed too.
@@ -98,24 +110,13 @@ expect_exit 1 check backups --work novel
 expect_line '  can be restored from backups/.unleak/new-1'
 cd ..
 
-for call in pwrite64 fsync linkat renameat2 unlinkat; do
-  for count in $(seq 1 200); do
-    echo "a second kill, at $call number $count"
-    rm -rf trial
-    cp -a rewritten trial
-    cd trial
-    status=0
-    strace -f -o /dev/null -e "trace=$call" -e "inject=$call:signal=KILL:when=$count" \
-      "$PROGRAM" repair backups --work novel > out 2>&1 || status=$?
-    expect_exit 0 repair backups --work novel
-    expect_equal "$(cat backups/d1/one)" 'It was a dark night.'
-    expect_equal "$(find . -name '.unleak*')" ''
-    cd ..
-    if [ "$status" = 0 ]; then break; fi
-  done
+finish_rewritten() {
+  expect_exit 0 repair backups --work novel
+  expect_equal "$(cat backups/d1/one)" 'It was a dark night.'
+  expect_equal "$(find . -name '.unleak*')" ''
+}
 
-  expect_equal "$status" 0
-done
+kill_at_each_call rewritten 'pwrite64 fsync linkat renameat2 unlinkat' finish_rewritten --work novel
 
 # A draft is written 65,536 bytes at a time, so this kill leaves one that has just the true text.
 mkdir -p halfway/novel halfway/backups/d1
