@@ -5,7 +5,7 @@ import file_details
 import io
 import sha256
 import sim
-import system
+import system { FakeEnv }
 import server/scenarios { CommandResult, main_host, run_command }
 import ./main as program
 
@@ -166,4 +166,12 @@ pub fn not_owned_by(user: Int, path: Str) -> List<Text> {
 fn tree(path: Str) -> List<Text> {
   paths = here().walk(enter: _ => true).map(entry => entry.name)
   paths.filter(each_path => each_path == path or each_path.starts_with("{path}/"))
+}
+
+// For a test that calls main itself, so that it can put a faulty disk of its own under it.
+pub fn repair_arguments() -> FakeEnv {
+  FakeEnv {
+    arguments: ["repair", "backups", "--work", "novel", "--spare", "stick"],
+    trusts_arguments: true,
+  }
 }
