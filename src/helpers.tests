@@ -15,6 +15,13 @@ pub const duke = "The duke arrived.\n"
 pub const dawn = "Dawn came.\n"
 pub const the_end = "The end.\n"
 
+// The record of a snapshot that has `dark_night` as one.txt and `duke` as two.txt.
+pub const header =
+  "unleak-record 924a5c9caf7da04f0de8a8f2931b3c65880d90ad21168921b0b39c5abe8870f8\n"
+
+pub const line_one = "3d07b758d68811ecf14e1d887abdd6108943b79f17267565647a68bf3277f5d7 21 one.txt\n"
+pub const line_two = "558c1f4355ef2b1097844486da5bca1a6f396c43211e47d66d952be75217922a 18 two.txt\n"
+
 pub const check_command = "check backups --work novel"
 pub const repair_command = "repair backups --work novel"
 pub const protect_command = "{repair_command} --protect"
