@@ -3,8 +3,8 @@ import sim
 import server/scenarios { main_host, power_loss, run_command }
 import ./fingerprint
 import ./helpers {
-  all_files, bright_day, chmod, dark_night, duke, inode_of, printed, remove, repair_command,
-  run_check, run_repair, text_of, the_end, with_tool, write,
+  all_files, back_up, bright_day, chmod, dark_night, duke, inode_of, label, printed, remove,
+  repair_command, run_check, run_repair, text_of, the_end, with_tool, write,
 }
 
 const one = "backups/2026-03-01/one.txt"
@@ -249,5 +249,22 @@ test "one run finishes a repair that was killed with just the true text in its d
     ])
     expect text_of(one) == dark_night and text_of(stormy) == "{dark_night}And stormy.\n"
     expect inode_of(unfinished_draft) is none
+  })
+}
+
+test "an edit that an interrupted repair displaced is saved and named, though not by a check"
+    with scenarios {
+  with_tool(() => {
+    back_up("one", "true", ["d1"])
+    helpers.record(["d1"])
+    write("backups/.unleak/old-{fingerprint.of_bytes("edit").hex()}", "edit again")
+    before = helpers.all_files()
+    expect run_check() == printed(0, ["d1: sound"])
+    expect helpers.all_files() == before
+
+    late_draft = "novel/recovered-drafts/interrupted repair {label("edit again")}"
+    expect run_repair()
+      == printed(0, ["an edit that was made during a repair is saved as {late_draft}", "d1: sound"])
+    expect text_of(late_draft) == "edit again"
   })
 }

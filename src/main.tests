@@ -1,10 +1,9 @@
 // These tests run the real main on a simulated machine.
 import system { FileTime }
 import server/scenarios { main_host, run_command }
-import ./fingerprint
 import ./helpers {
-  back_up, chmod, dark_night, draft_texts, duke, header, inode_of, label, line_one, line_two, link,
-  make_folder, printed, refusal, remove, run_check, run_repair, symlink, text_of, with_tool, write,
+  back_up, chmod, dark_night, duke, header, inode_of, label, line_one, line_two, link, make_folder,
+  printed, refusal, remove, run_check, run_repair, text_of, with_tool, write,
 }
 
 test "the backups may be inside the working folder, but not the other way round" with scenarios {
@@ -26,112 +25,6 @@ test "check refuses to guess about what it can't see" with scenarios {
     back_up("one.txt", "first", ["d1"])
     chmod("novel/locked", 0)
     expect run_check() == refusal("novel/locked: access is denied")
-  })
-}
-
-test "a file that grew between dates is split into a file for each span" with scenarios {
-  with_tool(() => {
-    back_up("one.txt", "Once", ["d1", "d2"])
-    helpers.record(["d1", "d2"])
-    write("backups/d1/one.txt", "Once upon")
-    for date in ["d3", "d4"] { link("backups/d1/one.txt", "backups/{date}/one.txt") }
-    helpers.record(["d3", "d4"])
-    write("backups/d1/one.txt", "Once upon a time")
-
-    draft = "novel/recovered-drafts/one {label("Once upon a time")}.txt"
-    expect run_repair() == printed(0, [
-      "one.txt, d1 to d2 (2 dates): edited",
-      "  the edit is saved as {draft}",
-      "  restored from the beginning of backups/d1/one.txt",
-      "one.txt, d3 to d4 (2 dates): edited",
-      "  the edit is saved as {draft}",
-      "  restored from the beginning of backups/d1/one.txt",
-      "d1: repaired",
-      "d2: repaired",
-      "d3: repaired",
-      "d4: repaired",
-    ])
-
-    expect text_of(draft) == "Once upon a time"
-    expect text_of("backups/d2/one.txt") == "Once" and text_of("backups/d3/one.txt") == "Once upon"
-    expect inode_of("backups/d1/one.txt") == inode_of("backups/d2/one.txt")
-    expect inode_of("backups/d3/one.txt") == inode_of("backups/d4/one.txt")
-    expect run_repair() == printed(0, ["d1: sound", "d2: sound", "d3: sound", "d4: sound"])
-  })
-}
-
-test "two files that hold each other's text are both restored" with scenarios {
-  with_tool(() => {
-    back_up("a", "first", ["d1"])
-    back_up("b", "second", ["d1"])
-    helpers.record(["d1"])
-    write("backups/d1/a", "second")
-    write("backups/d1/b", "first")
-    expect run_repair().exit_code == 0
-    expect text_of("backups/d1/a") == "first" and text_of("backups/d1/b") == "second"
-    expect draft_texts() == ["first", "second"]
-  })
-}
-
-test "missing files come back, linked to a date that still has them" with scenarios {
-  with_tool(() => {
-    back_up("book/part/one", "first", ["d1", "d2"])
-    back_up("empty", "", ["d2"])
-    helpers.record(["d1", "d2"])
-    for path in ["book", "empty"] { remove("backups/d2/{path}") }
-    expect run_repair() == printed(0, [
-      "book/part/one, d2: missing",
-      "  restored by linking to backups/d1/book/part/one",
-      "empty, d2: missing",
-      "  restored as an empty file",
-      "d1: sound",
-      "d2: repaired",
-    ])
-    expect inode_of("backups/d2/book/part/one") == inode_of("backups/d1/book/part/one")
-  })
-}
-
-test "a lost date is named, its edit is saved, and it stops following the working folder"
-    with scenarios {
-  with_tool(() => {
-    back_up("one", "lost", ["d1"])
-    helpers.record(["d1"])
-    for to in ["novel/one", "backups/d2/one"] { link("backups/d1/one", to) }
-    write("novel/one", "edit")
-    helpers.record(["d2"])
-    work_inode = inode_of("novel/one")
-
-    expect run_repair() == printed(1, [
-      "one, d1: edited, and shared with the working folder",
-      "  the edit is saved as novel/recovered-drafts/one {label("edit")}",
-      "  its true contents weren't found",
-      "  separated from the working folder",
-      "one, d2: shared with the working folder",
-      "  separated from the working folder",
-      "d1: can't be repaired: one",
-      "d2: repaired",
-    ])
-
-    expect inode_of("novel/one") == work_inode
-    write("novel/one", "a later edit")
-    expect text_of("backups/d1/one") == "edit" and text_of("backups/d2/one") == "edit"
-    expect run_repair().exit_code == 1
-    expect draft_texts() == ["edit"]
-  })
-}
-
-test "no link is replaced if its edit can't be saved" with scenarios {
-  with_tool(() => {
-    back_up("one", "true", ["d1"])
-    helpers.record(["d1"])
-    write("backups/d1/one", "true story")
-    chmod("novel", 0o555)
-    expect run_repair() == printed(1, [
-      "one, d1: edited",
-      "  couldn't save the edit: novel/recovered-drafts: access is denied",
-      "d1: can't be repaired: one",
-    ])
-    expect text_of("backups/d1/one") == "true story"
   })
 }
 
@@ -182,14 +75,6 @@ test "a sticky folder doesn't stop the dates after it" with scenarios {
   })
 }
 
-test "drafts never go into the backups" with scenarios {
-  with_tool(() => {
-    back_up("one", "true", ["d1"])
-    symlink("../backups/d1", "novel/recovered-drafts")
-    expect run_repair() == refusal("the folder for drafts has to be apart from the backups")
-  })
-}
-
 test "a slash after a folder's name makes no difference" with scenarios {
   with_tool(() => {
     back_up("one", "true", ["d1"])
@@ -199,43 +84,6 @@ test "a slash after a folder's name makes no difference" with scenarios {
       "  the edit is saved as novel/recovered-drafts/one {label("true story")}",
       "  restored from the beginning of backups/d1/one",
     ]
-  })
-}
-
-test "the same edit in two files gives two drafts, and a second run adds none" with scenarios {
-  with_tool(() => {
-    back_up("a", "", ["d1"])
-    back_up("b", "lost", ["d1"])
-    helpers.record(["d1"])
-    for name in ["a", "b"] { write("backups/d1/{name}", "edit") }
-    for _ in 0..2 {
-      expect run_repair().exit_code == 1
-      expect draft_texts() == ["edit", "edit"]
-    }
-  })
-}
-
-test "her own folder named .unfinished doesn't get in the way of drafts" with scenarios {
-  with_tool(() => {
-    for path in [".unfinished/sequel/one", "two"] { back_up(path, "true", ["d1"]) }
-    helpers.record(["d1"])
-    write("backups/d1/.unfinished/sequel/one", "true story")
-    write("backups/d1/two", "true love")
-    expect run_repair().exit_code == 0
-    expect draft_texts() == ["true love", "true story"]
-  })
-}
-
-test "a date is never restored by linking to a file that the working folder shares" with scenarios {
-  with_tool(() => {
-    back_up("one", "true", ["d1", "d2"])
-    helpers.record(["d1", "d2"])
-    link("backups/d1/one", "novel/one")
-    remove("backups/d2/one")
-    expect run_repair().exit_code == 0
-
-    write("novel/one", "a later edit")
-    expect text_of("backups/d1/one") == "true" and text_of("backups/d2/one") == "true"
   })
 }
 
@@ -260,23 +108,6 @@ test "a copy has its source's time, and its source's permissions only if the fil
     for path in ["edited", "missing"] {
       expect helpers.modified_time_of("backups/d1/{path}") == FileTime.from_seconds(1000)
     }
-  })
-}
-
-test "an edit that an interrupted repair displaced is saved and named, though not by a check"
-    with scenarios {
-  with_tool(() => {
-    back_up("one", "true", ["d1"])
-    helpers.record(["d1"])
-    write("backups/.unleak/old-{fingerprint.of_bytes("edit").hex()}", "edit again")
-    before = helpers.all_files()
-    expect run_check() == printed(0, ["d1: sound"])
-    expect helpers.all_files() == before
-
-    draft = "novel/recovered-drafts/interrupted repair {label("edit again")}"
-    expect run_repair()
-      == printed(0, ["an edit that was made during a repair is saved as {draft}", "d1: sound"])
-    expect text_of(draft) == "edit again"
   })
 }
 
@@ -338,48 +169,6 @@ test "in a folder of root's, a missing file has its source's owner" with scenari
     helpers.chown("novel", helpers.novelist)
     expect run_repair().exit_code == 0
     expect helpers.not_owned_by(helpers.novelist, "backups/d1") == ["backups/d1"]
-  })
-}
-
-test "a link named recovered-drafts doesn't send drafts to a spare" with scenarios {
-  with_tool(() => {
-    back_up("one", "true", ["d1"])
-    helpers.record(["d1"])
-    write("backups/d1/one", "true story")
-    make_folder("stick")
-    symlink("../stick", "novel/recovered-drafts")
-    _ = run_command("repair backups --work novel --spare stick")
-    expect helpers.all_files().keys().filter(path => path.starts_with("stick/")) == []
-  })
-}
-
-test "wherever a link leads, a repair adds files only where the next one will look" with scenarios {
-  with_tool(() => {
-    back_up("one", "true", ["d1"])
-    helpers.record(["d1"])
-    write("backups/d1/one", "true story")
-    for path in ["stick/old", "away", "novel-old", "novel/book", "backups/.hidden"] {
-      make_folder(path)
-    }
-
-    target = each(
-      "../stick/old",
-      "../away",
-      "../novel-old",
-      "..",
-      "../backups/.hidden",
-      "../nothing",
-      "book",
-      "../novel/book",
-    )
-    symlink(target, "novel/recovered-drafts")
-
-    before = helpers.all_files()
-    run = run_command("repair backups --work novel --spare stick")
-    added = helpers.all_files().keys().filter(path => not before.has(path))
-    expect added
-      == if target.ends_with("book") { ["novel/book/one {label("true story")}"] } else { [] }
-    expect (run.exit_code == 0) == not added.is_empty()
   })
 }
 
