@@ -1,4 +1,4 @@
-// These tests run the real main on a simulated machine.
+// Piecing true contents together from an edited text.
 import system { FileTime }
 import server/scenarios { run_command }
 import ./helpers {

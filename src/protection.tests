@@ -1,4 +1,4 @@
-// These tests run the real main on a simulated machine.
+// Making the snapshots' files read-only, with `repair --protect`.
 import system { FileTime }
 import server/scenarios { CommandResult, main_host, run_command }
 import ./helpers {
