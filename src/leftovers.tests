@@ -3,8 +3,9 @@ import sim
 import server/scenarios { main_host, power_loss, run_command }
 import ./fingerprint
 import ./helpers {
-  all_files, back_up, bright_day, chmod, dark_night, duke, inode_of, label, printed, remove,
-  repair_command, run_check, run_repair, text_of, the_end, with_tool, write,
+  all_files, back_up, bright_day, chmod, dark_night, duke, header, inode_of, label, line_one,
+  line_two, printed, remove, repair_command, run_check, run_repair, text_of, the_end, with_tool,
+  write,
 }
 
 const one = "backups/2026-03-01/one.txt"
@@ -266,5 +267,27 @@ test "an edit that an interrupted repair displaced is saved and named, though no
     expect run_repair()
       == printed(0, ["an edit that was made during a repair is saved as {late_draft}", "d1: sound"])
     expect text_of(late_draft) == "edit again"
+  })
+}
+
+test "one run saves a displaced edit, uses an unfinished draft and clears both away"
+    with scenarios {
+  with_tool(() => {
+    late_edit = "{bright_day}She smiled.\n"
+    write("novel/four.txt", the_end)
+    write(unfinished_draft, "{duke}He bo")
+    write("backups/.unleak/old-{fingerprint.of_bytes(bright_day).hex()}", late_edit)
+    write(one, dark_night)
+    write("backups/2026-03-01.sums", "{header}{line_one}{line_two}")
+
+    late_draft = "novel/recovered-drafts/interrupted repair (stray edit 835a8647)"
+    expect run_repair() == printed(0, [
+      "an edit that was made during a repair is saved as {late_draft}",
+      "two.txt, 2026-03-01: missing",
+      "  restored from the beginning of {unfinished_draft}",
+      "2026-03-01: repaired",
+    ])
+    expect text_of("backups/2026-03-01/two.txt") == duke and text_of(late_draft) == late_edit
+    expect inode_of("backups/.unleak") is none and inode_of(unfinished_draft) is none
   })
 }

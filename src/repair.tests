@@ -1,8 +1,8 @@
 // Restoring each date's contents, and separating it from the working folder.
-import server/scenarios
+import server/scenarios { run_command }
 import ./helpers {
-  back_up, draft_texts, inode_of, label, link, printed, remove, run_repair, text_of, with_tool,
-  write,
+  all_files, back_up, dark_night, draft_texts, duke, header, inode_of, label, line_one, line_two,
+  link, printed, refusal, remove, run_repair, text_of, the_end, with_tool, write,
 }
 
 test "a file that grew between dates is split into a file for each span" with scenarios {
@@ -106,5 +106,58 @@ test "a date is never restored by linking to a file that the working folder shar
 
     write("novel/one", "a later edit")
     expect text_of("backups/d1/one") == "true" and text_of("backups/d2/one") == "true"
+  })
+}
+
+test "a file that grew and an empty one need no other copy" with scenarios {
+  with_tool(() => {
+    (one, empty) = ("backups/2026-03-01/book/one.txt", "backups/2026-03-01/ideas/empty.txt")
+    write("novel/four.txt", the_end)
+    write(one, dark_night)
+    write(empty, "")
+    helpers.record(["2026-03-01"])
+    write(one, "{dark_night}And stormy.\n")
+    remove("backups/2026-03-01/ideas")
+
+    draft = "novel/recovered-drafts/book/one (stray edit 3b35b9ca).txt"
+    expect run_repair() == printed(0, [
+      "book/one.txt, 2026-03-01: edited",
+      "  the edit is saved as {draft}",
+      "  restored from the beginning of {one}",
+      "ideas/empty.txt, 2026-03-01: missing",
+      "  restored as an empty file",
+      "2026-03-01: repaired",
+    ])
+    expect text_of(one) == dark_night and text_of(empty) == ""
+    expect text_of(draft) == "{dark_night}And stormy.\n"
+
+    before = all_files()
+    expect run_command("record backups 2026-03-01")
+      == refusal("backups/2026-03-01.sums: it already exists")
+    expect all_files() == before
+  })
+}
+
+test "two files that hold each other's text are named as each other's source" with scenarios {
+  with_tool(() => {
+    (one, two) = ("backups/2026-03-01/one.txt", "backups/2026-03-01/two.txt")
+    write("novel/four.txt", the_end)
+    write(one, duke)
+    write(two, dark_night)
+    write("backups/2026-03-01.sums", "{header}{line_one}{line_two}")
+
+    draft_one = "novel/recovered-drafts/one (stray edit 558c1f43).txt"
+    draft_two = "novel/recovered-drafts/two (stray edit 3d07b758).txt"
+    expect run_repair() == printed(0, [
+      "one.txt, 2026-03-01: edited",
+      "  the edit is saved as {draft_one}",
+      "  restored from {two}",
+      "two.txt, 2026-03-01: edited",
+      "  the edit is saved as {draft_two}",
+      "  restored from {one}",
+      "2026-03-01: repaired",
+    ])
+    expect text_of(one) == dark_night and text_of(two) == duke
+    expect text_of(draft_one) == duke and text_of(draft_two) == dark_night
   })
 }

@@ -1,8 +1,8 @@
 // A stray edit is saved before it's replaced, and only in the folder for drafts.
 import server/scenarios { run_command }
 import ./helpers {
-  back_up, chmod, draft_texts, label, make_folder, printed, refusal, run_repair, symlink, text_of,
-  with_tool, write,
+  back_up, bright_day, chmod, dark_night, draft_texts, label, make_folder, printed, refusal,
+  run_repair, symlink, text_of, with_tool, write,
 }
 
 test "no link is replaced if its edit can't be saved" with scenarios {
@@ -91,5 +91,26 @@ test "wherever a link leads, a repair adds files only where the next one will lo
     expect added
       == if target.ends_with("book") { ["novel/book/one {label("true story")}"] } else { [] }
     expect (run.exit_code == 0) == not added.is_empty()
+  })
+}
+
+test "an edit gets a second draft if she has worked on the first" with scenarios {
+  with_tool(() => {
+    first = "novel/recovered-drafts/one (stray edit a6d166d7).txt"
+    second = "novel/recovered-drafts/one (stray edit a6d166d7 2).txt"
+    write("novel/one.txt", dark_night)
+    write(first, "It was a bright, cold day.\n")
+    back_up("one.txt", dark_night, ["2026-03-01"])
+    helpers.record(["2026-03-01"])
+    write("backups/2026-03-01/one.txt", bright_day)
+
+    expect run_repair() == printed(0, [
+      "one.txt, 2026-03-01: edited",
+      "  the edit is saved as {second}",
+      "  restored from novel/one.txt",
+      "2026-03-01: repaired",
+    ])
+    expect text_of("backups/2026-03-01/one.txt") == dark_night
+    expect text_of(first) == "It was a bright, cold day.\n" and text_of(second) == bright_day
   })
 }

@@ -1,8 +1,8 @@
 // What is said of each date, and which folders count as dates.
-import server/scenarios
+import server/scenarios { run_command }
 import ./helpers {
-  back_up, chmod, inode_of, link, printed, remove, run_check, run_repair, symlink, text_of,
-  with_tool, write,
+  all_files, back_up, bright_day, chmod, dark_night, dawn, inode_of, line_one, line_two, link,
+  printed, refusal, remove, run_check, run_repair, symlink, text_of, the_end, with_tool, write,
 }
 
 test "check finds the dates that an edit leaked into" with scenarios {
@@ -105,5 +105,55 @@ test "a hidden folder or lost+found is left alone, even if it has a record" with
     link("backups/d1.sums", "backups/{name}.sums")
     expect run_repair() == printed(0, ["d1: sound"])
     expect text_of("backups/{name}/one") == "true story"
+  })
+}
+
+test "a check lists every lost file, and then each date with its first five" with scenarios {
+  with_tool(() => {
+    dates = ["2026-03-01", "2026-03-02"]
+    names = List.filled_by(6, at => "{at + 1}.txt")
+    write("novel/four.txt", the_end)
+    for date in dates {
+      write("backups/{date}/one.txt", dark_night)
+      for at, name in names { write("backups/{date}/{name}", "Chapter {at + 1}.\n") }
+      helpers.record([date])
+      for name in names { remove("backups/{date}/{name}") }
+    }
+
+    before = all_files()
+    spans = names.map(
+      name => "{name}, 2026-03-01 to 2026-03-02 (2 dates): missing\n  its true contents weren't found"
+    )
+    expect run_check() == printed(1, [
+      spans.join("\n"),
+      "2026-03-01: can't be repaired: 1.txt, 2.txt, 3.txt, 4.txt, 5.txt and 1 more",
+      "2026-03-02: can't be repaired: 1.txt, 2.txt, 3.txt, 4.txt, 5.txt and 1 more",
+    ])
+    expect all_files() == before
+  })
+}
+
+test "each date that a repair has to leave alone is given its own reason" with scenarios {
+  with_tool(() => {
+    write("novel/one.txt", dark_night)
+    back_up("one.txt", dark_night, ["2026-03-01", "2026-03-03"])
+    helpers.record(["2026-03-01", "2026-03-03"])
+    for path in ["2026-03-01/one.txt", "2026-03-03"] { remove("backups/{path}") }
+    write("backups/2026-03-01/one.txt/inside.txt", dawn)
+    write("backups/2026-03-02/one.txt", bright_day)
+    write("backups/2026-03-02.sums", "{line_one}{line_two.replace("two.txt", "../two.txt")}")
+
+    before = all_files()
+    expect run_repair() == printed(1, [
+      "one.txt, 2026-03-01: can't be read: something other than a file has its name",
+      "one.txt/inside.txt, 2026-03-01: not in the record",
+      "2026-03-01: can't be repaired: one.txt",
+      "2026-03-02: can't be checked: line 2 of its record: "
+        + "the path doesn't name a file inside the snapshot",
+      "2026-03-03: can't be checked: backups/2026-03-03: no such file or folder",
+    ])
+    expect run_command("repair backups --work backups/2026-03-01")
+      == refusal("the working folder can't be inside the backups")
+    expect all_files() == before
   })
 }
