@@ -4,7 +4,7 @@ import io
 import unix { Metadata }
 import ./findings { FileId, write_bits }
 import ./folders { in_snapshot }
-import ./staging
+import ./syncing
 
 // A file that may still be writable, or a folder that may hold one, by its path in the backups.
 pub data Failure { path: Text, reason: Text }
@@ -67,7 +67,7 @@ pub fn run(backups: io.Folder, dates: [Text]) -> Protection {
   }
 
   // This also covers the changes of a run that was stopped before it got here.
-  staging.sync_snapshots(backups)
+  syncing.sync_backups(backups)
 
   // The result goes by a second look, since some disks accept a change and ignore it.
   var protection = Protection {}

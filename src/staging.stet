@@ -8,6 +8,7 @@ import ./findings { Finding, Intact, Span }
 import ./fingerprint { Fingerprint }
 import ./folders { Folders, Place, hidden_folder, in_snapshot }
 import ./plan { Origin, Replacement }
+import ./syncing
 
 // A file that was read back, and had these contents and this Stat. `origin` is the planned one,
 // unless a link was refused and this is a copy.
@@ -424,7 +425,7 @@ pub fn clear(backups: io.Folder, work: Path, needed: Set<Place>) -> List<Text> {
     return []
   }
 
-  sync_snapshots(backups)
+  syncing.sync_backups(backups)
 
   kept = Set.of(needed.filter_map(top_in_hidden_folder))
   var saved = List<Text>()
@@ -460,25 +461,4 @@ fn top_in_hidden_folder(place: Place) -> Text? {
   if place.root is not :backups { return none }
   below = try place.path.strip_prefix("{hidden_folder}/")
   "{hidden_folder}/{below.cut('/').0}"
-}
-
-pub fn sync_snapshots(backups: io.Folder) {
-  backups.sync_tree() catch io.Error { reason: :denied, .. } { sync_readable(backups) }
-}
-
-// On some disks `sync_tree` opens each file, and stops at one that belongs to someone else. A
-// repair changes nothing that it can't read, so this leaves those out.
-fn sync_readable(backups: io.Folder) {
-  entries = backups.walk(enter: _ => true, on_failure: (_, e) => ignore_denied(e))
-  for entry in entries {
-    if entry.stat.kind is :file | :folder {
-      backups.sync(entry.name) catch e { ignore_denied(e) }
-    }
-  }
-
-  backups.sync()
-}
-
-fn ignore_denied(failure: io.Error) {
-  if failure.reason is not :denied { fail failure }
 }
