@@ -17,13 +17,6 @@ pub fn in_snapshot(date: Str, path: Str) -> Place {
   Place { root: :backups, path: "{date}/{path}" }
 }
 
-// A repair keeps its own files in this folder of the backups.
-pub const hidden_folder = ".unleak"
-
-pub fn in_hidden_folder(path: Str) -> Place {
-  Place { root: :backups, path: "{hidden_folder}/{path}" }
-}
-
 pub data ListedFile { place: Place, stat: io.Stat }
 
 pub fn Folders.at(self, root: Root) -> read io.Folder {

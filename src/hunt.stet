@@ -3,7 +3,8 @@ import io
 import sha256 { Sha256 }
 import ./drafts
 import ./fingerprint { Fingerprint }
-import ./folders { Folders, ListedFile, Place, hidden_folder, in_hidden_folder }
+import ./folders { Folders, ListedFile, Place }
+import ./hidden
 import ./survey { Survey }
 
 // Where some contents can be copied from. An empty file takes `nothing`. Pieced contents are all of
@@ -50,13 +51,13 @@ pub fn look_for(folders: Folders, damage: Survey, wanted: [Fingerprint]) -> Hunt
 pub fn leftovers(folders: Folders, damage: Survey) -> List<ListedFile> {
   unfinished =
     damage.files.filter(file => file.place.root is :work and drafts.is_unfinished(file.place.path))
-  if not folders.backups.exists(hidden_folder) { return unfinished }
+  if not folders.backups.exists(hidden.folder) { return unfinished }
 
-  hidden = folders.backups
-    .walk(hidden_folder, enter: _ => true)
+  in_hidden_folder = folders.backups
+    .walk(hidden.folder, enter: _ => true)
     .filter(entry => entry.stat.kind is :file)
-    .map(entry => ListedFile { place: in_hidden_folder(entry.name), stat: entry.stat })
-  hidden + unfinished
+    .map(entry => ListedFile { place: hidden.place_of(entry.name), stat: entry.stat })
+  in_hidden_folder + unfinished
 }
 
 pub fn look_in(folders: Folders, files: [ListedFile], wanted: [Fingerprint]) -> Hunt {

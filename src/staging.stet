@@ -6,7 +6,8 @@ import ./copies
 import ./drafts
 import ./findings { Finding, Intact, Span }
 import ./fingerprint { Fingerprint }
-import ./folders { Folders, Place, hidden_folder, in_snapshot }
+import ./folders { Folders, Place, in_snapshot }
+import ./hidden { is_hidden }
 import ./plan { Origin, Replacement }
 import ./syncing
 
@@ -17,11 +18,6 @@ pub type Staged {
   stat: io.Stat,
   pub readonly contents: Fingerprint,
   pub readonly origin: Origin,
-}
-
-// This path is in the hidden folder, so it's no record, and no snapshot has it.
-spec fn is_hidden(above: io.Folder, path: Str, backups: io.Folder) -> Bool {
-  above.name == backups.name and (path == ".unleak" or path.starts_with(".unleak/"))
 }
 
 // This path is the finding's own, at this date. It has a slash, so it's no record.
@@ -80,9 +76,9 @@ pub fn stage(folders: Folders, span: Span, replacement: Replacement) -> Staged {
   claim file_details.set_metadata<io.Folder> never called
 
   backups = folders.backups
-  if not backups.exists(hidden_folder) { backups.make_folders(hidden_folder, mode: 0o700) }
+  if not backups.exists(hidden.folder) { backups.make_folders(hidden.folder, mode: 0o700) }
 
-  name = copies.free_name(backups, "{hidden_folder}/new-{replacement.number}")
+  name = copies.free_name(backups, hidden.staged_path(replacement.number))
   {
     var origin = replacement.origin
     if replacement.origin is :sound_file(file) and not try_link(backups, file, name) {
@@ -102,7 +98,7 @@ pub fn stage(folders: Folders, span: Span, replacement: Replacement) -> Staged {
     }
 
     // If a power cut left a slot as this file's only name, it would be taken for an edit.
-    backups.sync(hidden_folder)
+    backups.sync(hidden.folder)
     stat = copies.verify(backups, name, replacement.contents)
     if origin is :sound_file(file) and stat != file.found.stat {
       fail backups.error(name, :changed)
@@ -119,7 +115,7 @@ pub fn stage(folders: Folders, span: Span, replacement: Replacement) -> Staged {
 // has too many links. The trial link makes sure that there's then room for one in a snapshot.
 fn try_link(backups: io.Folder, file: Intact, name: Str) -> Bool {
   from = in_snapshot(file.date, file.path).path
-  trial = copies.free_name(backups, "{hidden_folder}/new-trial")
+  trial = copies.free_name(backups, hidden.trial_path())
   is_linked = {
     file_details.make_hard_link_in(backups, from, trial)
     file_details.make_hard_link_in(backups, from, name)
@@ -305,7 +301,7 @@ fn may_be_planted(backups: io.Folder, name: Str) -> Bool {
 
 // Stands in for a swap on a disk that has none. `name` has one file or the other throughout.
 fn swap_in_steps(backups: io.Folder, slot: Str, name: Str) {
-  incoming = copies.free_name(backups, "{hidden_folder}/new-incoming")
+  incoming = copies.free_name(backups, hidden.incoming_path())
   backups.rename_new(slot, incoming, durable: false)
   {
     file_details.make_hard_link_in(backups, name, slot)
@@ -324,9 +320,6 @@ fn expect_unchanged(backups: io.Folder, name: Str, stat: io.Stat) {
 pub type Slot { name: Text }
   claim @name.starts_with(".unleak/")
 
-// A slot is named for the contents that are safe to drop from it, so a later run knows them too.
-fn slot_of(contents: Fingerprint) -> Text { "{hidden_folder}/old-{contents.hex()}" }
-
 pub fn slot_for(backups: io.Folder, finding: Finding) -> Slot {
   claim if succeeds { copies.was_free(result.name) }
   claim if succeeds and finding.state is :file(found) {
@@ -334,9 +327,9 @@ pub fn slot_for(backups: io.Folder, finding: Finding) -> Slot {
   }
 
   name = if finding.found() is some(found) {
-    slot_of(found.contents)
+    hidden.displaced_path(found.contents)
   } else {
-    "{hidden_folder}/new-link"
+    hidden.link_path()
   }
 
   Slot { name: copies.free_name(backups, name) }
@@ -359,7 +352,8 @@ spec fn is_safe_to_drop(slot: Str) -> Bool {
   has_other_names
     or (any fingerprint.of_file returned contents {
       fingerprint.was_read(slot, contents)
-        and (slot.starts_with(slot_of(contents)) or drafts.save(contents: contents) returned _)
+        and (slot.starts_with(hidden.displaced_path(contents))
+          or drafts.save(contents: contents) returned _)
     })
 }
 
@@ -378,7 +372,9 @@ fn empty_slot(backups: io.Folder, work: Path, slot: Str, path: Str, stays: Bool 
     if backups.is_open_for_writing(slot) == true { fail backups.error(slot, :busy) }
     file = backups.open(slot)
     contents = fingerprint.of_file(file)
-    if not slot.starts_with(slot_of(contents)) { draft = drafts.save(work, path, file, contents) }
+    if not slot.starts_with(hidden.displaced_path(contents)) {
+      draft = drafts.save(work, path, file, contents)
+    }
   }
 
   if not stays { backups.remove(slot, durable: false) }
@@ -388,7 +384,7 @@ fn empty_slot(backups: io.Folder, work: Path, slot: Str, path: Str, stays: Bool 
 spec fn were_emptied(names: [Text]) -> Bool {
   every name in names {
     if name.starts_with("old-") {
-      any empty_slot(slot: slot) returned _ { slot == "{hidden_folder}/{name}" }
+      any empty_slot(slot: slot) returned _ { slot == "{hidden.folder}/{name}" }
     }
   }
 }
@@ -409,56 +405,49 @@ pub fn clear(backups: io.Folder, work: Path, needed: Set<Place>) -> List<Text> {
   // No displaced file goes with the hidden folder.
   claim before io.Folder.remove_tree(_) {
     any io.Folder.list_names(_, path) returned listed {
-      path == hidden_folder and were_emptied(listed)
+      path == hidden.folder and were_emptied(listed)
     }
   }
 
   // Nor does one that was meant to stay.
   claim before io.Folder.remove_tree(_, path) {
     every empty_slot(slot: slot, stays: stays) returned _ {
-      if stays { path != hidden_folder and path != slot }
+      if stays { path != hidden.folder and path != slot }
     }
   }
 
-  if not backups.exists(hidden_folder) {
+  if not backups.exists(hidden.folder) {
     backups.sync()  // The run that removed it may have stopped before that was durable.
     return []
   }
 
   syncing.sync_backups(backups)
 
-  kept = Set.of(needed.filter_map(top_in_hidden_folder))
+  kept = Set.of(needed.filter_map(hidden.top_of))
   var saved = List<Text>()
-  names = backups.list_names(hidden_folder)
+  names = backups.list_names(hidden.folder)
   for at, name in names {
     invariant were_emptied(names[..at])
     invariant every empty_slot(slot: slot, stays: stays) returned _ { stays == kept.has(slot) }
 
-    if not name.starts_with("old-") { continue }
-    slot = "{hidden_folder}/{name}"
+    if not hidden.is_for_displaced(name) { continue }
+    slot = hidden.path_of(name)
     if empty_slot(backups, work, slot, "interrupted repair", stays: kept.has(slot)) is some(draft) {
       saved.push(draft)
     }
   }
 
-  backups.sync(hidden_folder)  // The slots have to go first, for the same reason as in `stage`.
+  backups.sync(hidden.folder)  // The slots have to go first, for the same reason as in `stage`.
   if kept.is_empty() {
-    backups.remove_tree(hidden_folder)
+    backups.remove_tree(hidden.folder)
   } else {
     for name in names {
-      path = "{hidden_folder}/{name}"
+      path = hidden.path_of(name)
       if not kept.has(path) { backups.remove_tree(path, durable: false) }
     }
 
-    backups.sync(hidden_folder)
+    backups.sync(hidden.folder)
   }
 
   saved
-}
-
-// The path of what's directly in the hidden folder, and is this file or has it below.
-fn top_in_hidden_folder(place: Place) -> Text? {
-  if place.root is not :backups { return none }
-  below = try place.path.strip_prefix("{hidden_folder}/")
-  "{hidden_folder}/{below.cut('/').0}"
 }
