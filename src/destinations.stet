@@ -27,10 +27,10 @@ pub type Resolver {
 }
 
 pub fn Resolver.new(folders: Folders) -> Resolver {
-  work_path = folders.work_real_path.trim_suffix("/")
+  work_path = folders.work.real_path.trim_suffix("/")
   Resolver {
     work_path,
-    work_id: id_of(file_details.metadata_of(folders.work)),
+    work_id: id_of(file_details.metadata_of(folders.work.opened)),
     backups_id: id_of(file_details.metadata_of(folders.backups)),
     work_paths: Set.of([Text(work_path)]),
   }

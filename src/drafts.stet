@@ -2,6 +2,7 @@
 import io
 import ./copies
 import ./fingerprint { Fingerprint }
+import ./folders { WorkingFolder }
 
 // With the label, these keep a draft's name within Linux's 255 bytes.
 const max_stem_bytes = 190
@@ -30,7 +31,7 @@ pub spec fn is_in_progress(folder: io.Folder, name: Str) -> Bool {
 
 // Saves a copy of `edited`, which has to have these contents, as a draft of `path`, and returns the
 // draft's name. It replaces nothing, and reuses a draft that an earlier run made.
-pub fn save(work: Path, path: Str, edited: io.File, contents: Fingerprint) -> Text {
+pub fn save(work: WorkingFolder, path: Str, edited: io.File, contents: Fingerprint) -> Text {
   claim if succeeds { last fingerprint.of_file returned contents }
 
   // The draft was read back under its own name, and that file and its folder were synced.
@@ -74,7 +75,7 @@ pub fn save(work: Path, path: Str, edited: io.File, contents: Fingerprint) -> Te
     if has_contents(drafts, name, contents) {
       drafts.sync(name)
       drafts.sync(parent_of(name))
-      return io.Folder.open_to_read(work).name_of("recovered-drafts/{name}")
+      return io.Folder.open_to_read(work.path).name_of("recovered-drafts/{name}")
     }
 
     attempt += 1
@@ -91,13 +92,13 @@ fn last_name(path: Str) -> Str {
 
 // Removes an unfinished draft that an earlier run left, unless the working folder's file at this
 // path is some other one, or the folder for drafts can't be changed.
-pub fn discard(work: Path, path: Str, stat: io.Stat) {
+pub fn discard(work: WorkingFolder, path: Str, stat: io.Stat) {
   claim never uses files except [files.read, open, io.Folder.lock, io.Folder.remove]
   claim before io.Folder.remove(folder, name) {
     is_for_drafts(folder) and name.starts_with(unfinished) and not name.contains(" (stray edit ")
   }
 
-  if not is_unfinished(path) or io.stat(folder_path(work))?.kind != :folder { return }
+  if not is_unfinished(path) or io.stat(folder_path(work.path))?.kind != :folder { return }
   {
     drafts = open(work)
     _lock = drafts.lock()
@@ -106,19 +107,19 @@ pub fn discard(work: Path, path: Str, stat: io.Stat) {
 }
 
 // The folder is private, since an edit may come from a folder that was.
-fn open(work: Path) -> io.Folder {
+fn open(work: WorkingFolder) -> io.Folder {
   claim never uses files except [
     files.read,
     io.make_private_folders,
     io.Folder.open_or_create,
     copies.hand_over,
   ]
-  claim if succeeds { io.Folder.open_or_create(folder_path(work)) returned _ }
+  claim if succeeds { io.Folder.open_or_create(folder_path(work.path)) returned _ }
 
-  above = io.Folder.open_to_read(work)
+  above = io.Folder.open_to_read(work.path)
   is_new = copies.needs_making(above, "recovered-drafts")
-  if is_new { io.make_private_folders(folder_path(work)) }
-  drafts = io.Folder.open_or_create(folder_path(work))
+  if is_new { io.make_private_folders(folder_path(work.path)) }
+  drafts = io.Folder.open_or_create(folder_path(work.path))
   if is_new { copies.hand_over(drafts, above) }
 
   drafts

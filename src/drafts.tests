@@ -14,7 +14,7 @@ fn disk_with_edit() -> FakeDisk {
 with Fs, Disk, FileInfo, FileControl = disk_with_edit(), Process = FakeProcess.new()
 
 fn save_edit(contents: Fingerprint = abc) -> Text {
-  save("novel", "book/one.txt", io.open("backups/edited"), contents)
+  save(WorkingFolder.open("novel"), "book/one.txt", io.open("backups/edited"), contents)
 }
 
 expect draft_name("a.b/one.tar.gz", abc, 1) == "a.b/one.tar (stray edit ba7816bf).gz"
@@ -61,7 +61,7 @@ test "only an unfinished draft is discarded, and only the one that was seen" {
   Fs.write_file("novel/recovered-drafts/.unleak-unfinished-draft", "a")
   Fs.write_file("novel/{path}", "ab")
   count = Fs.files.size
-  discard("novel", path, io.Folder.open_to_read("novel").open(path).stat())
+  discard(WorkingFolder.open("novel"), path, io.Folder.open_to_read("novel").open(path).stat())
   expect Fs.files.has("novel/{path}") != is_discarded
   expect Fs.files.size == if is_discarded { count - 1 } else { count }
 }

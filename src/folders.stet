@@ -1,12 +1,21 @@
 // The folders that a check or a repair works with, and the files in them.
 import io
 
-// `work_real_path` is absolute, and has no links in it.
-pub data Folders {
-  backups: io.Folder,
-  work: io.Folder,
-  work_real_path: Text,
-  spares: List<io.Folder>,
+pub data Folders { backups: io.Folder, work: WorkingFolder, spares: List<io.Folder> }
+
+pub type WorkingFolder {
+  // The program may only read through this.
+  pub readonly opened: io.Folder,
+
+  // This is as she gave it. The limits let the program write in one folder below it, for drafts.
+  pub readonly path: Path,
+
+  // This is absolute and has no links in it, so her shortcuts are resolved from here.
+  pub readonly real_path: Text,
+}
+
+pub fn WorkingFolder.open(path: Path) -> WorkingFolder {
+  WorkingFolder { opened: io.Folder.open_to_read(path), path, real_path: io.real_path(path) }
 }
 
 pub type Root = backups | work | spare(Size)
@@ -22,7 +31,7 @@ pub data ListedFile { place: Place, stat: io.Stat }
 pub fn Folders.at(self, root: Root) -> read io.Folder {
   match root {
     :backups => @backups
-    :work => @work
+    :work => @work.opened
     :spare(index) => @spares[index]
   }
 }

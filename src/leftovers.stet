@@ -11,26 +11,26 @@ import ./survey { Survey }
 
 // Keeps a copy of all that a date lacks, even if she has another. She might change that one before
 // the repair has used it.
-pub fn clear_before_repair(folders: Folders, work: Path, damage: Survey) -> List<Text> {
+pub fn clear_before_repair(folders: Folders, damage: Survey) -> List<Text> {
   left = hunt.leftovers(folders, damage)
   held = hunt.look_in(folders, left, lacking(folders, damage, left))
-  clear(folders, work, left, holders(held, held.sources.keys()))
+  clear(folders, left, holders(held, held.sources.keys()))
 }
 
 // Keeps only what a date lacks and can't be found anywhere else.
-pub fn clear_after_repair(folders: Folders, work: Path, damage: Survey) -> List<Text> {
+pub fn clear_after_repair(folders: Folders, damage: Survey) -> List<Text> {
   left = hunt.leftovers(folders, damage)
   held = hunt.look_in(folders, left, lacking(folders, damage, left))
   elsewhere = hunt.look_apart_from(left, folders, damage, held.sources.keys())
   only_here = held.sources.keys().filter(contents => elsewhere.wants(contents))
-  clear(folders, work, left, holders(held, only_here))
+  clear(folders, left, holders(held, only_here))
 }
 
-fn clear(folders: Folders, work: Path, left: [ListedFile], needed: Set<Place>) -> List<Text> {
-  saved = staging.clear(folders.backups, work, needed)
+fn clear(folders: Folders, left: [ListedFile], needed: Set<Place>) -> List<Text> {
+  saved = staging.clear(folders, needed)
   for file in left {
     if file.place.root is :work and not needed.has(file.place) {
-      drafts.discard(work, file.place.path, file.stat)
+      drafts.discard(folders.work, file.place.path, file.stat)
     }
   }
 

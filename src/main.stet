@@ -5,7 +5,7 @@ import printf
 import system
 import ./backups
 import ./drafts
-import ./folders { Folders }
+import ./folders { Folders, WorkingFolder }
 import ./hunt { Hunt }
 import ./leftovers
 import ./piecing
@@ -70,8 +70,8 @@ claim before staging.put(_, file, date, finding) {
 claim before backups.read_record(folder) { is_backups(folder) }
 claim before staging.stage(folders) { is_backups(folders.backups) }
 claim before staging.put(folder) { is_backups(folder) }
-claim before staging.release(folder) { is_backups(folder) }
-claim before staging.clear(folder) { is_backups(folder) }
+claim before staging.release(folders) { is_backups(folders.backups) }
+claim before staging.clear(folders) { is_backups(folders.backups) }
 claim before protection.run(folder) { is_backups(folder) }
 
 spec fn is_backups(folder: io.Folder) -> Bool {
@@ -133,7 +133,7 @@ fn repair_all(backups_path: Path, options: Options, protects: Bool) -> u8 {
 
   // The repair is run, and has a step for every span that was found.
   claim if succeeds { repair.run returned _ }
-  claim before repair.run(_, _, planned) {
+  claim before repair.run(_, planned) {
     last survey.run returned found and every span in found.spans {
       any step in planned { step.span == span }
     }
@@ -152,19 +152,18 @@ fn repair_all(backups_path: Path, options: Options, protects: Bool) -> u8 {
   }
 
   folders = open_folders(io.Folder.open_to_edit(backups_path), backups_path, options)
-  work = options.work.path()
   _lock = folders.backups.lock()
 
   // Nothing is cleared up until the plan is made, so it sees just the files that a check would.
   damage = survey.run(folders)
   search = piecing.run(folders, damage, hunt.run(folders, damage))
   steps = plan.make(damage.spans, damage.intact, search.sources, protects)
-  first_drafts = leftovers.clear_before_repair(folders, work, damage)
+  first_drafts = leftovers.clear_before_repair(folders, damage)
   print(report.of_late_drafts(first_drafts))
-  print(report.of_repair(folders, steps, repair.run(folders, work, steps)))
+  print(report.of_repair(folders, steps, repair.run(folders, steps)))
 
   later = survey.run(folders)
-  last_drafts = leftovers.clear_after_repair(folders, work, later)
+  last_drafts = leftovers.clear_after_repair(folders, later)
   print(report.of_late_drafts(last_drafts.filter(name => not first_drafts.has(name))))
 
   dates = verdicts.after_repair(damage.snapshots, later.snapshots)
@@ -235,8 +234,7 @@ fn open_folders(take backups_folder: io.Folder, backups_path: Path, options: Opt
 
   Folders {
     backups: backups_folder,
-    work: io.Folder.open_to_read(options.work.path()),
-    work_real_path: io.real_path(options.work.path()),
+    work: WorkingFolder.open(options.work.path()),
     spares: options.spare.map(spare => io.Folder.open_to_read(spare.path())),
   }
 }

@@ -32,7 +32,7 @@ spec fn is_done(step: Step) -> Bool {
 
 // Every new file is made before any link is replaced, since one span's source may be the beginning
 // of the very file that another span is about to lose.
-pub fn run(folders: Folders, work: Path, steps: [Step]) -> Outcome {
+pub fn run(folders: Folders, steps: [Step]) -> Outcome {
   // A name is only replaced at a date of its own span, and with the file that was planned for it.
   claim before staging.put(_, file, date, finding) {
     any step in steps {
@@ -61,7 +61,7 @@ pub fn run(folders: Folders, work: Path, steps: [Step]) -> Outcome {
   claim every index, step in steps { is_done(step) or result.mishaps.failures.has(index) }
 
   var mishaps = Mishaps {}
-  saved = save_drafts(folders, work, steps, edit mishaps)
+  saved = save_drafts(folders, steps, edit mishaps)
   staged = stage_all(folders, steps, edit mishaps)
 
   for index, step in steps {
@@ -82,7 +82,7 @@ pub fn run(folders: Folders, work: Path, steps: [Step]) -> Outcome {
         staging.put(date: done, finding: finding) returned _
       }
 
-      relink(folders.backups, work, file, date, finding, edit mishaps.late_drafts) catch e {
+      relink(folders, file, date, finding, edit mishaps.late_drafts) catch e {
         mishaps.note(index, "couldn't replace it at {date}: {explain(e)}")
       }
     }
@@ -95,7 +95,7 @@ spec fn is_drafted(step: Step, saved: SavedEdits) -> Bool {
   if step.span.finding.stray_edit() is some(edited) { saved.has((step.span.finding.path, edited)) }
 }
 
-fn save_drafts(folders: Folders, work: Path, steps: [Step], edit mishaps: Mishaps) -> SavedEdits {
+fn save_drafts(folders: Folders, steps: [Step], edit mishaps: Mishaps) -> SavedEdits {
   claim every (path, contents), _ in result { is_saved(path, contents) }
   claim every index, step in steps { is_drafted(step, result) or mishaps.failures.has(index) }
 
@@ -105,7 +105,7 @@ fn save_drafts(folders: Folders, work: Path, steps: [Step], edit mishaps: Mishap
     path = step.span.finding.path
     if saved.has((path, edited)) { continue }
     name = drafts.save(
-      work,
+      folders.work,
       path,
       folders.open(in_snapshot(step.span.dates[0], path)),
       edited,
@@ -162,8 +162,7 @@ fn stage_all(folders: Folders, steps: [Step], edit mishaps: Mishaps) -> Map<Repl
 }
 
 fn relink(
-  backups: io.Folder,
-  work: Path,
+  folders: Folders,
   file: Staged,
   date: Str,
   finding: Finding,
@@ -171,10 +170,10 @@ fn relink(
 ) {
   claim if succeeds { staging.put(date: date, finding: finding) returned _ }
 
-  slot = staging.slot_for(backups, finding)
+  slot = staging.slot_for(folders.backups, finding)
   var failure: io.Error? = none
-  staging.put(backups, file, date, finding, slot) catch e { failure = e }
-  if staging.release(backups, work, finding, slot) is some(draft) { late_drafts.push(draft) }
+  staging.put(folders.backups, file, date, finding, slot) catch e { failure = e }
+  if staging.release(folders, finding, slot) is some(draft) { late_drafts.push(draft) }
   if failure is some(e) { fail e }
 }
 

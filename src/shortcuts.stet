@@ -29,8 +29,8 @@ pub fn vet(folders: Folders, links: [Text]) -> List<Text> {
   var resolver = Resolver.new(folders), refused = List<Text>(), unfollowed = List<Text>()
   for link in links.sorted() {
     match resolver.destination(link) {
-      :backups => refused.push(folders.work.name_of(link))
-      :elsewhere | :unknown => unfollowed.push(folders.work.name_of(link))
+      :backups => refused.push(folders.work.opened.name_of(link))
+      :elsewhere | :unknown => unfollowed.push(folders.work.opened.name_of(link))
       :working_folder => {}
     }
   }

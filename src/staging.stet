@@ -336,11 +336,13 @@ pub fn slot_for(backups: io.Folder, finding: Finding) -> Slot {
 }
 
 // Drops the file that `put` displaced. Returns the name of a draft, if it had been edited again.
-pub fn release(backups: io.Folder, work: Path, finding: Finding, slot: Slot) -> Text? {
+pub fn release(folders: Folders, finding: Finding, slot: Slot) -> Text? {
   claim never uses files except [files.read, empty_slot]
-  claim before empty_slot(above, _, name) { name == slot.name and is_hidden(above, name, backups) }
+  claim before empty_slot(given, name) {
+    name == slot.name and is_hidden(given.backups, name, folders.backups)
+  }
 
-  empty_slot(backups, work, slot.name, finding.path)
+  empty_slot(folders, slot.name, finding.path)
 }
 
 // A displaced file only loses its last name if it has the text that was found, or is in a draft.
@@ -359,13 +361,17 @@ spec fn is_safe_to_drop(slot: Str) -> Bool {
 
 // Saves a draft of the slot's file if it has been edited again, and then drops it unless it
 // `stays`.
-fn empty_slot(backups: io.Folder, work: Path, slot: Str, path: Str, stays: Bool = false) -> Text? {
+fn empty_slot(folders: Folders, slot: Str, path: Str, stays: Bool = false) -> Text? {
   claim never uses files except [files.read, drafts.save, io.Folder.remove]
   claim before io.Folder.remove(above, name) {
     drafts.is_in_progress(above, name)
-      or (above.name == backups.name and name == slot and not stays and is_safe_to_drop(slot))
+      or (above.name == folders.backups.name
+        and name == slot
+        and not stays
+        and is_safe_to_drop(slot))
   }
 
+  backups = folders.backups
   metadata = try file_details.metadata_in(backups, slot)
   var draft: Text? = none
   if metadata.kind is :file and metadata.links == 1 {
@@ -373,7 +379,7 @@ fn empty_slot(backups: io.Folder, work: Path, slot: Str, path: Str, stays: Bool 
     file = backups.open(slot)
     contents = fingerprint.of_file(file)
     if not slot.starts_with(hidden.displaced_path(contents)) {
-      draft = drafts.save(work, path, file, contents)
+      draft = drafts.save(folders.work, path, file, contents)
     }
   }
 
@@ -391,7 +397,7 @@ spec fn were_emptied(names: [Text]) -> Bool {
 
 // Makes the changes of this run or an interrupted one durable, and removes the hidden folder, or
 // all of it that isn't `needed`. Returns the names of any drafts that it had to save first.
-pub fn clear(backups: io.Folder, work: Path, needed: Set<Place>) -> List<Text> {
+pub fn clear(folders: Folders, needed: Set<Place>) -> List<Text> {
   claim never uses files except [
     files.read,
     empty_slot,
@@ -399,8 +405,8 @@ pub fn clear(backups: io.Folder, work: Path, needed: Set<Place>) -> List<Text> {
     io.Folder.sync_tree,
     io.Folder.remove_tree,
   ]
-  claim before empty_slot(above, _, slot) { is_hidden(above, slot, backups) }
-  claim before io.Folder.remove_tree(above, path) { is_hidden(above, path, backups) }
+  claim before empty_slot(given, slot) { is_hidden(given.backups, slot, folders.backups) }
+  claim before io.Folder.remove_tree(above, path) { is_hidden(above, path, folders.backups) }
 
   // No displaced file goes with the hidden folder.
   claim before io.Folder.remove_tree(_) {
@@ -416,6 +422,7 @@ pub fn clear(backups: io.Folder, work: Path, needed: Set<Place>) -> List<Text> {
     }
   }
 
+  backups = folders.backups
   if not backups.exists(hidden.folder) {
     backups.sync()  // The run that removed it may have stopped before that was durable.
     return []
@@ -432,7 +439,7 @@ pub fn clear(backups: io.Folder, work: Path, needed: Set<Place>) -> List<Text> {
 
     if not hidden.is_for_displaced(name) { continue }
     slot = hidden.path_of(name)
-    if empty_slot(backups, work, slot, "interrupted repair", stays: kept.has(slot)) is some(draft) {
+    if empty_slot(folders, slot, "interrupted repair", stays: kept.has(slot)) is some(draft) {
       saved.push(draft)
     }
   }

@@ -1,6 +1,7 @@
 import system { FakeDisk }
 import unix { FakeProcess }
 import ./findings { Access, Found, Intact }
+import ./folders { WorkingFolder }
 
 const true_text = fingerprint.of_bytes("true")
 
@@ -14,6 +15,10 @@ fn disk_with_edit() -> FakeDisk {
 with Fs, Disk, FileInfo, FileControl = disk_with_edit(), Process = FakeProcess.new()
 
 fn backups() -> io.Folder { io.Folder.open_to_edit("backups") }
+
+fn all_folders() -> Folders {
+  Folders { backups: backups(), work: WorkingFolder.open("novel"), spares: [] }
+}
 
 fn read_finding() -> Finding {
   found = Found {
@@ -30,12 +35,7 @@ const grown_file = plan.Origin.copied(:beginning(Place { root: :work, path: "gro
 
 fn stage_for(finding: Finding, origin: plan.Origin = grown_file) -> Staged {
   stage(
-    Folders {
-      backups: backups(),
-      work: io.Folder.open_to_read("novel"),
-      work_real_path: io.real_path("novel"),
-      spares: [],
-    },
+    all_folders(),
     Span { finding, dates: ["d1"] },
     Replacement { contents: true_text, number: 1, origin },
   )
@@ -47,8 +47,8 @@ test "a name gets the new file with its old permissions, whether or not the disk
   finding = read_finding()
   slot = slot_for(backups(), finding)
   put(backups(), stage_for(finding), "d1", finding, slot)
-  expect release(backups(), "novel", finding, slot) is none
-  expect clear(backups(), "novel", Set()).is_empty()
+  expect release(all_folders(), finding, slot) is none
+  expect clear(all_folders(), Set()).is_empty()
 
   expect io.read_text("backups/d1/one") == "true"
   expect file_details.metadata_in(backups(), "d1/one")
@@ -67,7 +67,7 @@ test "a name that has changed since it was read is left alone" {
   staged = stage_for(finding)
   io.open_to_write("backups/d1/one").add(" again")
   expect put(backups(), staged, "d1", finding, slot) fails io.Error { reason: :changed, .. }
-  expect release(backups(), "novel", finding, slot) is none
+  expect release(all_folders(), finding, slot) is none
   expect io.read_text("backups/d1/one") == "edit again"
 }
 
@@ -89,9 +89,9 @@ test "a last-moment edit becomes a draft, even if the run is then killed" {
 
   is_killed = each(false, true)
   draft = if is_killed {
-    clear(backups(), "novel", Set())[0]
+    clear(all_folders(), Set())[0]
   } else {
-    release(backups(), "novel", finding, slot) else ""
+    release(all_folders(), finding, slot) else ""
   }
 
   expect io.Folder.open_to_read(".").read_text(draft) == "edit again"
@@ -107,7 +107,7 @@ test "a file that she may not read doesn't keep a repair from being durable" {
   finding = read_finding()
   slot = slot_for(backups(), finding)
   put(backups(), stage_for(finding), "d1", finding, slot)
-  expect clear(backups(), "novel", Set()).is_empty()
+  expect clear(all_folders(), Set()).is_empty()
 
   Disk.restart(each(0..10))
   expect io.read_text("backups/d1/one") == "true"
@@ -131,12 +131,12 @@ test "a displaced file is kept for as long as an editor has it open" {
   slot = slot_for(backups(), finding)
   put(backups(), stage_for(finding), "d1", finding, slot)
   editor = backups().open_to_write(slot.name)
-  expect release(backups(), "novel", finding, slot) fails io.Error { reason: :busy, .. }
-  expect clear(backups(), "novel", Set()) fails io.Error { reason: :busy, .. }
+  expect release(all_folders(), finding, slot) fails io.Error { reason: :busy, .. }
+  expect clear(all_folders(), Set()) fails io.Error { reason: :busy, .. }
 
   editor.add(" again")
   editor.close()
-  expect io.Folder.open_to_read(".").read_text(clear(backups(), "novel", Set())[0]) == "edit again"
+  expect io.Folder.open_to_read(".").read_text(clear(all_folders(), Set())[0]) == "edit again"
 }
 
 test "a staged file that was edited through its first date isn't given to the next" {
@@ -181,6 +181,6 @@ test "on a disk that can't swap, an edit that the last look missed becomes a dra
   file.close()
 
   put(backups(), staged, "d1", finding, slot)
-  draft = release(backups(), "novel", finding, slot)
+  draft = release(all_folders(), finding, slot)
   expect draft.map(name => io.Folder.open_to_read(".").read_text(name)) == "EDIT"
 }
