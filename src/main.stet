@@ -14,6 +14,7 @@ import ./protection { Protection }
 import ./repair
 import ./report
 import ./shortcuts
+import ./slots
 import ./staging
 import ./survey { Snapshot }
 import ./verdicts { DateVerdict }
@@ -49,7 +50,7 @@ claim never uses files except [
   drafts.discard,
   staging.stage,
   staging.put,
-  staging.release,
+  slots.release,
   staging.clear,
   protection.run,
 ]
@@ -70,7 +71,7 @@ claim before staging.put(_, file, date, finding) {
 claim before backups.read_record(folder) { is_backups(folder) }
 claim before staging.stage(folders) { is_backups(folders.backups) }
 claim before staging.put(folder) { is_backups(folder) }
-claim before staging.release(folders) { is_backups(folders.backups) }
+claim before slots.release(folders) { is_backups(folders.backups) }
 claim before staging.clear(folders) { is_backups(folders.backups) }
 claim before protection.run(folder) { is_backups(folder) }
 

@@ -5,6 +5,7 @@ import ./findings { Finding }
 import ./fingerprint { Fingerprint }
 import ./folders { Folders, in_snapshot }
 import ./plan { Replacement, Step }
+import ./slots
 import ./staging { Staged }
 
 // What went wrong at each step, by its position, and the drafts of edits made during the repair.
@@ -48,7 +49,7 @@ pub fn run(folders: Folders, steps: [Step]) -> Outcome {
 
   // The file that it displaces goes to a slot that's named for that file's contents.
   claim before staging.put(_, _, _, finding, slot) {
-    staging.slot_for(finding: finding) returned slot
+    slots.slot_for(finding: finding) returned slot
   }
 
   // Text that's about to be replaced by other text is in a draft.
@@ -170,10 +171,10 @@ fn relink(
 ) {
   claim if succeeds { staging.put(date: date, finding: finding) returned _ }
 
-  slot = staging.slot_for(folders.backups, finding)
+  slot = slots.slot_for(folders.backups, finding)
   var failure: io.Error? = none
   staging.put(folders.backups, file, date, finding, slot) catch e { failure = e }
-  if staging.release(folders, finding, slot) is some(draft) { late_drafts.push(draft) }
+  if slots.release(folders, finding, slot) is some(draft) { late_drafts.push(draft) }
   if failure is some(e) { fail e }
 }
 

@@ -3,12 +3,12 @@
 import file_details
 import io
 import ./copies
-import ./drafts
 import ./findings { Finding, Intact, Span }
 import ./fingerprint { Fingerprint }
 import ./folders { Folders, Place, in_snapshot }
 import ./hidden { is_hidden }
 import ./plan { Origin, Replacement }
+import ./slots { Slot }
 import ./syncing
 
 // A file that was read back, and had these contents and this Stat. `origin` is the planned one,
@@ -202,7 +202,7 @@ spec fn may_displace(name: Str, finding: Finding) -> Bool {
 }
 
 // Gives a staged file the finding's name at this date, unless that name has changed since it was
-// read. Call `release` afterward, even after a failure. The change is durable after `clear`.
+// read. Call `slots.release` afterward, even after a failure. The change is durable after `clear`.
 pub fn put(backups: io.Folder, staged: Staged, date: Str, finding: Finding, slot: Slot) {
   // Outside the hidden folder it changes only that name, and makes any folders above it.
   claim never uses files except [
@@ -316,81 +316,15 @@ fn expect_unchanged(backups: io.Folder, name: Str, stat: io.Stat) {
   if backups.stat(name) != stat { fail backups.error(name, :changed) }
 }
 
-// A name in the hidden folder that was free, where `put` can leave the file that it displaces.
-pub type Slot { name: Text }
-  claim @name.starts_with(".unleak/")
+// Nothing says which path a slot's file came from, so its draft is named after this.
+const unknown_path = "interrupted repair"
 
-pub fn slot_for(backups: io.Folder, finding: Finding) -> Slot {
-  claim if succeeds { copies.was_free(result.name) }
-  claim if succeeds and finding.state is :file(found) {
-    result.name.starts_with(".unleak/old-{found.contents.hex()}")
-  }
-
-  name = if finding.found() is some(found) {
-    hidden.displaced_path(found.contents)
-  } else {
-    hidden.link_path()
-  }
-
-  Slot { name: copies.free_name(backups, name) }
-}
-
-// Drops the file that `put` displaced. Returns the name of a draft, if it had been edited again.
-pub fn release(folders: Folders, finding: Finding, slot: Slot) -> Text? {
-  claim never uses files except [files.read, empty_slot]
-  claim before empty_slot(given, name) {
-    name == slot.name and is_hidden(given.backups, name, folders.backups)
-  }
-
-  empty_slot(folders, slot.name, finding.path)
-}
-
-// A displaced file only loses its last name if it has the text that was found, or is in a draft.
-spec fn is_safe_to_drop(slot: Str) -> Bool {
-  has_other_names = any file_details.metadata_in(_, path) returned some(metadata) {
-    path == slot and (metadata.kind is not :file or metadata.links != 1)
-  }
-
-  has_other_names
-    or (any fingerprint.of_file returned contents {
-      fingerprint.was_read(slot, contents)
-        and (slot.starts_with(hidden.displaced_path(contents))
-          or drafts.save(contents: contents) returned _)
-    })
-}
-
-// Saves a draft of the slot's file if it has been edited again, and then drops it unless it
-// `stays`.
-fn empty_slot(folders: Folders, slot: Str, path: Str, stays: Bool = false) -> Text? {
-  claim never uses files except [files.read, drafts.save, io.Folder.remove]
-  claim before io.Folder.remove(above, name) {
-    drafts.is_in_progress(above, name)
-      or (above.name == folders.backups.name
-        and name == slot
-        and not stays
-        and is_safe_to_drop(slot))
-  }
-
-  backups = folders.backups
-  metadata = try file_details.metadata_in(backups, slot)
-  var draft: Text? = none
-  if metadata.kind is :file and metadata.links == 1 {
-    if backups.is_open_for_writing(slot) == true { fail backups.error(slot, :busy) }
-    file = backups.open(slot)
-    contents = fingerprint.of_file(file)
-    if not slot.starts_with(hidden.displaced_path(contents)) {
-      draft = drafts.save(folders.work, path, file, contents)
-    }
-  }
-
-  if not stays { backups.remove(slot, durable: false) }
-  draft
-}
-
-spec fn were_emptied(names: [Text]) -> Bool {
+// Each displaced file among these names was looked at for an edit.
+spec fn were_seen_to(names: [Text]) -> Bool {
   every name in names {
     if name.starts_with("old-") {
-      any empty_slot(slot: slot) returned _ { slot == "{hidden.folder}/{name}" }
+      (any slots.empty(slot: slot) returned _ { slot == ".unleak/{name}" })
+        or any slots.keep(slot: slot) returned _ { slot == ".unleak/{name}" }
     }
   }
 }
@@ -400,26 +334,26 @@ spec fn were_emptied(names: [Text]) -> Bool {
 pub fn clear(folders: Folders, needed: Set<Place>) -> List<Text> {
   claim never uses files except [
     files.read,
-    empty_slot,
+    slots.empty,
+    slots.keep,
     io.Folder.sync,
     io.Folder.sync_tree,
     io.Folder.remove_tree,
   ]
-  claim before empty_slot(given, slot) { is_hidden(given.backups, slot, folders.backups) }
+  claim before slots.empty(given, slot) { is_hidden(given.backups, slot, folders.backups) }
+  claim before slots.keep(given, slot) { is_hidden(given.backups, slot, folders.backups) }
   claim before io.Folder.remove_tree(above, path) { is_hidden(above, path, folders.backups) }
 
   // No displaced file goes with the hidden folder.
   claim before io.Folder.remove_tree(_) {
     any io.Folder.list_names(_, path) returned listed {
-      path == hidden.folder and were_emptied(listed)
+      path == hidden.folder and were_seen_to(listed)
     }
   }
 
   // Nor does one that was meant to stay.
   claim before io.Folder.remove_tree(_, path) {
-    every empty_slot(slot: slot, stays: stays) returned _ {
-      if stays { path != hidden.folder and path != slot }
-    }
+    every slots.keep(slot: slot) returned _ { path != hidden.folder and path != slot }
   }
 
   backups = folders.backups
@@ -434,14 +368,18 @@ pub fn clear(folders: Folders, needed: Set<Place>) -> List<Text> {
   var saved = List<Text>()
   names = backups.list_names(hidden.folder)
   for at, name in names {
-    invariant were_emptied(names[..at])
-    invariant every empty_slot(slot: slot, stays: stays) returned _ { stays == kept.has(slot) }
+    invariant were_seen_to(names[..at])
+    invariant every slots.keep(slot: slot) returned _ { kept.has(slot) }
 
     if not hidden.is_for_displaced(name) { continue }
     slot = hidden.path_of(name)
-    if empty_slot(folders, slot, "interrupted repair", stays: kept.has(slot)) is some(draft) {
-      saved.push(draft)
+    draft = if kept.has(slot) {
+      slots.keep(folders, slot, unknown_path)
+    } else {
+      slots.empty(folders, slot, unknown_path)
     }
+
+    if draft is some(draft_name) { saved.push(draft_name) }
   }
 
   backups.sync(hidden.folder)  // The slots have to go first, for the same reason as in `stage`.

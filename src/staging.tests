@@ -2,6 +2,7 @@ import system { FakeDisk }
 import unix { FakeProcess }
 import ./findings { Access, Found, Intact }
 import ./folders { WorkingFolder }
+import ./slots { release, slot_for }
 
 const true_text = fingerprint.of_bytes("true")
 
