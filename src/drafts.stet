@@ -12,15 +12,18 @@ const max_extension_bytes = 20
 // named after hers, so it has to be one that she wouldn't choose.
 const unfinished = ".unleak-unfinished-draft"
 
-pub fn is_unfinished(path: Str) -> Bool {
-  rest = last_name(path).strip_prefix(unfinished) else return false
-  rest.is_empty() or (rest.strip_prefix("-") is some(number) and number.to_u64() is not none)
+// Returns the last name in this path, if it's one that an unfinished draft could have.
+pub fn unfinished_name(path: Str) -> Str? {
+  name = last_name(path)
+  rest = try name.strip_prefix(unfinished)
+  is_numbered = rest.strip_prefix("-") is some(number) and number.to_u64() is not none
+  if rest.is_empty() or is_numbered { name } else { none }
 }
 
 // The limits in package.stet have this name too, and allow no other change to the working folder.
 pub fn folder_path(work: Path) -> Path { "{work}/recovered-drafts" }
 
-spec fn is_for_drafts(folder: io.Folder) -> Bool {
+pub spec fn is_for_drafts(folder: io.Folder) -> Bool {
   any open returned drafts { drafts.name == folder.name }
 }
 
@@ -90,24 +93,8 @@ fn last_name(path: Str) -> Str {
   if path.cut_last('/') is (_, some(name)) { name } else { path }
 }
 
-// Removes an unfinished draft that an earlier run left, unless the working folder's file at this
-// path is some other one, or the folder for drafts can't be changed.
-pub fn discard(work: WorkingFolder, path: Str, stat: io.Stat) {
-  claim never uses files except [files.read, open, io.Folder.lock, io.Folder.remove]
-  claim before io.Folder.remove(folder, name) {
-    is_for_drafts(folder) and name.starts_with(unfinished) and not name.contains(" (stray edit ")
-  }
-
-  if not is_unfinished(path) or io.stat(folder_path(work.path))?.kind != :folder { return }
-  {
-    drafts = open(work)
-    _lock = drafts.lock()
-    if drafts.stat(last_name(path)) == stat { drafts.remove(last_name(path)) }
-  } catch io.Error { reason: :denied | :read_only, .. } {}
-}
-
 // The folder is private, since an edit may come from a folder that was.
-fn open(work: WorkingFolder) -> io.Folder {
+pub fn open(work: WorkingFolder) -> io.Folder {
   claim never uses files except [
     files.read,
     io.make_private_folders,

@@ -49,19 +49,3 @@ test "a file that has changed again isn't taken for the edit" {
   expect io.list_names("novel/recovered-drafts") == ["book"]
   expect io.list_names("novel/recovered-drafts/book").is_empty()
 }
-
-test "only an unfinished draft is discarded, and only the one that was seen" {
-  (path, is_discarded) = each(
-    ("recovered-drafts/.unleak-unfinished-draft", true),
-    ("recovered-drafts/.unleak-unfinished-draft-2", true),
-    ("recovered-drafts/.unleak-unfinished-draft-2 (stray edit ba7816bf)", false),
-    ("old drafts/.unleak-unfinished-draft", false),
-  )
-
-  Fs.write_file("novel/recovered-drafts/.unleak-unfinished-draft", "a")
-  Fs.write_file("novel/{path}", "ab")
-  count = Fs.files.size
-  discard(WorkingFolder.open("novel"), path, io.Folder.open_to_read("novel").open(path).stat())
-  expect Fs.files.has("novel/{path}") != is_discarded
-  expect Fs.files.size == if is_discarded { count - 1 } else { count }
-}

@@ -1,10 +1,9 @@
 // Looks for lost contents under any name, and at the beginning of any longer file.
 import io
 import sha256 { Sha256 }
-import ./drafts
 import ./fingerprint { Fingerprint }
 import ./folders { Folders, ListedFile, Place }
-import ./hidden
+import ./leftovers
 import ./survey { Survey }
 
 // Where some contents can be copied from. An empty file takes `nothing`. Pieced contents are all of
@@ -36,7 +35,7 @@ pub fn run(folders: Folders, damage: Survey) -> Hunt {
 
 // Searches all her files, and then those that a repair has left behind.
 pub fn look_for(folders: Folders, damage: Survey, wanted: [Fingerprint]) -> Hunt {
-  left = leftovers(folders, damage) catch e {
+  left = leftovers.list(folders, damage) catch e {
     var hunt = look_apart_from([], folders, damage, wanted)
     if not hunt.wanted.is_empty() { hunt.skip(e) }
     return hunt
@@ -45,19 +44,6 @@ pub fn look_for(folders: Folders, damage: Survey, wanted: [Fingerprint]) -> Hunt
   var hunt = look_apart_from(left, folders, damage, wanted)
   hunt.search(folders, left)
   hunt
-}
-
-// The files that a repair has left behind, in its hidden folder or as unfinished drafts.
-pub fn leftovers(folders: Folders, damage: Survey) -> List<ListedFile> {
-  unfinished =
-    damage.files.filter(file => file.place.root is :work and drafts.is_unfinished(file.place.path))
-  if not folders.backups.exists(hidden.folder) { return unfinished }
-
-  in_hidden_folder = folders.backups
-    .walk(hidden.folder, enter: _ => true)
-    .filter(entry => entry.stat.kind is :file)
-    .map(entry => ListedFile { place: hidden.place_of(entry.name), stat: entry.stat })
-  in_hidden_folder + unfinished
 }
 
 pub fn look_in(folders: Folders, files: [ListedFile], wanted: [Fingerprint]) -> Hunt {

@@ -1,5 +1,7 @@
-// These tests run the real main on a simulated machine, after a repair that was interrupted.
+// What becomes of the files that an interrupted repair left.
 import sim
+import system { FakeDisk }
+import unix { FakeProcess }
 import server/scenarios { main_host, power_loss, run_command }
 import ./fingerprint
 import ./helpers {
@@ -290,4 +292,25 @@ test "one run saves a displaced edit, uses an unfinished draft and clears both a
     expect text_of("backups/2026-03-01/two.txt") == duke and text_of(late_draft) == late_edit
     expect inode_of("backups/.unleak") is none and inode_of(unfinished_draft) is none
   })
+}
+
+test "only an unfinished draft is discarded, and only the one that was seen"
+    with Fs, Disk, FileInfo, FileControl = FakeDisk.new(), Process = FakeProcess.new() {
+  (path, is_discarded) = each(
+    ("recovered-drafts/.unleak-unfinished-draft", true),
+    ("recovered-drafts/.unleak-unfinished-draft-2", true),
+    ("recovered-drafts/.unleak-unfinished-draft-2 (stray edit ba7816bf)", false),
+    ("old drafts/.unleak-unfinished-draft", false),
+  )
+
+  Fs.write_file("novel/recovered-drafts/.unleak-unfinished-draft", "a")
+  Fs.write_file("novel/{path}", "ab")
+  count = Fs.files.size
+  discard_draft(
+    WorkingFolder.open("novel"),
+    path,
+    io.Folder.open_to_read("novel").open(path).stat(),
+  )
+  expect Fs.files.has("novel/{path}") != is_discarded
+  expect Fs.files.size == if is_discarded { count - 1 } else { count }
 }

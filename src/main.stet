@@ -47,11 +47,11 @@ claim never uses files except [
   io.Folder.lock,
   backups.record,
   drafts.save,
-  drafts.discard,
   staging.stage,
   staging.put,
   slots.release,
-  staging.clear,
+  leftovers.clear_hidden_folder,
+  leftovers.discard_draft,
   protection.run,
 ]
 
@@ -72,7 +72,7 @@ claim before backups.read_record(folder) { is_backups(folder) }
 claim before staging.stage(folders) { is_backups(folders.backups) }
 claim before staging.put(folder) { is_backups(folder) }
 claim before slots.release(folders) { is_backups(folders.backups) }
-claim before staging.clear(folders) { is_backups(folders.backups) }
+claim before leftovers.clear_hidden_folder(folders) { is_backups(folders.backups) }
 claim before protection.run(folder) { is_backups(folder) }
 
 spec fn is_backups(folder: io.Folder) -> Bool {
@@ -128,8 +128,8 @@ fn repair_all(backups_path: Path, options: Options, protects: Bool) -> u8 {
 
   // Nothing is printed or changed before the shortcuts have been looked at.
   claim before Console.print(_) { shortcuts.were_vetted() }
-  claim before staging.clear(_) { shortcuts.were_vetted() }
-  claim before drafts.discard(_) { shortcuts.were_vetted() }
+  claim before leftovers.clear_hidden_folder(_) { shortcuts.were_vetted() }
+  claim before leftovers.discard_draft(_) { shortcuts.were_vetted() }
   claim before repair.run(_) { shortcuts.were_vetted() }
 
   // The repair is run, and has a step for every span that was found.

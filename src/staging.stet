@@ -9,7 +9,6 @@ import ./folders { Folders, Place, in_snapshot }
 import ./hidden { is_hidden }
 import ./plan { Origin, Replacement }
 import ./slots { Slot }
-import ./syncing
 
 // A file that was read back, and had these contents and this Stat. `origin` is the planned one,
 // unless a link was refused and this is a copy.
@@ -202,7 +201,8 @@ spec fn may_displace(name: Str, finding: Finding) -> Bool {
 }
 
 // Gives a staged file the finding's name at this date, unless that name has changed since it was
-// read. Call `slots.release` afterward, even after a failure. The change is durable after `clear`.
+// read. Call `slots.release` afterward, even after a failure. The change is durable once
+// the leftovers have been cleared.
 pub fn put(backups: io.Folder, staged: Staged, date: Str, finding: Finding, slot: Slot) {
   // Outside the hidden folder it changes only that name, and makes any folders above it.
   claim never uses files except [
@@ -314,85 +314,4 @@ fn swap_in_steps(backups: io.Folder, slot: Str, name: Str) {
 
 fn expect_unchanged(backups: io.Folder, name: Str, stat: io.Stat) {
   if backups.stat(name) != stat { fail backups.error(name, :changed) }
-}
-
-// Nothing says which path a slot's file came from, so its draft is named after this.
-const unknown_path = "interrupted repair"
-
-// Each displaced file among these names was looked at for an edit.
-spec fn were_seen_to(names: [Text]) -> Bool {
-  every name in names {
-    if name.starts_with("old-") {
-      (any slots.empty(slot: slot) returned _ { slot == ".unleak/{name}" })
-        or any slots.keep(slot: slot) returned _ { slot == ".unleak/{name}" }
-    }
-  }
-}
-
-// Makes the changes of this run or an interrupted one durable, and removes the hidden folder, or
-// all of it that isn't `needed`. Returns the names of any drafts that it had to save first.
-pub fn clear(folders: Folders, needed: Set<Place>) -> List<Text> {
-  claim never uses files except [
-    files.read,
-    slots.empty,
-    slots.keep,
-    io.Folder.sync,
-    io.Folder.sync_tree,
-    io.Folder.remove_tree,
-  ]
-  claim before slots.empty(given, slot) { is_hidden(given.backups, slot, folders.backups) }
-  claim before slots.keep(given, slot) { is_hidden(given.backups, slot, folders.backups) }
-  claim before io.Folder.remove_tree(above, path) { is_hidden(above, path, folders.backups) }
-
-  // No displaced file goes with the hidden folder.
-  claim before io.Folder.remove_tree(_) {
-    any io.Folder.list_names(_, path) returned listed {
-      path == hidden.folder and were_seen_to(listed)
-    }
-  }
-
-  // Nor does one that was meant to stay.
-  claim before io.Folder.remove_tree(_, path) {
-    every slots.keep(slot: slot) returned _ { path != hidden.folder and path != slot }
-  }
-
-  backups = folders.backups
-  if not backups.exists(hidden.folder) {
-    backups.sync()  // The run that removed it may have stopped before that was durable.
-    return []
-  }
-
-  syncing.sync_backups(backups)
-
-  kept = Set.of(needed.filter_map(hidden.top_of))
-  var saved = List<Text>()
-  names = backups.list_names(hidden.folder)
-  for at, name in names {
-    invariant were_seen_to(names[..at])
-    invariant every slots.keep(slot: slot) returned _ { kept.has(slot) }
-
-    if not hidden.is_for_displaced(name) { continue }
-    slot = hidden.path_of(name)
-    draft = if kept.has(slot) {
-      slots.keep(folders, slot, unknown_path)
-    } else {
-      slots.empty(folders, slot, unknown_path)
-    }
-
-    if draft is some(draft_name) { saved.push(draft_name) }
-  }
-
-  backups.sync(hidden.folder)  // The slots have to go first, for the same reason as in `stage`.
-  if kept.is_empty() {
-    backups.remove_tree(hidden.folder)
-  } else {
-    for name in names {
-      path = hidden.path_of(name)
-      if not kept.has(path) { backups.remove_tree(path, durable: false) }
-    }
-
-    backups.sync(hidden.folder)
-  }
-
-  saved
 }

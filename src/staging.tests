@@ -2,6 +2,7 @@ import system { FakeDisk }
 import unix { FakeProcess }
 import ./findings { Access, Found, Intact }
 import ./folders { WorkingFolder }
+import ./leftovers
 import ./slots { release, slot_for }
 
 const true_text = fingerprint.of_bytes("true")
@@ -20,6 +21,8 @@ fn backups() -> io.Folder { io.Folder.open_to_edit("backups") }
 fn all_folders() -> Folders {
   Folders { backups: backups(), work: WorkingFolder.open("novel"), spares: [] }
 }
+
+fn clear_all() -> List<Text> { leftovers.clear_hidden_folder(all_folders(), Set()) }
 
 fn read_finding() -> Finding {
   found = Found {
@@ -49,7 +52,7 @@ test "a name gets the new file with its old permissions, whether or not the disk
   slot = slot_for(backups(), finding)
   put(backups(), stage_for(finding), "d1", finding, slot)
   expect release(all_folders(), finding, slot) is none
-  expect clear(all_folders(), Set()).is_empty()
+  expect clear_all().is_empty()
 
   expect io.read_text("backups/d1/one") == "true"
   expect file_details.metadata_in(backups(), "d1/one")
@@ -89,11 +92,7 @@ test "a last-moment edit becomes a draft, even if the run is then killed" {
   backups().open_to_write(slot.name).add(" again")
 
   is_killed = each(false, true)
-  draft = if is_killed {
-    clear(all_folders(), Set())[0]
-  } else {
-    release(all_folders(), finding, slot) else ""
-  }
+  draft = if is_killed { clear_all()[0] } else { release(all_folders(), finding, slot) else "" }
 
   expect io.Folder.open_to_read(".").read_text(draft) == "edit again"
 }
@@ -108,7 +107,7 @@ test "a file that she may not read doesn't keep a repair from being durable" {
   finding = read_finding()
   slot = slot_for(backups(), finding)
   put(backups(), stage_for(finding), "d1", finding, slot)
-  expect clear(all_folders(), Set()).is_empty()
+  expect clear_all().is_empty()
 
   Disk.restart(each(0..10))
   expect io.read_text("backups/d1/one") == "true"
@@ -133,11 +132,11 @@ test "a displaced file is kept for as long as an editor has it open" {
   put(backups(), stage_for(finding), "d1", finding, slot)
   editor = backups().open_to_write(slot.name)
   expect release(all_folders(), finding, slot) fails io.Error { reason: :busy, .. }
-  expect clear(all_folders(), Set()) fails io.Error { reason: :busy, .. }
+  expect clear_all() fails io.Error { reason: :busy, .. }
 
   editor.add(" again")
   editor.close()
-  expect io.Folder.open_to_read(".").read_text(clear(all_folders(), Set())[0]) == "edit again"
+  expect io.Folder.open_to_read(".").read_text(clear_all()[0]) == "edit again"
 }
 
 test "a staged file that was edited through its first date isn't given to the next" {
