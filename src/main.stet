@@ -9,6 +9,7 @@ import ./folders { Folders, WorkingFolder }
 import ./hunt { Hunt }
 import ./leftovers
 import ./piecing
+import ./placing
 import ./plan
 import ./protection { Protection }
 import ./repair
@@ -40,7 +41,7 @@ RepairOptions is cli.Cli
 Options is cli.Cli { work as "--work FOLDER", spare as "--spare FOLDER" }
 
 // These are all the ways in which the program changes files, and each has claims about what it may
-// change. Only `staging.put` changes a snapshot's names, and only `repair.run` calls that.
+// change. Only `placing.put` changes a snapshot's names, and only `repair.run` calls that.
 claim never uses files except [
   files.read,
   io.Folder.open_to_edit,
@@ -48,19 +49,19 @@ claim never uses files except [
   backups.record,
   drafts.save,
   staging.stage,
-  staging.put,
+  placing.put,
   slots.release,
   leftovers.clear_hidden_folder,
   leftovers.discard_draft,
   protection.run,
 ]
 
-claim never uses staging.put except [repair.run]
+claim never uses placing.put except [repair.run]
 claim never uses protection.run except [protect]
 
 // A name in a snapshot gets the contents that its own date's record lists, or keeps those that it
 // has. Either way, that date has a record.
-claim before staging.put(_, file, date, finding) {
+claim before placing.put(_, file, date, finding) {
   backups.was_recorded(date, finding.path, file.contents)
     or (backups.was_recorded(date, finding.path, finding.recorded)
       and finding.state is :file(found)
@@ -70,7 +71,7 @@ claim before staging.put(_, file, date, finding) {
 // The claims of these functions speak of paths in the folder that they're given.
 claim before backups.read_record(folder) { is_backups(folder) }
 claim before staging.stage(folders) { is_backups(folders.backups) }
-claim before staging.put(folder) { is_backups(folder) }
+claim before placing.put(folder) { is_backups(folder) }
 claim before slots.release(folders) { is_backups(folders.backups) }
 claim before leftovers.clear_hidden_folder(folders) { is_backups(folders.backups) }
 claim before protection.run(folder) { is_backups(folder) }

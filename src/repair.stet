@@ -4,6 +4,7 @@ import ./drafts
 import ./findings { Finding }
 import ./fingerprint { Fingerprint }
 import ./folders { Folders, in_snapshot }
+import ./placing
 import ./plan { Replacement, Step }
 import ./slots
 import ./staging { Staged }
@@ -27,7 +28,7 @@ spec fn is_saved(path: Text, contents: Fingerprint) -> Bool {
 // If the step has a replacement, that was put in place at every date of its span.
 spec fn is_done(step: Step) -> Bool {
   step.replacement is none or every date in step.span.dates {
-    staging.put(date: date, finding: step.span.finding) returned _
+    placing.put(date: date, finding: step.span.finding) returned _
   }
 }
 
@@ -35,7 +36,7 @@ spec fn is_done(step: Step) -> Bool {
 // of the very file that another span is about to lose.
 pub fn run(folders: Folders, steps: [Step]) -> Outcome {
   // A name is only replaced at a date of its own span, and with the file that was planned for it.
-  claim before staging.put(_, file, date, finding) {
+  claim before placing.put(_, file, date, finding) {
     any step in steps {
       step.span.finding == finding
         and step.span.dates.has(date)
@@ -45,15 +46,15 @@ pub fn run(folders: Folders, steps: [Step]) -> Outcome {
     }
   }
 
-  claim before staging.put(_, file, _, finding) { plan.may_hold(finding, file.contents) }
+  claim before placing.put(_, file, _, finding) { plan.may_hold(finding, file.contents) }
 
   // The file that it displaces goes to a slot that's named for that file's contents.
-  claim before staging.put(_, _, _, finding, slot) {
+  claim before placing.put(_, _, _, finding, slot) {
     slots.slot_for(finding: finding) returned slot
   }
 
   // Text that's about to be replaced by other text is in a draft.
-  claim before staging.put(_, file, _, finding) {
+  claim before placing.put(_, file, _, finding) {
     if finding.state is :file(found) and found.contents != file.contents {
       is_saved(finding.path, found.contents)
     }
@@ -80,7 +81,7 @@ pub fn run(folders: Folders, steps: [Step]) -> Outcome {
     for at, date in step.span.dates {
       invariant every i, _ in noted { mishaps.failures.has(i) }
       invariant mishaps.failures.has(index) or every done in step.span.dates[..at] {
-        staging.put(date: done, finding: finding) returned _
+        placing.put(date: done, finding: finding) returned _
       }
 
       relink(folders, file, date, finding, edit mishaps.late_drafts) catch e {
@@ -169,11 +170,11 @@ fn relink(
   finding: Finding,
   edit late_drafts: List<Text>,
 ) {
-  claim if succeeds { staging.put(date: date, finding: finding) returned _ }
+  claim if succeeds { placing.put(date: date, finding: finding) returned _ }
 
   slot = slots.slot_for(folders.backups, finding)
   var failure: io.Error? = none
-  staging.put(folders.backups, file, date, finding, slot) catch e { failure = e }
+  placing.put(folders.backups, file, date, finding, slot) catch e { failure = e }
   if slots.release(folders, finding, slot) is some(draft) { late_drafts.push(draft) }
   if failure is some(e) { fail e }
 }

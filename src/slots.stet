@@ -30,7 +30,7 @@ pub fn slot_for(backups: io.Folder, finding: Finding) -> Slot {
   Slot { name: copies.free_name(backups, name) }
 }
 
-// Drops the file that `put` displaced. Returns the name of a draft, if it had been edited again.
+// Drops the file that was displaced. Returns the name of a draft, if it had been edited again.
 pub fn release(folders: Folders, finding: Finding, slot: Slot) -> Text? {
   claim never uses files except [files.read, empty]
   claim before empty(given, name) {

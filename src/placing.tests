@@ -1,8 +1,11 @@
+// Takes one name through the steps of a repair: staging, placing, and emptying its slot.
 import system { FakeDisk }
 import unix { FakeProcess }
-import ./findings { Access, Found, Intact }
-import ./folders { WorkingFolder }
+import ./findings { Access, Found, Intact, Span }
+import ./fingerprint
+import ./folders { Folders, Place, WorkingFolder }
 import ./leftovers
+import ./plan { Replacement }
 import ./slots { release, slot_for }
 
 const true_text = fingerprint.of_bytes("true")
@@ -38,7 +41,7 @@ fn read_finding() -> Finding {
 const grown_file = plan.Origin.copied(:beginning(Place { root: :work, path: "grown" }))
 
 fn stage_for(finding: Finding, origin: plan.Origin = grown_file) -> Staged {
-  stage(
+  staging.stage(
     all_folders(),
     Span { finding, dates: ["d1"] },
     Replacement { contents: true_text, number: 1, origin },
