@@ -14,13 +14,14 @@ pub type Source =
   | nothing
   | pieced(text: Frozen<List<u8>>, edited: Place)
 
-// `unsearched` says why files and folders couldn't be read, and `unread` has the files among them.
 pub type Hunt {
   wanted: Set<Fingerprint>,
   searched: Set<io.Stat> = Set(),
   pub readonly sources: Map<Fingerprint, Source> = Map(),
-  pub readonly unsearched: Set<Text> = Set(),
-  pub readonly unread: Set<Place> = Set(),
+
+  // Each of these names a file or a folder that couldn't be searched, and says why.
+  pub readonly failure_messages: Set<Text> = Set(),
+  pub readonly unreadable_files: Set<Place> = Set(),
 }
 
 fn Hunt.new(wanted: [Fingerprint]) -> Hunt {
@@ -29,32 +30,22 @@ fn Hunt.new(wanted: [Fingerprint]) -> Hunt {
   hunt
 }
 
-pub fn run(folders: Folders, damage: Survey) -> Hunt {
-  look_for(folders, damage, damage.spans.filter_map(span => span.finding.wanted()))
-}
-
 // Searches all her files, and then those that a repair has left behind.
-pub fn look_for(folders: Folders, damage: Survey, wanted: [Fingerprint]) -> Hunt {
+pub fn everywhere(folders: Folders, damage: Survey, wanted: [Fingerprint]) -> Hunt {
   left = leftovers.list(folders, damage) catch e {
-    var hunt = look_apart_from([], folders, damage, wanted)
+    var hunt = everywhere_except([], folders, damage, wanted)
     if not hunt.wanted.is_empty() { hunt.skip(e) }
     return hunt
   }
 
-  var hunt = look_apart_from(left, folders, damage, wanted)
+  var hunt = everywhere_except(left, folders, damage, wanted)
   hunt.search(folders, left)
-  hunt
-}
-
-pub fn look_in(folders: Folders, files: [ListedFile], wanted: [Fingerprint]) -> Hunt {
-  var hunt = Hunt.new(wanted)
-  hunt.search(folders, files)
   hunt
 }
 
 // Searches the snapshots and the working folder, and then each spare, until nothing is wanted. It
 // passes over the files in `left`, even if a spare is the very folder that they're in.
-pub fn look_apart_from(
+pub fn everywhere_except(
   left: [ListedFile],
   folders: Folders,
   damage: Survey,
@@ -86,6 +77,13 @@ pub fn look_apart_from(
   hunt
 }
 
+// Searches these files, and no others.
+pub fn only_in(files: [ListedFile], folders: Folders, wanted: [Fingerprint]) -> Hunt {
+  var hunt = Hunt.new(wanted)
+  hunt.search(folders, files)
+  hunt
+}
+
 // A file is searched under only one of its names. That's enough, since `wanted` never grows.
 fn Hunt.search(edit self, folders: Folders, names: [ListedFile]) {
   files = names.filter(file => @searched.add(file.stat))
@@ -114,7 +112,7 @@ fn Hunt.search_file(edit self, folders: Folders, file: ListedFile, sizes: [Size]
   var beginnings = Beginnings {}
   beginnings.read(folders.open(file.place), sizes) catch e {
     @skip(e)
-    @unread.add(file.place)
+    @unreadable_files.add(file.place)
   }
 
   for contents in beginnings.found {
@@ -129,7 +127,7 @@ pub fn Hunt.note(edit self, contents: Fingerprint, take source: Source) {
   _ = @wanted.swap_remove(contents)
 }
 
-pub fn Hunt.skip(edit self, failure: io.Error) { @unsearched.add(failure.unquoted()) }
+pub fn Hunt.skip(edit self, failure: io.Error) { @failure_messages.add(failure.unquoted()) }
 
 // The fingerprints of one file's beginnings, and the hash of all that's been read of it.
 type Beginnings { found: List<Fingerprint> = [], hash: Sha256 = Sha256.new() }

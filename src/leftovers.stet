@@ -29,22 +29,22 @@ pub fn list(folders: Folders, damage: Survey) -> List<ListedFile> {
 // the repair has used it.
 pub fn clear_before_repair(folders: Folders, damage: Survey) -> List<Text> {
   left = list(folders, damage)
-  held = hunt.look_in(folders, left, lacking(folders, damage, left))
+  held = hunt.only_in(left, folders, lacking(folders, damage, left))
   clear(folders, left, holders(held, held.sources.keys()))
 }
 
 // Keeps only what a date lacks and can't be found anywhere else.
 pub fn clear_after_repair(folders: Folders, damage: Survey) -> List<Text> {
   left = list(folders, damage)
-  held = hunt.look_in(folders, left, lacking(folders, damage, left))
-  elsewhere = hunt.look_apart_from(left, folders, damage, held.sources.keys())
+  held = hunt.only_in(left, folders, lacking(folders, damage, left))
+  elsewhere = hunt.everywhere_except(left, folders, damage, held.sources.keys())
   only_here = held.sources.keys().filter(contents => elsewhere.wants(contents))
   clear(folders, left, holders(held, only_here))
 }
 
 // A file that couldn't be read may hold anything.
 fn holders(held: Hunt, needed: [Fingerprint]) -> Set<Place> {
-  var places = copy held.unread
+  var places = copy held.unreadable_files
   for contents in needed {
     if held.sources.get(contents) is some(:whole(place) | :beginning(place)) { places.add(place) }
   }

@@ -4,13 +4,12 @@ import io
 import printf
 import system
 import ./backups
+import ./diagnosis { Diagnosis }
 import ./drafts
 import ./folders { Folders, WorkingFolder }
 import ./hunt { Hunt }
 import ./leftovers
-import ./piecing
 import ./placing
-import ./plan
 import ./protection { Protection }
 import ./repair
 import ./report
@@ -116,9 +115,7 @@ fn check(backups_path: Path, options: Options) -> u8 {
 
   folders = open_folders(io.Folder.open_to_read(backups_path), backups_path, options)
   _lock = folders.backups.lock(shared: true)
-  damage = survey.run(folders)
-  search = piecing.run(folders, damage, hunt.run(folders, damage))
-  steps = plan.make(damage.spans, damage.intact, search.sources, protects: false)
+  Diagnosis { damage, search, steps } = diagnosis.make(folders, protects: false)
   print(report.of_check(folders, steps))
   conclude(search, damage.unfollowed, verdicts.before_repair(damage.snapshots, steps))
 }
@@ -157,9 +154,7 @@ fn repair_all(backups_path: Path, options: Options, protects: Bool) -> u8 {
   _lock = folders.backups.lock()
 
   // Nothing is cleared up until the plan is made, so it sees just the files that a check would.
-  damage = survey.run(folders)
-  search = piecing.run(folders, damage, hunt.run(folders, damage))
-  steps = plan.make(damage.spans, damage.intact, search.sources, protects)
+  Diagnosis { damage, search, steps } = diagnosis.make(folders, protects)
   first_drafts = leftovers.clear_before_repair(folders, damage)
   print(report.of_late_drafts(first_drafts))
   print(report.of_repair(folders, steps, repair.run(folders, steps)))

@@ -96,7 +96,7 @@ fn trouble(finding: Finding) -> Text {
 }
 
 pub fn of_hunt(search: Hunt) -> List<Text> {
-  search.unsearched.map(failure => "couldn't search {failure}")
+  search.failure_messages.map(failure => "couldn't search {failure}")
 }
 
 pub fn of_unfollowed(links: [Text]) -> List<Text> { links.map(link => "didn't follow {link}") }

@@ -24,7 +24,7 @@ pub fn find(folders: Folders, damage: Survey, paths: Set<Text>, edit search: Hun
   // search for that. So what the second can't read isn't reported.
   unsought =
     versions.paths.keys().filter(each => not search.wants(each) and not search.sources.has(each))
-  second_search = hunt.look_for(folders, damage, unsought)
+  second_search = hunt.everywhere(folders, damage, unsought)
   for contents, _ in versions.paths {
     if (search.sources.get(contents) else second_search.sources.get(contents)) is some(source) {
       versions.sources[contents] = source
