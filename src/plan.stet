@@ -66,6 +66,8 @@ fn new_contents(span: Span, sources: Map<Fingerprint, Source>) -> (Fingerprint, 
 // A file that dates can share. `access` is none if it stands in for a missing one.
 data Candidate { number: Size, origin: Origin, access: Access? }
 
+fn Candidate.is_sound(self) -> Bool { @origin is :sound_file(_) }
+
 type Links {
   protects: Bool,
   by_path: Map<(Text, Fingerprint), List<Candidate>> = Map(),
@@ -85,8 +87,7 @@ fn Links.new(spans: [Span], intact: [Intact], protects: Bool) -> Links {
   links
 }
 
-// Names that shared a file go on sharing one if they need the same contents, even across a rename.
-// Otherwise a name only joins the same path at another date, and only if their permissions agree.
+// Gives a name the file that it can join, or else a new copy, and lets later names join that too.
 fn Links.choose(
   edit self,
   finding: Finding,
@@ -95,26 +96,37 @@ fn Links.choose(
 ) -> (Size, Origin) {
   old_file = finding.found().map(found => (findings.id_of(found.stat), contents))
   access = finding.found()?.access
-  chosen = @existing(finding, contents) else @new_candidate(:copied(source), access)
+  chosen = @file_to_join(finding, contents) else @new_candidate(:copied(source), access)
 
   if old_file is some(key) { @by_old_file[key] = chosen }
   @by_path.get_or_insert((finding.path, contents), []).push_unique(chosen)
   (chosen.number, chosen.origin)
 }
 
-fn Links.existing(self, finding: Finding, contents: Fingerprint) -> Candidate? {
+// The files that a name may join, from the most preferred to the least.
+fn Links.file_to_join(self, finding: Finding, contents: Fingerprint) -> Candidate? {
   same_path = @by_path.get((finding.path, contents))
+
+  // A missing file has no permissions to keep, so any file at its path will do.
   found = finding.found() else return (try same_path).first()
+
+  // 1. Names that shared a file go on sharing one, even across a rename.
   if @by_old_file.get((findings.id_of(found.stat), contents)) is some(earlier) { return earlier }
 
+  // 2. The first file at this path with the name's owner, group and permissions, if it's sound.
   candidates = try same_path
-  alike = candidates.first_where(candidate => candidate.access == found.access)
-  if not @protects or alike?.origin is some(:sound_file(_)) { return alike }
+  alike = candidates.first_where(each => each.access == found.access)
+  if alike is some(file) and file.is_sound() { return file }
 
-  // A name that's about to be protected takes a sound file that already is, rather than a copy.
-  protected = found.access.protected()
-  candidates.first_where(each => each.origin is :sound_file(_) and each.access == protected)
-    else alike
+  // 3. With --protect, a sound one that already has the permissions that the name is about to get.
+  if @protects {
+    protected = found.access.protected()
+    already = candidates.first_where(each => each.is_sound() and each.access == protected)
+    if already is not none { return already }
+  }
+
+  // 4. That first file, if it's a copy that another name is getting.
+  alike
 }
 
 fn Links.new_candidate(edit self, take origin: Origin, access: Access?) -> Candidate {

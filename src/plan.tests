@@ -87,3 +87,17 @@ test "what can't be restored is left, unless the working folder shares it" {
     span("6", "f", none, :file(found(4, "edit", is_shared: true))),
   ]) == ["1 left", "2 left", "3 left", "4 left", "5 edit copy 1", "6 edit copy 2"]
 }
+
+// At date 3, a rename brings the sound file of "a" to "b", which already has a copy.
+test "a name joins the first file like it, though a rename has since brought a sound one" {
+  renamed = State.file(found(1, "edit"))
+  spans = [
+    span("1", "a", "old", renamed),
+    span("2", "b", "old", :file(found(2, "edit"))),
+    span("3", "b", "old", renamed),
+    span("4", "b", "old", :file(found(3, "edit"))),
+  ]
+
+  expect outline(spans, [sound(8, 0o644)], protects: each(false, true))
+    == ["1 old link 1", "2 old copy 2", "3 old link 1", "4 old copy 2"]
+}
