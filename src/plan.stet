@@ -1,5 +1,5 @@
 // Decides what each span should hold, and which spans should share a file. It touches no disk.
-import ./findings { Access, FileId, Finding, Intact, Span }
+import ./findings { Access, FileId, Finding, Intact, Span, State }
 import ./fingerprint { Fingerprint }
 import ./folders { in_snapshot }
 import ./hunt { Source }
@@ -36,8 +36,8 @@ pub fn make(
 
   var links = Links.new(spans, intact, protects), steps = List<Step>()
 
-  // A missing file has no permissions of its own, so it goes last, and joins one that has.
-  for span in spans.sorted_by(span => span.finding.state is :missing) {
+  for index in missing_last(spans.map(span => span.finding.state)) {
+    span = spans[index]
     replacement: Replacement? = if new_contents(span, sources) is some((contents, source)) {
       (number, origin) = links.choose(span.finding, contents, source)
       Replacement { contents, number, origin }
@@ -49,6 +49,13 @@ pub fn make(
   }
 
   steps.sorted_by(step => (step.span.finding.path[..], step.span.dates[0][..]))
+}
+
+// The order in which spans get their files, as positions in `states`. A file takes its permissions
+// from the first span that it's for. A missing name has none, so it goes last, and joins one that
+// has.
+pub fn missing_last(states: [State]) -> List<Size> {
+  List.filled_by(states.size, index => Size(index)).sorted_by(index => states[index] is :missing)
 }
 
 // Returns what the span's new file should hold and where that is, or none if it gets no new file.

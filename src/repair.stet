@@ -135,29 +135,19 @@ fn stage_all(folders: Folders, steps: [Step], edit mishaps: Mishaps) -> Map<Repl
   claim every index, step in steps { is_staged(step, result) or mishaps.failures.has(index) }
 
   var staged = Map<Replacement, Staged>()
+  order = plan.missing_last(steps.map(step => step.span.finding.state))
+  for at, index in order {
+    invariant every i in order[..at] { is_staged(steps[i], staged) or mishaps.failures.has(i) }
 
-  // A file takes its permissions from the first span that it's made for, so missing ones go last.
-  for is_missing in [false, true] {
-    for index, step in steps {
-      invariant every i, each in steps {
-        is_tried = if each.span.finding.state is :missing {
-          is_missing and i < index
-        } else {
-          is_missing or i < index
-        }
-
-        if is_tried { is_staged(each, staged) or mishaps.failures.has(i) }
-      }
-
-      replacement = step.replacement else continue
-      if (step.span.finding.state is :missing) != is_missing or staged.has(replacement) { continue }
-      file = staging.stage(folders, step.span, replacement) catch e {
-        mishaps.note(index, "couldn't make a verified copy: {e.unquoted()}")
-        continue
-      }
-
-      staged[replacement] = file
+    step = steps[index]
+    replacement = step.replacement else continue
+    if staged.has(replacement) { continue }
+    file = staging.stage(folders, step.span, replacement) catch e {
+      mishaps.note(index, "couldn't make a verified copy: {e.unquoted()}")
+      continue
     }
+
+    staged[replacement] = file
   }
 
   staged
