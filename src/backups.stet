@@ -43,6 +43,12 @@ pub fn read_record(backups: io.Folder, date: Str, has_files: Bool) -> Record {
   records.decode(bytes)
 }
 
+// Reads a record only to learn what contents it lists, and never to judge or change its date. So it
+// needs no snapshot, and an empty record simply lists nothing, whether or not it's damaged.
+pub fn read_listed_contents(backups: io.Folder, date: Str) -> Record {
+  records.decode(backups.read(record_name(date)))
+}
+
 // This date's record was read, and has these contents for the path, or none if it isn't listed.
 pub spec fn was_recorded(date: Str, path: Str, contents: Fingerprint?) -> Bool {
   any read_record(date: read) returned record { read == date and record.get(path) == contents }

@@ -62,7 +62,9 @@ fn lacking(folders: Folders, damage: Survey, left: [ListedFile]) -> List<Fingerp
     .filter_map(span => span.finding.recorded)
   for snapshot in damage.snapshots {
     if snapshot.health is :checked(_) { continue }
-    record = backups.read_record(folders.backups, snapshot.date, has_files: false) catch e {
+
+    // This date has no spans, but its record may be good, as when only its snapshot is locked.
+    record = backups.read_listed_contents(folders.backups, snapshot.date) catch e {
       if e is io.Error(failure) and failure.reason is not :missing { has_unread_record = true }
       continue
     }

@@ -69,6 +69,7 @@ claim before placing.put(_, file, date, finding) {
 
 // The claims of these functions speak of paths in the folder that they're given.
 claim before backups.read_record(folder) { is_backups(folder) }
+claim before backups.read_listed_contents(folder) { is_backups(folder) }
 claim before staging.stage(folders) { is_backups(folders.backups) }
 claim before placing.put(folder) { is_backups(folder) }
 claim before slots.release(folders) { is_backups(folders.backups) }

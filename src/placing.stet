@@ -134,8 +134,10 @@ pub fn put(backups: io.Folder, staged: Staged, date: Str, finding: Finding, slot
 
 const sticky_and_public = 0o1002
 
-// In a folder like /tmp, anyone could have put another link to a file under this name. `create_new`
-// won't take after such a file, but that only comes up at one date of a span.
+// In a sticky folder that everyone can write to, anyone could have linked a file of their choice
+// under this name. Its replacement would take that file's owner and permissions, and so could hand
+// them her text. `create_new` refuses to take after such a file, but it sees only one date of a
+// span, and none if the replacement is a link. Asking at each date gives them all the same answer.
 fn may_be_planted(backups: io.Folder, name: Str) -> Bool {
   folder = file_details.metadata_in(backups, name.cut_last('/').0) else return false
   (folder.mode & sticky_and_public) == sticky_and_public

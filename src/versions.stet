@@ -38,9 +38,10 @@ pub fn find(folders: Folders, damage: Survey, paths: Set<Text>, edit search: Hun
   versions
 }
 
-// If the record can't be read, its date's line says so.
+// The record is read again, since the survey keeps none, which saves memory, and never reads one
+// whose snapshot is gone or locked. If it can't be read, its date's line says so.
 fn Versions.add_recorded(edit self, folders: Folders, date: Str, paths: Set<Text>) {
-  record = backups.read_record(folders.backups, date, has_files: false) catch _ { return }
+  record = backups.read_listed_contents(folders.backups, date) catch _ { return }
   for path, contents in record {
     if paths.has(path) and contents.size <= max_text_bytes {
       @paths.get_or_insert(contents, Set()).add(path)
