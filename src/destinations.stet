@@ -5,8 +5,7 @@
 import file_details
 import io
 import system
-import unix
-import ./findings { FileId }
+import ./findings { FileId, id_of_metadata }
 import ./folders { Folders }
 
 // `backups` is anything below that folder, and not the folder itself.
@@ -30,14 +29,10 @@ pub fn Resolver.new(folders: Folders) -> Resolver {
   work_path = folders.work.real_path.trim_suffix("/")
   Resolver {
     work_path,
-    work_id: id_of(file_details.metadata_of(folders.work.opened)),
-    backups_id: id_of(file_details.metadata_of(folders.backups)),
+    work_id: id_of_metadata(file_details.metadata_of(folders.work.opened)),
+    backups_id: id_of_metadata(file_details.metadata_of(folders.backups)),
     work_paths: Set.of([Text(work_path)]),
   }
-}
-
-fn id_of(metadata: unix.Metadata) -> FileId {
-  FileId { device: metadata.device, inode: metadata.inode }
 }
 
 // `link` is a path below the working folder.
@@ -114,8 +109,8 @@ fn Resolver.look_at(edit self, path: Str) -> Text? {
     file_details.metadata(system.any_path(path), follow: false)
   }
 
-  if id_of(metadata) == @work_id { @work_paths.add(path) }
-  if id_of(metadata) == @backups_id { @backups_paths.add(path) }
+  if id_of_metadata(metadata) == @work_id { @work_paths.add(path) }
+  if id_of_metadata(metadata) == @backups_id { @backups_paths.add(path) }
   if metadata.kind is not :link { return none }
 
   system.decode_file_name(

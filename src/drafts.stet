@@ -14,14 +14,19 @@ const unfinished = ".unleak-unfinished-draft"
 
 // Returns the last name in this path, if it's one that an unfinished draft could have.
 pub fn unfinished_name(path: Str) -> Str? {
-  name = last_name(path)
+  (_, name) = parent_and_name(path)
   rest = try name.strip_prefix(unfinished)
   is_numbered = rest.strip_prefix("-") is some(number) and number.to_u64() is not none
   if rest.is_empty() or is_numbered { name } else { none }
 }
 
-// The limits in package.stet have this name too, and allow no other change to the working folder.
+const folder_name = "recovered-drafts"
+
+// The limits in package.stet allow no other change to the working folder. The compiler can only
+// compare this path with them if the name is written out.
 pub fn folder_path(work: Path) -> Path { "{work}/recovered-drafts" }
+
+expect folder_path("novel").display() == "novel/{folder_name}"
 
 pub spec fn is_for_drafts(folder: io.Folder) -> Bool {
   any open returned drafts { drafts.name == folder.name }
@@ -43,7 +48,7 @@ pub fn save(work: WorkingFolder, path: Str, edited: io.File, contents: Fingerpri
       is_for_drafts(folder)
         and wanted == contents
         and io.Folder.sync(path: name) returned _
-        and io.Folder.sync(path: parent_of(name)) returned _
+        and io.Folder.sync(path: parent_and_name(name).0) returned _
     }
   }
 
@@ -77,20 +82,17 @@ pub fn save(work: WorkingFolder, path: Str, edited: io.File, contents: Fingerpri
     if not drafts.exists(name) { write(drafts, name, edited, contents) }
     if has_contents(drafts, name, contents) {
       drafts.sync(name)
-      drafts.sync(parent_of(name))
-      return io.Folder.open_to_read(work.path).name_of("recovered-drafts/{name}")
+      drafts.sync(parent_and_name(name).0)
+      return io.Folder.open_to_read(work.path).name_of("{folder_name}/{name}")
     }
 
     attempt += 1
   }
 }
 
-fn parent_of(name: Str) -> Str {
-  if name.cut_last('/') is (parent, some(_)) { parent } else { "" }
-}
-
-fn last_name(path: Str) -> Str {
-  if path.cut_last('/') is (_, some(name)) { name } else { path }
+// The parent is "" if the path is a single name.
+fn parent_and_name(path: Str) -> (Str, Str) {
+  if path.cut_last('/') is (parent, some(name)) { (parent, name) } else { ("", path) }
 }
 
 // The folder is private, since an edit may come from a folder that was.
@@ -104,7 +106,7 @@ pub fn open(work: WorkingFolder) -> io.Folder {
   claim if succeeds { io.Folder.open_or_create(folder_path(work.path)) returned _ }
 
   above = io.Folder.open_to_read(work.path)
-  is_new = copies.needs_making(above, "recovered-drafts")
+  is_new = copies.needs_making(above, folder_name)
   if is_new { io.make_private_folders(folder_path(work.path)) }
   drafts = io.Folder.open_or_create(folder_path(work.path))
   if is_new { copies.hand_over(drafts, above) }
@@ -136,11 +138,7 @@ fn has_contents(drafts: io.Folder, name: Str, contents: Fingerprint) -> Bool {
 // The checksum gives each edit its own name, and the extension stays last, so that her editor
 // still opens it.
 fn draft_name(path: Str, contents: Fingerprint, attempt: Int) -> Text {
-  (parent, name) = match path.cut_last('/') {
-    (above, some(last)) => ("{above}/", last)
-    (only, none) => ("", only)
-  }
-
+  (_, name) = parent_and_name(path)
   (stem, extension) = match name.cut_last('.') {
     (before, some(after)) if not before.is_empty() and after.size <= max_extension_bytes =>
       (before, ".{after}")
@@ -148,7 +146,7 @@ fn draft_name(path: Str, contents: Fingerprint, attempt: Int) -> Text {
   }
 
   number = if attempt == 1 { "" } else { " {attempt}" }
-  "{parent}{stem.first_bytes(max_stem_bytes)} ({label(contents)}{number}){extension}"
+  "{path.trim_suffix(name)}{stem.first_bytes(max_stem_bytes)} ({label(contents)}{number}){extension}"
 }
 
 fn label(contents: Fingerprint) -> Text { "stray edit {contents.hex().first_bytes(8)}" }

@@ -1,5 +1,6 @@
 // What a comparison of snapshots with their records finds. Nothing here touches the disk.
 import io
+import unix { Metadata }
 import ./fingerprint { Fingerprint }
 import ./records { Record }
 
@@ -8,11 +9,17 @@ pub data FileId { device: Int, inode: Int }
 
 pub fn id_of(stat: io.Stat) -> FileId { FileId { device: stat.device, inode: stat.inode } }
 
+pub fn id_of_metadata(file: Metadata) -> FileId {
+  FileId { device: file.device, inode: file.inode }
+}
+
 pub data Access { mode: Int, user: Int, group: Int }
 
 pub const write_bits = 0o222
 
-pub fn Access.protected(self) -> Access { Access { ..self, mode: @mode & ~write_bits } }
+pub fn without_write_bits(mode: Int) -> Int { mode & ~write_bits }
+
+pub fn Access.protected(self) -> Access { Access { ..self, mode: without_write_bits(@mode) } }
 
 // A regular file as it was when it was read. `is_shared` says that the working folder links to it.
 pub data Found { stat: io.Stat, contents: Fingerprint, access: Access, is_shared: Bool }

@@ -2,7 +2,7 @@
 import file_details
 import io
 import unix { Metadata }
-import ./findings { FileId, write_bits }
+import ./findings { FileId, id_of_metadata, without_write_bits, write_bits }
 import ./folders { in_snapshot }
 import ./syncing
 
@@ -168,10 +168,8 @@ fn look_at(backups: io.Folder, date: Str) -> Map<Text, Sighting> {
 fn unseen(failure: io.Error) -> Sighting { :unseen("{failure.reason}") }
 
 fn sight(file: Metadata) -> Sighting {
-  if (file.mode & write_bits) == 0 { :read_only } else { :writable(id_of(file)) }
+  if (file.mode & write_bits) == 0 { :read_only } else { :writable(id_of_metadata(file)) }
 }
-
-fn id_of(file: Metadata) -> FileId { FileId { device: file.device, inode: file.inode } }
 
 fn metadata_in(backups: io.Folder, path: Str) -> Metadata {
   file = file_details.metadata_in(backups, path) else fail backups.error(path, :missing)
@@ -223,7 +221,7 @@ fn make_read_only(backups: io.Folder, path: Str, id: FileId, paths: Set<Text>) {
 // All of a file's names share its permissions, so it's only changed if `paths` has them all. Any
 // other might be in the working folder, on a spare or anywhere else of hers.
 fn protected_mode(file: Metadata, id: FileId, paths: Set<Text>) -> Int {
-  if id_of(file) != id { fail Obstacle.replaced }
+  if id_of_metadata(file) != id { fail Obstacle.replaced }
   if file.links > paths.size { fail Obstacle.linked_elsewhere }
-  file.mode & ~write_bits
+  without_write_bits(file.mode)
 }
