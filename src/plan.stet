@@ -36,7 +36,10 @@ pub fn make(
 
   var links = Links.new(spans, intact, protects), steps = List<Step>()
 
-  for index in missing_last(spans.map(span => span.finding.state)) {
+  order = missing_last(spans.map(span => span.finding.state))
+  for at, index in order {
+    invariant steps.size == at and every i in 0..at { steps[i].span == spans[order[i]] }
+
     span = spans[index]
     replacement: Replacement? = if new_contents(span, sources) is some((contents, source)) {
       (number, origin) = links.choose(span.finding, contents, source)
@@ -55,6 +58,9 @@ pub fn make(
 // from the first span that it's for. A missing name has none, so it goes last, and joins one that
 // has.
 pub fn missing_last(states: [State]) -> List<Size> {
+  claim every index in 0..states.size { result.has(index) }
+  claim every index in result { index < states.size }
+
   List.filled_by(states.size, index => Size(index)).sorted_by(index => states[index] is :missing)
 }
 
