@@ -94,7 +94,7 @@ fn clear(folders: Folders, left: [ListedFile], needed: Set<Place>) -> List<Text>
 const unknown_path = "interrupted repair"
 
 // Each displaced file among these names was looked at for an edit.
-spec fn were_seen_to(names: [Text]) -> Bool {
+spec fn were_checked_for_edits(names: [Text]) -> Bool {
   every name in names {
     if name.starts_with("old-") {
       (any slots.empty(slot: slot) returned _ { slot == ".unleak/{name}" })
@@ -121,7 +121,7 @@ pub fn clear_hidden_folder(folders: Folders, needed: Set<Place>) -> List<Text> {
   // No displaced file goes with the hidden folder.
   claim before io.Folder.remove_tree(_) {
     any io.Folder.list_names(_, path) returned listed {
-      path == hidden.folder and were_seen_to(listed)
+      path == hidden.folder and were_checked_for_edits(listed)
     }
   }
 
@@ -142,7 +142,7 @@ pub fn clear_hidden_folder(folders: Folders, needed: Set<Place>) -> List<Text> {
   var saved = List<Text>()
   names = backups_folder.list_names(hidden.folder)
   for at, name in names {
-    invariant were_seen_to(names[..at])
+    invariant were_checked_for_edits(names[..at])
     invariant every slots.keep(slot: slot) returned _ { kept.has(slot) }
 
     if not hidden.is_for_displaced(name) { continue }
