@@ -1,23 +1,33 @@
 # unleak
 
-Dated backups often share their unchanged files through hard links, so an edit inside one changes
-many dates at once. `unleak` compares every snapshot with its recorded sizes and checksums, saves
-the stray edits as new drafts, finds each date's true contents and separates the links. It's for
-Linux.
+`unleak` repairs dated backups that were edited by accident. It's a command for Linux.
 
-Build it with `stet release -o out/unleak`, and put out/ on your PATH.
+Backups often save room by sharing their unchanged files through hard links, so one file can belong
+to many dates. If you open a chapter in an old backup and save it, you change all of those dates at
+once. `unleak` finds such stray edits, saves them as new drafts, and gives each date its true
+contents back.
 
-    unleak record BACKUPS DATE                              # once, just after each backup
-    unleak check BACKUPS --work FOLDER [--spare FOLDER]...  # changes nothing
+## Getting started
+
+Build it with `stet release -o out/unleak`, and put out/ on your PATH. It has three commands:
+
+    unleak record BACKUPS DATE
+    unleak check BACKUPS --work FOLDER [--spare FOLDER]...
     unleak repair BACKUPS --work FOLDER [--spare FOLDER]... [--protect]
 
-There's one working folder, so a second `--work` is refused.
+- `record` notes the size and checksum of every file in a new backup. Run it once, just after you
+  make each one.
+- `check` compares the backups with their records and says what's wrong. It changes nothing.
+- `repair` finds the same things, and puts them right.
 
-It exits with 0 if every date is sound or repaired, with 1 if any isn't or a file couldn't be
-protected, and with 2 if it couldn't start or finish. A closed pipe ends it with 141, and other lost
-output with 101.
+`BACKUPS` is a folder that has a folder for each date, which is called a *snapshot*. `--work` names
+the *working folder*, where you write, and may be given only once. Each `--spare` names another
+folder or drive that may have copies of your files.
 
-## An example
+### An example
+
+Run these commands in an empty folder. They make two backups that share a chapter, spoil both with
+one edit, and repair them.
 
     mkdir novel backups
     echo 'It was a dark night.' > novel/one.txt
@@ -36,25 +46,38 @@ The last command prints:
     2026-03-01: repaired
     2026-03-02: repaired
 
-When `check` says "can be repaired", it means that the true contents were found. A folder that you
-may not write to, or one on another disk, can still stop the repair of its own date.
+Both dates have their one line again, and the draft has the text with "And stormy." in it.
 
-True contents may be under any name in a snapshot, the working folder or a spare, or at the
-beginning of any longer file there. A date that can't be repaired is named, and you can try again
-with another spare.
+## What a repair does
 
-It's also safe to run a repair again after it was interrupted. What that one left in
-`BACKUPS/.unleak` is searched after the spares, so a text that it had already copied isn't lost if
-you've changed the original since. The folder stays for as long as it has the only copy of something
-that a date needs.
+1. It compares each snapshot with its record, to find the files that were edited or are missing.
+2. It hunts for their true contents. Those may be under any name in a snapshot, the working folder
+   or a spare, or at the beginning of any longer file there. If they aren't anywhere, it tries to
+   [piece them together](#piecing-a-lost-file-together).
+3. It saves each stray edit as a draft, in the working folder's `recovered-drafts`.
+4. It gives each date its true contents. It also separates any file that a snapshot shares with the
+   working folder, so that your writing can't change that snapshot again.
+5. It prints a line for each date. A date that was already right is called `sound`. One that can't
+   be repaired is named, and you can try again with another spare.
+
+The exit code is 0 if every date is sound or repaired, 1 if any isn't or a file couldn't be
+protected, and 2 if the command couldn't start or finish. A closed pipe ends it with 141, and other
+lost output with 101.
+
+It's safe to run a repair again after it was interrupted. What that one left in `BACKUPS/.unleak` is
+searched after the spares, so a text that it had already copied isn't lost if you've changed the
+original since. That folder stays for as long as it has the only copy of something that a date
+needs.
 
 ## Making the backups read-only
 
-`repair --protect` repairs as usual. Then it takes away write permission, for owner, group and
-others, from every regular file in every snapshot that can be checked, so 644 becomes 444. That
-includes restored files, files whose true contents are lost, and files that aren't in the record.
+`repair --protect` helps to prevent the next accident. It repairs as usual, and then takes away
+write permission, for owner, group and others, from every regular file in every snapshot that can be
+checked. So 644 becomes 444. Run it again after each new backup has been recorded.
+
+It protects restored files, files whose true contents are lost, and files that aren't in the record.
 Contents, owners, modification times and hard links stay as they are. Folders and records keep their
-permissions, and drafts stay writable. Run it again after each new backup has been recorded.
+permissions, and drafts stay writable. A protected snapshot can still be checked and repaired.
 
 Protected backups still share their unchanged files. Where the repair would give a name a copy, it
 links to a sound file with the same path and contents at another date, if that has the same owner
@@ -68,20 +91,6 @@ The last line counts each name, at each date, that was writable after the repair
     couldn't protect backups/2026-03-02/his.txt: access is denied
     protected 2 files
 
-A protected snapshot can be checked and repaired as before. Protecting has these limits:
-
-- Root can still save there, and so can an editor that replaces files, since the folders stay
-  writable. So can a program that already has the file open for writing.
-- A backup tool that compares permissions, such as `rsync -a --link-dest`, may make fresh copies
-  afterwards, where it would have linked to the last snapshot.
-- All of a file's hard links have the same permissions. So a file is left writable, with a
-  `couldn't protect` line, if it has one anywhere but in the snapshots that can be checked: in the
-  working folder, on a spare, in a date with no usable record or in a folder that can't be listed,
-  for example. `find FOLDER -samefile FILE` shows its names. Record that date, or replace the other
-  name with a copy, and run it again.
-- Without root, only your own files can be protected, and some disks, such as exFAT, may ignore
-  permissions. Those files get a line too.
-
 ## Piecing a lost file together
 
 If an edited file's true contents aren't anywhere, `check` and `repair` try to piece them together
@@ -92,7 +101,8 @@ from its edited text, in two ways:
    A *place* is where they differ between those lines, or at either end. Every way of taking each
    place whole from one text or the other is tried.
 
-Here a stray edit spoils the first line, and the last has been revised since the backup:
+In this example, which also starts in an empty folder, a stray edit spoils the first line, and the
+last has been revised since the backup:
 
     mkdir novel backups
     printf 'It was a dark night.\nThe duke arrived.\nDawn came.\n' > novel/one.txt
@@ -114,26 +124,26 @@ found or pieced together, and the file at that path in the working folder or in 
 can't be checked. Another stray edit isn't one. A pieced text counts as found in the same run, so
 any name that recorded it, or a beginning of it, gets it too. The copy has the time of the repair.
 
-Piecing has these limits:
+## Records
 
-- A text of over 100,000 bytes takes no part, whether it's the edited one, the other version or the
-  true one.
-- A version isn't used if it differs from the edited text in more than 16 places.
-- The two ways aren't combined, and a mix takes from only one version. So a line that was rewritten
-  or deleted stays lost unless some version still has it.
-- Changes on neighboring lines are one place, so a stray edit right next to a real revision can't be
-  told from it. Repeated or moved lines are matched up in only one way.
-- It seldom helps with compressed files such as .docx, where a small edit changes most of the bytes.
-- It takes time, and uses every core. On one fast core, looking for an insertion takes up to a
-  quarter of a second in 30,000 bytes, and 3 s in 100,000. That's for each lost text, at every run,
-  so it adds up if one file stood for hundreds of different days' texts. A version that differs in
-  16 places can take up to a second in 30,000 bytes, though it's usually far less.
+The record of `BACKUPS/DATE` is the file `BACKUPS/DATE.sums`, and `record` never replaces one. Its
+first line is `unleak-record SHA256`, with the lower-case checksum of all the bytes after that line.
+Then it has a line `SHA256 SIZE PATH` for each regular file, where a backslash, a line feed or a
+carriage return in the path is written as `\\`, `\n` or `\r`.
+
+If that first line is wrong, the date is named as `can't be checked: its record is damaged`. Older
+records have no such line. They still work, and are never rewritten, but an empty one counts as
+damaged if its snapshot holds a regular file.
+
+A snapshot whose record is damaged, missing or unreadable can't be checked. It's named and searched,
+but never changed. A record whose snapshot is gone is named too. Either makes the exit code 1.
 
 ## Shortcuts
 
-`check` and `repair` refuse to start if a symbolic link in the working folder leads to anything
-inside the backups, through any chain of links, and even if nothing has that name now. They name
-each such link on standard error:
+A shortcut, or symbolic link, from the working folder into the backups would let an edit leak in
+again. So `check` and `repair` refuse to start if one leads to anything inside the backups, through
+any chain of links, and even if nothing has that name now. They name each such link on standard
+error:
 
     unleak: novel/one.txt is a shortcut into the backups: remove it, or replace it with a copy
 
@@ -143,39 +153,24 @@ that you name.
 
 No other link is followed, stops a run or changes a verdict, not even one to the backups folder
 itself. If it leads out of the working folder, or can't be resolved, it gets a line such as
-`didn't follow novel/book2`, just before the dates' lines. Hard links behind such a shortcut go
-unnoticed, and so do further shortcuts in the folder that it leads to.
+`didn't follow novel/book2`, just before the dates' lines.
 
-## Records
-
-The record of `BACKUPS/DATE` is `BACKUPS/DATE.sums`, so rename or remove the two together. Its first
-line is `unleak-record SHA256`, with the lower-case checksum of all the bytes after that line. Then
-it has a line `SHA256 SIZE PATH` for each regular file, where a backslash, a line feed or a carriage
-return in the path is written as `\\`, `\n` or `\r`. `record` takes whatever the snapshot holds for
-the truth, so it can't help with an edit that came before it.
-
-If that first line is wrong, the date is named as `can't be checked: its record is damaged`, and
-it's searched but never changed. Older records have no such line. They still work, and are never
-rewritten. An empty one is damaged if its snapshot holds a regular file, but otherwise lines that
-are lost from such a record go unnoticed. A new record that has lost its first line, or was emptied
-along with its whole snapshot, looks just like an old one and is read as one.
-
-## How sure it is
+## What is proved, and what is only tested
 
 The proofs cover what the program does with the files that it finds. **Finding and reading them is
 only tested,** so a file, a shortcut or a locked folder that it overlooked would escape every rule
 below. The rule numbers are those in NOTES.md.
 
-**Proved:**
+### Proved
 
-- **Your edit is saved first** (rule 1). An edited file only gets different text once a draft
-  of it has been saved, read back and synced to disk.
+- **Your edit is saved first** (rule 1). An edited file only gets different text once a draft of it
+  has been saved, read back and synced to disk.
 - **So is an edit made during the repair** (rule 1). A file isn't replaced if a last look shows that
   it has changed or is open for writing. Before a replaced file loses its last name, it's
   checksummed again, and gets a draft if it has changed.
-- **No date gets the wrong text** (rule 2). A new file, pieced or not, has the size and
-  checksum in that date's own record, or else those of the file that it replaces. That holds even if
-  dates with different records shared one file.
+- **No date gets the wrong text** (rule 2). A new file, pieced or not, has the size and checksum in
+  that date's own record, or else those of the file that it replaces. That holds even if dates with
+  different records shared one file.
 - **You're told about every date** (rule 3). A check or a repair that finishes prints a line for
   each snapshot. It says "sound" or "repaired" exactly when the snapshot and its record could be
   read, every recorded file matches, and no file is unreadable or shared with the working folder. A
@@ -203,11 +198,13 @@ below. The rule numbers are those in NOTES.md.
   modification time or name. It leaves a file alone unless all of its hard links were found at those
   dates (rules 5 and 7).
 
-**Checked on every run:** each draft and each new file is read back and checksummed before it's
-used. The snapshots are read again to see whether the repair worked, and listed again to see whether
-protecting did. The runtime refuses any write outside the backups and `recovered-drafts`.
+### Checked on every run
 
-**Only tested:**
+Each draft and each new file is read back and checksummed before it's used. The snapshots are read
+again to see whether the repair worked, and listed again to see whether protecting did. The runtime
+refuses any write outside the backups and `recovered-drafts`.
+
+### Only tested
 
 - Finding and reading: listing the snapshots and the working folder, noticing a folder that can't be
   listed, parsing a record's file lines, computing checksums, matching each name with the file that
@@ -218,9 +215,9 @@ protecting did. The runtime refuses any write outside the backups and `recovered
   9, that one run finds all that it can and a check finds the same.
 - The rest of rule 6, that an interrupted repair does no harm and can be finished, and that the last
   copy of true contents is kept.
+- Rule 8, that older records work.
 - Rule 10, that one date's folder stops no other date.
 - The part of rule 12 that protected backups share their files.
-- Rule 8, that old records still work.
 - Where a shortcut leads, and which ones get `didn't follow`.
 - That a file is protected whenever it can be, that this survives a power cut, and the count.
 - The permissions, owners and times of new files and folders, and all the printed text but "sound"
@@ -234,9 +231,71 @@ removes or changes an owner, and run it with an ordinary user's rights to files.
 `strace`. Under root, the second drops root's capabilities, and doesn't become another user.
 Protecting is tried in all these ways but bad sectors, refused links and kills on a real disk.
 
-A file that you may not read has to be protected by its name. If another file takes that name in the
-instant before, that one gets the permissions instead.
+## Limits
 
-On a disk that can't swap two names in one step, such as NFS, an edit can be lost if an editor saves
-it as a new file under that name in the instant before it's replaced. One that's written in place
-gets a draft.
+### Checking and repairing
+
+- When `check` says "can be repaired", it only means that the true contents were found. A folder
+  that you may not write to can still stop the repair of its own date, and so can one that's on
+  another disk than `BACKUPS` itself.
+- A sticky folder that everyone can write to can stop its own date's repair, because a file there
+  isn't replaced if it has other hard links. Taking off the sticky bit, with `chmod -t`, lets the
+  next repair finish.
+- A repair may link a date to a sound file that also has a hard link outside the backups. Writing
+  through that link would then change this date too.
+- A repair deletes anything of yours in `BACKUPS/.unleak` that no date needs, so keep nothing there.
+- Without root, a file in a folder that can be entered but not listed gets the wrong reason,
+  "something other than a file has its name".
+- On a disk that can't swap two names in one step, such as NFS, an edit can be lost if an editor
+  saves it as a new file under that name in the instant before it's replaced. One that's written in
+  place gets a draft.
+
+### Records
+
+- `record` takes whatever the snapshot holds for the truth, so it can't help with an edit that came
+  before it.
+- Rename or remove a snapshot and its record together. If snapshots are renamed without their
+  records, as by a tool that rotates them, a repair puts the recorded text back over a good backup,
+  and saves the newer text as a draft.
+- Lines that are lost from an older record go unnoticed, unless that leaves it empty.
+- A new record that has lost its first line, or was emptied along with its whole snapshot, looks
+  just like an old one and is read as one.
+
+### Shortcuts
+
+- Hard links behind a shortcut that isn't followed go unnoticed, and so do further shortcuts in the
+  folder that it leads to.
+- A symbolic link in a snapshot may lead to the working folder, and its date is still sound. That
+  link shows whatever you write today.
+
+### Protecting
+
+- Root can still save there, and so can an editor that replaces files, since the folders stay
+  writable. So can a program that already has the file open for writing.
+- A backup tool that compares permissions, such as `rsync -a --link-dest`, may make fresh copies
+  afterwards, where it would have linked to the last snapshot.
+- All of a file's hard links have the same permissions. So a file is left writable, with a
+  `couldn't protect` line, if it has one anywhere but in the snapshots that can be checked: in the
+  working folder, on a spare, in a date with no usable record or in a folder that can't be listed,
+  for example. `find FOLDER -samefile FILE` shows its names. The repair gives it no copy, so one
+  date with no usable record holds up every file that it shares. Record that date, or replace the
+  other name with a copy, and run it again.
+- Without root, only your own files can be protected, and some disks, such as exFAT, may ignore
+  permissions. Those files get a line too.
+- A file that you may not read has to be protected by its name. If another file takes that name in
+  the instant before, that one gets the permissions instead.
+
+### Piecing
+
+- A text of over 100,000 bytes takes no part, whether it's the edited one, the other version or the
+  true one.
+- A version isn't used if it differs from the edited text in more than 16 places.
+- The two ways aren't combined, and a mix takes from only one version. So a line that was rewritten
+  or deleted stays lost unless some version still has it.
+- Changes on neighboring lines are one place, so a stray edit right next to a real revision can't be
+  told from it. Repeated or moved lines are matched up in only one way.
+- It seldom helps with compressed files such as .docx, where a small edit changes most of the bytes.
+- It takes time, and uses every core. On one fast core, looking for an insertion takes up to a
+  quarter of a second in 30,000 bytes, and 3 s in 100,000. That's for each lost text, at every run,
+  so it adds up if one file stood for hundreds of different days' texts. A version that differs in
+  16 places can take up to a second in 30,000 bytes, though it's usually far less.
