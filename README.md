@@ -270,8 +270,8 @@ Protecting is tried in all these ways but bad sectors, refused links and kills o
 
 ### Protecting
 
-- Root can still save there, and so can an editor that replaces files, since the folders stay
-  writable. So can a program that already has the file open for writing.
+- Root can still save in a protected snapshot, and so can an editor that replaces files, since the
+  folders stay writable. So can a program that already has the file open for writing.
 - A backup tool that compares permissions, such as `rsync -a --link-dest`, may make fresh copies
   afterwards, where it would have linked to the last snapshot.
 - All of a file's hard links have the same permissions. So a file is left writable, with a

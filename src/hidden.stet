@@ -15,7 +15,7 @@ pub fn path_of(name: Str) -> Text { "{folder}/{name}" }
 
 pub fn place_of(name: Str) -> Place { Place { root: :backups, path: path_of(name) } }
 
-// A name that begins with this never holds an edit of hers, so its file needs no draft.
+// A name that begins with this never holds a displaced file, so it isn't read for a draft.
 const new_prefix = "new-"
 
 // A name that begins with this may hold a file that was displaced from a snapshot.
